@@ -1,0 +1,178 @@
+// Builds a Board from the CSV files that its staff keep.
+import unicode { name_key }
+import ./board { Board, Flight, Lodging, Need, Place, PlaceId, Specialist, Weather, year_days }
+import ./dates
+import ./sheets { Mistake, Row }
+
+// The text of each file.
+pub data Files {
+  places: Text,
+  calendars: Text,
+  flights: Text,
+  beds: Text,
+  specialists: Text,
+  owed: Text,
+  weather: Text? = none,
+}
+
+// A westbound flight can land before it left, by the local clocks. Nunavut's are two hours apart.
+const widest_zone_gap_minutes = 120
+
+type Entry = term | closed | keep_free
+
+pub fn read_board(files: Files) -> Board fails Mistake {
+  var board = Board {}
+  read_places(edit board, files.places)
+  read_calendars(edit board, files.calendars)
+  read_flights(edit board, files.flights)
+  read_beds(edit board, files.beds)
+  read_specialists(edit board, files.specialists)
+  read_owed(edit board, files.owed)
+  if files.weather is some(text) { read_weather(edit board, text) }
+  board
+}
+
+fn find_place(board: Board, name: Str) -> PlaceId? {
+  key = name_key(name)
+  for id: PlaceId, place in board.places {
+    if name_key(place.code) == key or name_key(place.name) == key { return id }
+  }
+
+  none
+}
+
+fn place_in(board: Board, row: Row, column: Str) -> PlaceId {
+  find_place(board, row.cell(column)) else fail row.expected(column, "a code or name in places.csv")
+}
+
+// Reads the column `place`, where * stands for all of them.
+fn places_in(board: Board, row: Row) -> List<PlaceId> {
+  if row.cell("place") != "*" { return [place_in(board, row, "place")] }
+  List.filled_by(board.places.size, at => PlaceId.at(board.places, at))
+}
+
+fn read_places(edit board: Board, text: Str) {
+  for row in sheets.rows("places.csv", text, ["code", "name"]) {
+    place = Place { code: row.name("code"), name: row.name("name") }
+    for word in [place.code, place.name] {
+      if word == "*" {
+        fail row.mistake("* stands for every place, so it can't name one")
+      }
+
+      if find_place(board, word) is not none { fail row.mistake("{word} is listed already") }
+    }
+
+    board.places.push(place)
+  }
+}
+
+fn read_calendars(edit board: Board, text: Str) {
+  for row in sheets.rows("calendars.csv", text, ["place", "kind", "first", "last"]) {
+    kind = Entry.from_name(row.cell("kind").lower_ascii().replace("-", "_").replace(" ", "_"))
+      else fail row.expected("kind", "term, closed or keep-free")
+    span = row.span()
+    for id in places_in(board, row) {
+      edit place = board.places[id]
+      match kind {
+        :term => place.terms.push(span)
+        :closed => place.closures.push(span)
+        :keep_free => place.kept_free.push(span)
+      }
+    }
+
+    if board.school_year() is some(year) and year.day_count() > year_days {
+      fail row.mistake("the terms now cover more than a year, and a plan is for one school year")
+    }
+  }
+}
+
+fn read_flights(edit board: Board, text: Str) {
+  columns = [
+    "flight", "from", "to", "days", "departs", "arrives", "fare", "first", "last", "except",
+  ]
+  for row in sheets.rows("flights.csv", text, columns) {
+    flight = Flight {
+      number: row.name("flight").upper_ascii(),
+      from: place_in(board, row, "from"),
+      to: place_in(board, row, "to"),
+      weekdays: dates.parse_weekdays(row.cell("days"))
+        else fail row.expected("days", "daily, or like Mon-Wed Fri"),
+      departs: row.minute("departs"),
+      arrives: row.minute("arrives"),
+      fare: row.price("fare"),
+      dates: row.span(),
+      exceptions: dates.parse_spans(row.cell("except"))
+        else fail row.expected("except", "blank, or like 2027-11-11 2027-12-24..2027-12-26"),
+    }
+
+    if flight.from == flight.to { fail row.mistake("from and to are the same place") }
+    if flight.arrives < flight.departs - widest_zone_gap_minutes {
+      fail row.mistake("a flight has to land on the day that it leaves")
+    }
+
+    board.flights.push(flight)
+  }
+}
+
+fn read_beds(edit board: Board, text: Str) {
+  for row in sheets.rows("beds.csv", text, ["place", "lodging", "beds", "rate", "first", "last"]) {
+    lodging = Lodging {
+      place: place_in(board, row, "place"),
+      name: row.name("lodging"),
+      beds: row.number("beds", 0, 1_000_000),
+      rate: row.price("rate"),
+      nights: row.span(),
+    }
+
+    // Two rows for one night would count the same beds twice.
+    for other in board.lodgings {
+      is_same = other.place == lodging.place and name_key(other.name) == name_key(lodging.name)
+      if is_same and other.nights.overlaps(lodging.nights) {
+        fail row.mistake("{lodging.name} is listed already for some of these nights")
+      }
+    }
+
+    board.lodgings.push(lodging)
+  }
+}
+
+fn read_specialists(edit board: Board, text: Str) {
+  columns = ["name", "service", "home", "longest_tour", "rest_days", "allowance"]
+  for row in sheets.rows("specialists.csv", text, columns) {
+    specialist = Specialist {
+      name: row.name("name"),
+      service: name_key(row.name("service")),
+      home: place_in(board, row, "home"),
+      longest_tour: row.number("longest_tour", 2, year_days),
+      rest_days: row.number("rest_days", 0, year_days),
+      allowance: row.price("allowance"),
+    }
+
+    if board.specialists.any(other => name_key(other.name) == name_key(specialist.name)) {
+      fail row.mistake("{specialist.name} is listed already")
+    }
+
+    board.specialists.push(specialist)
+  }
+}
+
+fn read_owed(edit board: Board, text: Str) {
+  for row in sheets.rows("owed.csv", text, ["place", "service", "days", "visits"]) {
+    place = place_in(board, row, "place")
+    service = name_key(row.name("service"))
+    days = row.number("days", 0, year_days)
+    if days == 0 { continue }
+    if board.needs.any(other => other.place == place and other.service == service) {
+      fail row.mistake("{service} is listed already for {board.places[place].name}")
+    }
+
+    board.needs.push(Need { place, service, days, visits: row.number("visits", 1, days) })
+  }
+}
+
+fn read_weather(edit board: Board, text: Str) {
+  for row in sheets.rows("weather.csv", text, ["place", "first", "last", "percent"]) {
+    spell = Weather { dates: row.span(), risk: row.number("percent", 0, 100) }
+    for id in places_in(board, row) { board.places[id].weather.push(spell) }
+  }
+}

@@ -1,0 +1,92 @@
+import ./dates { Span }
+import ./samples { Sample, sept }
+
+fn mistake_in(sample: Sample) -> Text {
+  _ = sample.board() catch mistake { return "{mistake}" }
+  "none"
+}
+
+test "reads every column, and finds a place by its code or its name" {
+  board = Sample {
+    calendars: "*,term,SEPT\nayr,Closed,2027-09-07,2027-09-08\nb,keep-free,2027-09-09,2027-09-09",
+    flights: "n1,Hub,B,Tue,10:00,9:40,99.50,SEPT,2027-09-14",
+    owed: "A,Speech,5,2\nB,speech,0,0",
+    weather: "B,SEPT,25",
+  }.board()
+
+  [hub, ayr, bay] = List.filled_by(3, at => PlaceId.at(board.places, at)) else panic("three")
+  month = Span { first: sept(1), last: sept(30) }
+
+  expect board.places.all(place => place.terms == [month])
+  expect board.places[ayr].closures == [Span { first: sept(7), last: sept(8) }]
+  expect board.places[bay].kept_free == [Span { first: sept(9), last: sept(9) }]
+  expect board.places[bay].weather == [Weather { dates: month, risk: 25 }]
+  expect board.flights == [
+    Flight {
+      number: "N1",
+      from: hub,
+      to: bay,
+      departs: 600,
+      arrives: 580,
+      fare: 99.50,
+      weekdays: [:tuesday],
+      dates: month,
+      exceptions: [Span { first: sept(14), last: sept(14) }],
+    },
+  ]
+  expect board.lodgings[0] == Lodging { place: ayr, name: "Inn", beds: 1, rate: 50, nights: month }
+  expect board.specialists == [
+    Specialist {
+      name: "Ann",
+      service: "speech",
+      home: hub,
+      longest_tour: 10,
+      rest_days: 2,
+      allowance: 10,
+    },
+  ]
+  expect board.needs == [Need { place: ayr, service: "speech", days: 5, visits: 2 }]
+}
+
+test "refuses what's listed twice" {
+  expect mistake_in(Sample { places: "H,Hub\nA,h" }) == "places.csv, line 3: h is listed already"
+  expect mistake_in(Sample { beds: "A,Inn,1,50,SEPT\nA,INN,2,50,2027-09-30,2027-10-30" })
+    == "beds.csv, line 3: INN is listed already for some of these nights"
+  expect mistake_in(Sample { beds: "A,Inn,1,50,SEPT\nA,Inn,2,50,2027-10-01,2027-10-30" }) == "none"
+  expect mistake_in(Sample { specialists: "Ann,speech,H,9,0,0\nann,reading,H,9,0,0" })
+    == "specialists.csv, line 3: ann is listed already"
+  expect mistake_in(Sample { owed: "A,speech,2,1\nAyr,Speech,3,1" })
+    == "owed.csv, line 3: speech is listed already for Ayr"
+}
+
+test "refuses what can't be meant" {
+  expect mistake_in(Sample { calendars: "Ary,keep-free,SEPT" })
+    == "calendars.csv, line 2: place should be a code or name in places.csv, but is \"Ary\""
+  expect mistake_in(Sample { calendars: "A,free,SEPT" })
+    == "calendars.csv, line 2: kind should be term, closed or keep-free, but is \"free\""
+  expect mistake_in(Sample { calendars: "A,term,SEPT\nB,term,2028-09-01,2028-09-01" })
+    .starts_with("calendars.csv, line 3: the terms now cover more than a year")
+  expect mistake_in(Sample { flights: "1,H,A,daily,23:00,01:00,100,SEPT," })
+    == "flights.csv, line 2: a flight has to land on the day that it leaves"
+  expect mistake_in(Sample { flights: "1,H,Hub,daily,10:00,11:00,100,SEPT," })
+    == "flights.csv, line 2: from and to are the same place"
+  expect mistake_in(Sample { owed: "A,speech,2,3" })
+    == "owed.csv, line 2: visits should be a whole number from 1 to 2, but is \"3\""
+}
+
+test "a damaged file is read or refused, and never crashes" (which: u8, at: u8, char: Char) {
+  var sample = Sample { weather: "A,SEPT,20" }
+  edit text = match which % 7 {
+    0 => sample.places
+    1 => sample.calendars
+    2 => sample.flights
+    3 => sample.beds
+    4 => sample.specialists
+    5 => sample.owed
+    else => sample.weather
+  }
+
+  cut = Int(at) % text.size
+  text = "{text[..cut]}{char}{text[cut + 1..]}"
+  _ = mistake_in(sample)
+}

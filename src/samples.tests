@@ -1,0 +1,40 @@
+// Small boards for tests, written as the rows of their files.
+import ./board { Board }
+import ./dates { Day }
+import ./input { Files }
+
+// Rows may say SEPT for the whole of September 2027, in place of a first and a last date. By
+// default, Ann can leave the hub any morning and come back any evening, and school runs for the
+// four weeks from Monday the 6th.
+pub data Sample {
+  places: Text = "H,Hub\nA,Ayr\nB,Bay",
+  calendars: Text = "*,term,2027-09-06,2027-10-01",
+  flights: Text = "1,H,A,daily,10:00,11:00,100,SEPT,\n2,A,H,daily,17:00,18:00,100,SEPT,",
+  beds: Text = "A,Inn,1,50,SEPT\nB,Lodge,1,60,SEPT",
+  specialists: Text = "Ann,speech,H,10,2,10",
+  owed: Text = "A,speech,2,1",
+  weather: Text = "",
+}
+
+fn file(header: Str, rows: Str) -> Text {
+  "{header}\n{rows.replace("SEPT", "2027-09-01,2027-09-30")}\n"
+}
+
+pub fn Sample.files(self) -> Files {
+  Files {
+    places: file("code,name", @places),
+    calendars: file("place,kind,first,last", @calendars),
+    flights: file("flight,from,to,days,departs,arrives,fare,first,last,except", @flights),
+    beds: file("place,lodging,beds,rate,first,last", @beds),
+    specialists: file("name,service,home,longest_tour,rest_days,allowance", @specialists),
+    owed: file("place,service,days,visits", @owed),
+    weather: file("place,first,last,percent", @weather),
+  }
+}
+
+pub fn Sample.board(self) -> Board { input.read_board(@files()) }
+
+// Returns a day of September 2027. Numbers past 30 run on into the months that follow.
+pub fn sept(day: Int) -> Day {
+  (dates.parse_day("2027-09-01") else panic("it's a date")) + day - 1
+}
