@@ -1,7 +1,8 @@
 // Small boards for tests, written as the rows of their files.
-import ./board { Board }
+import ./board { Board, FlightId, LodgingId, NeedId, PlaceId, SpecialistId }
 import ./dates { Day }
 import ./input { Files }
+import ./tours { Tour, TourDay }
 
 // Rows may say SEPT for the whole of September 2027, in place of a first and a last date. By
 // default, Ann can leave the hub any morning and come back any evening, and school runs for the
@@ -37,4 +38,22 @@ pub fn Sample.board(self) -> Board { input.read_board(@files()) }
 // Returns a day of September 2027. Numbers past 30 run on into the months that follow.
 pub fn sept(day: Int) -> Day {
   (dates.parse_day("2027-09-01") else panic("it's a date")) + day - 1
+}
+
+// A specialist's tour to Ayr on the default flights, with service on every day but the first.
+pub fn tour_to_ayr(board: Board, first: Int, last: Int, specialist: Int = 0) -> Tour {
+  hub = PlaceId.at(board.places, 0)
+  ayr = PlaceId.at(board.places, 1)
+  bed = LodgingId.at(board.lodgings, 0)
+  serves = NeedId.at(board.needs, 0)
+  out = FlightId.at(board.flights, 0)
+  back = FlightId.at(board.flights, 1)
+
+  var days: List<TourDay> = [TourDay { date: sept(first), from: hub, flights: [out], to: ayr, bed }]
+  for day in first + 1..last {
+    days.push(TourDay { date: sept(day), from: ayr, serves, to: ayr, bed })
+  }
+
+  days.push(TourDay { date: sept(last), from: ayr, serves, flights: [back], to: hub })
+  Tour { specialist: SpecialistId.at(board.specialists, specialist), days }
 }

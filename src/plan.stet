@@ -1,0 +1,137 @@
+// The rules that a year's tours have to keep. The planner only proposes tours. They can be reported
+// once they're in a Plan, and the only way to make one is to pass these checks.
+import ./board { Board, LodgingId, NeedId, after_school }
+import ./dates { Day }
+import ./tours { Tour, TourDay, booked_days }
+
+pub type Plan { pub readonly board: Board, pub readonly tours: List<Tour> }
+  claim every tour in @tours { is_round_trip(@board, tour) }
+  claim every tour in @tours { flights_run(@board, tour) }
+  claim every tour in @tours { has_beds(@board, tour) }
+  claim every tour in @tours { service_counts(@board, tour) }
+  claim every tour in @tours { respects_free_dates(@board, tour) }
+  claim specialists_rest(@board, @tours)
+  claim beds_suffice(@board, @tours)
+  claim service_is_owed(@board, @tours)
+
+pub type Breach =
+  | not_a_round_trip
+  | flight_does_not_run
+  | no_bed
+  | service_does_not_count
+  | free_date_booked
+  | no_rest
+  | too_many_guests
+  | service_not_owed
+
+pub fn Plan.new(take board: Board, take tours: List<Tour>) -> Plan fails Breach {
+  claim if succeeds { result.board == old board and result.tours == old tours }
+
+  if not tours.all(tour => is_round_trip(board, tour)) { fail Breach.not_a_round_trip }
+  if not tours.all(tour => flights_run(board, tour)) { fail Breach.flight_does_not_run }
+  if not tours.all(tour => has_beds(board, tour)) { fail Breach.no_bed }
+  if not tours.all(tour => service_counts(board, tour)) { fail Breach.service_does_not_count }
+  if not tours.all(tour => respects_free_dates(board, tour)) { fail Breach.free_date_booked }
+  if not specialists_rest(board, tours) { fail Breach.no_rest }
+  if not beds_suffice(board, tours) { fail Breach.too_many_guests }
+  if not service_is_owed(board, tours) { fail Breach.service_not_owed }
+  Plan { board, tours }
+}
+
+// Returns the days that are owed and not booked.
+pub fn Plan.days_short(self, need: NeedId) -> Int {
+  @board.needs[need].days - booked_days(@tours, need)
+}
+
+// The tour leaves home, skips no day, takes up each morning where it left off, and is back in time.
+fn is_round_trip(board: Board, tour: Tour) -> Bool {
+  specialist = board.specialists[tour.specialist]
+  days = tour.days
+  days[0].from == specialist.home
+    and days[days.size - 1].to == specialist.home
+    and days.size <= specialist.longest_tour
+    and every at in 1..days.size {
+      days[at].date == days[at - 1].date + 1 and days[at].from == days[at - 1].to
+    }
+}
+
+fn flights_run(board: Board, tour: Tour) -> Bool { tour.days.all(day => can_be_flown(board, day)) }
+
+// The day's flights run, connect, and lead from where it starts to where it ends.
+pub fn can_be_flown(board: Board, day: TourDay) -> Bool {
+  legs = day.flights
+  if legs.is_empty() { return day.from == day.to }
+  board.flights[legs[0]].from == day.from
+    and board.flights[legs[legs.size - 1]].to == day.to
+    and legs.all(leg => board.flights[leg].runs_on(day.date))
+    and every at in 1..legs.size {
+      board.flights[legs[at - 1]].connects_to(board.flights[legs[at]])
+    }
+}
+
+// Only the last night is spent at home.
+fn has_beds(board: Board, tour: Tour) -> Bool {
+  tour.days[tour.days.size - 1].bed is none
+    and every at in 0..tour.days.size - 1 { has_bed(board, tour.days[at]) }
+}
+
+fn has_bed(board: Board, day: TourDay) -> Bool {
+  day.bed is some(bed)
+    and board.lodgings[bed].place == day.to
+    and board.lodgings[bed].nights.has(day.date)
+}
+
+fn service_counts(board: Board, tour: Tour) -> Bool {
+  service = board.specialists[tour.specialist].service
+  tour.days[0].serves is none and tour.days.all(day => day_counts(board, service, day))
+}
+
+fn day_counts(board: Board, service: Str, day: TourDay) -> Bool {
+  need = day.serves else return true
+  board.needs[need].service == service
+    and board.needs[need].place == day.from
+    and board.places[day.from].is_open(day.date)
+    and (day.flights.is_empty() or board.flights[day.flights[0]].departs >= after_school)
+}
+
+fn respects_free_dates(board: Board, tour: Tour) -> Bool {
+  every at in 0..tour.days.size - 1 {
+    board.places[tour.days[at].to].welcomes_guests(tour.days[at].date)
+  }
+}
+
+fn specialists_rest(board: Board, tours: [Tour]) -> Bool {
+  every i in 0..tours.size {
+    every j in 0..i { leaves_rest(board, tours[i], tours[j]) }
+  }
+}
+
+fn leaves_rest(board: Board, one: Tour, other: Tour) -> Bool {
+  rest = board.specialists[one.specialist].rest_days
+  one.specialist != other.specialist
+    or one.last_day() + rest < other.first_day()
+    or other.last_day() + rest < one.first_day()
+}
+
+fn beds_suffice(board: Board, tours: [Tour]) -> Bool {
+  tours.all(tour => tour.days.all(day => {
+    bed = day.bed else return true
+    guests(tours, bed, day.date) <= board.lodgings[bed].beds
+  }))
+}
+
+fn guests(tours: [Tour], lodging: LodgingId, night: Day) -> Int {
+  tours.count(tour => tour.days.any(day => day.date == night and day.bed == lodging))
+}
+
+// No school gets more than it's owed, and no day there is counted twice.
+fn service_is_owed(board: Board, tours: [Tour]) -> Bool {
+  tours.all(tour => tour.days.all(day => {
+    need = day.serves else return true
+    booked_days(tours, need) <= board.needs[need].days and visitors(tours, need, day.date) <= 1
+  }))
+}
+
+fn visitors(tours: [Tour], need: NeedId, date: Day) -> Int {
+  tours.count(tour => tour.days.any(day => day.date == date and day.serves == need))
+}

@@ -1,0 +1,88 @@
+// The checks guard every plan, so each is shown tours that it has to refuse.
+import ./board { FlightId }
+import ./samples { Sample, sept, tour_to_ayr }
+
+fn breach(board: Board, tours: [Tour]) -> Breach? {
+  _ = Plan(board, tours) catch found { return found }
+  none
+}
+
+// Judges a tour from Monday to Wednesday against a board that differs from the default one.
+fn breach_on(sample: Sample) -> Breach? {
+  board = sample.board()
+  breach(board, [tour_to_ayr(board, 6, 8)])
+}
+
+fn breach_after(change: fn(edit Tour, Board)) -> Breach? {
+  board = Sample {}.board()
+  var tour = tour_to_ayr(board, 6, 8)
+  change(edit tour, board)
+  breach(board, [tour])
+}
+
+expect breach_on(Sample {}) is none
+
+test "a tour has to be one unbroken trip from home" {
+  expect breach_on(Sample { specialists: "Ann,speech,B,10,2,10" }) == :not_a_round_trip
+  expect breach_on(Sample { specialists: "Ann,speech,H,2,2,10" }) == :not_a_round_trip
+  expect breach_on(Sample { specialists: "Ann,speech,H,3,2,10" }) is none
+  at = each(0..3)
+  expect breach_after((edit tour, _) => { _ = tour.days.remove(at) }) == :not_a_round_trip
+}
+
+test "flights have to run, and go where the tour goes" {
+  out = each(
+    "1,H,A,Tue-Sun,10:00,11:00,100,SEPT,",
+    "1,H,A,daily,10:00,11:00,100,SEPT,2027-09-06",
+    "1,H,A,daily,10:00,11:00,100,2027-09-07,2027-09-30,",
+    "1,H,B,daily,10:00,11:00,100,SEPT,",
+    "1,B,A,daily,10:00,11:00,100,SEPT,",
+  )
+  expect breach_on(Sample { flights: "{out}\n2,A,H,daily,17:00,18:00,100,SEPT," })
+    == :flight_does_not_run
+  expect breach_after((edit tour, _) => tour.days[0].flights.clear()) == :flight_does_not_run
+  expect breach_after((edit tour, board) => {
+    tour.days[0].flights = [0, 1, 0].map(at => FlightId.at(board.flights, at))
+  }) == :flight_does_not_run
+}
+
+test "every night needs a bed that's there, open and free" {
+  expect breach_after((edit tour, _) => { tour.days[1].bed = none }) == :no_bed
+  expect breach_on(Sample { beds: "B,Inn,1,50,SEPT" }) == :no_bed
+  expect breach_on(Sample { beds: "A,Inn,1,50,2027-09-01,2027-09-06" }) == :no_bed
+  expect breach_on(Sample { beds: "A,Inn,0,50,SEPT" }) == :too_many_guests
+}
+
+test "service counts only for a whole open day, from the right specialist" {
+  expect breach_on(
+    each(
+      Sample { calendars: "A,term,SEPT\nA,closed,2027-09-08,2027-09-08" },
+      Sample { calendars: "B,term,SEPT" },
+      Sample { owed: "A,reading,2,1" },
+      Sample { owed: "B,speech,2,1" },
+      Sample { flights: "1,H,A,daily,10:00,11:00,100,SEPT,\n2,A,H,daily,15:59,18:00,100,SEPT," },
+    )
+  ) == :service_does_not_count
+  expect breach_on(Sample { owed: "A,speech,1,1" }) == :service_not_owed
+}
+
+test "a date that's kept free rules out the days of arriving and leaving too" {
+  day = each(5..=9)
+  date = dates.date_text(sept(day))
+  found = breach_on(Sample { calendars: "A,term,SEPT\nA,keep-free,{date},{date}" })
+  expect found == if 6 <= day <= 8 { :free_date_booked } else { none }
+}
+
+test "tours can't share a specialist, a bed or a school day" {
+  both = Sample { specialists: "Ann,speech,H,10,2,10\nBo,speech,H,10,2,10", owed: "A,speech,9,1" }
+  board = both.board()
+  first = tour_to_ayr(board, 5, 6)
+  expect breach(board, [first, tour_to_ayr(board, 8, 9)]) == :no_rest
+  expect breach(board, [tour_to_ayr(board, 8, 9), first]) == :no_rest
+  expect breach(board, [first, tour_to_ayr(board, 9, 10)]) is none
+  expect breach(board, [first, tour_to_ayr(board, 6, 7, specialist: 1)]) is none
+
+  together = [first, tour_to_ayr(board, 5, 6, specialist: 1)]
+  expect breach(board, together) == :too_many_guests
+  expect breach(Sample { ..both, beds: "A,Inn,2,50,SEPT" }.board(), together) == :service_not_owed
+}

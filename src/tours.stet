@@ -1,0 +1,45 @@
+// A tour, day by day, and what it costs.
+import ./board { Board, FlightId, LodgingId, Money, NeedId, PlaceId, SpecialistId }
+import ./dates { Day, Span }
+
+// A specialist wakes in `from`, may work at its school, may fly, and sleeps in `to`.
+pub data TourDay {
+  date: Day,
+  from: PlaceId,
+  serves: NeedId? = none,
+  flights: List<FlightId> = [],
+  to: PlaceId,
+  bed: LodgingId? = none,
+}
+
+pub data Tour { specialist: SpecialistId, days: List<TourDay> } where days.size > 0
+
+pub fn Tour.first_day(self) -> Day { @days[0].date }
+
+pub fn Tour.last_day(self) -> Day { @days[@days.size - 1].date }
+
+pub fn Tour.dates(self) -> Span { Span { first: @first_day(), last: @last_day() } }
+
+pub fn Tour.days_for(self, need: NeedId) -> Int { @days.count(day => day.serves == need) }
+
+pub fn booked_days(tours: [Tour], need: NeedId) -> Int { tours.sum(tour => tour.days_for(need)) }
+
+pub data Cost { fares: Money, beds: Money, allowance: Money }
+
+pub fn Cost.total(self) -> Money { @fares + @beds + @allowance }
+
+pub fn fares(board: Board, flights: [FlightId]) -> Money {
+  flights.sum(flight => Money(board.flights[flight].fare))
+}
+
+pub fn bed_rate(board: Board, bed: LodgingId?) -> Money {
+  if bed is some(lodging) { board.lodgings[lodging].rate } else { 0 }
+}
+
+pub fn Tour.cost(self, board: Board) -> Cost {
+  Cost {
+    fares: @days.sum(day => fares(board, day.flights)),
+    beds: @days.sum(day => bed_rate(board, day.bed)),
+    allowance: Money(board.specialists[@specialist].allowance) * @days.size,
+  }
+}
