@@ -2,6 +2,7 @@
 import ./board { Board, FlightId, LodgingId, NeedId, PlaceId, SpecialistId }
 import ./dates { Day }
 import ./input { Files }
+import ./timetable { Timetable }
 import ./tours { Tour, TourDay }
 
 // Rows may say SEPT for the whole of September 2027, in place of a first and a last date. By
@@ -56,4 +57,13 @@ pub fn tour_to_ayr(board: Board, first: Int, last: Int, specialist: Int = 0) -> 
 
   days.push(TourDay { date: sept(last), from: ayr, serves, flights: [back], to: hub })
   Tour { specialist: SpecialistId.at(board.specialists, specialist), days }
+}
+
+pub fn timetable_of(board: Board) -> Timetable {
+  Timetable(board, timetable.season(board) else panic("a sample has terms"))
+}
+
+// Returns the flights' numbers, as in "1 2".
+pub fn numbers(board: Board, flights: [FlightId]) -> Text {
+  flights.map(flight => board.flights[flight].number).join(" ")
 }
