@@ -60,7 +60,7 @@ pub fn tour_to_ayr(board: Board, first: Int, last: Int, specialist: Int = 0) -> 
 }
 
 pub fn timetable_of(board: Board) -> Timetable {
-  Timetable(board, timetable.season(board) else panic("a sample has terms"))
+  Timetable(board, timetable.season_of(board) else panic("a sample has terms"))
 }
 
 // Returns the flights' numbers, as in "1 2".

@@ -14,7 +14,7 @@ pub data Route { to: PlaceId, flights: List<FlightId>, price: Int }
 const days_to_recover = 60
 
 // Returns every date that a tour could touch, or none if no school ever opens.
-pub fn season(board: Board) -> Span? {
+pub fn season_of(board: Board) -> Span? {
   year = try board.school_year()
   longest = board.specialists.map(specialist => specialist.longest_tour).max() else 0
   Span { first: year.first - longest, last: year.last + longest + days_to_recover }
