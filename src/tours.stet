@@ -22,6 +22,13 @@ pub fn Tour.dates(self) -> Span { Span { first: @first_day(), last: @last_day() 
 
 pub fn Tour.days_for(self, need: NeedId) -> Int { @days.count(day => day.serves == need) }
 
+// Returns the dates from the first day of service for a need to the last.
+pub fn Tour.service_dates(self, need: NeedId) -> Span? {
+  first = try @days.first_where(day => day.serves == need)
+  last = try @days.last_where(day => day.serves == need)
+  Span { first: first.date, last: last.date }
+}
+
 pub fn booked_days(tours: [Tour], need: NeedId) -> Int { tours.sum(tour => tour.days_for(need)) }
 
 pub data Cost { fares: Money, beds: Money, allowance: Money }
