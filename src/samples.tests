@@ -67,3 +67,14 @@ pub fn timetable_of(board: Board) -> Timetable {
 pub fn numbers(board: Board, flights: [FlightId]) -> Text {
   flights.map(flight => board.flights[flight].number).join(" ")
 }
+
+// Describes a tour as in "6:1 7* 8*:2", where 7* is service on the 7th and :2 is flight 2.
+pub fn outline(board: Board, days: [TourDay]) -> Text {
+  days
+    .map(day => {
+      work = if day.serves is none { "" } else { "*" }
+      legs = day.flights.map(flight => ":{board.flights[flight].number}").join("")
+      "{day.date - sept(0)}{work}{legs}"
+    })
+    .join(" ")
+}

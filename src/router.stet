@@ -1,0 +1,199 @@
+// Finds the best tour that makes a given list of visits, around the tours that are booked already.
+//
+// The search walks through the calendar. Each morning it knows the best ways to wake in each place
+// with each number of service days done, and it tries all that can be done from there that day.
+import ./board { Board, DayCount, LodgingId, NeedId, PlaceId, Price, SpecialistId }
+import ./bookings { Booking, Bookings }
+import ./dates { Day, Span, covers }
+import ./hops { Hops }
+import ./timetable { Route, Timetable }
+import ./tours { Tour, TourDay }
+import ./visits { Visit, service_dates }
+
+pub type Router {
+  pub readonly board: Board,
+  pub readonly gap: DayCount,  // The fewest days between two visits for the same need.
+  pub readonly service_dates: SideTable<NeedId, List<Day>>,
+  hops: Hops,
+}
+
+pub fn Router.new(board: Board, timetable: Timetable, delay_cost: Price, gap: DayCount) -> Router {
+  var dates = SideTable<NeedId, List<Day>>.filled(board.needs, [])
+  for need: NeedId, _ in board.needs { dates[need] = service_dates(board, need) }
+  Router { board, gap, service_dates: dates, hops: Hops(board, timetable, delay_cost) }
+}
+
+// Returns the dates in a visit's window that can count as service, and are far enough from the
+// visits that are booked for the same need.
+pub fn Router.open_dates(self, bookings: Bookings, visit: Visit) -> List<Day> {
+  too_close = bookings.visited_dates(visit.need, @gap)
+  @service_dates[visit.need].filter(day => visit.window.has(day) and not covers(too_close, day))
+}
+
+// One of the days of service that a tour has to give.
+type Slot { visit: read Visit, place: PlaceId, dates: List<Day>, is_first: Bool, is_last: Bool }
+
+// Returns none if the dates don't leave room for the visits in this order, even with no travel.
+fn Router.slots(self, bookings: Bookings, visits: [Visit]) -> List<Slot>? {
+  var slots = List<Slot>()
+  for visit in visits {
+    place = @board.needs[visit.need].place
+    dates = @open_dates(bookings, visit)
+    for at in 0..visit.days {
+      slots.push(Slot { visit, place, dates, is_first: at == 0, is_last: at == visit.days - 1 })
+    }
+  }
+
+  var earliest = Int.min_value(), latest = Int.max_value()
+  for edit slot in slots {
+    slot.dates.retain(day => day > earliest)
+    earliest = try slot.dates.first()
+  }
+
+  for edit slot in reverse slots {
+    slot.dates.retain(day => day < latest)
+    latest = try slot.dates.last()
+  }
+
+  slots
+}
+
+// Returns the tour with the lowest price, or none if there's no tour for less than `ceiling`.
+pub fn Router.best_tour(
+  self,
+  bookings: Bookings,
+  specialist: SpecialistId,
+  visits: [Visit],
+  ceiling: Int = Int.max_value(),
+) -> Booking? {
+  require visits.size > 0
+
+  person = @board.specialists[specialist]
+  slots = try @slots(bookings, visits)
+  if slots.size >= person.longest_tour or slots.any(slot => slot.place == person.home) {
+    return none
+  }
+
+  var search = Search { router: self, bookings, specialist, slots, ceiling }
+  busy = bookings.busy_dates(@board, specialist)
+  first_start = slots[slots.size - 1].dates[0] - person.longest_tour + 1
+  last_start = slots[0].deadline() - 1
+  for day in first_start..last_start + person.longest_tour {
+    var awake = replace(edit search.tomorrow, Map())
+    if covers(busy, day) { continue }
+    if day <= last_start {
+      awake[(0, person.home)] = [Progress { start: day, price: 0, trail: none }]
+    }
+
+    for (done, place), ways in awake { search.try_day(day, done, place, ways) }
+  }
+
+  Booking {
+    visits,
+    tour: Tour { specialist, days: search.days_up_to(try search.best) },
+    price: search.ceiling,
+  }
+}
+
+fn Slot.deadline(self) -> Day { @dates[@dates.size - 1] }
+
+// One way to get this far. `trail` is the position of its latest day in `Search.trails`.
+type Progress { start: Day, price: Int, trail: Size? }
+
+// A day that the search has tried, and the position of the day before it.
+type Trail { step: Step, previous: Size? }
+type Step { date: Day, from: PlaceId, serves: NeedId?, route: read Route?, bed: LodgingId? }
+
+type Search {
+  router: read Router,
+  bookings: read Bookings,
+  specialist: SpecialistId,
+  slots: [Slot],
+  ceiling: Int,  // This falls to the price of the best tour so far.
+  best: Size? = none,
+  trails: List<Trail> = [],
+  tomorrow: Map<(Int, PlaceId), List<Progress>> = Map(),
+}
+
+// Tries each way to spend `date` after waking in `place` with `done` slots filled.
+fn Search.try_day(edit self, date: Day, done: Int, place: PlaceId, ways: [Progress]) {
+  choices = @router.hops.from(date, place)
+  next = @slots.get(done)
+  stay = Step { date, from: place, serves: none, route: none, bed: none }
+
+  // A specialist who's there on a school day works, and stays until the visit is over.
+  if next is some(slot) and slot.place == place and slot.dates.has(date) {
+    work = Step { ..stay, serves: slot.visit.need }
+    drift = slot.visit.drift_cost(date)
+    @advance(work, done + 1, drift, ways)
+    if slot.is_last {
+      for route in choices.after_school { @advance(Step { ..work, route }, done + 1, drift, ways) }
+    }
+  } else {
+    @advance(stay, done, 0, ways)
+  }
+
+  if next?.is_first else true {
+    for route in choices.any_time { @advance(Step { ..stay, route }, done, 0, ways) }
+  }
+}
+
+// Adds a day to each of `ways`, and finds a bed for its night unless it ends the tour.
+fn Search.advance(edit self, step: Step, done: Int, drift: Int, ways: [Progress]) {
+  from step
+
+  board = @router.board
+  person = board.specialists[@specialist]
+  to = step.route?.to else step.from
+  slots_left = @slots.size - done
+  is_home = to == person.home
+  if slots_left > 0 and (is_home or @slots[done].deadline() <= step.date) { return }
+
+  var bed: LodgingId? = none
+  if not is_home { bed = @bookings.free_bed(to, step.date) else return }
+  cost =
+    person.allowance.units + (step.route?.price else 0) + tours.bed_rate(board, bed).units + drift
+  days_left = if is_home { 0 } else { max(slots_left, 1) }
+
+  for way in ways {
+    price = way.price + cost
+    if price + days_left * person.allowance.units >= @ceiling { continue }
+    if step.date + days_left - way.start >= person.longest_tour { continue }
+    if is_home {
+      @ceiling = price
+      @best = @trails.size
+    } else {
+      longer = Progress { start: way.start, price, trail: @trails.size }
+      if not keep_if_useful(edit @tomorrow.get_or_insert((done, to), []), longer) { continue }
+    }
+
+    @trails.push(Trail { step: Step { ..step, bed }, previous: way.trail })
+  }
+}
+
+// A dearer way is worth keeping only if it left home later, since it then has more days to spare.
+fn keep_if_useful(edit ways: List<Progress>, way: Progress) -> Bool {
+  if ways.any(other => other.start >= way.start and other.price <= way.price) { return false }
+  ways.retain(other => other.start > way.start or other.price < way.price)
+  ways.push(way)
+  true
+}
+
+fn Search.days_up_to(self, last: Size) -> List<TourDay> {
+  var days = List<TourDay>(), trail: Size? = last
+  while trail is some(at) {
+    step = @trails[at].step
+    days.push(TourDay {
+      date: step.date,
+      from: step.from,
+      serves: step.serves,
+      flights: step.route?.flights else [],
+      to: step.route?.to else step.from,
+      bed: step.bed,
+    })
+
+    trail = @trails[at].previous
+  }
+
+  days.reversed()
+}
