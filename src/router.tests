@@ -1,4 +1,6 @@
+import ./plan { Plan }
 import ./samples { Sample, outline, sept, timetable_of }
+import ./worlds { Errand }
 
 // Routes one visit for each row of `owed`, in order, at any time in September.
 fn best(sample: Sample) -> Text {
@@ -46,4 +48,32 @@ test "strings two visits together, and can sleep on the way only where there's a
   expect best(Sample { ..ring, owed: "B,speech,1,1" }) == "6:1 7 8:2 9* 10:3"
   expect best(Sample { ..ring, owed: "B,speech,1,1", beds: "B,Lodge,1,60,SEPT" }) == "none"
   expect best(Sample { ..ring, specialists: "Ann,speech,H,4,0,10" }) == "none"
+}
+
+// Compares Ann's tour to Ayr and then Bay with the model's, and returns whether there was one.
+fn check_against_model(seed: u32, days_in_ayr: Int, days_in_bay: Int) -> Bool {
+  var board = worlds.random_board(seed, longest_tour: 7)
+  for edit need in board.needs { need.days = 9 }
+  timetable = timetable_of(board)
+  ann = SpecialistId.at(board.specialists, 0)
+  visits = [(2, days_in_ayr), (4, days_in_bay)].filter_map(((need, days)) => {
+    if days == 0 { return none }
+    Visit { need: NeedId.at(board.needs, need), days, window: timetable.season, aim: none }
+  })
+
+  found = Router(board, timetable, 0, 0).best_tour(Bookings(board, timetable.season), ann, visits)
+  schools = visits.flat_map(visit => List.filled(visit.days, board.needs[visit.need].place))
+  expect found?.price == Errand { specialist: board.specialists[ann], schools }.cheapest(board)
+
+  booking = found else return false
+  expect Plan(board, [booking.tour]).tours[0].cost(board).total().units == booking.price
+  true
+}
+
+test "finds a tour whenever there is one, and none costs less" {
+  (ayr, bay) = each((1, 0), (0, 3), (1, 1), (2, 1))
+  seeds = List.filled_by(200, seed => u32(seed))
+
+  // Both answers have to be common, or the comparison shows little.
+  expect 20 <= seeds.count(seed => check_against_model(seed, ayr, bay)) <= 180
 }

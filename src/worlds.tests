@@ -1,0 +1,162 @@
+// Small random boards, and a slow, plain model of what can be done on them. The model is written
+// from the README, and calls none of the program's rules.
+import random { Rng }
+import time
+import ./board { Board, Flight, FlightId, LodgingId, PlaceId }
+import ./dates { Day, Span, date_text, minute_text }
+import ./samples { Sample, sept }
+import ./tours { Tour }
+
+const codes: List<Text> = ["H", "A", "B", "C"]
+
+fn some_dates(edit rng: Rng, most: Int) -> Text {
+  first = sept(4 + rng.below(22))
+  "{date_text(first)},{date_text(first + rng.below(most))}"
+}
+
+// Times are on the quarter hour, so that tight connections and ties are common.
+fn some_flight(edit rng: Rng) -> Text {
+  from = if rng.chance(0.2) { 0 } else { rng.below(4) }
+  to = (from + 1 + rng.below(3)) % 4
+  days = rng.sample(dates.Weekday.all, 1 + rng.below(4)).map(day => day.name).join(" ")
+  departs = 13 * 60 + 15 * rng.below(20)
+  times = "{minute_text(departs)},{minute_text(departs + 15 * rng.below(6) - 15)}"
+  except = date_text(sept(4 + rng.below(22)))
+  "{rng.below(8)},{codes[from]},{codes[to]},{days},{times},{50 * rng.below(6)},SEPT,{except}"
+}
+
+// School runs from Monday the 6th to Friday the 24th.
+pub fn random_board(seed: u32, longest_tour: Int) -> Board {
+  var rng = random.new(seed), calendars = "*,term,2027-09-06,2027-09-24"
+  var beds = "", owed = "", weather = "", specialists = ""
+  for code in codes {
+    calendars.add("\n{code},closed,{some_dates(edit rng, 3)}")
+    calendars.add("\n{code},keep-free,{some_dates(edit rng, 2)}")
+    beds.add("{code},Inn,{min(rng.below(6), 1)},{20 * rng.below(5)},SEPT\n")
+    beds.add("{code},Cot,{rng.below(3)},{20 * rng.below(5)},{some_dates(edit rng, 9)}\n")
+    weather.add("{code},{some_dates(edit rng, 20)},{rng.below(50)}\n")
+    for service in ["speech", "reading"] {
+      days = 1 + rng.below(4)
+      owed.add("{code},{service},{days},{1 + rng.below(min(days, 2))}\n")
+    }
+  }
+
+  for person in ["Ann,speech,H", "Bo,reading,H", "Cy,speech,A"] {
+    specialists.add("{person},{longest_tour - rng.below(2)},{rng.below(3)},{10 * rng.below(4)}\n")
+  }
+
+  flights = List.filled_by(8 + rng.below(10), _ => some_flight(edit rng)).join("\n")
+  places = "H,Hub\nA,Ayr\nB,Bay\nC,Cove"
+  Sample { places, calendars, flights, beds, specialists, owed, weather }.board()
+}
+
+fn is_in(spans: [Span], day: Day) -> Bool { spans.any(span => span.first <= day <= span.last) }
+
+fn weekday_number(day: Day) -> Int { time.Date.from_day_number(day).weekday() }
+
+pub fn is_school_day(board: Board, place: PlaceId, day: Day) -> Bool {
+  school = board.places[place]
+  is_in(school.terms, day) and weekday_number(day) <= 5 and not is_in(school.closures, day)
+}
+
+pub fn touches_free_date(board: Board, place: PlaceId, night: Day) -> Bool {
+  [night, night + 1].any(day => is_in(board.places[place].kept_free, day))
+}
+
+// Returns the lodgings with a bed that none of `tours` has taken.
+pub fn vacancies(board: Board, tours: [Tour], place: PlaceId, night: Day) -> List<LodgingId> {
+  var found = List<LodgingId>()
+  for id: LodgingId, lodging in board.lodgings {
+    if lodging.place != place or not is_in([lodging.nights], night) { continue }
+    taken = tours.sum(tour => tour.days.count(day => day.date == night and day.bed == id))
+    if taken < lodging.beds { found.push(id) }
+  }
+
+  found
+}
+
+// Returns every chain of flights that can be flown from `place` that day, with no flight twice.
+pub fn chains(board: Board, place: PlaceId, day: Day) -> List<List<FlightId>> {
+  var found: List<List<FlightId>> = [[]], at = 0
+  while at < found.size {
+    chain = found[at]
+    for id: FlightId, flight in board.flights {
+      fits = if chain.last() is some(last) {
+        follows(board.flights[last], flight)
+      } else {
+        flight.from == place
+      }
+
+      if fits and not chain.has(id) and runs(flight, day) { found.push(chain + [id]) }
+    }
+
+    at += 1
+  }
+
+  found
+}
+
+fn runs(flight: Flight, day: Day) -> Bool {
+  is_in([flight.dates], day)
+    and not is_in(flight.exceptions, day)
+    and flight.weekdays.any(weekday => Int(weekday) + 1 == weekday_number(day))
+}
+
+fn follows(inbound: Flight, next: Flight) -> Bool {
+  wait = next.departs - inbound.arrives
+  inbound.to == next.from and (wait >= 30 or (wait >= 0 and inbound.number == next.number))
+}
+
+pub fn end_of(board: Board, start: PlaceId, chain: [FlightId]) -> PlaceId {
+  if chain.last() is some(last) { board.flights[last].to } else { start }
+}
+
+pub fn allows_work(board: Board, chain: [FlightId]) -> Bool {
+  chain.is_empty() or board.flights[chain[0]].departs >= 16 * 60
+}
+
+// A search through every tour that gives a day of service at each of `schools` in turn.
+pub data Errand {
+  specialist: board.Specialist,
+  schools: List<PlaceId>,
+  others: List<Tour> = [],  // These tours have their beds already.
+  busy: List<Span> = [],
+  no_service: List<Span> = [],
+}
+
+// Returns the least that the errand can cost, in cents.
+pub fn Errand.cheapest(self, board: Board) -> Int? {
+  List
+    .filled_by(30, at => sept(at + 1))
+    .filter_map(start => @finish(board, start, start, @specialist.home, 0))
+    .min()
+}
+
+fn Errand.finish(self, board: Board, start: Day, day: Day, place: PlaceId, done: Int) -> Int? {
+  if day - start >= @specialist.longest_tour or is_in(@busy, day) { return none }
+  var costs = List<Int>()
+  for chain in chains(board, place, day) {
+    works = day > start
+      and @schools.get(done) == place
+      and is_school_day(board, place, day)
+      and not is_in(@no_service, day)
+      and allows_work(board, chain)
+    now_done = if works { done + 1 } else { done }
+    to = end_of(board, place, chain)
+    cost = @specialist.allowance.units + chain.sum(flight => board.flights[flight].fare.units)
+
+    is_mid_visit = 0 < now_done < @schools.size and @schools[now_done - 1] == @schools[now_done]
+    if is_mid_visit and not chain.is_empty() { continue }
+    if to == @specialist.home {
+      if now_done == @schools.size { costs.push(cost) }
+    } else if not touches_free_date(board, to, day) {
+      bed = vacancies(board, @others, to, day).map(id => board.lodgings[id].rate.units).min()
+        else continue
+      if @finish(board, start, day + 1, to, now_done) is some(rest) {
+        costs.push(cost + bed + rest)
+      }
+    }
+  }
+
+  costs.min()
+}
