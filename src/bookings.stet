@@ -52,6 +52,14 @@ pub fn Bookings.remove(edit self, at: Int) -> Booking {
   booking
 }
 
+// Lets `consider` see the bookings as they'd be without one of them, and then puts it back.
+pub fn Bookings.without(edit self, at: Int, consider: fn(Bookings, Booking)) {
+  booking = @remove(at)
+  consider(self, booking)
+  @change_free_beds(booking.tour, -1)
+  @all.insert(at, booking)
+}
+
 fn Bookings.change_free_beds(edit self, tour: Tour, change: Int) {
   for day in tour.days {
     if day.bed is some(bed) { @nights[day.date - @season.first].free_beds[bed] += change }
@@ -79,4 +87,12 @@ pub fn Bookings.visited_dates(self, need: NeedId, gap: Int) -> List<Span> {
 
 pub fn Bookings.days_for(self, need: NeedId) -> Int {
   @all.sum(booking => booking.visits.sum(visit => if visit.need == need { visit.days } else { 0 }))
+}
+
+pub fn Bookings.days_away(self, specialist: SpecialistId) -> Int {
+  @all.sum(booking => if booking.tour.specialist == specialist {
+    booking.tour.days.size
+  } else {
+    0
+  })
 }

@@ -64,7 +64,7 @@ pub fn Router.best_tour(
   bookings: Bookings,
   specialist: SpecialistId,
   visits: [Visit],
-  ceiling: Int = Int.max_value(),
+  ceiling: Int? = none,
 ) -> Booking? {
   require visits.size > 0
 
@@ -74,7 +74,14 @@ pub fn Router.best_tour(
     return none
   }
 
-  var search = Search { router: self, bookings, specialist, slots, ceiling }
+  var search = Search {
+    router: self,
+    bookings,
+    specialist,
+    slots,
+    ceiling: ceiling else Int.max_value(),
+  }
+
   busy = bookings.busy_dates(@board, specialist)
   first_start = slots[slots.size - 1].dates[0] - person.longest_tour + 1
   last_start = slots[0].deadline() - 1

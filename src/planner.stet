@@ -1,0 +1,87 @@
+// Plans a year: strings the visits into tours, one visit at a time.
+import ./board { Board, DayCount, NeedId, Price, SpecialistId }
+import ./bookings { Booking, Bookings }
+import ./plan { Plan }
+import ./router { Router }
+import ./timetable { Timetable }
+import ./visits { Visit, spread }
+
+pub data Settings { gap: DayCount, delay_cost: Price }
+
+type Planner { router: read Router, bookings: Bookings, unplaced: List<Visit> = [] }
+
+pub fn plan_year(board: Board, timetable: Timetable, settings: Settings) -> Plan {
+  claim result.board == board
+
+  router = Router(board, timetable, settings.delay_cost, settings.gap)
+  var planner = Planner { router, bookings: Bookings(board, timetable.season) }
+  planner.place_all()
+
+  tours = planner.bookings.all
+    .map(booking => booking.tour)
+    .sorted_by(tour => (tour.first_day(), tour.specialist))
+  Plan(board, tours) catch breach { panic("the planner broke a rule: {breach}") }
+}
+
+// Returns how much of a need is booked, in millionths.
+fn Planner.part_met(self, need: NeedId) -> Int {
+  1_000_000 * @bookings.days_for(need) / @router.board.needs[need].days
+}
+
+// The school that has had the least goes next, so that none gets all its visits while another that
+// could be reached gets none.
+fn Planner.place_all(edit self) {
+  var waiting = List<Visit>()
+  for id: NeedId, need in @router.board.needs {
+    waiting.append(spread(id, need.days, need.visits, @router.service_dates[id]))
+  }
+
+  while waiting.find_min_by(visit => (@part_met(visit.need), visit.window.last)) is some(next) {
+    visit = waiting.remove(next)
+    if not @place(visit) { @unplaced.push(visit) }
+  }
+}
+
+// A tour to book, in place of another or as a new one, and what it adds to the year's price.
+type Offer { booking: Booking, replaces: Size?, extra: Int }
+
+// Books a visit where it adds the least, and returns false if it fits nowhere.
+fn Planner.place(edit self, visit: Visit) -> Bool {
+  router = @router
+  var best: Offer? = none
+  specialists = @specialists_for(visit.need)
+  for specialist in specialists {
+    booking = router.best_tour(@bookings, specialist, [visit], best?.extra) else continue
+    best = Offer { extra: booking.price, booking, replaces: none }
+  }
+
+  for at in 0..@bookings.all.size {
+    if not specialists.has(@bookings.all[at].tour.specialist) { continue }
+    if @bookings.all[at].visits.any(other => other.need == visit.need) { continue }
+    @bookings.without(at, (others, booked) => {
+      for position in 0..=booked.visits.size {
+        var visits = copy booked.visits
+        visits.insert(position, visit)
+        ceiling = best.map(offer => booked.price + offer.extra)
+        booking = router.best_tour(others, booked.tour.specialist, visits, ceiling) else continue
+        best = Offer { extra: booking.price - booked.price, booking, replaces: at }
+      }
+    })
+  }
+
+  offer = best else return false
+  if offer.replaces is some(at) { _ = @bookings.remove(at) }
+  @bookings.add(offer.booking)
+  true
+}
+
+// The least traveled comes first, and so gets a tour that either could make at the same price.
+fn Planner.specialists_for(self, need: NeedId) -> List<SpecialistId> {
+  board = @router.board
+  var able = List<SpecialistId>()
+  for id: SpecialistId, specialist in board.specialists {
+    if specialist.service == board.needs[need].service { able.push(id) }
+  }
+
+  able.sorted_by(id => @bookings.days_away(id))
+}
