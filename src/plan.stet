@@ -43,6 +43,14 @@ pub fn Plan.days_short(self, need: NeedId) -> Int {
   @board.needs[need].days - booked_days(@tours, need)
 }
 
+pub fn Plan.is_complete(self) -> Bool {
+  for need: NeedId, _ in @board.needs {
+    if @days_short(need) != 0 { return false }
+  }
+
+  true
+}
+
 // The tour leaves home, skips no day, takes up each morning where it left off, and is back in time.
 fn is_round_trip(board: Board, tour: Tour) -> Bool {
   specialist = board.specialists[tour.specialist]

@@ -125,7 +125,7 @@ type Search {
 // Tries each way to spend `date` after waking in `place` with `done` slots filled.
 fn Search.try_day(edit self, date: Day, done: Int, place: PlaceId, ways: [Progress]) {
   choices = @router.hops.from(date, place)
-  next = @slots.get(done)
+  next: read Slot? = @slots.get(done)
   stay = Step { date, from: place, serves: none, route: none, bed: none }
 
   // A specialist who's there on a school day works, and stays until the visit is over.

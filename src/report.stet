@@ -1,0 +1,127 @@
+// Writes a plan out for people to read.
+import unicode { format_table }
+import ./board { Board, Money, NeedId, SpecialistId }
+import ./dates { date_text, day_text }
+import ./plan { Plan }
+import ./tours { Tour }
+import ./visits
+
+pub fn summary(plan: Plan) -> Text {
+  [tour_list(plan), service_list(plan), shortages(plan), costs(plan)]
+    .filter(section => not section.is_empty())
+    .join("\n")
+}
+
+fn dollars(amount: Money) -> Text { "${amount.text().with_commas()}" }
+
+fn tour_list(plan: Plan) -> Text {
+  if plan.tours.is_empty() { return "TOURS\nNone.\n" }
+  board = plan.board
+  var rows: List<List<Text>> = [
+    ["Tour", "Specialist", "Leaves", "Returns", "Cost", "Days of service"],
+  ]
+  for at, tour in plan.tours {
+    rows.push([
+      "{at + 1}",
+      board.specialists[tour.specialist].name,
+      day_text(tour.first_day()),
+      day_text(tour.last_day()),
+      dollars(tour.cost(board).total()),
+      schools_served(board, tour),
+    ])
+  }
+
+  "TOURS\n{format_table(rows, [:right, :left, :left, :left, :right])}"
+}
+
+fn schools_served(board: Board, tour: Tour) -> Text {
+  var needs = tour.days.filter_map(day => day.serves)
+  needs.dedup()
+  needs.map(need => "{board.places[board.needs[need].place].name} {tour.days_for(need)}").join(", ")
+}
+
+fn service_list(plan: Plan) -> Text {
+  board = plan.board
+  var rows: List<List<Text>> = [["Community", "Service", "Days", "Visits", "Visits begin"]]
+  for id: NeedId, need in board.needs {
+    starts = plan.tours.filter_map(tour => tour.service_dates(id)?.first).sorted()
+    rows.push([
+      board.places[need.place].name,
+      need.service,
+      "{tours.booked_days(plan.tours, id)} of {need.days}",
+      "{starts.size} of {need.visits}",
+      starts.map(day => date_text(day)).join(" "),
+    ])
+  }
+
+  "SERVICE BOOKED\n{format_table(rows, [:left, :left, :right, :right])}"
+}
+
+fn shortages(plan: Plan) -> Text {
+  board = plan.board
+  var lines = ""
+  for id: NeedId, need in board.needs {
+    missing = plan.days_short(id)
+    if missing == 0 { continue }
+    school = board.places[need.place].name
+    lines.add(
+      "{school} is short {missing.with_noun("day", "days")} of {need.service}: {obstacle(board, id)}.\n"
+    )
+  }
+
+  if lines.is_empty() { "" } else { "SHORT\n{lines}" }
+}
+
+// Names the plainest thing that stands in the way of a need.
+fn obstacle(board: Board, id: NeedId) -> Text {
+  need = board.needs[id]
+  able = board.specialists.filter(specialist => specialist.service == need.service)
+  open = visits.service_dates(board, id)
+  has_bed = board.lodgings.any(lodging => {
+    lodging.place == need.place
+      and lodging.beds > 0
+      and open.any(day => lodging.nights.has(day - 1))
+  })
+
+  if able.is_empty() {
+    "no specialist gives that service"
+  } else if able.all(specialist => specialist.home == need.place) {
+    "it's the specialist's home, and work at home isn't planned here"
+  } else if open.size < need.days {
+    "its calendar leaves {open.size.with_noun("school day", "school days")}"
+  } else if not has_bed {
+    "it has no bed on a school night"
+  } else if not board.flights.any(flight => flight.to == need.place) {
+    "no flight goes there"
+  } else if not board.flights.any(flight => flight.from == need.place) {
+    "no flight leaves there"
+  } else {
+    "no more fit around the flights, the beds, the calendar and the other tours"
+  }
+}
+
+fn costs(plan: Plan) -> Text {
+  board = plan.board
+  var rows: List<List<Text>> = [
+    ["Specialist", "Tours", "Days away", "Fares", "Beds", "Allowance", "Total"],
+  ]
+  for id: SpecialistId, specialist in board.specialists {
+    rows.push(cost_row(board, specialist.name, plan.tours.filter(tour => tour.specialist == id)))
+  }
+
+  rows.push(cost_row(board, "All", plan.tours))
+  "COSTS\n{format_table(rows, [:left, :right, :right, :right, :right, :right, :right])}"
+}
+
+fn cost_row(board: Board, label: Str, tours: [Tour]) -> List<Text> {
+  each_cost = tours.map(tour => tour.cost(board))
+  [
+    label,
+    "{tours.size}",
+    "{tours.sum(tour => tour.days.size)}",
+    dollars(each_cost.sum(cost => cost.fares)),
+    dollars(each_cost.sum(cost => cost.beds)),
+    dollars(each_cost.sum(cost => cost.allowance)),
+    dollars(each_cost.sum(cost => cost.total())),
+  ]
+}
