@@ -1,6 +1,7 @@
 // Plans a year: strings the visits into tours, one visit at a time.
 import ./board { Board, DayCount, NeedId, Price, SpecialistId }
 import ./bookings { Booking, Bookings }
+import ./dates { Span, covers }
 import ./plan { Plan }
 import ./router { Router }
 import ./timetable { Timetable }
@@ -16,6 +17,7 @@ pub fn plan_year(board: Board, timetable: Timetable, settings: Settings) -> Plan
   router = Router(board, timetable, settings.delay_cost, settings.gap)
   var planner = Planner { router, bookings: Bookings(board, timetable.season) }
   planner.place_all()
+  planner.make_up()
 
   tours = planner.bookings.all
     .map(booking => booking.tour)
@@ -84,4 +86,77 @@ fn Planner.specialists_for(self, need: NeedId) -> List<SpecialistId> {
   }
 
   able.sorted_by(id => @bookings.days_away(id))
+}
+
+// Books days that are still owed wherever they fit, even outside their part of the year. A change
+// can make room for a school that had none, so this goes on until no school can have any more.
+fn Planner.make_up(edit self) {
+  var is_changed = true
+  while is_changed {
+    is_changed = false
+    var short = List<NeedId>()
+    for need: NeedId, _ in @router.board.needs { short.push(need) }
+    while short.find_min_by(need => @part_met(need)) is some(next) {
+      if @add_days(short[next]) { is_changed = true } else { _ = short.remove(next) }
+    }
+  }
+}
+
+fn Planner.days_missing(self, need: NeedId) -> Int {
+  @router.board.needs[need].days - @bookings.days_for(need)
+}
+
+// A school first gets the number of visits that it's owed. After that, a longer stay is cheaper
+// than another trip.
+fn Planner.add_days(edit self, need: NeedId) -> Bool {
+  if @days_missing(need) == 0 { return false }
+  if @bookings.visited_dates(need, 0).size < @router.board.needs[need].visits {
+    @add_visit(need) or @lengthen_visit(need)
+  } else {
+    @lengthen_visit(need) or @add_visit(need)
+  }
+}
+
+// Books as long a visit as will fit, up to the usual length, in the longest stretch that has room.
+fn Planner.add_visit(edit self, need: NeedId) -> Bool {
+  owed = @router.board.needs[need]
+  too_close = @bookings.visited_dates(need, @router.gap)
+  stretches = @router.service_dates[need]
+    .split_where(day => covers(too_close, day))
+    .filter(dates => not dates.is_empty())
+    .sorted_by(dates => -dates.size)
+    .map(dates => Span { first: dates[0], last: dates[dates.size - 1] })
+
+  longest = min(@days_missing(need), owed.days.ceil_div(owed.visits))
+  for days in reverse 1..longest + 1 {
+    for window in stretches {
+      if @place(Visit { need, days, window, aim: window }) { return true }
+    }
+  }
+
+  false
+}
+
+// Adds a day to the shortest visit that can take one.
+fn Planner.lengthen_visit(edit self, need: NeedId) -> Bool {
+  router = @router
+  year = router.board.school_year() else return false
+  for at in List
+      .filled_by(@bookings.all.size, at => at)
+      .sorted_by(at => @bookings.all[at].tour.days_for(need)) {
+    position = @bookings.all[at].visits.find_where(visit => visit.need == need) else continue
+    var longer: Booking? = none
+    @bookings.without(at, (others, booked) => {
+      var visits = copy booked.visits
+      visits[position] = Visit { ..visits[position], days: visits[position].days + 1, window: year }
+      longer = router.best_tour(others, booked.tour.specialist, visits)
+    })
+
+    booking = longer else continue
+    _ = @bookings.remove(at)
+    @bookings.add(booking)
+    return true
+  }
+
+  false
 }

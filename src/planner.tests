@@ -1,3 +1,5 @@
+import ./tours { Tour }
+import ./worlds { Errand }
 import ./samples { Sample, outline, timetable_of }
 
 fn plan_for(board: Board, gap: DayCount) -> Plan {
@@ -58,3 +60,84 @@ test "a bed that's free only twice goes once to each service" {
     owed: "A,speech,2,2\nA,reading,2,2",
   }) == ["Ann 7:1 8*:2", "Bo 27:1 28*:2"]
 }
+
+test "a visit that misses its part of the year is made up in another" {
+  expect tours_for(Sample { beds: "A,Inn,1,50,2027-09-19,2027-09-30", owed: "A,speech,2,2" })
+    == ["Ann 19:1 20*:2", "Ann 23:1 24*:2"]
+}
+
+test "days with no room for a visit of their own go on another visit" {
+  sample = Sample { beds: "A,Inn,1,50,2027-09-26,2027-09-30", owed: "A,speech,4,2" }
+  expect tours_for(sample, gap: 21) == ["Ann 26:1 27* 28* 29* 30*:2"]
+}
+
+test "a visit that's too long for one tour is split" {
+  tours = tours_for(Sample { specialists: "Ann,speech,H,4,0,10", owed: "A,speech,7,1" })
+  expect tours.map(tour => tour.count("*")).sorted() == [1, 3, 3]
+}
+
+// Follows a specialist through a tour by the model's rules. `others` are the rest of the plan.
+fn check_tour(board: Board, tour: Tour, others: [Tour], gap: Int) {
+  person = board.specialists[tour.specialist]
+  var place = person.home
+  for at, day in tour.days {
+    expect day.date == tour.days[0].date + at and at < person.longest_tour
+    expect worlds.chains(board, place, day.date).has(day.flights)
+    for other in others {
+      for near in other.days {
+        distance = (near.date - day.date).abs()
+        if other.specialist == tour.specialist { expect distance > person.rest_days }
+        if day.serves is not none and near.serves == day.serves { expect distance > gap }
+      }
+    }
+
+    if day.serves is some(need) {
+      expect board.needs[need].place == place and board.needs[need].service == person.service
+      expect at > 0 and worlds.is_school_day(board, place, day.date)
+      expect worlds.allows_work(board, day.flights)
+    }
+
+    place = worlds.end_of(board, place, day.flights)
+    expect (place == person.home) == (at == tour.days.size - 1)
+    if place != person.home {
+      expect day.bed is some(bed) and worlds.vacancies(board, others, place, day.date).has(bed)
+      expect not worlds.touches_free_date(board, place, day.date)
+    }
+  }
+}
+
+// Expects that no specialist could give the school even one more day, on a tour of its own.
+fn check_no_room(plan: Plan, need: NeedId, gap: Int) {
+  owed = plan.board.needs[need]
+  around = plan.tours.flat_map(tour => tour.days).filter(day => day.serves == need)
+  no_service = around.map(day => Span { first: day.date - gap, last: day.date + gap })
+  for id: SpecialistId, specialist in plan.board.specialists {
+    if specialist.service != owed.service { continue }
+    rest = specialist.rest_days
+    busy = plan.tours
+      .filter(tour => tour.specialist == id)
+      .flat_map(tour => tour.days.map(day => Span {
+        first: day.date - rest,
+        last: day.date + rest,
+      }))
+
+    errand = Errand { specialist, schools: [owed.place], others: plan.tours, busy, no_service }
+    expect errand.cheapest(plan.board) is none
+  }
+}
+
+test "a plan keeps the rules, and is short only where no tour can be added" (seed: u32, gap: Gap) {
+  board = worlds.random_board(seed, longest_tour: 6)
+  plan = plan_for(board, gap)
+  for at, tour in plan.tours {
+    check_tour(board, tour, plan.tours[..at] + plan.tours[at + 1..], gap)
+  }
+
+  for id: NeedId, need in board.needs {
+    served = plan.tours.flat_map(tour => tour.days).count(day => day.serves == id)
+    expect served <= need.days and plan.days_short(id) == need.days - served
+    if served < need.days { check_no_room(plan, id, gap) }
+  }
+}
+
+type Gap = Int where 0 <= it <= 6
