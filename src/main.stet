@@ -17,7 +17,10 @@ data Options {
   folder: cli.File,
   gap: DayCount = 21,        // the fewest days between two visits to a school for the same service
   delay_cost: Price = 1500,  // what it's worth to save a specialist a day's delay
+  effort: Effort = 5,        // how long to look for a better plan
 }
+
+type Effort = Int where 0 <= it <= 1_000_000
 
 Options is cli.Cli {
   folder as "FOLDER", gap as "--gap DAYS", delay_cost as "--delay-cost DOLLARS"
@@ -61,6 +64,7 @@ fn main() -> u8 {
   plan = planner.plan_year(board, timetable, Settings {
     gap: options.gap,
     delay_cost: options.delay_cost,
+    effort: options.effort,
   })
 
   io.with_stdout(print => print(report.summary(plan))) catch e {

@@ -1,4 +1,6 @@
-// Plans a year: strings the visits into tours, one visit at a time.
+// Plans a year. It strings the visits into tours one at a time, reworks those tours, and then makes
+// up what's still owed.
+import random { Rng }
 import ./board { Board, DayCount, NeedId, Price, SpecialistId }
 import ./bookings { Booking, Bookings }
 import ./dates { Span, covers }
@@ -7,7 +9,7 @@ import ./router { Router }
 import ./timetable { Timetable }
 import ./visits { Visit, spread }
 
-pub data Settings { gap: DayCount, delay_cost: Price }
+pub data Settings { gap: DayCount, delay_cost: Price, effort: Size }
 
 type Planner { router: read Router, bookings: Bookings, unplaced: List<Visit> = [] }
 
@@ -17,6 +19,7 @@ pub fn plan_year(board: Board, timetable: Timetable, settings: Settings) -> Plan
   router = Router(board, timetable, settings.delay_cost, settings.gap)
   var planner = Planner { router, bookings: Bookings(board, timetable.season) }
   planner.place_all()
+  planner.improve(settings.effort)
   planner.make_up()
 
   tours = planner.bookings.all
@@ -86,6 +89,56 @@ fn Planner.specialists_for(self, need: NeedId) -> List<SpecialistId> {
   }
 
   able.sorted_by(id => @bookings.days_away(id))
+}
+
+// Early visits were placed with no thought for later ones. So this takes a few tours apart, places
+// their visits again in another order, and keeps the result unless it's worse. It does that
+// `effort` times for each tour. The seed is fixed, so that the same files always give the same
+// plan.
+fn Planner.improve(edit self, effort: Size) {
+  var rng = random.new(1)
+  for _ in 0..effort {
+    for _ in 0..@bookings.all.size {
+      var trial = copy self
+      trial.rework(edit rng)
+      if trial.badness() <= @badness() { self = trial }
+    }
+  }
+}
+
+fn Planner.rework(edit self, edit rng: Rng) {
+  var loose = List<Visit>()
+  around = @bookings.all[rng.below(@bookings.all.size)].tour.dates()
+  for _ in 0..rng.between(1, 4) {
+    // The noise varies which of the neighbors are taken.
+    distances =
+      @bookings.all.map(booking => (booking.tour.first_day() - around.first).abs() + rng.below(30))
+    nearest = distances.find_min_by(distance => distance) else break
+    loose.append(@bookings.remove(nearest).visits)
+  }
+
+  // Visits that had no room get a chance at what's been freed.
+  rng.shuffle(edit @unplaced)
+  for _ in 0..2 {
+    at = @unplaced.find_where(visit => visit.window.overlaps(around)) else break
+    loose.push(@unplaced.remove(at))
+  }
+
+  rng.shuffle(edit loose)
+  for visit in loose {
+    if not @place(visit) { @unplaced.push(visit) }
+  }
+}
+
+// Missing days come before any price. They're squared, so that a shortage is better shared among
+// the schools than laid on one.
+fn Planner.badness(self) -> (Int, Int) {
+  var shortage = 0
+  for id: NeedId, need in @router.board.needs {
+    shortage += 1_000_000 * @days_missing(id).pow(2) / need.days
+  }
+
+  (shortage, @bookings.all.sum(booking => booking.price))
 }
 
 // Books days that are still owed wherever they fit, even outside their part of the year. A change

@@ -2,13 +2,13 @@ import ./tours { Tour }
 import ./worlds { Errand }
 import ./samples { Sample, outline, timetable_of }
 
-fn plan_for(board: Board, gap: DayCount) -> Plan {
-  plan_year(board, timetable_of(board), Settings { gap, delay_cost: 1000 })
+fn plan_for(board: Board, gap: DayCount, effort: Size) -> Plan {
+  plan_year(board, timetable_of(board), Settings { gap, delay_cost: 1000, effort })
 }
 
-fn tours_for(sample: Sample, gap: DayCount = 3) -> List<Text> {
+fn tours_for(sample: Sample, gap: DayCount = 3, effort: Size = 0) -> List<Text> {
   board = sample.board()
-  plan_for(board, gap).tours.map(tour => {
+  plan_for(board, gap, effort).tours.map(tour => {
     "{board.specialists[tour.specialist].name} {outline(board, tour.days)}"
   })
 }
@@ -76,6 +76,17 @@ test "a visit that's too long for one tour is split" {
   expect tours.map(tour => tour.count("*")).sorted() == [1, 3, 3]
 }
 
+test "reworking moves a visit that took the only dates another could have" {
+  sample = Sample {
+    flights: spokes,
+    beds: "A,Inn,1,50,SEPT\nB,Lodge,1,50,2027-09-05,2027-09-05",
+    owed: "A,speech,1,1\nB,speech,1,1",
+  }
+
+  expect tours_for(sample, effort: 0) == ["Ann 5:1 6*:2"]
+  expect tours_for(sample, effort: 20) == ["Ann 5:3 6*:4", "Ann 9:1 10*:2"]
+}
+
 // Follows a specialist through a tour by the model's rules. `others` are the rest of the plan.
 fn check_tour(board: Board, tour: Tour, others: [Tour], gap: Int) {
   person = board.specialists[tour.specialist]
@@ -128,7 +139,7 @@ fn check_no_room(plan: Plan, need: NeedId, gap: Int) {
 
 test "a plan keeps the rules, and is short only where no tour can be added" (seed: u32, gap: Gap) {
   board = worlds.random_board(seed, longest_tour: 6)
-  plan = plan_for(board, gap)
+  plan = plan_for(board, gap, effort: each(0, 3))
   for at, tour in plan.tours {
     check_tour(board, tour, plan.tours[..at] + plan.tours[at + 1..], gap)
   }
