@@ -3,6 +3,8 @@ import ./dates { Day, Minute, Span, Weekday, covers, weekday }
 
 pub type Money = Decimal(2)
 
+pub fn dollars(amount: Money) -> Text { "${amount.text().with_commas()}" }
+
 // The range is far above any real price, and keeps a year's totals from overflowing.
 pub type Price = Money where 0 <= it <= 1_000_000
 pub type Percent = Int where 0 <= it <= 100

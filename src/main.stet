@@ -15,6 +15,7 @@ import ./timetable { Timetable, season_of }
 // beds.csv, specialists.csv, owed.csv and, if you have figures, weather.csv.
 data Options {
   folder: cli.File,
+  summary: Bool,             // leave out each tour's details
   gap: DayCount = 21,        // the fewest days between two visits to a school for the same service
   delay_cost: Price = 1500,  // what it's worth to save a specialist a day's delay
   effort: Effort = 5,        // how long to look for a better plan
@@ -67,7 +68,10 @@ fn main() -> u8 {
     effort: options.effort,
   })
 
-  io.with_stdout(print => print(report.summary(plan))) catch e {
+  io.with_stdout(print => {
+    print(report.summary(plan))
+    if not options.summary { print(report.details(plan)) }
+  }) catch e {
     return complain(exit_output_lost, "the plan is incomplete: {e.text()}")
   }
 

@@ -38,14 +38,40 @@ const summary = """
 
 test "prints the tours, the service and the costs" with scenarios {
   with_sample(Sample {}, () => {
-    expect run_command("in") == CommandResult { stdout: summary }
+    expect run_command("in --summary") == CommandResult { stdout: summary }
+  })
+}
+
+const itinerary = """
+  TOUR 1: Ann, speech, 7 days
+  Thu 2027-09-09  1 Hub 09:00 to Bay 10:00
+                  1 Bay 10:10 to Ayr 11:00  Night: Inn, Ayr
+  Fri 2027-09-10  Service in Ayr            Night: Inn, Ayr
+  Sat 2027-09-11  No school in Ayr          Night: Inn, Ayr
+  Sun 2027-09-12  No school in Ayr          Night: Inn, Ayr
+  Mon 2027-09-13  Service in Ayr            Night: Inn, Ayr
+  Tue 2027-09-14  Wait in Ayr               Night: Inn, Ayr
+  Wed 2027-09-15  2 Ayr 09:00 to Hub 10:00  Home
+  Cost: $1,670.50 (fares $1,300.50, beds $300.00, allowance $70.00)
+
+  """
+
+const weekly_flights = """
+  1,H,B,Thu,09:00,10:00,1000.50,SEPT,
+  1,B,A,Thu,10:10,11:00,200,SEPT,
+  2,A,H,Wed,09:00,10:00,100,SEPT,
+  """
+
+test "prints each tour day by day" with scenarios {
+  with_sample(Sample { flights: weekly_flights, beds: "A,Inn,1,50,2027-09-09,2027-09-30" }, () => {
+    expect run_command("in").stdout == "{run_command("in --summary").stdout}\n{itinerary}"
   })
 }
 
 test "the weather moves a tour, unless delays cost nothing" with scenarios {
   with_sample(Sample { weather: "A,2027-09-01,2027-09-19,40" }, () => {
     expect run_command("in").stdout.contains("Mon 2027-09-20  Wed 2027-09-22")
-    expect run_command("in --delay-cost 0").stdout == summary
+    expect run_command("in --summary --delay-cost 0").stdout == summary
   })
 }
 

@@ -1,7 +1,8 @@
 // Writes a plan out for people to read.
 import unicode { format_table }
-import ./board { Board, Money, NeedId, SpecialistId }
+import ./board { Board, Money, NeedId, SpecialistId, dollars }
 import ./dates { date_text, day_text }
+import ./itinerary { itinerary }
 import ./plan { Plan }
 import ./tours { Tour }
 import ./visits
@@ -12,7 +13,11 @@ pub fn summary(plan: Plan) -> Text {
     .join("\n")
 }
 
-fn dollars(amount: Money) -> Text { "${amount.text().with_commas()}" }
+pub fn details(plan: Plan) -> Text {
+  var text = ""
+  for at, tour in plan.tours { text.add("\n{itinerary(plan.board, at + 1, tour)}") }
+  text
+}
 
 fn tour_list(plan: Plan) -> Text {
   if plan.tours.is_empty() { return "TOURS\nNone.\n" }
