@@ -1,6 +1,7 @@
 // The tours that are booked so far, and the beds, specialists and school days that they leave free.
-import ./board { Board, LodgingId, NeedId, PlaceId, SpecialistId }
-import ./dates { Day, Span }
+import ./beds { Beds }
+import ./board { Board, NeedId, SpecialistId }
+import ./dates { Span }
 import ./tours { Tour }
 import ./visits { Visit }
 
@@ -8,47 +9,20 @@ import ./visits { Visit }
 // the cost in cents, plus the surcharges for risky flights and for badly spaced visits.
 pub data Booking { visits: List<Visit>, tour: Tour, price: Int }
 
-// The lodgings that can take guests in each place, cheapest first, and the beds that are left in
-// each.
-type Night { open: SideTable<PlaceId, List<LodgingId>>, free_beds: SideTable<LodgingId, Int> }
-
-pub type Bookings { season: Span, nights: List<Night>, pub readonly all: List<Booking> = [] }
+pub type Bookings { pub readonly beds: Beds, pub readonly all: List<Booking> = [] }
 
 pub fn Bookings.new(board: Board, season: Span) -> Bookings {
-  Bookings {
-    season,
-    nights: List.filled_by(season.day_count(), at => empty_night(board, season.first + at)),
-  }
-}
-
-fn empty_night(board: Board, night: Day) -> Night {
-  var open = SideTable<PlaceId, List<LodgingId>>.filled(board.places, [])
-  var free_beds = SideTable<LodgingId, Int>.filled(board.lodgings, 0)
-  for id: LodgingId, lodging in board.lodgings {
-    if lodging.nights.has(night) and board.places[lodging.place].welcomes_guests(night) {
-      open[lodging.place].push(id)
-      open[lodging.place].sort_by(other => board.lodgings[other].rate)
-      free_beds[id] = lodging.beds
-    }
-  }
-
-  Night { open, free_beds }
-}
-
-// Returns the cheapest bed that can be booked. There's none next to a date that's kept free.
-pub fn Bookings.free_bed(self, place: PlaceId, night: Day) -> LodgingId? {
-  beds = @nights[night - @season.first]
-  beds.open[place].first_where(lodging => beds.free_beds[lodging] > 0)
+  Bookings { beds: Beds(board, season) }
 }
 
 pub fn Bookings.add(edit self, take booking: Booking) {
-  @change_free_beds(booking.tour, -1)
+  @beds.hold(booking.tour)
   @all.push(booking)
 }
 
 pub fn Bookings.remove(edit self, at: Int) -> Booking {
   booking = @all.remove(at)
-  @change_free_beds(booking.tour, 1)
+  @beds.release(booking.tour)
   booking
 }
 
@@ -56,14 +30,8 @@ pub fn Bookings.remove(edit self, at: Int) -> Booking {
 pub fn Bookings.without(edit self, at: Int, consider: fn(Bookings, Booking)) {
   booking = @remove(at)
   consider(self, booking)
-  @change_free_beds(booking.tour, -1)
+  @beds.hold(booking.tour)
   @all.insert(at, booking)
-}
-
-fn Bookings.change_free_beds(edit self, tour: Tour, change: Int) {
-  for day in tour.days {
-    if day.bed is some(bed) { @nights[day.date - @season.first].free_beds[bed] += change }
-  }
 }
 
 // Returns the dates on which a specialist is on tour, or has to rest before or after one.

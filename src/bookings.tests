@@ -1,3 +1,4 @@
+import ./board { PlaceId }
 import ./samples { Sample, sept, tour_to_ayr }
 
 fn span(first: Int, last: Int) -> Span { Span { first: sept(first), last: sept(last) } }
@@ -10,7 +11,7 @@ fn monday_to_wednesday(board: Board) -> Booking {
 fn beds_in_ayr(board: Board, bookings: Bookings) -> Text {
   ayr = PlaceId.at(board.places, 1)
   List
-    .filled_by(8, at => bookings.free_bed(ayr, sept(5 + at)))
+    .filled_by(8, at => bookings.beds.cheapest_free(ayr, sept(5 + at)))
     .map(bed => if bed is some(id) { board.lodgings[id].name } else { "-" })
     .join(" ")
 }

@@ -157,7 +157,10 @@ fn Search.advance(edit self, step: Step, done: Int, drift: Int, ways: [Progress]
   if slots_left > 0 and (is_home or @slots[done].deadline() <= step.date) { return }
 
   var bed: LodgingId? = none
-  if not is_home { bed = @bookings.free_bed(to, step.date) else return }
+  if not is_home {
+    bed = @bookings.beds.cheapest_free(to, step.date) else return
+  }
+
   cost =
     person.allowance.units + (step.route?.price else 0) + tours.bed_rate(board, bed).units + drift
   days_left = if is_home { 0 } else { max(slots_left, 1) }
