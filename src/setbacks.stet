@@ -1,0 +1,166 @@
+// What one canceled flight would do to a tour.
+//
+// The specialist learns of it at the gate, and then makes the best of it while every other flight
+// runs and every other tour keeps its beds. The schools keep the dates that they were given, so a
+// day that's missed is lost.
+import ./beds { Beds }
+import ./board { Board, FlightId, LodgingId, PlaceId, after_school }
+import ./dates { Day }
+import ./plan { Plan }
+import ./timetable { Timetable }
+import ./tours { Tour, TourDay }
+
+// The fields are compared in order, so each one matters more than all those after it.
+pub data Harm {
+  stranded_nights: Int = 0,  // These have no bed, or touch a date that's kept free.
+  days_lost: Int = 0,
+  days_late: Int = 0,
+  cents: Int = 0,  // This is for new flights, new beds and extra days, before any refund.
+  nights_away: Int = 0,
+}
+
+pub Harm is Ordered
+
+// The rest of a tour, from the gate where its flight was canceled.
+pub data Recovery { harm: Harm = Harm {}, days: List<TourDay> = [] }
+
+// There's no recovery if the timetable has no way home.
+pub data Setback { date: Day, flight: FlightId, recovery: Recovery? }
+
+// Returns, for each tour, a setback for each of its flights.
+pub fn all_setbacks(plan: Plan, timetable: Timetable) -> List<List<Setback>> {
+  var beds = Beds(plan.board, timetable.season)
+  for tour in plan.tours { beds.hold(tour) }
+  plan.tours.map(tour => {
+    replanner = Replanner { board: plan.board, timetable, beds, tour }
+    tour.days.flat_map(day => day.flights.map(flight => {
+      Setback { date: day.date, flight, recovery: replanner.recover(day.date, flight) }
+    }))
+  })
+}
+
+type Replanner { board: read Board, timetable: read Timetable, beds: read Beds, tour: read Tour }
+
+// A specialist who hasn't yet got away from the canceled flight's airport has to stay there, bed or
+// no bed. After that, a night can only be spent where it can be booked.
+type Position { place: PlaceId, is_stuck: Bool }
+
+// The least harmful way to be in each position after some date.
+type Ways = Map<Position, Recovery>
+
+fn Replanner.recover(self, date: Day, canceled: FlightId) -> Recovery? {
+  flight = @board.flights[canceled]
+  gate = Position { place: flight.from, is_stuck: true }
+  var ways = Ways()
+  @extend(edit ways, gate, Recovery {}, TourDay { date, from: gate.place, to: gate.place })
+  for route in @timetable.routes_after_canceling(@board, date, flight, id => @new_fare(date, id)) {
+    @extend(
+      edit ways,
+      gate,
+      Recovery {},
+      TourDay { date, from: gate.place, flights: route.flights, to: route.to },
+    )
+  }
+
+  var best: Recovery? = none
+  for today in date..=@timetable.season.last {
+    if today > date { ways = @after_day(today, ways) }
+    if today < @tour.last_day() { continue }
+    for position, way in ways {
+      if position.place == @home() and is_better(way.harm, best) { best = way }
+    }
+
+    // Harm only grows, so a way that's no better now never will be.
+    ways.retain((_, way) => is_better(way.harm, best))
+    if ways.is_empty() { break }
+  }
+
+  best
+}
+
+fn is_better(harm: Harm, than: read Recovery?) -> Bool {
+  if than is some(other) { harm < other.harm } else { true }
+}
+
+fn Replanner.home(self) -> PlaceId { @board.specialists[@tour.specialist].home }
+
+fn Replanner.planned(self, date: Day) -> read TourDay? { @tour.days.get(date - @tour.first_day()) }
+
+// What's in the plan is paid for already, which also keeps a recovery close to the plan.
+fn Replanner.new_fare(self, date: Day, flight: FlightId) -> Int {
+  if @planned(date) is some(day) and day.flights.has(flight) { return 0 }
+  @board.flights[flight].fare.units
+}
+
+fn Replanner.after_day(self, date: Day, ways: Ways) -> Ways {
+  var next = Ways()
+  due = @planned(date)?.serves
+  for position, way in ways {
+    from = position.place
+    serves = if due is some(need) and @board.needs[need].place == from { due } else { none }
+    @extend(edit next, position, way, TourDay { date, from, serves, to: from })
+    for route in @timetable.routes(@board, date, from, _ => true, id => @new_fare(date, id)) {
+      @extend(edit next, position, way, TourDay {
+        date,
+        from,
+        flights: route.flights,
+        to: route.to,
+      })
+    }
+
+    if serves is none { continue }
+    evening = @timetable.routes(
+      @board,
+      date,
+      from,
+      first => first.departs >= after_school,
+      id => @new_fare(date, id),
+    )
+    for route in evening {
+      @extend(edit next, position, way, TourDay {
+        date,
+        from,
+        serves,
+        flights: route.flights,
+        to: route.to,
+      })
+    }
+  }
+
+  next
+}
+
+// Adds a day to `way`, finds its bed, and keeps the result if it's the best way to end up there.
+fn Replanner.extend(self, edit ways: Ways, position: Position, way: Recovery, day: TourDay) {
+  planned: read TourDay? = @planned(day.date)
+  end = Position { place: day.to, is_stuck: position.is_stuck and day.flights.is_empty() }
+  var harm = way.harm, bed: LodgingId? = none
+  harm.cents += day.flights.sum(flight => @new_fare(day.date, flight))
+
+  // Any work on the day of the cancellation was done before the flight.
+  if not way.days.is_empty() and day.serves != planned?.serves { harm.days_lost += 1 }
+
+  if day.to != @home() {
+    harm.nights_away += 1
+    if day.date >= @tour.last_day() {
+      harm.days_late += 1
+      harm.cents += @board.specialists[@tour.specialist].allowance.units
+    }
+
+    if planned?.to == day.to {
+      bed = planned?.bed
+    } else {
+      bed = @beds.cheapest_free(day.to, day.date)
+      harm.cents += tours.bed_rate(@board, bed).units
+    }
+
+    if bed is none {
+      if not end.is_stuck { return }
+      harm.stranded_nights += 1
+    }
+  }
+
+  if is_better(harm, ways.get(end)) {
+    ways[end] = Recovery { harm, days: way.days + [TourDay { ..day, bed }] }
+  }
+}
