@@ -8,6 +8,7 @@ import ./board { DayCount, Price }
 import ./input { Files }
 import ./planner { Settings }
 import ./report
+import ./setbacks { all_setbacks }
 import ./sheets { Mistake }
 import ./timetable { Timetable, season_of }
 
@@ -68,9 +69,10 @@ fn main() -> u8 {
     effort: options.effort,
   })
 
+  setbacks = all_setbacks(plan, timetable)
   io.with_stdout(print => {
-    print(report.summary(plan))
-    if not options.summary { print(report.details(plan)) }
+    print(report.summary(plan, setbacks))
+    if not options.summary { print(report.details(plan, setbacks)) }
   }) catch e {
     return complain(exit_output_lost, "the plan is incomplete: {e.text()}")
   }

@@ -34,6 +34,11 @@ const summary = """
   Ann             1          3  $200.00  $100.00     $30.00  $330.00
   All             1          3  $200.00  $100.00     $30.00  $330.00
 
+  IF ONE FLIGHT IS CANCELED
+  Tour  Flights  Chance of any  Worst to lose    What it would do
+     1        2            10%  1 on 2027-09-05  1 day of service lost, $100.00 more
+  Extra costs are before any refund for flights and beds that go unused.
+
   """
 
 test "prints the tours, the service and the costs" with scenarios {
@@ -53,25 +58,71 @@ const itinerary = """
   Tue 2027-09-14  Wait in Ayr               Night: Inn, Ayr
   Wed 2027-09-15  2 Ayr 09:00 to Hub 10:00  Home
   Cost: $1,670.50 (fares $1,300.50, beds $300.00, allowance $70.00)
+  If a flight is canceled:
+    Thu 2027-09-09  1 Hub 09:00 to Bay 10:00 (5% chance)
+        Effect: 2 days of service lost
+        Fri 2027-09-10  Miss service in Ayr
+        Mon 2027-09-13  Miss service in Ayr
+        The rest of the tour is off
+    Thu 2027-09-09  1 Bay 10:10 to Ayr 11:00 (5% chance)
+        Effect: 2 days of service lost, $160.00 more
+        Thu 2027-09-09  Night: Lodge, Bay
+        Fri 2027-09-10  Miss service in Ayr
+        Fri 2027-09-10  Take 3 Bay 09:00 to Hub 10:00
+        Mon 2027-09-13  Miss service in Ayr
+    Wed 2027-09-15  2 Ayr 09:00 to Hub 10:00 (5% chance)
+        Effect: no way home in the timetable
 
   """
 
 const weekly_flights = """
   1,H,B,Thu,09:00,10:00,1000.50,SEPT,
   1,B,A,Thu,10:10,11:00,200,SEPT,
-  2,A,H,Wed,09:00,10:00,100,SEPT,
+  2,A,H,Wed,09:00,10:00,100,2027-09-15,2027-09-15,
+  3,B,H,Fri,09:00,10:00,100,SEPT,
   """
 
-test "prints each tour day by day" with scenarios {
-  with_sample(Sample { flights: weekly_flights, beds: "A,Inn,1,50,2027-09-09,2027-09-30" }, () => {
-    expect run_command("in").stdout == "{run_command("in --summary").stdout}\n{itinerary}"
+test "prints each tour day by day, and what losing each of its flights would do" with scenarios {
+  with_sample(
+    Sample { flights: weekly_flights, beds: "A,Inn,1,50,2027-09-09,2027-09-30\nB,Lodge,1,60,SEPT" },
+    () => {
+      expect run_command("in").stdout == "{run_command("in --summary").stdout}\n{itinerary}"
+    },
+  )
+}
+
+test "warns of a stranded night, and of running into the next tour" with scenarios {
+  sample = Sample {
+    calendars: "A,term,2027-09-06,2027-09-17\nA,keep-free,2027-09-07,2027-09-07",
+    beds: "A,Inn,1,50,2027-09-05,2027-09-05\nA,Inn,1,50,2027-09-09,2027-09-09",
+    owed: "A,speech,2,2",
+  }
+
+  with_sample(sample, () => {
+    printed = run_command("in --gap 0").stdout
+    expect printed.contains("Effect: 1 night stranded, home 1 day late, $110.00 more\n")
+    expect printed.contains("Mon 2027-09-06  Stranded in Ayr over a date that it keeps free\n")
+    expect printed.contains("Fri 2027-09-10  Stranded in Ayr with no bed\n")
+    expect printed.count("Cuts short the rest before tour 2\n") == 1
+  })
+}
+
+test "warns of a return that's too late for the next tour" with scenarios {
+  sample = Sample {
+    flights: "1,H,A,Sun,10:00,11:00,100,SEPT,\n2,A,H,Mon,17:00,18:00,100,SEPT,",
+    calendars: "A,term,2027-09-06,2027-09-17",
+    owed: "A,speech,2,2",
+  }
+
+  with_sample(sample, () => {
+    expect run_command("in --gap 0").stdout.count("Not home before the day that tour 2 leaves") == 1
   })
 }
 
 test "the weather moves a tour, unless delays cost nothing" with scenarios {
   with_sample(Sample { weather: "A,2027-09-01,2027-09-19,40" }, () => {
     expect run_command("in").stdout.contains("Mon 2027-09-20  Wed 2027-09-22")
-    expect run_command("in --summary --delay-cost 0").stdout == summary
+    expect run_command("in --summary --delay-cost 0").stdout == summary.replace("10%", "64%")
   })
 }
 

@@ -4,18 +4,30 @@ import ./board { Board, Money, NeedId, SpecialistId, dollars }
 import ./dates { date_text, day_text }
 import ./itinerary { itinerary }
 import ./plan { Plan }
+import ./setback_report
+import ./setbacks { Setback }
 import ./tours { Tour }
 import ./visits
 
-pub fn summary(plan: Plan) -> Text {
-  [tour_list(plan), service_list(plan), shortages(plan), costs(plan)]
+pub fn summary(plan: Plan, setbacks: [List<Setback>]) -> Text {
+  [
+    tour_list(plan),
+    service_list(plan),
+    shortages(plan),
+    costs(plan),
+    setback_report.overview(plan, setbacks),
+  ]
     .filter(section => not section.is_empty())
     .join("\n")
 }
 
-pub fn details(plan: Plan) -> Text {
+pub fn details(plan: Plan, setbacks: [List<Setback>]) -> Text {
   var text = ""
-  for at, tour in plan.tours { text.add("\n{itinerary(plan.board, at + 1, tour)}") }
+  for at, tour in plan.tours {
+    text.add("\n{itinerary(plan.board, at + 1, tour)}")
+    text.add(setback_report.each_flight(plan, at, setbacks[at]))
+  }
+
   text
 }
 

@@ -84,17 +84,15 @@ fn is_better(harm: Harm, than: read Recovery?) -> Bool {
 
 fn Replanner.home(self) -> PlaceId { @board.specialists[@tour.specialist].home }
 
-fn Replanner.planned(self, date: Day) -> read TourDay? { @tour.days.get(date - @tour.first_day()) }
-
 // What's in the plan is paid for already, which also keeps a recovery close to the plan.
 fn Replanner.new_fare(self, date: Day, flight: FlightId) -> Int {
-  if @planned(date) is some(day) and day.flights.has(flight) { return 0 }
+  if @tour.has_flight(date, flight) { return 0 }
   @board.flights[flight].fare.units
 }
 
 fn Replanner.after_day(self, date: Day, ways: Ways) -> Ways {
   var next = Ways()
-  due = @planned(date)?.serves
+  due = @tour.day_on(date)?.serves
   for position, way in ways {
     from = position.place
     serves = if due is some(need) and @board.needs[need].place == from { due } else { none }
@@ -132,7 +130,7 @@ fn Replanner.after_day(self, date: Day, ways: Ways) -> Ways {
 
 // Adds a day to `way`, finds its bed, and keeps the result if it's the best way to end up there.
 fn Replanner.extend(self, edit ways: Ways, position: Position, way: Recovery, day: TourDay) {
-  planned: read TourDay? = @planned(day.date)
+  planned: read TourDay? = @tour.day_on(day.date)
   end = Position { place: day.to, is_stuck: position.is_stuck and day.flights.is_empty() }
   var harm = way.harm, bed: LodgingId? = none
   harm.cents += day.flights.sum(flight => @new_fare(day.date, flight))

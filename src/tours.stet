@@ -20,6 +20,12 @@ pub fn Tour.last_day(self) -> Day { @days[@days.size - 1].date }
 
 pub fn Tour.dates(self) -> Span { Span { first: @first_day(), last: @last_day() } }
 
+pub fn Tour.day_on(self, date: Day) -> read TourDay? { @days.get(date - @first_day()) }
+
+pub fn Tour.has_flight(self, date: Day, flight: FlightId) -> Bool {
+  @day_on(date) is some(day) and day.flights.has(flight)
+}
+
 pub fn Tour.days_for(self, need: NeedId) -> Int { @days.count(day => day.serves == need) }
 
 // Returns the dates from the first day of service for a need to the last.
