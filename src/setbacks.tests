@@ -1,3 +1,5 @@
+import ./planner { Settings }
+import ./worlds
 import ./samples { Sample, outline, timetable_of, tour_to_ayr }
 
 const out_and_back = "1,H,A,daily,10:00,11:00,100,SEPT,\n2,A,H,daily,17:00,18:00,100,SEPT,"
@@ -53,4 +55,100 @@ test "a specialist with no bed flies on to one, even if that's the slower way ho
   }
 
   expect recoveries(sample)[1] == "8:3 9 10:4; stranded 0, lost 0, late 2, $210"
+}
+
+// The model: stranded nights, days lost, days late and cents, which matter in that order.
+type Score = (Int, Int, Int, Int)
+type Case { board: Board, tour: Tour, others: List<Tour>, setback: Setback }
+type Walk { place: PlaceId, has_flown: Bool = false, score: Score = (0, 0, 0, 0) }
+
+// Returns where a day's flights leave the specialist, or none if they aren't allowed.
+fn Case.take_day(self, walk: Walk, date: Day, chain: [FlightId]) -> Walk? {
+  board = @board
+  person = board.specialists[@tour.specialist]
+  canceled = board.flights[@setback.flight]
+  planned = @tour.days.first_where(day => day.date == date)
+  var (stranded, lost, late, cents) = walk.score
+
+  if date == @setback.date {
+    if chain.any(id => board.flights[id].number == canceled.number) { return none }
+    if chain.first() is some(id) and board.flights[id].departs < canceled.departs + 30 {
+      return none
+    }
+  } else if planned?.serves is some(need) {
+    if board.needs[need].place != walk.place or not worlds.allows_work(board, chain) { lost += 1 }
+  }
+
+  for id in chain {
+    if not (planned?.flights.has(id) else false) { cents += board.flights[id].fare.units }
+  }
+
+  place = worlds.end_of(board, walk.place, chain)
+  has_flown = walk.has_flown or place != walk.place
+  if place != person.home {
+    if date >= @tour.days[@tour.days.size - 1].date {
+      late += 1
+      cents += person.allowance.units
+    }
+
+    rate =
+      worlds.vacancies(board, @others, place, date).map(id => board.lodgings[id].rate.units).min()
+    if rate is some(price) and not worlds.touches_free_date(board, place, date) {
+      if planned?.to != place { cents += price }
+    } else {
+      if has_flown { return none }
+      stranded += 1
+    }
+  }
+
+  Walk { place, has_flown, score: (stranded, lost, late, cents) }
+}
+
+// Tries every chain of flights on every day until the timetable ends.
+fn Case.least_harm(self) -> Score? {
+  var walks: List<Walk> = [Walk { place: @board.flights[@setback.flight].from }]
+  for date in @setback.date..=samples.sept(30) {
+    all = walks.flat_map(walk => {
+      worlds.chains(@board, walk.place, date).filter_map(chain => @take_day(walk, date, chain))
+    })
+
+    walks = all.sorted_by(walk => (walk.place, walk.has_flown, walk.score))
+    walks.dedup_by(walk => (walk.place, walk.has_flown))
+  }
+
+  home = @board.specialists[@tour.specialist].home
+  walks.filter(walk => walk.place == home).map(walk => walk.score).min()
+}
+
+fn Case.check(self) {
+  recovery = @setback.recovery else {
+    expect @least_harm() is none
+    return
+  }
+
+  harm = recovery.harm
+  score = (harm.stranded_nights, harm.days_lost, harm.days_late, harm.cents)
+  expect @least_harm() == score
+
+  // The days that it lists can be flown, get home, and do the harm that it says.
+  var walk = Walk { place: @board.flights[@setback.flight].from }
+  for at, day in recovery.days {
+    expect day.date == @setback.date + at
+    expect worlds.chains(@board, walk.place, day.date).has(day.flights)
+    walk = @take_day(walk, day.date, day.flights) else panic("the recovery breaks a rule")
+  }
+
+  expect walk.score == score and walk.place == @board.specialists[@tour.specialist].home
+}
+
+test "each recovery can be made, and none does less harm" (seed: u32) {
+  board = worlds.random_board(seed, longest_tour: 7)
+  timetable = timetable_of(board)
+  plan = planner.plan_year(board, timetable, Settings { gap: 2, delay_cost: 500, effort: 0 })
+  for at, setbacks in all_setbacks(plan, timetable) {
+    tour = plan.tours[at]
+    expect setbacks.map(setback => setback.flight) == tour.days.flat_map(day => day.flights)
+    others = plan.tours[..at] + plan.tours[at + 1..]
+    for setback in setbacks { Case { board, tour, others, setback }.check() }
+  }
 }
