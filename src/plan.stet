@@ -40,6 +40,10 @@ pub fn Plan.new(take board: Board, take tours: List<Tour>) -> Plan fails Breach 
 
 // Returns the days that are owed and not booked.
 pub fn Plan.days_short(self, need: NeedId) -> Int {
+  claim result + @tours.sum(tour => tour.days.count(day => day.serves == need))
+    == @board.needs[need].days
+  claim result >= 0
+
   @board.needs[need].days - booked_days(@tours, need)
 }
 

@@ -1,0 +1,110 @@
+// What passing a Plan's checks means for the people who depend on it. These claims are stated from
+// the board's own data, and not by the checks' helpers, so that a slip in a check can't hide here.
+import ./board { FlightId, NeedId }
+import ./dates { Day, Span }
+import ./plan { Plan }
+import ./tours { Tour, TourDay }
+
+spec fn is_listed(spans: [Span], date: Day) -> Bool {
+  any span in spans { span.first <= date <= span.last }
+}
+
+// From 0 for Monday. 1970-01-05, which is day 4, was a Monday.
+spec fn day_of_week(date: Day) -> Int { (date - 4).floor_mod(7) }
+
+pub proof fn nobody_is_left_away_from_home(plan: Plan, tour: Tour) {
+  require plan.tours.has(tour)
+  claim tour.days[0].from == plan.board.specialists[tour.specialist].home
+  claim tour.days[tour.days.size - 1].to == plan.board.specialists[tour.specialist].home
+}
+
+pub proof fn no_date_is_skipped(plan: Plan, tour: Tour, at: Int) {
+  require plan.tours.has(tour), 0 <= at < tour.days.size
+  claim tour.days[at].date == tour.days[0].date + at
+  claim if at > 0 { tour.days[at].from == tour.days[at - 1].to }
+
+  if at > 0 { no_date_is_skipped(plan, tour, at - 1) }
+}
+
+pub proof fn nobody_is_on_two_tours_at_once(plan: Plan, i: Int, j: Int, a: Int, b: Int) {
+  require 0 <= j < i < plan.tours.size, plan.tours[i].specialist == plan.tours[j].specialist
+  require 0 <= a < plan.tours[i].days.size, 0 <= b < plan.tours[j].days.size
+  claim plan.tours[i].days[a].date != plan.tours[j].days[b].date
+
+  no_date_is_skipped(plan, plan.tours[i], a)
+  no_date_is_skipped(plan, plan.tours[j], b)
+  no_date_is_skipped(plan, plan.tours[i], plan.tours[i].days.size - 1)
+  no_date_is_skipped(plan, plan.tours[j], plan.tours[j].days.size - 1)
+}
+
+pub proof fn nobody_waits_for_a_flight_that_is_not_coming(
+  plan: Plan,
+  tour: Tour,
+  day: TourDay,
+  id: FlightId,
+) {
+  require plan.tours.has(tour), tour.days.has(day), day.flights.has(id)
+
+  spec flight = plan.board.flights[id]
+  claim flight.dates.first <= day.date <= flight.dates.last
+  claim not is_listed(flight.exceptions, day.date)
+  claim any weekday in flight.weekdays { Int(weekday) == day_of_week(day.date) }
+}
+
+pub proof fn nobody_misses_a_connection(plan: Plan, tour: Tour, day: TourDay, at: Int) {
+  require plan.tours.has(tour), tour.days.has(day), 0 <= at < day.flights.size
+
+  spec flight = plan.board.flights[day.flights[at]]
+  claim if at == 0 { flight.from == day.from }
+  claim if at == 0 and day.serves is not none { flight.departs >= 16 * 60 }
+  claim if at == day.flights.size - 1 { flight.to == day.to }
+  claim if at > 0 {
+    inbound = plan.board.flights[day.flights[at - 1]]
+    inbound.to == flight.from
+      and flight.departs - inbound.arrives >= if inbound.number == flight.number { 0 } else { 30 }
+  }
+}
+
+pub proof fn nobody_moves_without_flying(plan: Plan, tour: Tour, day: TourDay) {
+  require plan.tours.has(tour), tour.days.has(day), day.flights.size == 0
+  claim day.from == day.to
+}
+
+pub proof fn nobody_sleeps_outside(plan: Plan, tour: Tour, at: Int) {
+  require plan.tours.has(tour), 0 <= at < tour.days.size - 1
+
+  spec day = tour.days[at]
+  claim day.bed is some(bed)
+    and plan.board.lodgings[bed].place == day.to
+    and plan.board.lodgings[bed].nights.first <= day.date <= plan.board.lodgings[bed].nights.last
+    and plan.tours.count(
+      other => other.days.any(night => night.date == day.date and night.bed == bed)
+    ) <= plan.board.lodgings[bed].beds
+}
+
+pub proof fn no_school_is_counted_as_served_while_shut(
+  plan: Plan,
+  tour: Tour,
+  day: TourDay,
+  need: NeedId,
+) {
+  require plan.tours.has(tour), tour.days.has(day), day.serves == need
+
+  spec school = plan.board.places[day.from]
+  claim plan.board.needs[need].place == day.from
+  claim is_listed(school.terms, day.date) and not is_listed(school.closures, day.date)
+  claim day_of_week(day.date) < 5
+}
+
+pub proof fn no_community_has_a_visitor_on_a_free_date(plan: Plan, tour: Tour, at: Int) {
+  require plan.tours.has(tour), 0 <= at < tour.days.size
+
+  spec day = tour.days[at]
+
+  // Nobody works there, wakes there or goes to bed there, apart from starting and ending at home.
+  claim if at > 0 or day.serves is not none {
+    not is_listed(plan.board.places[day.from].kept_free, day.date)
+  }
+
+  claim if at < tour.days.size - 1 { not is_listed(plan.board.places[day.to].kept_free, day.date) }
+}
