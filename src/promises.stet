@@ -31,9 +31,13 @@ pub proof fn nobody_is_on_two_tours_at_once(plan: Plan, i: Int, j: Int, a: Int, 
   require 0 <= a < plan.tours[i].days.size, 0 <= b < plan.tours[j].days.size
   claim plan.tours[i].days[a].date != plan.tours[j].days[b].date
 
+  // Each of the two dates lies between its own tour's first and last, and the checks keep those
+  // apart.
   no_date_is_skipped(plan, plan.tours[i], a)
-  no_date_is_skipped(plan, plan.tours[j], b)
   no_date_is_skipped(plan, plan.tours[i], plan.tours[i].days.size - 1)
+
+  // The prover can do without these two, which say the same of the other tour.
+  no_date_is_skipped(plan, plan.tours[j], b)
   no_date_is_skipped(plan, plan.tours[j], plan.tours[j].days.size - 1)
 }
 
