@@ -16,3 +16,37 @@
 4. A day counts as service only if the school is open and the specialist is there for it.
 5. A date that a community has asked to keep free is never booked.
 6. No day that's owed goes missing: it's booked once, or it's reported as short.
+
+## Other rules that a user would notice
+Input
+- A plan is for one school year. Terms that cover more than 366 days are refused.
+- A flight lands on the day that it leaves. By the local clocks it may land up to two hours earlier.
+- Legs with one flight number on one date are one plane. Staying aboard needs no connection time,
+  each leg has its own fare, and there's always a seat.
+- Where weather rows overlap, the worst counts, and a flight has the chance of its worse end.
+- Names of places and services match whatever their case. A row that owes 0 days is ignored.
+- A place, a specialist, a school's service, or a lodging's night that's listed twice is refused.
+
+Tours
+- A night at home ends a tour, though a tour may change planes at home. A specialist isn't planned for
+  the school at home, so unless a colleague from elsewhere can go, its days are listed as short.
+- A visit is one unbroken stay, and may span a weekend. School days spent waiting for a flight after
+  it aren't counted.
+- Any specialist who gives the service may make any visit, and gets the cheapest free bed each night.
+- The allowance is paid for every day of a tour, including the first and the last.
+- The days owed matter more than the number of visits. A plan that books all the days in more or fewer
+  visits than were asked for shows that, and still exits with 0.
+- When routes are compared, a fallback is a way to where that day's flying ends, whether or not it has
+  beds, and any delay of two weeks or more counts as two weeks.
+
+Canceled flights
+- The specialist learns of it at the gate, and can take another plane from 30 minutes later. The
+  canceled plane's other legs that day are no use. All else runs, and other tours keep their beds.
+- A recovery has the fewest stranded nights, then the fewest days of service lost, then the earliest
+  return, then the lowest cost. Missed days aren't moved to other dates.
+- A night is stranded if it has no bed or touches a date that's kept free. That can only happen where
+  the flight was canceled, since a recovery never flies into such a night.
+- A recovery may run past the specialist's longest tour. If it runs into the next tour, or the rest
+  before it, the report says so and leaves that tour as it is.
+- A way home is looked for until 60 days after the last date that a tour could end.
+- A tour's chance of any cancellation treats its legs as independent.
