@@ -51,8 +51,8 @@ proved, in src/promises.stet, that in any plan that passes:
 - Every tour starts and ends at home and skips no date, and nobody is on two tours at once.
 - Every flight runs on its date, leaves from where the specialist is, and can be caught.
 - Every night away has a bed in that place, and no row of beds.csv has more guests than beds.
-- Service is counted only on a weekday in term when the school isn't closed, and no flight leaves
-  before 16:00 on such a day.
+- Service is counted only on a weekday in term when the school isn't closed, and the specialist
+  is there and doesn't fly out before 16:00.
 - Nobody works, wakes or goes to bed in a community on a date that it keeps free, apart from starting
   and ending a tour at home.
 
