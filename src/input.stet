@@ -21,6 +21,9 @@ const widest_zone_gap_minutes = 120
 type Entry = term | closed | keep_free
 
 pub fn read_board(files: Files) -> Board fails Mistake {
+  // The plan's checks go by rows, so a second row would let a school's day count twice.
+  claim if succeeds { has_distinct_needs(result) }
+
   var board = Board {}
   read_places(edit board, files.places)
   read_calendars(edit board, files.calendars)
@@ -30,6 +33,15 @@ pub fn read_board(files: Files) -> Board fails Mistake {
   read_owed(edit board, files.owed)
   if files.weather is some(text) { read_weather(edit board, text) }
   board
+}
+
+spec fn has_distinct_needs(board: Board) -> Bool {
+  needs = board.needs
+  every i in 0..needs.size {
+    every j in 0..i {
+      needs[i].place != needs[j].place or needs[i].service != needs[j].service
+    }
+  }
 }
 
 fn find_place(board: Board, name: Str) -> PlaceId? {

@@ -48,6 +48,10 @@ pub fn Plan.days_short(self, need: NeedId) -> Int {
 }
 
 pub fn Plan.is_complete(self) -> Bool {
+  claim result == every need: NeedId, owed in @board.needs {
+    @tours.sum(tour => tour.days.count(day => day.serves == need)) == owed.days
+  }
+
   for need: NeedId, _ in @board.needs {
     if @days_short(need) != 0 { return false }
   }

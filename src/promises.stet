@@ -12,6 +12,9 @@ spec fn is_listed(spans: [Span], date: Day) -> Bool {
 // From 0 for Monday. 1970-01-05, which is day 4, was a Monday.
 spec fn day_of_week(date: Day) -> Int { (date - 4).floor_mod(7) }
 
+// Neither date is counted, so this is 0 for neighbors and -1 for a date and itself.
+spec fn days_between(one: Day, other: Day) -> Int { max(one, other) - min(one, other) - 1 }
+
 pub proof fn nobody_is_left_away_from_home(plan: Plan, tour: Tour) {
   require plan.tours.has(tour)
   claim tour.days[0].from == plan.board.specialists[tour.specialist].home
@@ -26,10 +29,27 @@ pub proof fn no_date_is_skipped(plan: Plan, tour: Tour, at: Int) {
   if at > 0 { no_date_is_skipped(plan, tour, at - 1) }
 }
 
+pub proof fn no_tour_is_too_long(plan: Plan, tour: Tour, at: Int) {
+  require plan.tours.has(tour), 0 <= at < tour.days.size
+  claim tour.days[at].date - tour.days[0].date
+    < plan.board.specialists[tour.specialist].longest_tour
+
+  no_date_is_skipped(plan, tour, at)
+}
+
 pub proof fn nobody_is_on_two_tours_at_once(plan: Plan, i: Int, j: Int, a: Int, b: Int) {
   require 0 <= j < i < plan.tours.size, plan.tours[i].specialist == plan.tours[j].specialist
   require 0 <= a < plan.tours[i].days.size, 0 <= b < plan.tours[j].days.size
   claim plan.tours[i].days[a].date != plan.tours[j].days[b].date
+
+  nobody_goes_without_rest(plan, i, j, a, b)
+}
+
+pub proof fn nobody_goes_without_rest(plan: Plan, i: Int, j: Int, a: Int, b: Int) {
+  require 0 <= j < i < plan.tours.size, plan.tours[i].specialist == plan.tours[j].specialist
+  require 0 <= a < plan.tours[i].days.size, 0 <= b < plan.tours[j].days.size
+  claim days_between(plan.tours[i].days[a].date, plan.tours[j].days[b].date)
+    >= plan.board.specialists[plan.tours[i].specialist].rest_days
 
   // Each of the two dates lies between its own tour's first and last, and the checks keep those
   // apart.
@@ -98,6 +118,37 @@ pub proof fn no_school_is_counted_as_served_while_shut(
   claim plan.board.needs[need].place == day.from
   claim is_listed(school.terms, day.date) and not is_listed(school.closures, day.date)
   claim day_of_week(day.date) < 5
+}
+
+pub proof fn service_is_given_by_the_right_person_who_slept_there(
+  plan: Plan,
+  tour: Tour,
+  at: Int,
+  need: NeedId,
+) {
+  require plan.tours.has(tour), 0 <= at < tour.days.size, tour.days[at].serves == need
+
+  spec owed = plan.board.needs[need]
+  claim plan.board.specialists[tour.specialist].service == owed.service
+  claim at > 0
+    and tour.days[at - 1].date == tour.days[at].date - 1
+    and tour.days[at - 1].bed is some(bed)
+    and plan.board.lodgings[bed].place == owed.place
+}
+
+// Two days of service for one need on one date are the same day of the same tour.
+pub proof fn no_school_day_is_counted_twice(plan: Plan, i: Int, j: Int, a: Int, b: Int) {
+  require 0 <= i < plan.tours.size, 0 <= a < plan.tours[i].days.size
+  require 0 <= j < plan.tours.size, 0 <= b < plan.tours[j].days.size
+
+  spec one = plan.tours[i].days[a]
+  spec other = plan.tours[j].days[b]
+  claim if one.serves is not none and one.serves == other.serves and one.date == other.date {
+    i == j and a == b
+  }
+
+  no_date_is_skipped(plan, plan.tours[i], a)
+  no_date_is_skipped(plan, plan.tours[j], b)
 }
 
 pub proof fn no_community_has_a_visitor_on_a_free_date(plan: Plan, tour: Tour, at: Int) {
