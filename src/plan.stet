@@ -1,10 +1,14 @@
 // The rules that a year's tours have to keep. The planner only proposes tours. They can be reported
 // once they're in a Plan, and the only way to make one is to pass these checks.
-import ./board { Board, LodgingId, NeedId, after_school }
+import ./board { Board, DayCount, LodgingId, NeedId, after_school }
 import ./dates { Day }
 import ./tours { Tour, TourDay, booked_days }
 
-pub type Plan { pub readonly board: Board, pub readonly tours: List<Tour> }
+pub type Plan {
+  pub readonly board: Board,
+  pub readonly tours: List<Tour>,
+  pub readonly gap: DayCount,  // The fewest days between two visits for the same need.
+}
   claim every tour in @tours { is_round_trip(@board, tour) }
   claim every tour in @tours { flights_run(@board, tour) }
   claim every tour in @tours { has_beds(@board, tour) }
@@ -13,6 +17,8 @@ pub type Plan { pub readonly board: Board, pub readonly tours: List<Tour> }
   claim specialists_rest(@board, @tours)
   claim beds_suffice(@board, @tours)
   claim service_is_owed(@board, @tours)
+  claim every tour in @tours { visits_are_unbroken(tour) }
+  claim visits_are_apart(@tours, @gap)
 
 pub type Breach =
   | not_a_round_trip
@@ -23,9 +29,13 @@ pub type Breach =
   | no_rest
   | too_many_guests
   | service_not_owed
+  | visit_is_broken
+  | visits_too_close
 
-pub fn Plan.new(take board: Board, take tours: List<Tour>) -> Plan fails Breach {
-  claim if succeeds { result.board == old board and result.tours == old tours }
+pub fn Plan.new(take board: Board, take tours: List<Tour>, gap: DayCount) -> Plan fails Breach {
+  claim if succeeds {
+    result.board == old board and result.tours == old tours and result.gap == gap
+  }
 
   if not tours.all(tour => is_round_trip(board, tour)) { fail Breach.not_a_round_trip }
   if not tours.all(tour => flights_run(board, tour)) { fail Breach.flight_does_not_run }
@@ -35,7 +45,9 @@ pub fn Plan.new(take board: Board, take tours: List<Tour>) -> Plan fails Breach 
   if not specialists_rest(board, tours) { fail Breach.no_rest }
   if not beds_suffice(board, tours) { fail Breach.too_many_guests }
   if not service_is_owed(board, tours) { fail Breach.service_not_owed }
-  Plan { board, tours }
+  if not tours.all(tour => visits_are_unbroken(tour)) { fail Breach.visit_is_broken }
+  if not visits_are_apart(tours, gap) { fail Breach.visits_too_close }
+  Plan { board, tours, gap }
 }
 
 // Returns the days that are owed and not booked.
@@ -150,4 +162,29 @@ fn service_is_owed(board: Board, tours: [Tour]) -> Bool {
 
 fn visitors(tours: [Tour], need: NeedId, date: Day) -> Int {
   tours.count(tour => tour.days.any(day => day.date == date and day.serves == need))
+}
+
+// A tour makes one stay for each need, so the gap only has to be kept between tours.
+fn visits_are_unbroken(tour: Tour) -> Bool {
+  days = tour.days
+  every at in 0..days.size {
+    days[at].flights.is_empty() or every before in 0..at + 1 {
+      every after in at + 1..days.size {
+        days[before].serves is none or days[before].serves != days[after].serves
+      }
+    }
+  }
+}
+
+fn visits_are_apart(tours: [Tour], gap: DayCount) -> Bool {
+  every i in 0..tours.size {
+    every j in 0..i { leaves_gap(tours[i], tours[j], gap) }
+  }
+}
+
+fn leaves_gap(one: Tour, other: Tour, gap: DayCount) -> Bool {
+  one.days.all(day => {
+    day.serves is none
+      or other.days.all(near => near.serves != day.serves or (near.date - day.date).abs() > gap)
+  })
 }

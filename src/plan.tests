@@ -2,8 +2,8 @@
 import ./board { FlightId }
 import ./samples { Sample, sept, tour_to_ayr }
 
-fn breach(board: Board, tours: [Tour]) -> Breach? {
-  _ = Plan(board, tours) catch found { return found }
+fn breach(board: Board, tours: [Tour], gap: DayCount = 0) -> Breach? {
+  _ = Plan(board, tours, gap) catch found { return found }
   none
 }
 
@@ -85,4 +85,28 @@ test "tours can't share a specialist, a bed or a school day" {
   together = [first, tour_to_ayr(board, 5, 6, specialist: 1)]
   expect breach(board, together) == :too_many_guests
   expect breach(Sample { ..both, beds: "A,Inn,2,50,SEPT" }.board(), together) == :service_not_owed
+}
+
+test "two visits for one need have the whole gap between them, whoever makes them" {
+  board = Sample {
+    specialists: "Ann,speech,H,10,2,10\nBo,speech,H,10,2,10",
+    owed: "A,speech,9,1",
+  }.board()
+
+  // Service ends on the 7th and begins again on the 14th.
+  early = tour_to_ayr(board, 5, 7)
+  late = tour_to_ayr(board, 13, 15, specialist: each(0, 1))
+  tours = each([early, late], [late, early])
+  expect breach(board, tours, gap: 6) is none
+  expect breach(board, tours, gap: 7) == :visits_too_close
+}
+
+test "a tour can't dodge the gap by leaving a school and coming back" {
+  board = Sample { beds: "A,Inn,1,50,SEPT\nH,Inn,1,50,SEPT" }.board()
+  var tour = tour_to_ayr(board, 5, 6)
+  tour.days[1].bed = LodgingId.at(board.lodgings, 1)
+  tour.days.append(tour_to_ayr(board, 7, 8).days)
+  expect breach(board, [tour]) == :visit_is_broken
+  tour.days[3].serves = none
+  expect breach(board, [tour]) is none
 }

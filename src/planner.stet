@@ -14,7 +14,7 @@ pub data Settings { gap: DayCount, delay_cost: Price, effort: Size }
 type Planner { router: read Router, bookings: Bookings, unplaced: List<Visit> = [] }
 
 pub fn plan_year(board: Board, timetable: Timetable, settings: Settings) -> Plan {
-  claim result.board == board
+  claim result.board == board and result.gap == settings.gap
 
   router = Router(board, timetable, settings.delay_cost, settings.gap)
   var planner = Planner { router, bookings: Bookings(board, timetable.season) }
@@ -25,7 +25,7 @@ pub fn plan_year(board: Board, timetable: Timetable, settings: Settings) -> Plan
   tours = planner.bookings.all
     .map(booking => booking.tour)
     .sorted_by(tour => (tour.first_day(), tour.specialist))
-  Plan(board, tours) catch breach { panic("the planner broke a rule: {breach}") }
+  Plan(board, tours, settings.gap) catch breach { panic("the planner broke a rule: {breach}") }
 }
 
 // Returns how much of a need is booked, in millionths.

@@ -151,6 +151,24 @@ pub proof fn no_school_day_is_counted_twice(plan: Plan, i: Int, j: Int, a: Int, 
   no_date_is_skipped(plan, plan.tours[j], b)
 }
 
+pub proof fn no_school_is_visited_again_too_soon(plan: Plan, i: Int, j: Int, a: Int, b: Int) {
+  require 0 <= j < i < plan.tours.size
+  require 0 <= a < plan.tours[i].days.size, 0 <= b < plan.tours[j].days.size
+
+  spec one = plan.tours[i].days[a]
+  spec other = plan.tours[j].days[b]
+  claim if one.serves is not none and one.serves == other.serves {
+    days_between(one.date, other.date) >= plan.gap
+  }
+}
+
+// So two days that aren't kept apart by the gap belong to one stay.
+pub proof fn no_tour_visits_a_school_twice(plan: Plan, tour: Tour, first: Int, at: Int, last: Int) {
+  require plan.tours.has(tour), 0 <= first <= at < last < tour.days.size
+  require tour.days[first].serves is not none, tour.days[first].serves == tour.days[last].serves
+  claim tour.days[at].flights.size == 0
+}
+
 pub proof fn no_community_has_a_visitor_on_a_free_date(plan: Plan, tour: Tour, at: Int) {
   require plan.tours.has(tour), 0 <= at < tour.days.size
 

@@ -66,7 +66,7 @@ fn check_against_model(seed: u32, days_in_ayr: Int, days_in_bay: Int) -> Bool {
   expect found?.price == Errand { specialist: board.specialists[ann], schools }.cheapest(board)
 
   booking = found else return false
-  expect Plan(board, [booking.tour]).tours[0].cost(board).total().units == booking.price
+  expect Plan(board, [booking.tour], gap: 0).tours[0].cost(board).total().units == booking.price
   true
 }
 

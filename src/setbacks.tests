@@ -9,7 +9,7 @@ fn recoveries(sample: Sample, is_bo_next: Bool = false) -> List<Text> {
   board = Sample { ..sample, owed: "A,speech,9,1" }.board()
   var tours: List<Tour> = [tour_to_ayr(board, 6, 8)]
   if is_bo_next { tours.push(tour_to_ayr(board, 8, 9, specialist: 1)) }
-  all_setbacks(Plan(board, tours), timetable_of(board))[0].map(setback => {
+  all_setbacks(Plan(board, tours, gap: 0), timetable_of(board))[0].map(setback => {
     recovery = setback.recovery else return "no way home"
     harm = recovery.harm
     counts = "stranded {harm.stranded_nights}, lost {harm.days_lost}, late {harm.days_late}"
