@@ -8,7 +8,7 @@ import ./board { DayCount, Price }
 import ./input { Files }
 import ./planner { Settings }
 import ./report
-import ./setbacks { all_setbacks }
+import ./setbacks { outlook_for }
 import ./sheets { Mistake }
 import ./timetable { Timetable, season_of }
 
@@ -69,10 +69,10 @@ fn main() -> u8 {
     effort: options.effort,
   })
 
-  setbacks = all_setbacks(plan, timetable)
+  outlook = outlook_for(plan, timetable)
   io.with_stdout(print => {
-    print(report.summary(plan, setbacks))
-    if not options.summary { print(report.details(plan, setbacks)) }
+    print(report.summary(outlook))
+    if not options.summary { print(report.details(outlook)) }
   }) catch e {
     return complain(exit_output_lost, "the plan is incomplete: {e.text()}")
   }

@@ -148,7 +148,7 @@ fn beds_suffice(board: Board, tours: [Tour]) -> Bool {
   }))
 }
 
-fn guests(tours: [Tour], lodging: LodgingId, night: Day) -> Int {
+pub fn guests(tours: [Tour], lodging: LodgingId, night: Day) -> Int {
   tours.count(tour => tour.days.any(day => day.date == night and day.bed == lodging))
 }
 

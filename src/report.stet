@@ -3,29 +3,31 @@ import unicode { format_table }
 import ./board { Board, Money, NeedId, SpecialistId, dollars }
 import ./dates { date_text, day_text }
 import ./itinerary { itinerary }
+import ./outlook { Outlook }
 import ./plan { Plan }
 import ./setback_report
-import ./setbacks { Setback }
 import ./tours { Tour }
 import ./visits
 
-pub fn summary(plan: Plan, setbacks: [List<Setback>]) -> Text {
+pub fn summary(outlook: Outlook) -> Text {
+  plan = outlook.plan
   [
     tour_list(plan),
     service_list(plan),
     shortages(plan),
     costs(plan),
-    setback_report.overview(plan, setbacks),
+    setback_report.overview(outlook),
   ]
     .filter(section => not section.is_empty())
     .join("\n")
 }
 
-pub fn details(plan: Plan, setbacks: [List<Setback>]) -> Text {
+pub fn details(outlook: Outlook) -> Text {
+  plan = outlook.plan
   var text = ""
   for at, tour in plan.tours {
     text.add("\n{itinerary(plan.board, at + 1, tour)}")
-    text.add(setback_report.each_flight(plan, at, setbacks[at]))
+    text.add(setback_report.each_flight(outlook, at))
   }
 
   text

@@ -3,18 +3,19 @@ import unicode { format_table }
 import ./board { Board, Money, dollars }
 import ./dates { date_text, day_text }
 import ./itinerary { flight_text }
+import ./outlook { Harm, Outlook, Recovery, Setback }
 import ./plan { Plan }
-import ./setbacks { Harm, Recovery, Setback }
 import ./tours { Tour, TourDay }
 
 // Lists each tour's chance of a cancellation, and its worst one.
-pub fn overview(plan: Plan, setbacks: [List<Setback>]) -> Text {
+pub fn overview(outlook: Outlook) -> Text {
+  plan = outlook.plan
   if plan.tours.is_empty() { return "" }
   board = plan.board
   var rows: List<List<Text>> = [
     ["Tour", "Flights", "Chance of any", "Worst to lose", "What it would do"],
   ]
-  for at, of_tour in setbacks {
+  for at, of_tour in outlook.setbacks {
     worst = of_tour.max_by(
       setback => (setback.recovery is none, setback.recovery?.harm else Harm {})
     ) else panic("every tour has flights")
@@ -62,10 +63,11 @@ fn outcome(setback: Setback) -> Text {
 }
 
 // Goes through the flights of the tour at position `at` in the plan.
-pub fn each_flight(plan: Plan, at: Int, setbacks: [Setback]) -> Text {
+pub fn each_flight(outlook: Outlook, at: Int) -> Text {
+  plan = outlook.plan
   board = plan.board
   var text = "If a flight is canceled:\n"
-  for setback in setbacks {
+  for setback in outlook.setbacks[at] {
     risk = board.risk(setback.flight, setback.date)
     text.add("  {day_text(setback.date)}  {flight_text(board, setback.flight)} ({risk}% chance)\n")
     var lines: List<Text> = ["Effect: {outcome(setback)}"]

@@ -6,37 +6,25 @@
 import ./beds { Beds }
 import ./board { Board, FlightId, LodgingId, PlaceId, after_school }
 import ./dates { Day }
+import ./outlook { Harm, Outlook, Recovery, Setback }
 import ./plan { Plan }
 import ./timetable { Timetable }
 import ./tours { Tour, TourDay }
 
-// The fields are compared in order, so each one matters more than all those after it.
-pub data Harm {
-  stranded_nights: Int = 0,  // These have no bed, or touch a date that's kept free.
-  days_lost: Int = 0,
-  days_late: Int = 0,
-  cents: Int = 0,  // This is for new flights, new beds and extra days, before any refund.
-  nights_away: Int = 0,
-}
+// Works out the setback that each flight of each tour would be.
+pub fn outlook_for(plan: Plan, timetable: Timetable) -> Outlook {
+  claim result.plan == plan
 
-pub Harm is Ordered
-
-// The rest of a tour, from the gate where its flight was canceled.
-pub data Recovery { harm: Harm = Harm {}, days: List<TourDay> = [] }
-
-// There's no recovery if the timetable has no way home.
-pub data Setback { date: Day, flight: FlightId, recovery: Recovery? }
-
-// Returns, for each tour, a setback for each of its flights.
-pub fn all_setbacks(plan: Plan, timetable: Timetable) -> List<List<Setback>> {
   var beds = Beds(plan.board, timetable.season)
   for tour in plan.tours { beds.hold(tour) }
-  plan.tours.map(tour => {
+  setbacks = plan.tours.map(tour => {
     replanner = Replanner { board: plan.board, timetable, beds, tour }
     tour.days.flat_map(day => day.flights.map(flight => {
       Setback { date: day.date, flight, recovery: replanner.recover(day.date, flight) }
     }))
   })
+
+  Outlook(plan, setbacks) catch flaw { panic("a recovery broke a rule: {flaw}") }
 }
 
 type Replanner { board: read Board, timetable: read Timetable, beds: read Beds, tour: read Tour }

@@ -9,7 +9,7 @@ fn recoveries(sample: Sample, is_bo_next: Bool = false) -> List<Text> {
   board = Sample { ..sample, owed: "A,speech,9,1" }.board()
   var tours: List<Tour> = [tour_to_ayr(board, 6, 8)]
   if is_bo_next { tours.push(tour_to_ayr(board, 8, 9, specialist: 1)) }
-  all_setbacks(Plan(board, tours, gap: 0), timetable_of(board))[0].map(setback => {
+  outlook_for(Plan(board, tours, gap: 0), timetable_of(board)).setbacks[0].map(setback => {
     recovery = setback.recovery else return "no way home"
     harm = recovery.harm
     counts = "stranded {harm.stranded_nights}, lost {harm.days_lost}, late {harm.days_late}"
@@ -145,7 +145,7 @@ test "each recovery can be made, and none does less harm" (seed: u32) {
   board = worlds.random_board(seed, longest_tour: 7)
   timetable = timetable_of(board)
   plan = planner.plan_year(board, timetable, Settings { gap: 2, delay_cost: 500, effort: 0 })
-  for at, setbacks in all_setbacks(plan, timetable) {
+  for at, setbacks in outlook_for(plan, timetable).setbacks {
     tour = plan.tours[at]
     expect setbacks.map(setback => setback.flight) == tour.days.flat_map(day => day.flights)
     others = plan.tours[..at] + plan.tours[at + 1..]

@@ -1,0 +1,111 @@
+// The rules that the recoveries from canceled flights have to keep. As with tours, the search only
+// proposes them. They can be reported once they're in an Outlook, which takes passing these checks.
+import ./board { Board, FlightId, LodgingId, connection_minutes }
+import ./dates { Day }
+import ./plan { Plan, can_be_flown, guests }
+import ./tours { Tour, TourDay }
+
+// The fields are compared in order, so each one matters more than all those after it.
+pub data Harm {
+  stranded_nights: Int = 0,  // These have no bed, or touch a date that's kept free.
+  days_lost: Int = 0,
+  days_late: Int = 0,
+  cents: Int = 0,  // This is for new flights, new beds and extra days, before any refund.
+  nights_away: Int = 0,
+}
+
+pub Harm is Ordered
+
+// The rest of a tour, from the gate where its flight was canceled.
+pub data Recovery { harm: Harm = Harm {}, days: List<TourDay> = [] }
+
+// There's no recovery if the timetable has no way home.
+pub data Setback { date: Day, flight: FlightId, recovery: Recovery? }
+
+// A plan, and for each of its tours, a setback for each of that tour's flights.
+pub type Outlook { pub readonly plan: Plan, pub readonly setbacks: List<List<Setback>> }
+  claim @setbacks.size == @plan.tours.size
+  claim every at, tour in @plan.tours { lists_each_flight(tour, @setbacks[at]) }
+  claim every at, of_tour in @setbacks {
+    every setback in of_tour { flaw_in(@plan, at, setback) is none }
+  }
+
+pub type Flaw =
+  | flights_not_listed
+  | not_a_way_home
+  | flight_does_not_run
+  | flight_cannot_be_caught
+  | no_bed
+
+pub fn Outlook.new(take plan: Plan, take setbacks: List<List<Setback>>) -> Outlook fails Flaw {
+  claim if succeeds { result.plan == old plan and result.setbacks == old setbacks }
+
+  if setbacks.size != plan.tours.size { fail Flaw.flights_not_listed }
+  for at, of_tour in setbacks {
+    if not lists_each_flight(plan.tours[at], of_tour) { fail Flaw.flights_not_listed }
+    for setback in of_tour {
+      if flaw_in(plan, at, setback) is some(flaw) { fail flaw }
+    }
+  }
+
+  Outlook { plan, setbacks }
+}
+
+fn lists_each_flight(tour: Tour, setbacks: [Setback]) -> Bool {
+  setbacks.size == tour.days.sum(day => day.flights.size)
+    and tour.days.all(day => day.flights.all(flight => {
+      setbacks.any(setback => setback.date == day.date and setback.flight == flight)
+    }))
+}
+
+// Judges a setback of the tour at position `at` in the plan.
+fn flaw_in(plan: Plan, at: Int, setback: Setback) -> Flaw? {
+  days = (try setback.recovery).days
+  board = plan.board
+  tour = plan.tours[at]
+  if not leads_home(board, tour, setback, days) { return :not_a_way_home }
+  if not days.all(day => can_be_flown(board, day)) { return :flight_does_not_run }
+  if not can_be_caught(board, setback.flight, days[0].flights) { return :flight_cannot_be_caught }
+  if not every night in 0..days.size { is_lodged(plan, at, days, night) } { return :no_bed }
+  none
+}
+
+// The days run unbroken from the gate to home, and cover all that was left of the tour.
+fn leads_home(board: Board, tour: Tour, setback: Setback, days: [TourDay]) -> Bool {
+  days.size > 0
+    and days[0].date == setback.date
+    and days[0].from == board.flights[setback.flight].from
+    and days[days.size - 1].to == board.specialists[tour.specialist].home
+    and days[days.size - 1].date >= tour.last_day()
+    and every at in 1..days.size {
+      days[at].date == days[at - 1].date + 1 and days[at].from == days[at - 1].to
+    }
+}
+
+// Judges the `flights` that are taken on the day of the cancellation.
+fn can_be_caught(board: Board, canceled: FlightId, flights: [FlightId]) -> Bool {
+  lost = board.flights[canceled]
+  flights.all(flight => board.flights[flight].number != lost.number)
+    and (flights.is_empty()
+      or board.flights[flights[0]].departs >= lost.departs + connection_minutes)
+}
+
+// A night away can only go without a bed if there's none to be had, and the specialist hasn't flown
+// since the cancellation.
+fn is_lodged(plan: Plan, at: Int, days: [TourDay], night: Int) -> Bool {
+  day = days[night]
+  if day.to == plan.board.specialists[plan.tours[at].specialist].home { return day.bed is none }
+  if day.bed is some(bed) { return can_book(plan, at, day, bed) }
+  (every before in 0..night + 1 { days[before].flights.is_empty() })
+    and every bed: LodgingId, _ in plan.board.lodgings { not can_book(plan, at, day, bed) }
+}
+
+// The other tours keep their beds.
+fn can_book(plan: Plan, at: Int, day: TourDay, bed: LodgingId) -> Bool {
+  lodging = plan.board.lodgings[bed]
+  lodging.place == day.to
+    and lodging.nights.has(day.date)
+    and plan.board.places[day.to].welcomes_guests(day.date)
+    and guests(plan.tours[..at], bed, day.date) + guests(plan.tours[at + 1..], bed, day.date)
+      < lodging.beds
+}

@@ -1,0 +1,120 @@
+// The checks guard every recovery, so each is shown recoveries that it has to refuse.
+import ./board { PlaceId }
+import ./samples { Sample, outline, sept, timetable_of, tour_to_ayr }
+import ./setbacks { outlook_for }
+
+const flights = """
+  1,H,A,daily,10:00,11:00,100,SEPT,
+  2,A,H,daily,17:00,18:00,100,SEPT,
+  """
+
+const usual = Sample { flights, owed: "A,speech,9,1" }
+
+// Ann's tour is from Monday the 6th to Wednesday the 8th, and Bo's from the 8th to the 9th.
+fn plan_on(sample: Sample) -> Plan {
+  board = sample.board()
+  var tours: List<Tour> = [tour_to_ayr(board, 6, 8)]
+  if board.specialists.size > 1 { tours.push(tour_to_ayr(board, 8, 9, specialist: 1)) }
+  Plan(board, tours, gap: 0)
+}
+
+fn setbacks_on(sample: Sample) -> List<List<Setback>> {
+  plan = plan_on(sample)
+  outlook_for(plan, timetable_of(plan.board)).setbacks
+}
+
+fn flaw(sample: Sample, setbacks: [List<Setback>]) -> Flaw? {
+  plan = plan_on(sample)
+  _ = Outlook(plan, setbacks) catch found { return found }
+  none
+}
+
+// Judges the recoveries that were found on one board against another.
+fn flaw_on(sample: Sample, found_on: Sample = usual) -> Flaw? {
+  flaw(sample, setbacks_on(found_on))
+}
+
+// Changes the recovery from Ann's flight out, which is 0, or her flight back, which is 1.
+fn flaw_after(flight: Int, change: fn(edit Recovery, Board)) -> Flaw? {
+  var setbacks = setbacks_on(usual)
+  edit recovery = setbacks[0][flight].recovery else panic("the flights are daily")
+  change(edit recovery, usual.board())
+  flaw(usual, setbacks)
+}
+
+test "the recoveries that these tests change are sound" {
+  board = usual.board()
+  expect setbacks_on(usual)[0].map(setback => outline(board, setback.recovery?.days else []))
+    == ["6 7:1 8*:2", "8 9:2"]
+  expect flaw_on(usual) is none
+}
+
+test "each flight of each tour is listed once" {
+  [out, back] = setbacks_on(usual)[0] else panic("the tour has two flights")
+  expect flaw(usual, []) == :flights_not_listed
+  listed: List<Setback> = each(
+    [out],
+    [out, out],
+    [out, back, back],
+    [out, Setback { ..back, date: sept(9) }],
+    [out, Setback { ..back, flight: out.flight }],
+  )
+  expect flaw(usual, [listed]) == :flights_not_listed
+}
+
+test "a recovery is one unbroken trip from the gate to home" {
+  at = each(0..3)
+  expect flaw_after(0, (edit recovery, _) => { _ = recovery.days.remove(at) }) == :not_a_way_home
+  expect flaw_after(0, (edit recovery, _) => recovery.days.truncate(at)) == :not_a_way_home
+  expect flaw_after(0, (edit recovery, board) => {
+    recovery.days[at].from = PlaceId.at(board.places, 2)
+  }) == :not_a_way_home
+}
+
+test "its flights have to run" {
+  expect flaw_on(Sample { ..usual, flights: "{flights}2027-09-09" }) == :flight_does_not_run
+  expect flaw_after(1, (edit recovery, _) => recovery.days[1].flights.clear())
+    == :flight_does_not_run
+}
+
+fn with_later_flight(number: Str, departs: Str) -> Sample {
+  Sample { ..usual, flights: "{flights}\n{number},H,A,daily,{departs},12:00,100,SEPT," }
+}
+
+test "it can't use the canceled plane, or one that leaves too soon" {
+  found_on = with_later_flight("3", "10:30")
+  expect flaw_on(with_later_flight("3", "10:29"), found_on) == :flight_cannot_be_caught
+  expect flaw_on(with_later_flight("1", "10:30"), found_on) == :flight_cannot_be_caught
+}
+
+const with_bo = Sample { ..usual, specialists: "Ann,speech,H,10,2,10\nBo,speech,H,10,2,10" }
+
+test "a bed has to be there, open, free and welcome" {
+  expect flaw_after(1, (edit recovery, board) => {
+    recovery.days[0].bed = LodgingId.at(board.lodgings, 1)
+  }) == :no_bed
+
+  expect flaw_on(Sample { ..usual, beds: "A,Inn,1,50,2027-09-01,2027-09-07" }) == :no_bed
+  expect flaw_on(with_bo, found_on: Sample { ..with_bo, beds: "A,Inn,2,50,SEPT" }) == :no_bed
+  expect flaw_on(Sample { ..usual, calendars: "A,term,SEPT\nA,keep-free,2027-09-09,2027-09-09" })
+    == :no_bed
+}
+
+test "nobody is stranded beside a free bed, or is given one at home" {
+  expect flaw_on(Sample { ..with_bo, beds: "A,Inn,2,50,SEPT" }, found_on: with_bo) == :no_bed
+  expect flaw_after(0, (edit recovery, _) => { recovery.days[0].bed = recovery.days[1].bed })
+    == :no_bed
+}
+
+test "nobody is flown to a night with no bed" {
+  sample = Sample {
+    ..usual,
+    flights: "{flights}\n3,A,B,Wed,18:00,19:00,30,SEPT,\n4,B,H,Fri,09:00,10:00,40,SEPT,",
+    beds: "A,Inn,1,50,2027-09-06,2027-09-07\nB,Lodge,1,0,SEPT",
+  }
+
+  var setbacks = setbacks_on(sample)
+  edit recovery = setbacks[0][1].recovery else panic("there's a way home through Bay")
+  for edit day in recovery.days { day.bed = none }
+  expect flaw(Sample { ..sample, beds: "A,Inn,1,50,2027-09-06,2027-09-07" }, setbacks) == :no_bed
+}
