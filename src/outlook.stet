@@ -2,7 +2,7 @@
 // proposes them. They can be reported once they're in an Outlook, which takes passing these checks.
 import ./board { Board, FlightId, LodgingId, connection_minutes }
 import ./dates { Day }
-import ./plan { Plan, can_be_flown, guests }
+import ./plan { Plan, can_be_flown, day_counts, guests }
 import ./tours { Tour, TourDay }
 
 // The fields are compared in order, so each one matters more than all those after it.
@@ -36,6 +36,8 @@ pub type Flaw =
   | flight_does_not_run
   | flight_cannot_be_caught
   | no_bed
+  | service_does_not_count
+  | harm_misstated
 
 pub fn Outlook.new(take plan: Plan, take setbacks: List<List<Setback>>) -> Outlook fails Flaw {
   claim if succeeds { result.plan == old plan and result.setbacks == old setbacks }
@@ -60,13 +62,16 @@ fn lists_each_flight(tour: Tour, setbacks: [Setback]) -> Bool {
 
 // Judges a setback of the tour at position `at` in the plan.
 fn flaw_in(plan: Plan, at: Int, setback: Setback) -> Flaw? {
-  days = (try setback.recovery).days
+  recovery = try setback.recovery
+  days = recovery.days
   board = plan.board
   tour = plan.tours[at]
   if not leads_home(board, tour, setback, days) { return :not_a_way_home }
   if not days.all(day => can_be_flown(board, day)) { return :flight_does_not_run }
   if not can_be_caught(board, setback.flight, days[0].flights) { return :flight_cannot_be_caught }
   if not every night in 0..days.size { is_lodged(plan, at, days, night) } { return :no_bed }
+  if not keeps_to_booked_service(board, tour, days) { return :service_does_not_count }
+  if recovery.harm != harm_of(board, tour, days) { return :harm_misstated }
   none
 }
 
@@ -108,4 +113,37 @@ fn can_book(plan: Plan, at: Int, day: TourDay, bed: LodgingId) -> Bool {
     and plan.board.places[day.to].welcomes_guests(day.date)
     and guests(plan.tours[..at], bed, day.date) + guests(plan.tours[at + 1..], bed, day.date)
       < lodging.beds
+}
+
+// Any work on the day of the cancellation was done before the flight, and isn't listed again.
+fn keeps_to_booked_service(board: Board, tour: Tour, days: [TourDay]) -> Bool {
+  service = board.specialists[tour.specialist].service
+  days[0].serves is none and days.all(day => {
+    day.serves is none
+      or (day.serves == tour.day_on(day.date)?.serves and day_counts(board, service, day))
+  })
+}
+
+// The search adds up the harm a day at a time. This works it out afresh from the finished days.
+fn harm_of(board: Board, tour: Tour, days: [TourDay]) -> Harm {
+  specialist = board.specialists[tour.specialist]
+  days_due = tour.days.count(day => day.date > days[0].date and day.serves is not none)
+  days_late = days[days.size - 1].date - tour.last_day()
+  Harm {
+    stranded_nights: days.count(day => day.to != specialist.home and day.bed is none),
+    days_lost: days_due - days.count(day => day.serves is not none),
+    days_late,
+    cents: days.sum(day => new_cents(board, tour, day)) + days_late * specialist.allowance.units,
+    nights_away: days.count(day => day.to != specialist.home),
+  }
+}
+
+// Returns the price of the day's flights and bed, apart from those that the tour has paid for.
+fn new_cents(board: Board, tour: Tour, day: TourDay) -> Int {
+  fares = day.flights.sum(flight => {
+    if tour.has_flight(day.date, flight) { 0 } else { board.flights[flight].fare.units }
+  })
+
+  is_new_bed = day.bed != tour.day_on(day.date)?.bed
+  fares + if is_new_bed { tours.bed_rate(board, day.bed).units } else { 0 }
 }

@@ -1,5 +1,5 @@
 // The checks guard every recovery, so each is shown recoveries that it has to refuse.
-import ./board { PlaceId }
+import ./board { NeedId, PlaceId }
 import ./samples { Sample, outline, sept, timetable_of, tour_to_ayr }
 import ./setbacks { outlook_for }
 
@@ -117,4 +117,26 @@ test "nobody is flown to a night with no bed" {
   edit recovery = setbacks[0][1].recovery else panic("there's a way home through Bay")
   for edit day in recovery.days { day.bed = none }
   expect flaw(Sample { ..sample, beds: "A,Inn,1,50,2027-09-06,2027-09-07" }, setbacks) == :no_bed
+}
+
+test "service is given only where and when it was booked" {
+  // These are the day of the cancellation, a day that begins at home, and one after the tour.
+  (flight, at) = each((1, 0), (0, 1), (1, 1))
+  expect flaw_after(flight, (edit recovery, board) => {
+    recovery.days[at].serves = NeedId.at(board.needs, 0)
+  }) == :service_does_not_count
+}
+
+test "each figure has to be what the days add up to" {
+  expect flaw_after(each(0, 1), (edit recovery, _) => {
+    edit harm = recovery.harm
+    change = each(-1, 1)
+    match each(0..5) {
+      0 => harm.stranded_nights += change
+      1 => harm.days_lost += change
+      2 => harm.days_late += change
+      3 => harm.cents += change
+      else => harm.nights_away += change
+    }
+  }) == :harm_misstated
 }

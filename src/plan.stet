@@ -114,7 +114,7 @@ fn service_counts(board: Board, tour: Tour) -> Bool {
   tour.days[0].serves is none and tour.days.all(day => day_counts(board, service, day))
 }
 
-fn day_counts(board: Board, service: Str, day: TourDay) -> Bool {
+pub fn day_counts(board: Board, service: Str, day: TourDay) -> Bool {
   need = day.serves else return true
   board.needs[need].service == service
     and board.needs[need].place == day.from
