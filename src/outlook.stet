@@ -3,6 +3,7 @@
 import ./board { Board, FlightId, LodgingId, connection_minutes }
 import ./dates { Day }
 import ./plan { Plan, can_be_flown, day_counts, guests }
+import ./recovery_promises { has_room }
 import ./tours { Tour, TourDay }
 
 // The fields are compared in order, so each one matters more than all those after it.
@@ -27,7 +28,16 @@ pub type Outlook { pub readonly plan: Plan, pub readonly setbacks: List<List<Set
   claim @setbacks.size == @plan.tours.size
   claim every at, tour in @plan.tours { lists_each_flight(tour, @setbacks[at]) }
   claim every at, of_tour in @setbacks {
-    every setback in of_tour { flaw_in(@plan, at, setback) is none }
+    every setback in of_tour {
+      if setback.recovery is some(recovery) {
+        leads_home(@plan.board, @plan.tours[at], setback, recovery.days)
+          and flights_run(@plan.board, recovery.days)
+          and can_be_caught(@plan.board, setback.flight, recovery.days[0].flights)
+          and has_beds(@plan, at, recovery.days)
+          and keeps_to_booked_service(@plan.board, @plan.tours[at], recovery.days)
+          and harm_adds_up(@plan.board, @plan.tours[at], recovery)
+      }
+    }
   }
 
 pub type Flaw =
@@ -46,7 +56,7 @@ pub fn Outlook.new(take plan: Plan, take setbacks: List<List<Setback>>) -> Outlo
   for at, of_tour in setbacks {
     if not lists_each_flight(plan.tours[at], of_tour) { fail Flaw.flights_not_listed }
     for setback in of_tour {
-      if flaw_in(plan, at, setback) is some(flaw) { fail flaw }
+      if setback.recovery is some(recovery) { check(plan, at, setback, recovery) }
     }
   }
 
@@ -60,19 +70,17 @@ fn lists_each_flight(tour: Tour, setbacks: [Setback]) -> Bool {
     }))
 }
 
-// Judges a setback of the tour at position `at` in the plan.
-fn flaw_in(plan: Plan, at: Int, setback: Setback) -> Flaw? {
-  recovery = try setback.recovery
-  days = recovery.days
+// Judges a recovery of the tour at position `at` in the plan.
+fn check(plan: Plan, at: Int, setback: Setback, recovery: Recovery) fails Flaw {
   board = plan.board
   tour = plan.tours[at]
-  if not leads_home(board, tour, setback, days) { return :not_a_way_home }
-  if not days.all(day => can_be_flown(board, day)) { return :flight_does_not_run }
-  if not can_be_caught(board, setback.flight, days[0].flights) { return :flight_cannot_be_caught }
-  if not every night in 0..days.size { is_lodged(plan, at, days, night) } { return :no_bed }
-  if not keeps_to_booked_service(board, tour, days) { return :service_does_not_count }
-  if recovery.harm != harm_of(board, tour, days) { return :harm_misstated }
-  none
+  days = recovery.days
+  if not leads_home(board, tour, setback, days) { fail Flaw.not_a_way_home }
+  if not flights_run(board, days) { fail Flaw.flight_does_not_run }
+  if not can_be_caught(board, setback.flight, days[0].flights) { fail Flaw.flight_cannot_be_caught }
+  if not has_beds(plan, at, days) { fail Flaw.no_bed }
+  if not keeps_to_booked_service(board, tour, days) { fail Flaw.service_does_not_count }
+  if not harm_adds_up(board, tour, recovery) { fail Flaw.harm_misstated }
 }
 
 // The days run unbroken from the gate to home, and cover all that was left of the tour.
@@ -87,6 +95,8 @@ fn leads_home(board: Board, tour: Tour, setback: Setback, days: [TourDay]) -> Bo
     }
 }
 
+fn flights_run(board: Board, days: [TourDay]) -> Bool { days.all(day => can_be_flown(board, day)) }
+
 // Judges the `flights` that are taken on the day of the cancellation.
 fn can_be_caught(board: Board, canceled: FlightId, flights: [FlightId]) -> Bool {
   lost = board.flights[canceled]
@@ -97,16 +107,34 @@ fn can_be_caught(board: Board, canceled: FlightId, flights: [FlightId]) -> Bool 
 
 // A night away can only go without a bed if there's none to be had, and the specialist hasn't flown
 // since the cancellation.
-fn is_lodged(plan: Plan, at: Int, days: [TourDay], night: Int) -> Bool {
-  day = days[night]
-  if day.to == plan.board.specialists[plan.tours[at].specialist].home { return day.bed is none }
-  if day.bed is some(bed) { return can_book(plan, at, day, bed) }
-  (every before in 0..night + 1 { days[before].flights.is_empty() })
-    and every bed: LodgingId, _ in plan.board.lodgings { not can_book(plan, at, day, bed) }
+fn has_beds(plan: Plan, at: Int, days: [TourDay]) -> Bool {
+  home = plan.board.specialists[plan.tours[at].specialist].home
+  days.all(day => {
+    if day.bed is some(bed) { return day.to != home and can_book(plan, at, day, bed) }
+    day.to == home or (has_not_flown(days, day.date) and is_full(plan, at, day))
+  })
+}
+
+fn has_not_flown(days: [TourDay], night: Day) -> Bool {
+  days.all(day => day.date > night or day.flights.is_empty())
+}
+
+fn is_full(plan: Plan, at: Int, day: TourDay) -> Bool {
+  claim if result {
+    every bed: LodgingId { not has_room(plan, at, bed, day.to, day.date) }
+  }
+
+  for bed: LodgingId, _ in plan.board.lodgings {
+    if can_book(plan, at, day, bed) { return false }
+  }
+
+  true
 }
 
 // The other tours keep their beds.
 fn can_book(plan: Plan, at: Int, day: TourDay, bed: LodgingId) -> Bool {
+  claim result == has_room(plan, at, bed, day.to, day.date)
+
   lodging = plan.board.lodgings[bed]
   lodging.place == day.to
     and lodging.nights.has(day.date)
@@ -125,11 +153,12 @@ fn keeps_to_booked_service(board: Board, tour: Tour, days: [TourDay]) -> Bool {
 }
 
 // The search adds up the harm a day at a time. This works it out afresh from the finished days.
-fn harm_of(board: Board, tour: Tour, days: [TourDay]) -> Harm {
+fn harm_adds_up(board: Board, tour: Tour, recovery: Recovery) -> Bool {
+  days = recovery.days
   specialist = board.specialists[tour.specialist]
   days_due = tour.days.count(day => day.date > days[0].date and day.serves is not none)
   days_late = days[days.size - 1].date - tour.last_day()
-  Harm {
+  recovery.harm == Harm {
     stranded_nights: days.count(day => day.to != specialist.home and day.bed is none),
     days_lost: days_due - days.count(day => day.serves is not none),
     days_late,

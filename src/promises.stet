@@ -5,12 +5,12 @@ import ./dates { Day, Span }
 import ./plan { Plan }
 import ./tours { Tour, TourDay }
 
-spec fn is_listed(spans: [Span], date: Day) -> Bool {
+pub spec fn is_listed(spans: [Span], date: Day) -> Bool {
   any span in spans { span.first <= date <= span.last }
 }
 
 // From 0 for Monday. 1970-01-05, which is day 4, was a Monday.
-spec fn day_of_week(date: Day) -> Int { (date - 4).floor_mod(7) }
+pub spec fn day_of_week(date: Day) -> Int { (date - 4).floor_mod(7) }
 
 // Neither date is counted, so this is 0 for neighbors and -1 for a date and itself.
 spec fn days_between(one: Day, other: Day) -> Int { max(one, other) - min(one, other) - 1 }
