@@ -120,6 +120,22 @@ fn Case.least_harm(self) -> Score? {
   walks.filter(walk => walk.place == home).map(walk => walk.score).min()
 }
 
+// A specialist keeps the tour's own bed if it's in that place, and otherwise gets the cheapest
+// that's free. There's no bed only at home, or where none can be had.
+fn Case.check_bed(self, day: TourDay) {
+  free = worlds.vacancies(@board, @others, day.to, day.date)
+  is_home = day.to == @board.specialists[@tour.specialist].home
+  if is_home or free.is_empty() or worlds.touches_free_date(@board, day.to, day.date) {
+    expect day.bed is none
+  } else if @tour.days.first_where(own => own.date == day.date and own.to == day.to) is some(own) {
+    expect day.bed == own.bed
+  } else {
+    expect day.bed is some(bed)
+      and free.has(bed)
+      and free.all(other => @board.lodgings[other].rate >= @board.lodgings[bed].rate)
+  }
+}
+
 fn Case.check(self) {
   recovery = @setback.recovery else {
     expect @least_harm() is none
@@ -130,12 +146,15 @@ fn Case.check(self) {
   score = (harm.stranded_nights, harm.days_lost, harm.days_late, harm.cents)
   expect @least_harm() == score
 
-  // The days that it lists can be flown, get home, and do the harm that it says.
+  // The days that it lists can be flown, have beds, get home, and do the harm that it says.
   var walk = Walk { place: @board.flights[@setback.flight].from }
   for at, day in recovery.days {
     expect day.date == @setback.date + at
     expect worlds.chains(@board, walk.place, day.date).has(day.flights)
+    expect day.from == walk.place
     walk = @take_day(walk, day.date, day.flights) else panic("the recovery breaks a rule")
+    expect day.to == walk.place
+    @check_bed(day)
   }
 
   expect walk.score == score and walk.place == @board.specialists[@tour.specialist].home
