@@ -1,6 +1,7 @@
 // Writes a plan out for people to read.
 import unicode { format_table }
 import ./board { Board, Money, NeedId, SpecialistId, dollars }
+import ./costs { Spending, accounts }
 import ./dates { date_text, day_text }
 import ./itinerary { itinerary }
 import ./outlook { Outlook }
@@ -15,7 +16,7 @@ pub fn summary(outlook: Outlook) -> Text {
     tour_list(plan),
     service_list(plan),
     shortages(plan),
-    costs(plan),
+    cost_list(plan),
     setback_report.overview(outlook),
   ]
     .filter(section => not section.is_empty())
@@ -119,28 +120,28 @@ fn obstacle(board: Board, id: NeedId) -> Text {
   }
 }
 
-fn costs(plan: Plan) -> Text {
+fn cost_list(plan: Plan) -> Text {
   board = plan.board
   var rows: List<List<Text>> = [
     ["Specialist", "Tours", "Days away", "Fares", "Beds", "Allowance", "Total"],
   ]
-  for id: SpecialistId, specialist in board.specialists {
-    rows.push(cost_row(board, specialist.name, plan.tours.filter(tour => tour.specialist == id)))
+  spent = accounts(plan)
+  for at, specialist in board.specialists {
+    rows.push(cost_row(specialist.name, spent.by_specialist[at]))
   }
 
-  rows.push(cost_row(board, "All", plan.tours))
+  rows.push(cost_row("All", spent.all))
   "COSTS\n{format_table(rows, [:left, :right, :right, :right, :right, :right, :right])}"
 }
 
-fn cost_row(board: Board, label: Str, tours: [Tour]) -> List<Text> {
-  each_cost = tours.map(tour => tour.cost(board))
+fn cost_row(label: Str, spent: Spending) -> List<Text> {
   [
     label,
-    "{tours.size}",
-    "{tours.sum(tour => tour.days.size)}",
-    dollars(each_cost.sum(cost => cost.fares)),
-    dollars(each_cost.sum(cost => cost.beds)),
-    dollars(each_cost.sum(cost => cost.allowance)),
-    dollars(each_cost.sum(cost => cost.total())),
+    "{spent.tour_count}",
+    "{spent.days_away}",
+    dollars(spent.cost.fares),
+    dollars(spent.cost.beds),
+    dollars(spent.cost.allowance),
+    dollars(spent.cost.total()),
   ]
 }

@@ -39,7 +39,11 @@ pub fn booked_days(tours: [Tour], need: NeedId) -> Int { tours.sum(tour => tour.
 
 pub data Cost { fares: Money, beds: Money, allowance: Money }
 
-pub fn Cost.total(self) -> Money { @fares + @beds + @allowance }
+pub fn Cost.total(self) -> Money {
+  claim result.units == @fares.units + @beds.units + @allowance.units
+
+  @fares + @beds + @allowance
+}
 
 pub fn fares(board: Board, flights: [FlightId]) -> Money {
   flights.sum(flight => Money(board.flights[flight].fare))
@@ -50,9 +54,29 @@ pub fn bed_rate(board: Board, bed: LodgingId?) -> Money {
 }
 
 pub fn Tour.cost(self, board: Board) -> Cost {
+  claim result.fares.units == fare_cents(board, self)
+  claim result.beds.units == bed_cents(board, self)
+  claim result.allowance.units == allowance_cents(board, self)
+
   Cost {
     fares: @days.sum(day => fares(board, day.flights)),
     beds: @days.sum(day => bed_rate(board, day.bed)),
     allowance: Money(board.specialists[@specialist].allowance) * @days.size,
   }
+}
+
+// What a tour should cost, from the board's own prices. A spec needs a value for every input, so an
+// id that isn't on the board counts as 0.
+pub spec fn fare_cents(board: Board, tour: Tour) -> Int {
+  tour.days.sum(day => day.flights.sum(id => board.flights.get(Int(id))?.fare.units else 0))
+}
+
+pub spec fn bed_cents(board: Board, tour: Tour) -> Int {
+  tour.days.sum(day => {
+    if day.bed is some(id) { board.lodgings.get(Int(id))?.rate.units else 0 } else { 0 }
+  })
+}
+
+pub spec fn allowance_cents(board: Board, tour: Tour) -> Int {
+  tour.days.size * (board.specialists.get(Int(tour.specialist))?.allowance.units else 0)
 }
