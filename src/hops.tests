@@ -1,4 +1,6 @@
+import ./board { Money }
 import ./samples { Sample, numbers, sept, timetable_of }
+import ./worlds
 
 // Describes the best route from the hub to Bay on Monday the 6th, when a day's delay costs $1,000.
 fn best(flights: [Str], weather: Str = "*,SEPT,10") -> Text {
@@ -39,4 +41,45 @@ test "only flights from 16:00 on can follow a day's work" {
   choices = hops.from(sept(6), PlaceId.at(board.places, 0))
   expect choices.any_time.size == 2
   expect choices.after_school.map(route => numbers(board, route.flights)) == ["2"]
+}
+
+type DelayDollars = Int where 0 <= it <= 5000
+
+test "each route has the model's price with the weather in it, and none has a lower one" (
+  seed: u32,
+  delay_dollars: DelayDollars,
+) {
+  board = worlds.random_board(seed, longest_tour: 6)
+  hops = Hops(board, timetable_of(board), Money.units(100 * delay_dollars))
+
+  // The timetable ends on the 30th, so the later dates have no fallbacks.
+  for day in sept(3)..=sept(30) by 2 {
+    for from: PlaceId, _ in board.places {
+      choices = hops.from(day, from)
+      check_routes(board, day, from, choices.any_time, is_after_work: false, delay_dollars)
+      check_routes(board, day, from, choices.after_school, is_after_work: true, delay_dollars)
+    }
+  }
+}
+
+fn check_routes(
+  board: Board,
+  day: Day,
+  from: PlaceId,
+  routes: [Route],
+  is_after_work: Bool,
+  delay_dollars: Int,
+) {
+  for route in routes {
+    expect worlds.chains(board, from, day).has(route.flights)
+    expect route.to == worlds.end_of(board, from, route.flights)
+    expect worlds.allows_work(board, route.flights) or not is_after_work
+    expect route.price == worlds.price_of(board, day, route.flights, delay_dollars)
+  }
+
+  for to: PlaceId, _ in board.places {
+    if to == from { continue }
+    expect routes.first_where(route => route.to == to)?.price
+      == worlds.lowest_price(board, day, from, to, is_after_work, delay_dollars)
+  }
 }

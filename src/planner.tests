@@ -1,9 +1,16 @@
+import ./board { Money }
 import ./tours { Tour }
 import ./worlds { Errand }
 import ./samples { Sample, outline, timetable_of }
 
+const delay_dollars = 1000
+
 fn plan_for(board: Board, gap: DayCount, effort: Size) -> Plan {
-  plan_year(board, timetable_of(board), Settings { gap, delay_cost: 1000, effort })
+  plan_year(board, timetable_of(board), Settings {
+    gap,
+    delay_cost: Money.units(100 * delay_dollars),
+    effort,
+  })
 }
 
 fn tours_for(sample: Sample, gap: DayCount = 3, effort: Size = 0) -> List<Text> {
@@ -108,7 +115,12 @@ fn check_tour(board: Board, tour: Tour, others: [Tour], gap: Int) {
       expect worlds.allows_work(board, day.flights)
     }
 
-    place = worlds.end_of(board, place, day.flights)
+    // No other way to the same place has a lower price, with the weather in it.
+    to = worlds.end_of(board, place, day.flights)
+    expect worlds.lowest_price(board, day.date, place, to, day.serves is not none, delay_dollars)
+      == worlds.price_of(board, day.date, day.flights, delay_dollars)
+
+    place = to
     expect (place == person.home) == (at == tour.days.size - 1)
     if place != person.home {
       expect day.bed is some(bed) and worlds.vacancies(board, others, place, day.date).has(bed)

@@ -71,10 +71,7 @@ fn Case.take_day(self, walk: Walk, date: Day, chain: [FlightId]) -> Walk? {
   var (stranded, lost, late, cents) = walk.score
 
   if date == @setback.date {
-    if chain.any(id => board.flights[id].number == canceled.number) { return none }
-    if chain.first() is some(id) and board.flights[id].departs < canceled.departs + 30 {
-      return none
-    }
+    if not worlds.is_left_after(board, canceled, chain) { return none }
   } else if planned?.serves is some(need) {
     if board.needs[need].place != walk.place or not worlds.allows_work(board, chain) { lost += 1 }
   }

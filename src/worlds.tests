@@ -160,3 +160,66 @@ fn Errand.finish(self, board: Board, start: Day, day: Day, place: PlaceId, done:
 
   costs.min()
 }
+
+// Returns the chance, in percent, that a flight is canceled.
+fn risk_of(board: Board, flight: Flight, day: Day) -> Int {
+  var worst = 0
+  for place in [flight.from, flight.to] {
+    spells = board.places[place].weather.filter(spell => is_in([spell.dates], day))
+    worst = max(worst, spells.map(spell => Int(spell.risk)).max() else 5)
+  }
+
+  worst
+}
+
+// Returns whether someone who's at the gate of a canceled flight can still take `chain` that day.
+pub fn is_left_after(board: Board, canceled: Flight, chain: [FlightId]) -> Bool {
+  chain.all(id => board.flights[id].number != canceled.number)
+    and (chain.is_empty() or board.flights[chain[0]].departs >= canceled.departs + 30)
+}
+
+// Returns the days until `goal` can be reached after a cancellation, or 14 if it takes any more.
+fn days_delayed(board: Board, canceled: Flight, day: Day, goal: PlaceId) -> Int {
+  var reached = Set.of([canceled.from])
+  for delay in 0..14 {
+    for place in reached.keys() {
+      for chain in chains(board, place, day + delay) {
+        if delay > 0 or is_left_after(board, canceled, chain) {
+          reached.add(end_of(board, place, chain))
+        }
+      }
+    }
+
+    if reached.has(goal) { return delay }
+  }
+
+  14
+}
+
+// Returns the cents by which a day's flights are compared, if a day's delay costs `delay_dollars`.
+pub fn price_of(board: Board, day: Day, chain: [FlightId], delay_dollars: Int) -> Int {
+  fares = chain.sum(id => board.flights[id].fare.units)
+  if chain.is_empty() or delay_dollars == 0 { return fares }
+  goal = board.flights[chain[chain.size - 1]].to
+  fares + chain.sum(id => {
+    flight = board.flights[id]
+    risk_of(board, flight, day) * days_delayed(board, flight, day, goal) * delay_dollars
+  })
+}
+
+// Returns the lowest price of any way from one place to another that day.
+pub fn lowest_price(
+  board: Board,
+  day: Day,
+  from: PlaceId,
+  to: PlaceId,
+  is_after_work: Bool,
+  delay_dollars: Int,
+) -> Int? {
+  chains(board, from, day)
+    .filter(
+      chain => end_of(board, from, chain) == to and (allows_work(board, chain) or not is_after_work)
+    )
+    .map(chain => price_of(board, day, chain, delay_dollars))
+    .min()
+}
