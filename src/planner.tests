@@ -1,7 +1,8 @@
 import ./board { Money }
 import ./tours { Tour }
 import ./worlds { Errand }
-import ./samples { Sample, outline, timetable_of }
+import ./dates { Day, date_text }
+import ./samples { Sample, outline, sept, timetable_of }
 
 const delay_dollars = 1000
 
@@ -164,3 +165,49 @@ test "a plan keeps the rules, and is short only where no tour can be added" (see
 }
 
 type Gap = Int where 0 <= it <= 6
+
+// Ayr has a long term with breaks in it, and a flight and a bed on every date. So only the calendar
+// stands between a visit and the middle of its part of the year.
+fn roomy_board(edit rng: Rng, days: Int, visit_count: Int) -> Board {
+  var calendars = "A,term,2027-09-06,{date_text(sept(210 + rng.below(90)))}"
+  for kind in ["closed", "closed", "closed", "keep-free"] {
+    first = sept(rng.below(280))
+    calendars.add("\nA,{kind},{date_text(first)},{date_text(first + rng.below(14))}")
+  }
+
+  year = "2027-08-01,2028-07-31"
+  Sample {
+    calendars,
+    flights: "1,H,A,daily,10:00,11:00,100,{year},\n2,A,H,daily,17:00,18:00,100,{year},",
+    beds: "A,Inn,1,50,{year}",
+    owed: "A,speech,{days},{visit_count}",
+  }.board()
+}
+
+test "where there's room, each visit is in its own part of the year, and a single day is in the middle" (
+  seed: u32,
+) {
+  var rng = random.new(seed)
+  count = 2 + rng.below(4)
+  days = count + each(0, 1) * (1 + rng.below(2 * count))
+  board = roomy_board(edit rng, days, count)
+  ayr = board.needs[0].place
+  open = List.filled_by(330, at => sept(at)).filter(day => {
+    worlds.is_school_day(board, ayr, day) and not worlds.is_kept_free(board, ayr, day)
+  })
+
+  tours = plan_for(board, gap: 0, effort: rng.below(3)).tours
+  expect tours.size == count
+  for at, tour in tours {
+    part = open[open.size * at / count..open.size * (at + 1) / count]
+    served = tour.days.filter(day => day.serves is not none).map(day => day.date)
+    expect served.all(day => part.has(day))
+    expect days / count <= served.size <= days.ceil_div(count)
+    if days == count {
+      possible = part.filter(day => not worlds.touches_free_date(board, ayr, day - 1))
+      expect possible.all(day => off_middle(part, served[0]) <= off_middle(part, day))
+    }
+  }
+}
+
+fn off_middle(part: [Day], day: Day) -> Int { (2 * day - part[0] - part[part.size - 1]).abs() }

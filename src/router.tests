@@ -1,3 +1,5 @@
+import random { Rng }
+import ./board { Money }
 import ./plan { Plan }
 import ./samples { Sample, outline, sept, timetable_of }
 import ./worlds { Errand }
@@ -50,30 +52,69 @@ test "strings two visits together, and can sleep on the way only where there's a
   expect best(Sample { ..ring, specialists: "Ann,speech,H,4,0,10" }) == "none"
 }
 
-// Compares Ann's tour to Ayr and then Bay with the model's, and returns whether there was one.
-fn check_against_model(seed: u32, days_in_ayr: Int, days_in_bay: Int) -> Bool {
-  var board = worlds.random_board(seed, longest_tour: 7)
+// The dates that a visit may have, and those that it's drawn to.
+fn some_visit(edit rng: Rng, need: NeedId, days: Int) -> Visit {
+  first = sept(3 + rng.below(8))
+  window = Span { first, last: first + 10 + rng.below(12) }
+  Visit { need, days, window, aim: if rng.chance(0.8) { window } else { none } }
+}
+
+// Compares Ann's tour to Ayr and then Bay with the model's, and returns whether there was one. With
+// surcharges, the weather counts, and each visit has a part of the year.
+fn check_against_model(
+  seed: u32,
+  days_in_ayr: Int,
+  days_in_bay: Int,
+  has_surcharges: Bool,
+) -> Bool {
+  var board = worlds.random_board(seed, longest_tour: 7), rng = random.new(seed)
   for edit need in board.needs { need.days = 9 }
   timetable = timetable_of(board)
   ann = SpecialistId.at(board.specialists, 0)
-  visits = [(2, days_in_ayr), (4, days_in_bay)].filter_map(((need, days)) => {
+  visits = [(2, days_in_ayr), (4, days_in_bay)].filter_map(((at, days)) => {
     if days == 0 { return none }
-    Visit { need: NeedId.at(board.needs, need), days, window: timetable.season, aim: none }
+    need = NeedId.at(board.needs, at)
+    if has_surcharges { return some_visit(edit rng, need, days) }
+    Visit { need, days, window: timetable.season, aim: none }
   })
 
-  found = Router(board, timetable, 0, 0).best_tour(Bookings(board, timetable.season), ann, visits)
-  schools = visits.flat_map(visit => List.filled(visit.days, board.needs[visit.need].place))
-  expect found?.price == Errand { specialist: board.specialists[ann], schools }.cheapest(board)
+  delay_dollars = if has_surcharges { 1 + rng.below(2000) } else { 0 }
+  found = Router(board, timetable, Money.units(100 * delay_dollars), 0)
+    .best_tour(Bookings(board, timetable.season), ann, visits)
+  errand = Errand {
+    specialist: board.specialists[ann],
+    schools: visits.flat_map(visit => List.filled(visit.days, board.needs[visit.need].place)),
+    delay_dollars,
+    date_prices: visits.flat_map(visit => List.filled(visit.days, date_prices(visit))),
+  }
 
+  expect found?.price == errand.cheapest(board)
+
+  // The tour itself has the price that was given for it.
   booking = found else return false
-  expect Plan(board, [booking.tour], gap: 0).tours[0].cost(board).total().units == booking.price
+  tour = Plan(board, [booking.tour], gap: 0).tours[0]
+  cost = tour.cost(board)
+  travel = tour.days.sum(day => worlds.price_of(board, day.date, day.flights, delay_dollars))
+  drift = visits.sum(visit => tour.days.sum(day => {
+    if day.serves == visit.need { date_prices(visit)[day.date] } else { 0 }
+  }))
+
+  expect booking.price == cost.beds.units + cost.allowance.units + travel + drift
+  if not has_surcharges { expect booking.price == cost.total().units }
   true
 }
 
-test "finds a tour whenever there is one, and none costs less" {
+// What `drift_cost` has to be is claimed in visits.stet. Here it's only a price for each date.
+fn date_prices(visit: Visit) -> Map<Day, Int> {
+  dates = List.filled_by(visit.window.day_count(), at => visit.window.first + at)
+  Map.of(dates, day => (day, visit.drift_cost(day)))
+}
+
+test "finds a tour whenever there is one, and none has a lower price" {
   (ayr, bay) = each((1, 0), (0, 3), (1, 1), (2, 1))
+  has_surcharges = each(false, true)
   seeds = List.filled_by(200, seed => u32(seed))
 
   // Both answers have to be common, or the comparison shows little.
-  expect 20 <= seeds.count(seed => check_against_model(seed, ayr, bay)) <= 180
+  expect 20 <= seeds.count(seed => check_against_model(seed, ayr, bay, has_surcharges)) <= 180
 }

@@ -59,8 +59,12 @@ pub fn is_school_day(board: Board, place: PlaceId, day: Day) -> Bool {
   is_in(school.terms, day) and weekday_number(day) <= 5 and not is_in(school.closures, day)
 }
 
+pub fn is_kept_free(board: Board, place: PlaceId, day: Day) -> Bool {
+  is_in(board.places[place].kept_free, day)
+}
+
 pub fn touches_free_date(board: Board, place: PlaceId, night: Day) -> Bool {
-  [night, night + 1].any(day => is_in(board.places[place].kept_free, day))
+  [night, night + 1].any(day => is_kept_free(board, place, day))
 }
 
 // Returns the lodgings with a bed that none of `tours` has taken.
@@ -122,9 +126,13 @@ pub data Errand {
   others: List<Tour> = [],  // These tours have their beds already.
   busy: List<Span> = [],
   no_service: List<Span> = [],
+  delay_dollars: Int = 0,
+
+  // For each of `schools`, the only dates that will do, and the cents that each adds to the price.
+  date_prices: List<Map<Day, Int>>? = none,
 }
 
-// Returns the least that the errand can cost, in cents.
+// Returns the errand's lowest price, in cents.
 pub fn Errand.cheapest(self, board: Board) -> Int? {
   List
     .filled_by(30, at => sept(at + 1))
@@ -132,33 +140,55 @@ pub fn Errand.cheapest(self, board: Board) -> Int? {
     .min()
 }
 
+// Returns what the next day of service adds to the price, or none if it can't be given.
+fn Errand.work_price(self, board: Board, day: Day, place: PlaceId, done: Int) -> Int? {
+  if @schools.get(done) != place or not is_school_day(board, place, day) { return none }
+  if is_in(@no_service, day) { return none }
+  prices = @date_prices else return 0
+  prices[done].get(day)
+}
+
 fn Errand.finish(self, board: Board, start: Day, day: Day, place: PlaceId, done: Int) -> Int? {
   if day - start >= @specialist.longest_tour or is_in(@busy, day) { return none }
-  var costs = List<Int>()
+  work = if day > start { @work_price(board, day, place, done) } else { none }
+  var prices = List<Int?>()
   for chain in chains(board, place, day) {
-    works = day > start
-      and @schools.get(done) == place
-      and is_school_day(board, place, day)
-      and not is_in(@no_service, day)
-      and allows_work(board, chain)
-    now_done = if works { done + 1 } else { done }
-    to = end_of(board, place, chain)
-    cost = @specialist.allowance.units + chain.sum(flight => board.flights[flight].fare.units)
+    if work is some(price) and allows_work(board, chain) {
+      prices.push(@travel(board, start, day, place, chain, done + 1).map(rest => price + rest))
+    }
 
-    is_mid_visit = 0 < now_done < @schools.size and @schools[now_done - 1] == @schools[now_done]
-    if is_mid_visit and not chain.is_empty() { continue }
-    if to == @specialist.home {
-      if now_done == @schools.size { costs.push(cost) }
-    } else if not touches_free_date(board, to, day) {
-      bed = vacancies(board, @others, to, day).map(id => board.lodgings[id].rate.units).min()
-        else continue
-      if @finish(board, start, day + 1, to, now_done) is some(rest) {
-        costs.push(cost + bed + rest)
-      }
+    // Only leaving town gets someone out of a school day. A flight out and back doesn't.
+    if work is none or end_of(board, place, chain) != place {
+      prices.push(@travel(board, start, day, place, chain, done))
     }
   }
 
-  costs.min()
+  prices.filter_map(price => price).min()
+}
+
+// Returns the lowest price of taking `chain` and then finishing the errand.
+fn Errand.travel(
+  self,
+  board: Board,
+  start: Day,
+  day: Day,
+  place: PlaceId,
+  chain: [FlightId],
+  done: Int,
+) -> Int? {
+  is_mid_visit = 0 < done < @schools.size and @schools[done - 1] == @schools[done]
+  if is_mid_visit and not chain.is_empty() { return none }
+  to = end_of(board, place, chain)
+  var rest = 0
+  if to == @specialist.home {
+    if done < @schools.size { return none }
+  } else {
+    if touches_free_date(board, to, day) { return none }
+    bed = try vacancies(board, @others, to, day).map(id => board.lodgings[id].rate.units).min()
+    rest = bed + try @finish(board, start, day + 1, to, done)
+  }
+
+  @specialist.allowance.units + price_of(board, day, chain, @delay_dollars) + rest
 }
 
 // Returns the chance, in percent, that a flight is canceled.
