@@ -1,5 +1,8 @@
 // These tests run the real main on a simulated machine.
+import random
 import server/scenarios { CommandResult, run_command, start_command, write_file }
+import ./audit
+import ./offices
 import ./samples { Sample }
 
 // Runs a scene with the sample's files in the folder "in".
@@ -174,3 +177,18 @@ test "a reader that goes away ends the tool with 141" with scenarios {
     expect process.wait_for_exit(1m) == 141
   })
 }
+
+// Plans a random board with random options, and holds all that's printed against its files.
+fn audit_random_board(seed: u32) {
+  var rng = random.new(seed)
+  office = offices.random_office(edit rng)
+  gap = rng.below(12)
+  options = "--gap {gap} --delay-cost {rng.below(3000)} --effort {rng.below(2)}"
+  with_sample(office.sample(edit rng), () => {
+    result = run_command("in {options}")
+    expect result.stderr == ""
+    _ = audit.read_trips(office, result.stdout, gap)
+  })
+}
+
+test "what's printed agrees with the files" (seed: u32) with scenarios { audit_random_board(seed) }
