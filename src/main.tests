@@ -4,6 +4,7 @@ import server/scenarios { CommandResult, run_command, start_command, write_file 
 import ./audit
 import ./offices
 import ./samples { Sample }
+import ./summary_audit
 
 // Runs a scene with the sample's files in the folder "in".
 fn with_sample(sample: Sample, scene: fn()) {
@@ -187,7 +188,8 @@ fn audit_random_board(seed: u32) {
   with_sample(office.sample(edit rng), () => {
     result = run_command("in {options}")
     expect result.stderr == ""
-    _ = audit.read_trips(office, result.stdout, gap)
+    trips = audit.read_trips(office, result.stdout, gap)
+    summary_audit.check_summary(office, trips, result.stdout, result.exit_code)
   })
 }
 
