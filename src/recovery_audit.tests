@@ -1,0 +1,231 @@
+// Follows each printed recovery as a specialist would, and works out again what it's said to cost.
+import ./audit {
+  Trip, TripDay, cells, connects, guests, leg_text, money, read_day, read_inn, read_leg,
+}
+import ./offices { Inn, Leg, Office, date_of, day_of }
+import ./summary_audit { counted, section }
+
+// What's printed for one canceled flight. `notes` are the lines below its effect.
+type Advice { date: Int, leg: Leg, effect: Text, notes: List<Text> }
+
+// The fields are in the order in which they matter.
+data Effect {
+  has_no_way: Bool = false,
+  stranded: Int = 0,
+  lost: Int = 0,
+  late: Int = 0,
+  cents: Int = 0,
+}
+
+Effect is Ordered
+
+pub fn check_recoveries(office: Office, trips: [Trip], printed: Str) {
+  overview = section(printed, "IF ONE FLIGHT IS CANCELED") else []
+  expect overview.size == if trips.is_empty() { 0 } else { trips.size + 2 }
+  for at, text in printed.split_text("If a flight is canceled:\n").list()[1..] {
+    all_advice = read_advice(office, trips[at], text.cut_text("\n\n").0)
+    effects = all_advice.map(advice => Traveler { office, trips, at, advice }.follow())
+    for position, advice in all_advice { expect advice.effect == effects[position].words() }
+    check_overview_row(office, cells(overview[at + 1]), at + 1, all_advice, effects)
+  }
+}
+
+fn risk(office: Office, leg: Leg, date: Int) -> Int {
+  [from, to] = [leg.from, leg.to].map(place => {
+    spells =
+      office.spells.filter(spell => (spell.place else place) == place and spell.period.has(date))
+    spells.map(spell => spell.percent).max() else 5
+  }) else panic("a leg has two ends")
+
+  max(from, to)
+}
+
+// Expects each of the tour's flights to be listed, in order, with its chance.
+fn read_advice(office: Office, trip: Trip, text: Str) -> List<Advice> {
+  var blocks = List<List<Text>>()
+  for line in text.lines() {
+    if not line.starts_with("   ") { blocks.push([]) }
+    blocks[blocks.size - 1].push("{line.trim()}")
+  }
+
+  var found = List<Advice>()
+  for day in trip.days {
+    for leg in day.legs {
+      lines = blocks[found.size]
+      expect lines[0]
+        == "{day_of(day.date)}  {leg_text(leg)} ({risk(office, leg, day.date)}% chance)"
+      found.push(Advice {
+        date: day.date,
+        leg,
+        effect: lines[1].trim_prefix("Effect: "),
+        notes: lines[2..],
+      })
+    }
+  }
+
+  expect found.size == blocks.size
+  found
+}
+
+fn check_overview_row(
+  office: Office,
+  row: [Text],
+  number: Int,
+  all_advice: [Advice],
+  effects: [Effect],
+) {
+  expect row[0] == "{number}" and row[1] == "{all_advice.size}"
+
+  var all_fly = 100.0
+  for advice in all_advice {
+    all_fly *= F64(100 - risk(office, advice.leg, advice.date)) / 100.0
+  }
+
+  percent = row[2].trim_suffix("%").to_float() else panic("{row[2]} isn't a chance")
+  expect (percent + all_fly - 100.0).abs() < 0.500_001  // It's rounded to a whole number.
+
+  expect any at, advice in all_advice {
+    row[3..] == ["{advice.leg.number} on {date_of(advice.date)}", advice.effect]
+      and effects[at] == effects.max()
+  }
+}
+
+fn Effect.words(self) -> Text {
+  if @has_no_way { return "no way home in the timetable" }
+  var parts = List<Text>()
+  if @stranded > 0 { parts.push("{counted(@stranded, "night")} stranded") }
+  if @lost > 0 { parts.push("{counted(@lost, "day")} of service lost") }
+  if @late > 0 { parts.push("home {counted(@late, "day")} late") }
+  if parts.is_empty() { parts.push("no service lost, home on time") }
+  if @cents > 0 { parts.push("{money(@cents)} more") }
+  parts.join(", ")
+}
+
+// The specialist on the tour at position `at`.
+type Traveler { office: read Office, trips: [Trip], at: Int, advice: read Advice }
+
+fn Traveler.trip(self) -> read Trip { @trips[@at] }
+
+fn Traveler.planned(self, date: Int) -> read TripDay? {
+  @trip().days.first_where(day => day.date == date)
+}
+
+// Returns what's said of a date, in the notes that begin with `start`.
+fn Traveler.notes(self, date: Int, start: Str) -> List<Text> {
+  @advice.notes.filter_map(note => {
+    said = try note.strip_prefix("{day_of(date)}  ")
+    if said.starts_with(start) { "{said}" } else { none }
+  })
+}
+
+fn Traveler.follow(self) -> Effect {
+  if @advice.effect.starts_with("no way home") {
+    expect @advice.notes.is_empty()
+    return Effect { has_no_way: true }
+  }
+
+  person = @trip().person
+  noted_dates = @advice.notes.filter_map(note => read_day(note.cut_text("  ").0))
+  back = max(noted_dates.max() else 0, @trip().last_date())
+  late = back - @trip().last_date()
+  var effect = Effect { late, cents: late * person.cents }, place = @advice.leg.from
+  var has_flown = false, has_slept_away = false
+  for date in @advice.date..=back {
+    new_legs = @notes(date, "Take ").map(note => read_leg(@office, note.trim_prefix("Take "), date))
+    effect.cents += new_legs.sum(leg => leg.cents)
+
+    // Any work on the day of the cancellation is over by then.
+    planned = @planned(date)
+    school = if date > @advice.date and planned is some(day) and day.serves {
+      some(day.from)
+    } else {
+      none
+    }
+
+    missed = @notes(date, "Miss ")
+    expect missed.all(note => school is some(name) and note == "Miss service in {name}")
+    effect.lost += missed.size
+    works = school is not none and missed.is_empty()
+    if works { expect school == place }
+
+    // A night that isn't mentioned is as planned, or else at home.
+    ends = @reachable(date, place, new_legs, works)
+    to = if @notes(date, "Night: ") is [note] {
+      inn = read_inn(@office, note, date)
+      expect @has_room(inn, date)
+      effect.cents += inn.cents
+      inn.place
+    } else if @notes(date, "Stranded ") is [note] {
+      expect not has_flown and new_legs.is_empty() and note == @stranding(place, date)
+      effect.stranded += 1
+      place
+    } else if planned is some(day) and ends.has(day.to) {
+      day.to
+    } else {
+      person.home
+    }
+
+    expect ends.has(to)
+    has_flown = has_flown or to != place
+    has_slept_away = has_slept_away or to != person.home
+    place = to
+  }
+
+  expect place == person.home
+  is_off = effect.lost > 0 and not has_slept_away
+  expect @advice.notes[noted_dates.size..] == @closing_notes(is_off, back)
+  effect
+}
+
+// Returns where the day can end, for someone who takes all of `new_legs` and any that were planned.
+fn Traveler.reachable(self, date: Int, from: Str, new_legs: [Leg], works: Bool) -> List<Text> {
+  var usable = new_legs + (@planned(date)?.legs else []), earliest = if works { 16 * 60 } else { 0 }
+  if date == @advice.date {
+    usable.retain(leg => leg.number != @advice.leg.number)
+    earliest = @advice.leg.departs + 30
+  }
+
+  var chains: List<List<Leg>> = [[]], ends = List<Text>()
+  while chains.pop() is some(chain) {
+    if new_legs.all(leg => chain.has(leg)) { ends.push(chain.last()?.to else from) }
+    for leg in usable {
+      fits = if chain.last() is some(last) {
+        connects(last, leg)
+      } else {
+        leg.from == from and leg.departs >= earliest
+      }
+
+      if fits { chains.push(chain + [leg]) }
+    }
+  }
+
+  ends
+}
+
+fn Traveler.has_room(self, inn: Inn, night: Int) -> Bool {
+  inn.period.has(night)
+    and not audit.touches_free_date(@office, inn.place, night)
+    and guests(@trips[..@at] + @trips[@at + 1..], inn, night) < inn.beds
+}
+
+fn Traveler.stranding(self, place: Str, night: Int) -> Text {
+  expect not @office.inns.any(inn => inn.place == place and @has_room(inn, night))
+  is_kept_free = audit.touches_free_date(@office, place, night)
+  "Stranded in {place} {if is_kept_free { "over a date that it keeps free" } else { "with no bed" }}"
+}
+
+fn Traveler.closing_notes(self, is_off: Bool, back: Int) -> List<Text> {
+  var notes: List<Text> = if is_off { ["The rest of the tour is off"] } else { [] }
+  for at in @at + 1..@trips.size {
+    later = @trips[at]
+    if later.person != @trip().person { continue }
+    days_at_home = later.first_date() - back - 1
+    if days_at_home < 0 {
+      notes.push("Not home before the day that tour {at + 1} leaves")
+    } else if days_at_home < later.person.rest {
+      notes.push("Cuts short the rest before tour {at + 1}")
+    }
+  }
+
+  notes
+}
