@@ -131,6 +131,24 @@ test "the weather moves a tour, unless delays cost nothing" with scenarios {
   })
 }
 
+test "unless told otherwise, visits have 21 days between them" with scenarios {
+  // The beds allow service on the 7th, and again after 20 days or 21.
+  (night, exit_code) = each(("2027-09-27", 1), ("2027-09-28", 0))
+  beds = "A,Inn,1,50,2027-09-06,2027-09-06\nA,Inn,1,50,{night},{night}"
+  with_sample(Sample { beds, owed: "A,speech,2,2" }, () => {
+    expect run_command("in").exit_code == exit_code
+  })
+}
+
+test "unless told otherwise, a day's delay is worth $1,500" with scenarios {
+  // Flight 3 has flight 1 behind it, which saves a 10% chance of a day's delay.
+  (fare, taken) = each(("249.99", "3 Hub 08:00"), ("250.01", "1 Hub 10:00"))
+  flights = "{Sample {}.flights}\n3,H,A,daily,08:00,09:00,{fare},SEPT,"
+  with_sample(Sample { flights, weather: "*,SEPT,10" }, () => {
+    expect run_command("in").stdout.contains("\nSun 2027-09-05  {taken} to Ayr")
+  })
+}
+
 test "says what's short and why, and exits with 1" with scenarios {
   (sample, reason) = each(
     (Sample { specialists: "" }, "no specialist gives that service"),

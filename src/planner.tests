@@ -69,6 +69,23 @@ test "a bed that's free only twice goes once to each service" {
   }) == ["Ann 7:1 8*:2", "Bo 27:1 28*:2"]
 }
 
+test "reworking doesn't give the whole shortage to the service that costs more" {
+  sample = Sample {
+    beds: "A,Inn,1,50,2027-09-07,2027-09-07\nA,Inn,1,50,2027-09-27,2027-09-27",
+    specialists: "Ann,speech,H,10,2,10\nBo,reading,H,10,2,900",
+    owed: "A,speech,2,2\nA,reading,2,2",
+  }
+
+  expect tours_for(sample, effort: 20).map(tour => tour.cut(' ').0).sorted() == ["Ann", "Bo"]
+}
+
+test "a visit that's made up is drawn to the middle of the stretch that has room" {
+  // The second half of the term has no beds. The first visit leaves the 13th to October 1st, and of
+  // the dates in there with a bed the night before, the 17th is nearest the middle.
+  sample = Sample { beds: "A,Inn,1,50,2027-09-01,2027-09-16", owed: "A,speech,2,2" }
+  expect tours_for(sample, gap: 0) == ["Ann 9:1 10*:2", "Ann 16:1 17*:2"]
+}
+
 test "a visit that misses its part of the year is made up in another" {
   expect tours_for(Sample { beds: "A,Inn,1,50,2027-09-19,2027-09-30", owed: "A,speech,2,2" })
     == ["Ann 19:1 20*:2", "Ann 23:1 24*:2"]

@@ -40,6 +40,19 @@ test "after the last flight of the timetable, there's no way home" {
   expect recoveries(Sample { flights })[1] == "no way home"
 }
 
+test "a way home is looked for until 60 days after the last date that a tour could end" {
+  // School ends on October 1st, and Ann's longest tour is 10 days.
+  days_after = each(60, 61)
+  date = dates.date_text(samples.sept(31 + 10 + days_after))
+  flights = """
+    1,H,A,Mon,10:00,11:00,100,SEPT,
+    2,A,H,Wed,17:00,18:00,100,2027-09-08,2027-09-08,
+    3,A,H,daily,17:00,18:00,100,{date},{date},
+    """
+
+  expect (recoveries(Sample { flights })[1] == "no way home") == (days_after == 61)
+}
+
 test "a night is stranded if the next guest has the bed, or the date is kept free" {
   stranded = "8 9:2; stranded 1, lost 0, late 1, $110"
   both = Sample { specialists: "Ann,speech,H,10,2,10\nBo,speech,H,10,2,10" }
