@@ -21,8 +21,9 @@ const widest_zone_gap_minutes = 120
 type Entry = term | closed | keep_free
 
 pub fn read_board(files: Files) -> Board fails Mistake {
-  // The plan's checks go by rows, so a second row would let a school's day count twice.
+  // The plan's checks go by rows, so a second row would count a school's day or a bed twice.
   claim if succeeds { has_distinct_needs(result) }
+  claim if succeeds { has_distinct_lodgings(result) }
 
   var board = Board {}
   read_places(edit board, files.places)
@@ -40,6 +41,18 @@ spec fn has_distinct_needs(board: Board) -> Bool {
   every i in 0..needs.size {
     every j in 0..i {
       needs[i].place != needs[j].place or needs[i].service != needs[j].service
+    }
+  }
+}
+
+spec fn has_distinct_lodgings(board: Board) -> Bool {
+  rows = board.lodgings
+  every i in 0..rows.size {
+    every j in 0..i {
+      rows[i].place != rows[j].place
+        or name_key(rows[i].name) != name_key(rows[j].name)
+        or rows[i].nights.last < rows[j].nights.first
+        or rows[j].nights.last < rows[i].nights.first
     }
   }
 }
