@@ -16,6 +16,12 @@
 4. A day counts as service only if the school is open and the specialist is there for it.
 5. A date that a community has asked to keep free is never booked.
 6. No day that's owed goes missing: it's booked once, or it's reported as short.
+7. No tour is longer than its specialist's longest, or cuts into their rest days.
+8. Two visits to a school for one service have at least `--gap` whole days between the last day of
+   service in one and the first in the other.
+9. A recovery from a canceled flight keeps rule 2, books no bed that rule 3 or 5 forbids, and ends at
+   home. It reports each night that it leaves with no bed.
+10. Every cost comes from the prices in the files, and every total is the sum of its parts.
 
 ## Other rules that a user would notice
 Input
@@ -46,6 +52,8 @@ Canceled flights
   return, then the lowest cost. Missed days aren't moved to other dates.
 - A night is stranded if it has no bed or touches a date that's kept free. That can only happen where
   the flight was canceled, since a recovery never flies into such a night.
+- A recovery lists only new flights, new nights and missed service, and not the planned flights that it
+  drops. A night that it doesn't mention is as planned if that place can be reached, or else at home.
 - A recovery may run past the specialist's longest tour. If it runs into the next tour, or the rest
   before it, the report says so and leaves that tour as it is.
 - A way home is looked for until 60 days after the last date that a tour could end.

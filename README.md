@@ -46,24 +46,62 @@ weather.csv, a place of `*` means every place.
 - The year's plan is a good one, but may not be the cheapest, or the fullest when days are short.
 
 ## What's proved and what's tested
-**Checked on every run.** No plan is printed until it has passed the checks in src/plan.stet. It's
-proved, in src/promises.stet, that in any plan that passes:
-- Every tour starts and ends at home and skips no date, and nobody is on two tours at once.
+The proofs begin with the board as it was read, and end with the plan before it's put into words.
+Reading the files and printing are only tested, apart from the two refusals under **Proved**.
+
+**Checked on every run.** The searches for tours and recoveries aren't proved. Nothing is printed
+until their answers have passed the checks in src/plan.stet and src/outlook.stet, and an answer that
+failed would stop the program with a panic. It's proved, in src/promises.stet, that in any plan that
+passes:
+- Every tour starts and ends at home, skips no date and is within its specialist's longest tour.
+  Nobody is on two tours at once, or has fewer than their rest days between two.
 - Every flight runs on its date, leaves from where the specialist is, and can be caught.
 - Every night away has a bed in that place, and no row of beds.csv has more guests than beds.
-- Service is counted only on a weekday in term when the school isn't closed, and the specialist
-  is there and doesn't fly out before 16:00.
+- Service is counted only on a weekday in term when the school isn't closed, from a specialist who
+  gives that service, slept there the night before and doesn't fly out before 16:00.
+- A school's day is counted only once for a service.
+- Two tours that give a school the same service have at least `--gap` days between those visits, and
+  a tour that leaves a school doesn't come back to give it that service again.
 - Nobody works, wakes or goes to bed in a community on a date that it keeps free, apart from starting
   and ending a tour at home.
 
-The checks also cover each specialist's service, longest tour and rest days.
+It's proved, in src/recovery_promises.stet, that every flight of every tour has an entry in the
+report of cancellations, and that in any recovery that passes:
+- The days run unbroken from the canceled flight's airport to home, on flights that run and connect.
+  That day, none is on the canceled plane, and the first leaves at least 30 minutes after it was due to.
+- Each bed is in that place, is open that night, isn't needed by another tour, and doesn't touch a
+  date that's kept free.
+- A night is stranded only if no such bed is there, and the specialist hasn't flown since.
+- Service is counted only on a date that was booked for it, by someone who spent the night there and
+  doesn't fly out before 16:00.
+- The nights stranded, the days of service lost and the days late are what its days add up to.
 
-**Proved.** The days booked and the days short add up to the days owed, and no school is booked for
-more. Dividing a school's days into visits loses none, if it opens at all.
+A recovery's extra cost is also checked against its days, but nothing is proved of that check. No
+check covers "no way home", or whether a recovery is the best one. Those are only tested.
 
-**Only tested.** These are compared with an exhaustive search on small random boards: the planner
-keeps the rules and the gap, it finds the cheapest tour for a list of visits when weather is ignored,
-it leaves a school short only if no further tour could give it a day, and each recovery from a
-canceled flight can be made and does the least harm. Reading the files, spacing the visits,
-preferring fallbacks, sharing out a shortage, adding up costs and writing the report are tested by
-examples. test/territory.py runs a board the size of Nunavut.
+**Proved.**
+- The days booked and the days short add up to the days owed, and no school is booked for more. A plan
+  counts as complete exactly when every day is booked.
+- A tour's fares, beds and allowance are the board's prices for its flights, nights and days, and its
+  total is their sum. In the table of costs, each specialist's row covers just their own tours, and
+  each column adds up to the row for all.
+- Dividing a school's days into visits loses none, if it opens at all, and the visits differ by at
+  most a day. Their parts of the year don't overlap, leave out none of the open days that were found,
+  and differ by at most one of those. A date nearer the middle of a part never counts as worse.
+  Finding the open days, and booking each visit in its part, are only tested.
+- Files that list a school's service twice, or a lodging's night twice, are refused.
+
+**Only tested,** on small random boards:
+- Against an exhaustive search: each day's route has the lowest price with the weather and its
+  fallbacks in it, and so does the tour for a list of visits, with their pull toward the middle. The
+  planner keeps the rules, and leaves a school short only if no further tour could give it a day. Each
+  recovery does the least harm and has the right bed, and "no way home" is true.
+- Where flights and beds are no obstacle, each visit is in its own part of the year, and a visit of one
+  day is as near the middle as it can be.
+- From the files to the printed text, with none of the program's own rules: the itineraries keep the
+  rules above, the tables and the exit code agree with them and with the files' prices, and each
+  recovery can be followed as it's printed and has the effect that it states.
+
+Refusing other mistakes in the files, the options' defaults, making up missed visits, sharing out a
+shortage and the reasons that are given for one are tested by examples. test/territory.py runs a board
+the size of Nunavut.
