@@ -3,7 +3,7 @@
 import ./board { Board, FlightId, LodgingId, NeedId, PlaceId }
 import ./dates { Day }
 import ./outlook { Outlook, Recovery, Setback }
-import ./plan { Plan }
+import ./plan { Plan, can_be_flown }
 import ./promises { day_of_week, is_listed, no_date_is_skipped }
 import ./tours { Tour, TourDay }
 
@@ -45,6 +45,12 @@ pub proof fn it_skips_no_date(case: Case, at: Int) {
   if at > 0 { it_skips_no_date(case, at - 1) }
 }
 
+// A step for the next two proofs, which otherwise take a long search.
+proof fn each_day_was_checked(case: Case, day: TourDay) {
+  require is_reported(case), case.recovery.days.has(day)
+  claim can_be_flown(case.outlook.plan.board, day)
+}
+
 pub proof fn its_flights_are_coming(case: Case, day: TourDay, id: FlightId) {
   require is_reported(case), case.recovery.days.has(day), day.flights.has(id)
 
@@ -52,6 +58,8 @@ pub proof fn its_flights_are_coming(case: Case, day: TourDay, id: FlightId) {
   claim flight.dates.first <= day.date <= flight.dates.last
   claim not is_listed(flight.exceptions, day.date)
   claim any weekday in flight.weekdays { Int(weekday) == day_of_week(day.date) }
+
+  each_day_was_checked(case, day)
 }
 
 pub proof fn its_connections_can_be_made(case: Case, day: TourDay, at: Int) {
@@ -67,6 +75,8 @@ pub proof fn its_connections_can_be_made(case: Case, day: TourDay, at: Int) {
     inbound.to == flight.from
       and flight.departs - inbound.arrives >= if inbound.number == flight.number { 0 } else { 30 }
   }
+
+  each_day_was_checked(case, day)
 }
 
 pub proof fn nobody_is_sent_to_the_canceled_plane_or_one_that_has_left(case: Case, at: Int) {
