@@ -98,6 +98,5 @@ proof fn column_adds_up(
 
   if rows.size > 0 {
     column_adds_up(rows[..rows.size - 1], tours, of_row, of_tour)
-    filter_sum(tours, tour => Int(tour.specialist) == rows.size - 1, of_tour)
   }
 }

@@ -33,8 +33,6 @@ pub proof fn no_tour_is_too_long(plan: Plan, tour: Tour, at: Int) {
   require plan.tours.has(tour), 0 <= at < tour.days.size
   claim tour.days[at].date - tour.days[0].date
     < plan.board.specialists[tour.specialist].longest_tour
-
-  no_date_is_skipped(plan, tour, at)
 }
 
 pub proof fn nobody_is_on_two_tours_at_once(plan: Plan, i: Int, j: Int, a: Int, b: Int) {
@@ -54,10 +52,10 @@ pub proof fn nobody_goes_without_rest(plan: Plan, i: Int, j: Int, a: Int, b: Int
   // Each of the two dates lies between its own tour's first and last, and the checks keep those
   // apart.
   no_date_is_skipped(plan, plan.tours[i], a)
-  no_date_is_skipped(plan, plan.tours[i], plan.tours[i].days.size - 1)
-
-  // The prover can do without these two, which say the same of the other tour.
   no_date_is_skipped(plan, plan.tours[j], b)
+
+  // A tour's last date is its latest.
+  no_date_is_skipped(plan, plan.tours[i], plan.tours[i].days.size - 1)
   no_date_is_skipped(plan, plan.tours[j], plan.tours[j].days.size - 1)
 }
 

@@ -31,7 +31,6 @@ pub proof fn nearer_the_middle_is_never_dearer(visit: Visit, aim: Span, near: Da
   }
 
   spec width = aim.last - aim.first + 1
-  prove near_off * near_off <= far_off * far_off
   prove edge_cost * (near_off * near_off) / (width * width)
     <= edge_cost * (far_off * far_off) / (width * width)
 }
@@ -103,15 +102,7 @@ fn span_of(dates: [Day], from: Int, to: Int) -> Span {
   claim result.first == dates[from] and result.last == dates[to - 1]
   claim if is_rising(dates) and from < to { dates_within(dates, result) == to - from }
 
-  span = Span { first: dates[from], last: dates[to - 1] }
-  prove if is_rising(dates) and from < to { dates_within(dates, span) == to - from } by {
-    prove dates == dates[..from] + dates[from..to] + dates[to..]
-    prove dates_within(dates[..from], span) == 0
-    prove dates_within(dates[to..], span) == 0
-    prove dates_within(dates[from..to], span) == to - from
-  }
-
-  span
+  Span { first: dates[from], last: dates[to - 1] }
 }
 
 spec fn is_rising(dates: [Day]) -> Bool {
