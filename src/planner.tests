@@ -101,6 +101,24 @@ test "a visit that's too long for one tour is split" {
   expect tours.map(tour => tour.count("*")).sorted() == [1, 3, 3]
 }
 
+test "a visit isn't stretched around a colleague's" {
+  // Ann could stay for the whole two weeks. Bo can only come for a Tuesday.
+  sample = Sample {
+    flights: """
+      1,H,A,Sun,10:00,11:00,100,SEPT,
+      2,A,H,Tue Fri,10:00,11:00,100,SEPT,
+      3,B,A,Mon,10:00,11:00,100,SEPT,
+      4,A,B,Tue,17:00,18:00,100,SEPT,
+      """,
+    calendars: "A,term,2027-09-06,2027-09-17",
+    beds: "A,Inn,2,50,SEPT",
+    specialists: "Ann,speech,H,19,2,10\nBo,speech,B,2,2,10",
+    owed: "A,speech,8,2",
+  }
+
+  expect tours_for(sample, gap: 2) == ["Ann 5:1 6* 7* 8* 9* 10* 11 12 13 14:2", "Bo 13:3 14*:4"]
+}
+
 test "reworking moves a visit that took the only dates another could have" {
   sample = Sample {
     flights: spokes,
