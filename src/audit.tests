@@ -166,7 +166,9 @@ fn check_apart(earlier: Trip, later: Trip, gap: Int) {
 
   for day in earlier.days {
     if not day.serves { continue }
-    dates = later.service_dates(day.from, earlier.person.service)
-    expect dates.all(date => (date - day.date).abs() > gap)
+    one = earlier.service_dates(day.from, earlier.person.service)
+    other = later.service_dates(day.from, earlier.person.service)
+    if other.is_empty() { continue }
+    expect one[one.size - 1] + gap < other[0] or other[other.size - 1] + gap < one[0]
   }
 }

@@ -160,6 +160,22 @@ pub proof fn no_school_is_visited_again_too_soon(plan: Plan, i: Int, j: Int, a: 
   }
 }
 
+// So the gap is between whole visits, and one can't be fitted into a pause in another.
+pub proof fn no_visit_falls_within_another(
+  plan: Plan,
+  i: Int,
+  j: Int,
+  first: TourDay,
+  last: TourDay,
+  other: TourDay,
+) {
+  require 0 <= i < plan.tours.size, plan.tours[i].days.has(first), plan.tours[i].days.has(last)
+  require 0 <= j < plan.tours.size, plan.tours[j].days.has(other), i != j
+  claim if other.serves is not none and first.serves == other.serves == last.serves {
+    not first.date <= other.date <= last.date
+  }
+}
+
 // So two days that aren't kept apart by the gap belong to one stay.
 pub proof fn no_tour_visits_a_school_twice(plan: Plan, tour: Tour, first: Int, at: Int, last: Int) {
   require plan.tours.has(tour), 0 <= first <= at < last < tour.days.size
