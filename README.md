@@ -60,8 +60,9 @@ passes:
 - Service is counted only on a weekday in term when the school isn't closed, from a specialist who
   gives that service, slept there the night before and doesn't fly out before 16:00.
 - A school's day is counted only once for a service.
-- Two tours that give a school the same service have at least `--gap` days between those visits, and
-  a tour that leaves a school doesn't come back to give it that service again.
+- Two tours that give a school the same service have at least `--gap` days between the end of one
+  visit and the start of the other. A tour that leaves a school doesn't come back to give it that
+  service again.
 - Nobody works, wakes or goes to bed in a community on a date that it keeps free, apart from starting
   and ending a tour at home.
 

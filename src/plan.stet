@@ -184,7 +184,14 @@ fn visits_are_apart(tours: [Tour], gap: DayCount) -> Bool {
 
 fn leaves_gap(one: Tour, other: Tour, gap: DayCount) -> Bool {
   one.days.all(day => {
-    day.serves is none
-      or other.days.all(near => near.serves != day.serves or (near.date - day.date).abs() > gap)
+    need = day.serves else return true
+    ends_before(one, other, need, gap) or ends_before(other, one, need, gap)
+  })
+}
+
+// All of the earlier tour's service for a need is over `gap` days before the later one's begins.
+fn ends_before(earlier: Tour, later: Tour, need: NeedId, gap: DayCount) -> Bool {
+  earlier.days.all(day => {
+    day.serves != need or later.days.all(next => next.serves != need or next.date - day.date > gap)
   })
 }

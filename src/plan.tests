@@ -101,6 +101,19 @@ test "two visits for one need have the whole gap between them, whoever makes the
   expect breach(board, tours, gap: 7) == :visits_too_close
 }
 
+test "a visit can't be fitted into a pause in another" {
+  board = Sample {
+    beds: "A,Inn,2,50,SEPT",
+    specialists: "Ann,speech,H,10,2,10\nBo,speech,H,10,2,10",
+    owed: "A,speech,9,1",
+  }.board()
+
+  var outer = tour_to_ayr(board, 5, 10)
+  for at in 2..5 { outer.days[at].serves = none }
+  inner = tour_to_ayr(board, 7, 8, specialist: 1)
+  expect breach(board, each([outer, inner], [inner, outer]), gap: 1) == :visits_too_close
+}
+
 test "a tour can't dodge the gap by leaving a school and coming back" {
   board = Sample { beds: "A,Inn,1,50,SEPT\nH,Inn,1,50,SEPT" }.board()
   var tour = tour_to_ayr(board, 5, 6)

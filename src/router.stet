@@ -23,24 +23,33 @@ pub fn Router.new(board: Board, timetable: Timetable, delay_cost: Price, gap: Da
   Router { board, gap, service_dates: dates, hops: Hops(board, timetable, delay_cost) }
 }
 
-// Returns the dates in a visit's window that can count as service, and are far enough from the
-// visits that are booked for the same need.
-pub fn Router.open_dates(self, bookings: Bookings, visit: Visit) -> List<Day> {
-  too_close = bookings.visited_dates(visit.need, @gap)
-  @service_dates[visit.need].filter(day => visit.window.has(day) and not covers(too_close, day))
-}
-
 // One of the days of service that a tour has to give.
-type Slot { visit: read Visit, place: PlaceId, dates: List<Day>, is_first: Bool, is_last: Bool }
+type Slot {
+  visit: read Visit,
+  place: PlaceId,
+  dates: List<Day>,
+  too_close: List<Span>,  // The visits that are booked for the same need, with their gaps.
+  is_first: Bool,
+  is_last: Bool,
+}
 
 // Returns none if the dates don't leave room for the visits in this order, even with no travel.
 fn Router.slots(self, bookings: Bookings, visits: [Visit]) -> List<Slot>? {
   var slots = List<Slot>()
   for visit in visits {
     place = @board.needs[visit.need].place
-    dates = @open_dates(bookings, visit)
+    too_close = bookings.visited_dates(visit.need, @gap)
+    dates =
+      @service_dates[visit.need].filter(day => visit.window.has(day) and not covers(too_close, day))
     for at in 0..visit.days {
-      slots.push(Slot { visit, place, dates, is_first: at == 0, is_last: at == visit.days - 1 })
+      slots.push(Slot {
+        visit,
+        place,
+        dates,
+        too_close,
+        is_first: at == 0,
+        is_last: at == visit.days - 1,
+      })
     }
   }
 
@@ -127,6 +136,9 @@ fn Search.try_day(edit self, date: Day, done: Int, place: PlaceId, ways: [Progre
   choices = @router.hops.from(date, place)
   next: read Slot? = @slots.get(done)
   stay = Step { date, from: place, serves: none, route: none, bed: none }
+
+  // A visit that has begun can't pause for another one, and go on after it.
+  if next is some(slot) and not slot.is_first and covers(slot.too_close, date) { return }
 
   // A specialist who's there on a school day works, and stays until the visit is over.
   if next is some(slot) and slot.place == place and slot.dates.has(date) {
