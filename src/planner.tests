@@ -246,3 +246,35 @@ test "where there's room, each visit is in its own part of the year, and a singl
 }
 
 fn off_middle(part: [Day], day: Day) -> Int { (2 * day - part[0] - part[part.size - 1]).abs() }
+
+// A plane calls at Ayr every Monday morning, so a stay of one week gives it four days. The other
+// schools have flights every day, and are each owed nine days in three visits.
+fn weekly_board(days: Int, visit_count: Int, other_schools: Int, longest_tour: Int = 12) -> Board {
+  year = "2027-08-01,2028-07-31"
+  var sample = Sample {
+    calendars: "*,term,2027-08-23,2027-12-17\n*,term,2028-01-03,2028-06-02",
+    flights: "1,H,A,Mon,10:00,11:00,100,{year},\n1,A,H,Mon,11:30,12:30,100,{year},",
+    beds: "A,Inn,1,50,{year}",
+    specialists: "Ann,speech,H,{longest_tour},3,100",
+    owed: "A,speech,{days},{visit_count}",
+  }
+
+  for at in 0..other_schools {
+    sample.places.add("\nS{at},School {at}")
+    sample.flights.add("\nOut{at},H,S{at},daily,10:00,11:00,100,{year},")
+    sample.flights.add("\nBack{at},S{at},H,daily,17:00,18:00,100,{year},")
+    sample.beds.add("\nS{at},Inn,1,50,{year}")
+    sample.owed.add("\nS{at},speech,9,3")
+  }
+
+  sample.board()
+}
+
+test "a school whose visits are too long for a tour still gets all its days" {
+  expect plan_for(weekly_board(30, 3, other_schools: 0), gap: 21, effort: 5).is_complete()
+}
+
+test "a school whose visits are too long for a tour doesn't bear the whole shortage" {
+  plan = plan_for(weekly_board(15, 3, other_schools: 12), gap: 21, effort: 1)
+  expect plan.days_short(NeedId.at(plan.board.needs, 0)) <= 4
+}
