@@ -278,3 +278,25 @@ test "a school whose visits are too long for a tour doesn't bear the whole short
   plan = plan_for(weekly_board(15, 3, other_schools: 12), gap: 21, effort: 1)
   expect plan.days_short(NeedId.at(plan.board.needs, 0)) <= 4
 }
+
+test "a school gets its days in even visits, and in no more than it's owed or needs" (seed: u32) {
+  var rng = random.new(seed)
+  days = rng.between(4, 32)
+  visit_count = rng.between(1, 4)
+  longest_tour = rng.between(8, 21)
+  plan = plan_for(weekly_board(days, visit_count, 0, longest_tour), gap: 21, effort: rng.below(2))
+
+  // A stay is a whole number of weeks, and its first Monday goes on getting there.
+  longest_stay = 5 * ((longest_tour - 1) / 7) - 1
+  lengths = plan.tours.map(tour => tour.days.count(day => day.serves is not none))
+  expect lengths.sum() == days
+  expect lengths.size == max(visit_count, days.ceil_div(longest_stay))
+  expect lengths.all(length => days / lengths.size <= length <= days.ceil_div(lengths.size))
+}
+
+test "however its visits are divided, a school's share is within a visit of the others'" {
+  days = each(8, 15, 22)
+  plan = plan_for(weekly_board(days, each(1, 2, 4), other_schools: 12), gap: 21, effort: 0)
+  short = List.filled_by(13, at => plan.days_short(NeedId.at(plan.board.needs, at)))
+  expect short[1..].any(other => (short[0] - 4) * 9 <= other * days)
+}
