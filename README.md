@@ -39,6 +39,7 @@ weather.csv, a place of `*` means every place.
 - A day counts as service if the school is open, and the specialist slept there the night before and
   doesn't fly out before 16:00. Changing planes takes 30 minutes.
 - Nobody works, wakes or goes to bed in a community on a date that it keeps free.
+- A school whose visits would be too long for a tour gets more, shorter ones.
 - Each visit gets an equal part of the school's open days, and is drawn toward the middle of it. Days
   that don't fit there are made up in other, longer or extra visits, or else listed as short.
 - Routes are compared by their cost plus, for each flight, the chance that it's canceled times the
@@ -98,7 +99,8 @@ check covers "no way home", or whether a recovery is the best one. Those are onl
   planner keeps the rules, and leaves a school short only if no further tour could give it a day. Each
   recovery does the least harm and has the right bed, and "no way home" is true.
 - Where flights and beds are no obstacle, each visit is in its own part of the year, and a visit of one
-  day is as near the middle as it can be.
+  day is as near the middle as it can be. A school with a weekly plane gets its days in as few even
+  visits as that allows.
 - From the files to the printed text, with none of the program's own rules: the itineraries keep the
   rules above, the tables and the exit code agree with them and with the files' prices, and each
   recovery can be followed as it's printed and has the effect that it states.

@@ -38,13 +38,38 @@ fn Planner.part_met(self, need: NeedId) -> Int {
 fn Planner.place_all(edit self) {
   var waiting = List<Visit>()
   for id: NeedId, need in @router.board.needs {
-    waiting.append(spread(id, need.days, need.visits, @router.service_dates[id]))
+    waiting.append(spread(id, need.days, @visit_count(id), @router.service_dates[id]))
   }
 
   while waiting.find_min_by(visit => (@part_met(visit.need), visit.window.last)) is some(next) {
     visit = waiting.remove(next)
     if not @place(visit) { @unplaced.push(visit) }
   }
+}
+
+// Returns the number of visits that a school is owed, or more if those would be too long for a
+// tour. It goes by the middle one of their parts of the year, since any one of them may be unusual.
+fn Planner.visit_count(self, need: NeedId) -> Int {
+  owed = @router.board.needs[need]
+  stays = spread(need, owed.days, owed.visits, @router.service_dates[need])
+    .filter_map(visit => @longest_stay(Visit { ..visit, days: owed.days.ceil_div(owed.visits) }))
+    .sorted()
+
+  usual_stay = stays.get(stays.size / 2) else return owed.visits
+  max(owed.visits, owed.days.ceil_div(usual_stay))
+}
+
+// Returns the most of a visit's days that a new tour could give, or none if it couldn't give any.
+fn Planner.longest_stay(self, visit: Visit) -> Int? {
+  for days in reverse 1..visit.days + 1 {
+    for specialist in @specialists_for(visit.need) {
+      if @router.best_tour(@bookings, specialist, [Visit { ..visit, days }]) is not none {
+        return days
+      }
+    }
+  }
+
+  none
 }
 
 // A tour to book, in place of another or as a new one, and what it adds to the year's price.

@@ -98,7 +98,7 @@ test "days with no room for a visit of their own go on another visit" {
 
 test "a visit that's too long for one tour is split" {
   tours = tours_for(Sample { specialists: "Ann,speech,H,4,0,10", owed: "A,speech,7,1" })
-  expect tours.map(tour => tour.count("*")).sorted() == [1, 3, 3]
+  expect tours.map(tour => tour.count("*")).sorted() == [2, 2, 3]
 }
 
 test "a visit isn't stretched around a colleague's" {
