@@ -124,6 +124,21 @@ test "warns of a return that's too late for the next tour" with scenarios {
   })
 }
 
+test "a specialist isn't stranded beside the bed that's held for their own next tour"
+    with scenarios {
+  sample = Sample {
+    flights: "1,H,A,Sun,10:00,11:00,100,SEPT,\n2,A,H,Mon,17:00,18:00,100,SEPT,",
+    calendars: "A,term,2027-09-06,2027-09-17",
+    owed: "A,speech,2,2",
+  }
+
+  with_sample(sample, () => {
+    printed = run_command("in --gap 0").stdout
+    expect printed.contains("      Sun 2027-09-12  Night: Inn, Ayr\n")
+    expect not printed.contains("stranded")
+  })
+}
+
 test "the weather moves a tour, unless delays cost nothing" with scenarios {
   with_sample(Sample { weather: "A,2027-09-01,2027-09-19,40" }, () => {
     expect run_command("in").stdout.contains("Mon 2027-09-20  Wed 2027-09-22")
