@@ -205,7 +205,7 @@ fn Traveler.reachable(self, date: Int, from: Str, new_legs: [Leg], works: Bool) 
 fn Traveler.has_room(self, inn: Inn, night: Int) -> Bool {
   inn.period.has(night)
     and not audit.touches_free_date(@office, inn.place, night)
-    and guests(@trips[..@at] + @trips[@at + 1..], inn, night) < inn.beds
+    and guests(@trips.filter(trip => trip.person != @trip().person), inn, night) < inn.beds
 }
 
 fn Traveler.stranding(self, place: Str, night: Int) -> Text {

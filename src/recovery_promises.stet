@@ -89,13 +89,13 @@ pub proof fn nobody_is_sent_to_the_canceled_plane_or_one_that_has_left(case: Cas
   claim if at == 0 { flight.departs - canceled.departs >= 30 }
 }
 
-// The lodging is in that place, takes guests that night and has a bed that no other tour holds, and
-// the community keeps neither of the night's dates free.
+// The lodging is in that place, takes guests that night and has a bed that no other specialist
+// holds, and the community keeps neither of the night's dates free.
 pub spec fn has_room(plan: Plan, trip: Int, id: LodgingId, place: PlaceId, night: Day) -> Bool {
   if not 0 <= trip < plan.tours.size { return false }
   lodging = plan.board.lodgings.get(Int(id)) else return false
   community = plan.board.places.get(Int(place)) else return false
-  others = plan.tours[..trip] + plan.tours[trip + 1..]
+  others = plan.tours.filter(tour => tour.specialist != plan.tours[trip].specialist)
   lodging.place == place
     and lodging.nights.first <= night <= lodging.nights.last
     and others.count(tour => tour.days.any(day => day.date == night and day.bed == id))

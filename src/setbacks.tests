@@ -177,7 +177,7 @@ test "each recovery can be made, and none does less harm" (seed: u32) {
   for at, setbacks in outlook_for(plan, timetable).setbacks {
     tour = plan.tours[at]
     expect setbacks.map(setback => setback.flight) == tour.days.flat_map(day => day.flights)
-    others = plan.tours[..at] + plan.tours[at + 1..]
+    others = plan.tours.filter(other => other.specialist != tour.specialist)
     for setback in setbacks { Case { board, tour, others, setback }.check() }
   }
 }
