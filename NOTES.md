@@ -47,7 +47,8 @@ Tours
 
 Canceled flights
 - The specialist learns of it at the gate, and can take another plane from 30 minutes later. The
-  canceled plane's other legs that day are no use. All else runs, and other tours keep their beds.
+  canceled plane's other legs that day are no use. All else runs, and other specialists keep their
+  beds. A bed that's held for the specialist's own next tour can be used, and counts as a new cost.
 - A recovery has the fewest stranded nights, then the fewest days of service lost, then the earliest
   return, then the lowest cost. Missed days aren't moved to other dates.
 - A night is stranded if it has no bed or touches a date that's kept free. That can only happen where

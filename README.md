@@ -71,8 +71,8 @@ It's proved, in src/recovery_promises.stet, that every flight of every tour has 
 report of cancellations, and that in any recovery that passes:
 - The days run unbroken from the canceled flight's airport to home, on flights that run and connect.
   That day, none is on the canceled plane, and the first leaves at least 30 minutes after it was due to.
-- Each bed is in that place, is open that night, isn't needed by another tour, and doesn't touch a
-  date that's kept free.
+- Each bed is in that place, is open that night, isn't needed by another specialist, and doesn't touch
+  a date that's kept free.
 - A night is stranded only if no such bed is there, and the specialist hasn't flown since.
 - Service is counted only on a date that was booked for it, by someone who spent the night there and
   doesn't fly out before 16:00.

@@ -131,16 +131,17 @@ fn is_full(plan: Plan, at: Int, day: TourDay) -> Bool {
   true
 }
 
-// The other tours keep their beds.
+// Other specialists keep their beds. One that's held for this specialist's next tour is theirs.
 fn can_book(plan: Plan, at: Int, day: TourDay, bed: LodgingId) -> Bool {
   claim result == has_room(plan, at, bed, day.to, day.date)
 
   lodging = plan.board.lodgings[bed]
+  specialist = plan.tours[at].specialist
+  others = plan.tours.filter(tour => tour.specialist != specialist)
   lodging.place == day.to
     and lodging.nights.has(day.date)
     and plan.board.places[day.to].welcomes_guests(day.date)
-    and guests(plan.tours[..at], bed, day.date) + guests(plan.tours[at + 1..], bed, day.date)
-      < lodging.beds
+    and guests(others, bed, day.date) < lodging.beds
 }
 
 // Any work on the day of the cancellation was done before the flight, and isn't listed again.

@@ -1,8 +1,8 @@
 // What one canceled flight would do to a tour.
 //
 // The specialist learns of it at the gate, and then makes the best of it while every other flight
-// runs and every other tour keeps its beds. The schools keep the dates that they were given, so a
-// day that's missed is lost.
+// runs and every other specialist keeps their beds. The schools keep the dates that they were
+// given, so a day that's missed is lost.
 import ./beds { Beds }
 import ./board { Board, FlightId, LodgingId, PlaceId, after_school }
 import ./dates { Day }
@@ -16,13 +16,17 @@ pub fn outlook_for(plan: Plan, timetable: Timetable) -> Outlook {
   claim result.plan == plan
 
   var beds = Beds(plan.board, timetable.season)
-  for tour in plan.tours { beds.hold(tour) }
-  setbacks = plan.tours.map(tour => {
+  var setbacks = List<List<Setback>>()
+  for tour in plan.tours {
+    others = plan.tours.filter(other => other.specialist != tour.specialist)
+    for other in others { beds.hold(other) }
     replanner = Replanner { board: plan.board, timetable, beds, tour }
-    tour.days.flat_map(day => day.flights.map(flight => {
+    setbacks.push(tour.days.flat_map(day => day.flights.map(flight => {
       Setback { date: day.date, flight, recovery: replanner.recover(day.date, flight) }
-    }))
-  })
+    })))
+
+    for other in others { beds.release(other) }
+  }
 
   Outlook(plan, setbacks) catch flaw { panic("a recovery broke a rule: {flaw}") }
 }
