@@ -139,6 +139,37 @@ test "a specialist isn't stranded beside the bed that's held for their own next 
   })
 }
 
+test "a recovery says which of the planned flights not to board" with scenarios {
+  // The tour goes from Ayr to Cove by way of home and Bay. Flights 3 and 6 are the board's own.
+  sample = Sample {
+    places: "H,Hub\nA,Ayr\nB,Bay\nC,Cove",
+    calendars: "*,term,2027-09-06,2027-09-08",
+    flights: """
+      1,H,A,Sun,10:00,11:00,100,SEPT,
+      2,A,H,Mon,16:00,17:00,100,SEPT,
+      3,H,B,Mon,18:00,19:00,0,SEPT,
+      4,B,C,Tue,10:00,11:00,0,SEPT,
+      5,A,H,Mon,16:30,17:15,150,SEPT,
+      6,H,C,Tue,10:00,11:00,0,SEPT,
+      7,C,H,Wed,17:00,18:00,0,SEPT,
+      """,
+    beds: "A,Inn,1,50,SEPT\nB,Lodge,1,60,SEPT\nC,Cot,1,5,SEPT",
+    owed: "A,speech,1,1\nC,speech,1,1",
+  }
+
+  with_sample(sample, () => {
+    expect run_command("in").stdout.contains(
+      [
+        "Effect: no service lost, home on time, $150.00 more",
+        "Mon 2027-09-06  Skip 3 Hub 18:00 to Bay 19:00",
+        "Mon 2027-09-06  Take 5 Ayr 16:30 to Hub 17:15",
+        "Tue 2027-09-07  Skip 4 Bay 10:00 to Cove 11:00",
+        "Tue 2027-09-07  Take 6 Hub 10:00 to Cove 11:00",
+      ].join("\n      ")
+    )
+  })
+}
+
 test "the weather moves a tour, unless delays cost nothing" with scenarios {
   with_sample(Sample { weather: "A,2027-09-01,2027-09-19,40" }, () => {
     expect run_command("in").stdout.contains("Mon 2027-09-20  Wed 2027-09-22")
