@@ -277,6 +277,7 @@ test "the random boards print every kind of line, so the audit isn't idle" with 
     "\nSHORT\n",
     " 2 of 2  2028-",
     "  Take ",
+    "  Skip ",
     "  Miss service",
     "with no bed",
     "that it keeps free",

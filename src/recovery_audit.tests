@@ -148,25 +148,22 @@ fn Traveler.follow(self) -> Effect {
     works = school is not none and missed.is_empty()
     if works { expect school == place }
 
-    // A night that isn't mentioned is as planned, or else at home.
-    ends = @reachable(date, place, new_legs, works)
-    to = if @notes(date, "Night: ") is [note] {
+    legs = (new_legs + @legs_kept(date)).sorted_by(leg => leg.departs)
+    @check_legs(date, place, legs, works)
+    to = legs.last()?.to else place
+    has_flown = has_flown or not legs.is_empty()
+
+    if @notes(date, "Night: ") is [note] {
       inn = read_inn(@office, note, date)
-      expect @has_room(inn, date)
+      expect inn.place == to and @has_room(inn, date)
       effect.cents += inn.cents
-      inn.place
     } else if @notes(date, "Stranded ") is [note] {
-      expect not has_flown and new_legs.is_empty() and note == @stranding(place, date)
+      expect not has_flown and note == @stranding(to, date)
       effect.stranded += 1
-      place
-    } else if planned is some(day) and ends.has(day.to) {
-      day.to
     } else {
-      person.home
+      expect to == person.home or to == planned?.to
     }
 
-    expect ends.has(to)
-    has_flown = has_flown or to != place
     has_slept_away = has_slept_away or to != person.home
     place = to
   }
@@ -177,29 +174,24 @@ fn Traveler.follow(self) -> Effect {
   effect
 }
 
-// Returns where the day can end, for someone who takes all of `new_legs` and any that were planned.
-fn Traveler.reachable(self, date: Int, from: Str, new_legs: [Leg], works: Bool) -> List<Text> {
-  var usable = new_legs + (@planned(date)?.legs else []), earliest = if works { 16 * 60 } else { 0 }
+// Returns the itinerary's flights that are still to come on a date, and that no note says to skip.
+fn Traveler.legs_kept(self, date: Int) -> List<Leg> {
+  legs = (@planned(date)?.legs else [])
+    .filter(leg => date > @advice.date or leg.departs > @advice.leg.departs)
+  skipped = @notes(date, "Skip ").map(note => read_leg(@office, note.trim_prefix("Skip "), date))
+  expect skipped.all(leg => legs.has(leg))
+  legs.filter(leg => not skipped.has(leg))
+}
+
+// Expects that someone who begins the day in `from` can catch each of `legs` in turn.
+fn Traveler.check_legs(self, date: Int, from: Str, legs: [Leg], works: Bool) {
+  first = legs.first() else return
+  expect first.from == from and every at in 1..legs.size { connects(legs[at - 1], legs[at]) }
+  if works { expect first.departs >= 16 * 60 }
   if date == @advice.date {
-    usable.retain(leg => leg.number != @advice.leg.number)
-    earliest = @advice.leg.departs + 30
+    expect first.departs >= @advice.leg.departs + 30
+    expect legs.all(leg => leg.number != @advice.leg.number)
   }
-
-  var chains: List<List<Leg>> = [[]], ends = List<Text>()
-  while chains.pop() is some(chain) {
-    if new_legs.all(leg => chain.has(leg)) { ends.push(chain.last()?.to else from) }
-    for leg in usable {
-      fits = if chain.last() is some(last) {
-        connects(last, leg)
-      } else {
-        leg.from == from and leg.departs >= earliest
-      }
-
-      if fits { chains.push(chain + [leg]) }
-    }
-  }
-
-  ends
 }
 
 fn Traveler.has_room(self, inn: Inn, night: Int) -> Bool {
