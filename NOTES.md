@@ -53,8 +53,8 @@ Canceled flights
   return, then the lowest cost. Missed days aren't moved to other dates.
 - A night is stranded if it has no bed or touches a date that's kept free. That can only happen where
   the flight was canceled, since a recovery never flies into such a night.
-- A recovery lists only new flights, new nights and missed service, and not the planned flights that it
-  drops. A night that it doesn't mention is as planned if that place can be reached, or else at home.
+- A recovery lists only what changes: missed service, flights to skip, flights to take and new nights.
+  A night that it doesn't mention is at home, or in the bed that was planned.
 - A recovery may run past the specialist's longest tour. If it runs into the next tour, or the rest
   before it, the report says so and leaves that tour as it is.
 - A way home is looked for until 60 days after the last date that a tour could end.

@@ -66,8 +66,10 @@ const itinerary = """
   If a flight is canceled:
     Thu 2027-09-09  1 Hub 09:00 to Bay 10:00 (5% chance)
         Effect: 2 days of service lost
+        Thu 2027-09-09  Skip 1 Bay 10:10 to Ayr 11:00
         Fri 2027-09-10  Miss service in Ayr
         Mon 2027-09-13  Miss service in Ayr
+        Wed 2027-09-15  Skip 2 Ayr 09:00 to Hub 10:00
         The rest of the tour is off
     Thu 2027-09-09  1 Bay 10:10 to Ayr 11:00 (5% chance)
         Effect: 2 days of service lost, $160.00 more
@@ -75,6 +77,7 @@ const itinerary = """
         Fri 2027-09-10  Miss service in Ayr
         Fri 2027-09-10  Take 3 Bay 09:00 to Hub 10:00
         Mon 2027-09-13  Miss service in Ayr
+        Wed 2027-09-15  Skip 2 Ayr 09:00 to Hub 10:00
     Wed 2027-09-15  2 Ayr 09:00 to Hub 10:00 (5% chance)
         Effect: no way home in the timetable
 

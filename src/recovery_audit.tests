@@ -176,8 +176,9 @@ fn Traveler.follow(self) -> Effect {
 
 // Returns the itinerary's flights that are still to come on a date, and that no note says to skip.
 fn Traveler.legs_kept(self, date: Int) -> List<Leg> {
-  legs = (@planned(date)?.legs else [])
-    .filter(leg => date > @advice.date or leg.departs > @advice.leg.departs)
+  legs = (@planned(date)?.legs else []).filter(
+    leg => date > @advice.date or leg.departs > @advice.leg.departs
+  )
   skipped = @notes(date, "Skip ").map(note => read_leg(@office, note.trim_prefix("Skip "), date))
   expect skipped.all(leg => legs.has(leg))
   legs.filter(leg => not skipped.has(leg))

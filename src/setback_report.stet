@@ -1,6 +1,6 @@
 // Puts into words what canceled flights would do.
 import unicode { format_table }
-import ./board { Board, Money, dollars }
+import ./board { Board, FlightId, Money, dollars }
 import ./dates { date_text, day_text }
 import ./itinerary { flight_text }
 import ./outlook { Harm, Outlook, Recovery, Setback }
@@ -72,7 +72,7 @@ pub fn each_flight(outlook: Outlook, at: Int) -> Text {
     text.add("  {day_text(setback.date)}  {flight_text(board, setback.flight)} ({risk}% chance)\n")
     var lines: List<Text> = ["Effect: {outcome(setback)}"]
     if setback.recovery is some(recovery) {
-      lines.append(changes(board, plan.tours[at], recovery))
+      lines.append(changes(board, plan.tours[at], setback.flight, recovery))
       lines.append(clashes(plan, plan.tours[at], recovery))
     }
 
@@ -83,7 +83,7 @@ pub fn each_flight(outlook: Outlook, at: Int) -> Text {
 }
 
 // Lists what differs from the itinerary, in order of date.
-fn changes(board: Board, tour: Tour, recovery: Recovery) -> List<Text> {
+fn changes(board: Board, tour: Tour, canceled: FlightId, recovery: Recovery) -> List<Text> {
   home = board.specialists[tour.specialist].home
   var lines = List<Text>()
   for at, day in recovery.days {
@@ -91,6 +91,12 @@ fn changes(board: Board, tour: Tour, recovery: Recovery) -> List<Text> {
     date = day_text(day.date)
     if at > 0 and planned?.serves is some(need) and day.serves is none {
       lines.push("{date}  Miss service in {board.places[board.needs[need].place].name}")
+    }
+
+    booked = planned?.flights else []
+    to_come = if at == 0 { flights_after(booked, canceled) } else { booked[..] }
+    for flight in to_come {
+      if not day.flights.has(flight) { lines.push("{date}  Skip {flight_text(board, flight)}") }
     }
 
     for flight in day.flights {
@@ -109,6 +115,11 @@ fn changes(board: Board, tour: Tour, recovery: Recovery) -> List<Text> {
   }
 
   lines
+}
+
+fn flights_after(flights: [FlightId], canceled: FlightId) -> [FlightId] {
+  at = flights.find(canceled) else panic("a recovery begins on the day of its canceled flight")
+  flights[at + 1..]
 }
 
 fn new_night(board: Board, day: TourDay) -> Text {
