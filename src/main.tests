@@ -173,6 +173,22 @@ test "a recovery says which of the planned flights not to board" with scenarios 
   })
 }
 
+test "the timetable isn't blamed when the way home only lacks a bed" with scenarios {
+  sample = Sample {
+    flights: """
+      1,H,A,daily,10:00,11:00,100,SEPT,
+      2,A,H,daily,17:00,18:00,100,2027-09-07,2027-09-07,
+      3,A,B,daily,18:00,19:00,100,SEPT,
+      4,B,H,daily,09:00,10:00,100,SEPT,
+      """,
+    beds: "A,Inn,1,50,SEPT",
+  }
+
+  with_sample(sample, () => {
+    expect run_command("in").stdout.contains("Effect: no way home with a bed at each stop\n")
+  })
+}
+
 test "the weather moves a tour, unless delays cost nothing" with scenarios {
   with_sample(Sample { weather: "A,2027-09-01,2027-09-19,40" }, () => {
     expect run_command("in").stdout.contains("Mon 2027-09-20  Wed 2027-09-22")
