@@ -48,9 +48,14 @@ pub fn leg_text(leg: Leg) -> Text {
 // Returns the flight that a line names, which has to run on that date.
 pub fn read_leg(office: Office, text: Str, date: Int) -> Leg {
   leg = office.legs.first_where(found => leg_text(found) == text) else panic("no flight is {text}")
-  expect leg.period.has(date) and leg.weekdays.has(weekday_of(date))
-  expect not leg.except.any(period => period.has(date))
+  expect runs(leg, date)
   leg
+}
+
+pub fn runs(leg: Leg, date: Int) -> Bool {
+  leg.period.has(date)
+    and leg.weekdays.has(weekday_of(date))
+    and not leg.except.any(period => period.has(date))
 }
 
 // Returns the lodging that a line names, which has to take guests that night.

@@ -287,7 +287,7 @@ test "what's printed agrees with the files" (seed: u32) with scenarios {
 }
 
 test "the random boards print every kind of line, so the audit isn't idle" with scenarios {
-  printed = List.filled_by(40, seed => audit_random_board(u32(seed)))
+  printed = List.filled_by(200, seed => audit_random_board(u32(seed)))
   for words in [
     "TOUR 5:",
     "Wait in",
@@ -300,7 +300,8 @@ test "the random boards print every kind of line, so the audit isn't idle" with 
     "  Miss service",
     "with no bed",
     "that it keeps free",
-    "no way home",
+    "no way home in the timetable",
+    "no way home with a bed",
     "days late",
     "home on time",
     "The rest of the tour is off",

@@ -1,6 +1,6 @@
 // Follows each printed recovery as a specialist would, and works out again what it's said to cost.
 import ./audit {
-  Trip, TripDay, cells, connects, guests, leg_text, money, read_day, read_inn, read_leg,
+  Trip, TripDay, cells, connects, guests, leg_text, money, read_day, read_inn, read_leg, runs,
 }
 import ./offices { Inn, Leg, Office, date_of, day_of }
 import ./summary_audit { counted, section }
@@ -11,6 +11,7 @@ type Advice { date: Int, leg: Leg, effect: Text, notes: List<Text> }
 // The fields are in the order in which they matter.
 data Effect {
   has_no_way: Bool = false,
+  has_no_flights: Bool = false,
   stranded: Int = 0,
   lost: Int = 0,
   late: Int = 0,
@@ -91,7 +92,8 @@ fn check_overview_row(
 }
 
 fn Effect.words(self) -> Text {
-  if @has_no_way { return "no way home in the timetable" }
+  if @has_no_flights { return "no way home in the timetable" }
+  if @has_no_way { return "no way home with a bed at each stop" }
   var parts = List<Text>()
   if @stranded > 0 { parts.push("{counted(@stranded, "night")} stranded") }
   if @lost > 0 { parts.push("{counted(@lost, "day")} of service lost") }
@@ -120,8 +122,8 @@ fn Traveler.notes(self, date: Int, start: Str) -> List<Text> {
 
 fn Traveler.follow(self) -> Effect {
   if @advice.effect.starts_with("no way home") {
-    expect @advice.notes.is_empty()
-    return Effect { has_no_way: true }
+    expect @advice.notes.is_empty() and not @can_get_home(needs_beds: true)
+    return Effect { has_no_way: true, has_no_flights: not @can_get_home(needs_beds: false) }
   }
 
   person = @trip().person
@@ -174,6 +176,32 @@ fn Traveler.follow(self) -> Effect {
   effect
 }
 
+// Tries every flight in the files. The specialist can wait where they are for as long as it takes.
+fn Traveler.can_get_home(self, needs_beds: Bool) -> Bool {
+  gate = @advice.leg.from
+  last_date = @office.legs.map(leg => leg.period.last).max() else panic("the tour has flights")
+  var awake: List<Text> = [gate]
+  for date in @advice.date..=last_date {
+    var flown = List<Leg>()
+    for leg in @office.legs.sorted_by(leg => leg.departs) {
+      if not runs(leg, date) or not @is_left(leg, date) { continue }
+      if awake.has(leg.from) or flown.any(inbound => connects(inbound, leg)) { flown.push(leg) }
+    }
+
+    for leg in flown { awake.push_unique(leg.to) }
+    if awake.has(@trip().person.home) { return true }
+    awake.retain(place => place == gate or not needs_beds or @has_room_in(place, date))
+  }
+
+  false
+}
+
+// On the day of the cancellation, only later flights on other planes are left.
+fn Traveler.is_left(self, leg: Leg, date: Int) -> Bool {
+  date > @advice.date
+    or (leg.number != @advice.leg.number and leg.departs >= @advice.leg.departs + 30)
+}
+
 // Returns the itinerary's flights that are still to come on a date, and that no note says to skip.
 fn Traveler.legs_kept(self, date: Int) -> List<Leg> {
   legs = (@planned(date)?.legs else []).filter(
@@ -189,10 +217,7 @@ fn Traveler.check_legs(self, date: Int, from: Str, legs: [Leg], works: Bool) {
   first = legs.first() else return
   expect first.from == from and every at in 1..legs.size { connects(legs[at - 1], legs[at]) }
   if works { expect first.departs >= 16 * 60 }
-  if date == @advice.date {
-    expect first.departs >= @advice.leg.departs + 30
-    expect legs.all(leg => leg.number != @advice.leg.number)
-  }
+  expect legs.all(leg => @is_left(leg, date))
 }
 
 fn Traveler.has_room(self, inn: Inn, night: Int) -> Bool {
@@ -201,8 +226,12 @@ fn Traveler.has_room(self, inn: Inn, night: Int) -> Bool {
     and guests(@trips.filter(trip => trip.person != @trip().person), inn, night) < inn.beds
 }
 
+fn Traveler.has_room_in(self, place: Str, night: Int) -> Bool {
+  @office.inns.any(inn => inn.place == place and @has_room(inn, night))
+}
+
 fn Traveler.stranding(self, place: Str, night: Int) -> Text {
-  expect not @office.inns.any(inn => inn.place == place and @has_room(inn, night))
+  expect not @has_room_in(place, night)
   is_kept_free = audit.touches_free_date(@office, place, night)
   "Stranded in {place} {if is_kept_free { "over a date that it keeps free" } else { "with no bed" }}"
 }
