@@ -102,8 +102,9 @@ check covers "no way home", or whether a recovery is the best one. Those are onl
   day is as near the middle as it can be. A school with a weekly plane gets its days in as few even
   visits as that allows.
 - From the files to the printed text, with none of the program's own rules: the itineraries keep the
-  rules above, the tables and the exit code agree with them and with the files' prices, and each
-  recovery can be followed as it's printed and has the effect that it states.
+  rules above, the tables and the exit code agree with them and with the files' prices, each
+  recovery can be followed as it's printed and has the effect that it states, and "no way home" gives
+  the true reason.
 
 Refusing other mistakes in the files, the options' defaults, making up missed visits, sharing out a
 shortage and the reasons that are given for one are tested by examples. test/territory.py runs a board

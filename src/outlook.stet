@@ -20,8 +20,9 @@ pub Harm is Ordered
 // The rest of a tour, from the gate where its flight was canceled.
 pub data Recovery { harm: Harm = Harm {}, days: List<TourDay> = [] }
 
-// There's no recovery if the timetable has no way home.
-pub data Setback { date: Day, flight: FlightId, recovery: Recovery? }
+// There's no recovery if the timetable has no way home, or if each way has a stop with no bed to
+// book, which `lacks_beds` tells apart.
+pub data Setback { date: Day, flight: FlightId, recovery: Recovery?, lacks_beds: Bool = false }
 
 // A plan, and for each of its tours, a setback for each of that tour's flights.
 pub type Outlook { pub readonly plan: Plan, pub readonly setbacks: List<List<Setback>> }

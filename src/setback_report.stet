@@ -17,7 +17,11 @@ pub fn overview(outlook: Outlook) -> Text {
   ]
   for at, of_tour in outlook.setbacks {
     worst = of_tour.max_by(
-      setback => (setback.recovery is none, setback.recovery?.harm else Harm {})
+      setback => (
+        setback.recovery is none,
+        not setback.lacks_beds,
+        setback.recovery?.harm else Harm {},
+      )
     ) else panic("every tour has flights")
     rows.push([
       "{at + 1}",
@@ -43,6 +47,7 @@ fn percent_chance_of_any(board: Board, setbacks: [Setback]) -> F64 {
 }
 
 fn outcome(setback: Setback) -> Text {
+  if setback.lacks_beds { return "no way home with a bed at each stop" }
   harm = setback.recovery?.harm else return "no way home in the timetable"
   var parts = List<Text>()
   if harm.stranded_nights > 0 {

@@ -21,17 +21,27 @@ pub fn outlook_for(plan: Plan, timetable: Timetable) -> Outlook {
     others = plan.tours.filter(other => other.specialist != tour.specialist)
     for other in others { beds.hold(other) }
     replanner = Replanner { board: plan.board, timetable, beds, tour }
-    setbacks.push(tour.days.flat_map(day => day.flights.map(flight => {
-      Setback { date: day.date, flight, recovery: replanner.recover(day.date, flight) }
-    })))
-
+    setbacks.push(tour.days.flat_map(day => day.flights.map(id => replanner.setback(day.date, id))))
     for other in others { beds.release(other) }
   }
 
   Outlook(plan, setbacks) catch flaw { panic("a recovery broke a rule: {flaw}") }
 }
 
-type Replanner { board: read Board, timetable: read Timetable, beds: read Beds, tour: read Tour }
+type Replanner {
+  board: read Board,
+  timetable: read Timetable,
+  beds: read Beds,
+  tour: read Tour,
+  needs_beds: Bool = true,
+}
+
+fn Replanner.setback(self, date: Day, flight: FlightId) -> Setback {
+  recovery = @recover(date, flight)
+  lacks_beds =
+    recovery is none and Replanner { ..self, needs_beds: false }.recover(date, flight) is not none
+  Setback { date, flight, recovery, lacks_beds }
+}
 
 // A specialist who hasn't yet got away from the canceled flight's airport has to stay there, bed or
 // no bed. After that, a night can only be spent where it can be booked.
@@ -145,7 +155,7 @@ fn Replanner.extend(self, edit ways: Ways, position: Position, way: Recovery, da
     }
 
     if bed is none {
-      if not end.is_stuck { return }
+      if @needs_beds and not end.is_stuck { return }
       harm.stranded_nights += 1
     }
   }
