@@ -119,6 +119,35 @@ test "a visit isn't stretched around a colleague's" {
   expect tours_for(sample, gap: 2) == ["Ann 5:1 6* 7* 8* 9* 10* 11 12 13 14:2", "Bo 13:3 14*:4"]
 }
 
+const across_midnight = """
+  1,H,B,daily,22:50,23:55,100,SEPT,
+  2,B,A,daily,00:05,01:00,100,SEPT,
+  3,A,H,daily,17:00,18:00,100,SEPT,
+  """
+
+test "ten minutes across midnight is no time to change planes" {
+  sample = Sample { flights: across_midnight, owed: "A,speech,1,1", weather: "*,SEPT,0" }
+  expect tours_for(sample) == ["Ann 3:1 4 5:2 6*:3"]
+
+  // A dearer flight that lands earlier, or leaves later, saves the day of waiting.
+  (flight, tour) = each(
+    ("4,H,B,daily,22:30,23:30,110,SEPT,", "Ann 4:4 5:2 6*:3"),
+    ("4,B,A,daily,00:30,01:30,110,SEPT,", "Ann 4:1 5:4 6*:3"),
+  )
+  expect tours_for(Sample { ..sample, flights: "{across_midnight}\n{flight}" }) == [tour]
+}
+
+test "a tour doesn't leave ten minutes after the last one lands" {
+  sample = Sample {
+    flights: "1,H,A,daily,00:05,01:00,100,SEPT,\n2,A,H,daily,22:50,23:55,100,SEPT,",
+    calendars: "A,term,2027-09-06,2027-09-06\nA,term,2027-09-08,2027-09-08",
+    specialists: "Ann,speech,H,2,0,10",
+    owed: "A,speech,2,2",
+  }
+
+  expect tours_for(sample, gap: 0) == ["Ann 5:1 6*:2"]
+}
+
 test "reworking moves a visit that took the only dates another could have" {
   sample = Sample {
     flights: spokes,

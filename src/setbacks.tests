@@ -70,6 +70,19 @@ test "a specialist with no bed flies on to one, even if that's the slower way ho
   expect recoveries(sample)[1] == "8:3 9 10:4; stranded 0, lost 0, late 2, $210"
 }
 
+test "a recovery leaves time to change planes across midnight" {
+  // In the first, it's the canceled flight that's late at night, and in the second a new one.
+  (flights, recovery) = each(
+    ("2,A,H,Wed,23:50,23:59,100,SEPT,\n3,A,H,daily,00:05,01:00,100,SEPT,", "8 9 10:3;"),
+    (
+      "2,A,H,Wed,17:00,18:00,100,SEPT,\n3,A,B,Wed,23:00,23:55,1,SEPT,\n4,B,H,daily,00:05,01:00,1,SEPT,",
+      "8:3 9 10:4;",
+    ),
+  )
+  found = recoveries(Sample { flights: "1,H,A,daily,10:00,11:00,100,SEPT,\n{flights}" })
+  expect found[1].starts_with(recovery)
+}
+
 // The model: stranded nights, days lost, days late and cents, which matter in that order.
 type Score = (Int, Int, Int, Int)
 type Case { board: Board, tour: Tour, others: List<Tour>, setback: Setback }
