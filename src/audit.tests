@@ -69,6 +69,11 @@ pub fn connects(inbound: Leg, next: Leg) -> Bool {
     and next.departs - inbound.arrives >= if inbound.number == next.number { 0 } else { 30 }
 }
 
+// Returns whether someone who's free at `minute` can catch the first of the next day's `legs`.
+pub fn connects_overnight(minute: Int?, legs: [Leg]) -> Bool {
+  24 * 60 + (legs.first()?.departs else return true) - (minute else return true) >= 30
+}
+
 fn is_listed(office: Office, kind: Kind, place: Str, date: Int) -> Bool {
   office.entries.any(entry => {
     entry.kind == kind and (entry.place else place) == place and entry.period.has(date)
@@ -121,6 +126,7 @@ fn read_trip(office: Office, number: Int, lines: [Str]) -> Trip {
   for at, row in rows {
     day = read_trip_day(office, days.last()?.to else person.home, row)
     expect if at == 0 { not day.serves } else { day.date == days[at - 1].date + 1 }
+    expect connects_overnight(days.last()?.legs.last()?.arrives, day.legs)
     expect (day.to == person.home) == (at == rows.size - 1)
     expect (day.inn is none) == (day.to == person.home)
     if day.serves {
@@ -167,6 +173,9 @@ fn check_apart(earlier: Trip, later: Trip, gap: Int) {
   expect earlier.first_date() <= later.first_date()
   if earlier.person == later.person {
     expect later.first_date() - earlier.last_date() > later.person.rest
+    if later.first_date() == earlier.last_date() + 1 {
+      expect connects_overnight(earlier.days.last()?.legs.last()?.arrives, later.days[0].legs)
+    }
   }
 
   for day in earlier.days {

@@ -115,7 +115,8 @@ fn Office.add_plane(edit self, edit rng: Rng, number: Str, season: Period) {
   period = if rng.chance(0.8) { season } else { part_of(edit rng, season, 30) }
   except = List.filled_by(rng.below(3), _ => part_of(edit rng, season, 3))
 
-  var departs = 8 * 60 + 15 * rng.below(36)
+  first_leg = @legs.size
+  var departs = if rng.chance(0.2) { 15 * rng.below(3) } else { 8 * 60 + 15 * rng.below(36) }
   for at in 1..stops.size {
     arrives = departs + 15 * rng.between(1, 4)
     cents = rng.below(150_000)
@@ -132,6 +133,15 @@ fn Office.add_plane(edit self, edit rng: Rng, number: Str, season: Period) {
     })
 
     departs = arrives + 15 * rng.below(3)
+  }
+
+  // Some fly until just before midnight.
+  if rng.chance(0.2) {
+    delay = 24 * 60 - 1 - rng.below(40) - @legs[@legs.size - 1].arrives
+    for edit leg in @legs[first_leg..] {
+      leg.departs += delay
+      leg.arrives += delay
+    }
   }
 }
 

@@ -87,6 +87,22 @@ pub proof fn nobody_misses_a_connection(plan: Plan, tour: Tour, day: TourDay, at
   }
 }
 
+// The two days may be in one tour, or end one and begin the next.
+pub proof fn nobody_misses_a_connection_across_midnight(
+  plan: Plan,
+  one: Tour,
+  other: Tour,
+  eve: TourDay,
+  day: TourDay,
+) {
+  require plan.tours.has(one), plan.tours.has(other), one.specialist == other.specialist
+  require one.days.has(eve), other.days.has(day), day.date == eve.date + 1
+  require eve.flights.size > 0, day.flights.size > 0
+
+  spec inbound = plan.board.flights[eve.flights[eve.flights.size - 1]]
+  claim 24 * 60 + plan.board.flights[day.flights[0]].departs - inbound.arrives >= 30
+}
+
 pub proof fn nobody_moves_without_flying(plan: Plan, tour: Tour, day: TourDay) {
   require plan.tours.has(tour), tour.days.has(day), day.flights.size == 0
   claim day.from == day.to

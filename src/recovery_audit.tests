@@ -1,6 +1,6 @@
 // Follows each printed recovery as a specialist would, and works out again what it's said to cost.
 import ./audit {
-  Trip, TripDay, cells, connects, guests, leg_text, money, read_day, read_inn, read_leg, runs,
+  Trip, TripDay, cells, connects, connects_overnight, guests, leg_text, money, read_day, read_inn, read_leg, runs,
 }
 import ./offices { Inn, Leg, Office, date_of, day_of }
 import ./summary_audit { counted, section }
@@ -131,7 +131,7 @@ fn Traveler.follow(self) -> Effect {
   back = max(noted_dates.max() else 0, @trip().last_date())
   late = back - @trip().last_date()
   var effect = Effect { late, cents: late * person.cents }, place = @advice.leg.from
-  var has_flown = false, has_slept_away = false
+  var has_flown = false, has_slept_away = false, free_from: Int? = none
   for date in @advice.date..=back {
     new_legs = @notes(date, "Take ").map(note => read_leg(@office, note.trim_prefix("Take "), date))
     effect.cents += new_legs.sum(leg => leg.cents)
@@ -152,6 +152,8 @@ fn Traveler.follow(self) -> Effect {
 
     legs = (new_legs + @legs_kept(date)).sorted_by(leg => leg.departs)
     @check_legs(date, place, legs, works)
+    expect connects_overnight(free_from, legs)
+    free_from = if legs.is_empty() and date == @advice.date { @advice.leg.departs } else { legs.last()?.arrives }
     to = legs.last()?.to else place
     has_flown = has_flown or not legs.is_empty()
 
@@ -180,14 +182,19 @@ fn Traveler.follow(self) -> Effect {
 fn Traveler.can_get_home(self, needs_beds: Bool) -> Bool {
   gate = @advice.leg.from
   last_date = @office.legs.map(leg => leg.period.last).max() else panic("the tour has flights")
-  var awake: List<Text> = [gate]
+
+  // A flight before 00:30 is only for someone who was `settled` there by 23:30.
+  var awake: List<Text> = [gate], settled = List<Text>()
   for date in @advice.date..=last_date {
     var flown = List<Leg>()
     for leg in @office.legs.sorted_by(leg => leg.departs) {
       if not runs(leg, date) or not @is_left(leg, date) { continue }
-      if awake.has(leg.from) or flown.any(inbound => connects(inbound, leg)) { flown.push(leg) }
+      can_start = awake.has(leg.from) and (leg.departs >= 30 or settled.has(leg.from))
+      if can_start or flown.any(inbound => connects(inbound, leg)) { flown.push(leg) }
     }
 
+    settled = flown.filter(leg => leg.arrives <= 23 * 60 + 30).map(leg => leg.to)
+    if date > @advice.date or @advice.leg.departs <= 23 * 60 + 30 { settled.extend(awake) }
     for leg in flown { awake.push_unique(leg.to) }
     if awake.has(@trip().person.home) { return true }
     awake.retain(place => place == gate or not needs_beds or @has_room_in(place, date))

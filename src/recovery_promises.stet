@@ -79,6 +79,17 @@ pub proof fn its_connections_can_be_made(case: Case, day: TourDay, at: Int) {
   each_day_was_checked(case, day)
 }
 
+pub proof fn its_connections_across_midnight_can_be_made(case: Case, at: Int) {
+  require is_reported(case), 0 < at < case.recovery.days.size
+  require case.recovery.days[at].flights.size > 0
+
+  spec flights = case.outlook.plan.board.flights
+  spec eve = case.recovery.days[at - 1].flights
+  spec departs = 24 * 60 + flights[case.recovery.days[at].flights[0]].departs
+  claim if eve.size > 0 { departs - flights[eve[eve.size - 1]].arrives >= 30 }
+  claim if eve.size == 0 and at == 1 { departs - flights[case.setback.flight].departs >= 30 }
+}
+
 pub proof fn nobody_is_sent_to_the_canceled_plane_or_one_that_has_left(case: Case, at: Int) {
   require is_reported(case), 0 < case.recovery.days.size
   require 0 <= at < case.recovery.days[0].flights.size
