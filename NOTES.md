@@ -34,6 +34,8 @@ Input
 - A place, a specialist, a school's service, or a lodging's night that's listed twice is refused.
 
 Tours
+- Someone who lands after 23:30, or whose flight after 23:30 is canceled, takes no flight before 00:30.
+  A tour that lands or leaves in that hour has at least one rest day on that side.
 - A night at home ends a tour, though a tour may change planes at home. A specialist isn't planned for
   the school at home, so unless a colleague from elsewhere can go, its days are listed as short.
 - A visit is one unbroken stay, and may span a weekend. School days spent waiting for a flight after

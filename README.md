@@ -56,7 +56,8 @@ failed would stop the program with a panic. It's proved, in src/promises.stet, t
 passes:
 - Every tour starts and ends at home, skips no date and is within its specialist's longest tour.
   Nobody is on two tours at once, or has fewer than their rest days between two.
-- Every flight runs on its date, leaves from where the specialist is, and can be caught.
+- Every flight runs on its date, leaves from where the specialist is, and can be caught, even just
+  after midnight.
 - Every night away has a bed in that place, and no row of beds.csv has more guests than beds.
 - Service is counted only on a weekday in term when the school isn't closed, from a specialist who
   gives that service, slept there the night before and doesn't fly out before 16:00.

@@ -16,6 +16,12 @@ pub type DayCount = Int where 0 <= it <= year_days
 // The time that it takes to change planes.
 pub const connection_minutes = 30
 
+// So that there's time to change planes across midnight, someone who lands late takes no flight the
+// next day until this time.
+pub const after_late_landing: Minute = connection_minutes
+
+pub fn is_late(minute: Minute) -> Bool { minute + connection_minutes > 24 * 60 }
+
 // A specialist who has worked the school day can't catch a flight that leaves before this.
 pub const after_school: Minute = 16 * 60
 

@@ -1,6 +1,6 @@
 // The best way to get from each place to each other one on each date, where a flight with nothing
 // to fall back on counts as dearer than its fare.
-import ./board { Board, FlightId, PlaceId, Price, after_school }
+import ./board { Board, FlightId, PlaceId, Price, after_late_landing, after_school }
 import ./dates { Day, Span }
 import ./timetable { Route, Timetable }
 
@@ -10,8 +10,18 @@ const worst_delay = 14
 // The days until each place can be reached, where 0 is today.
 type Delays = SideTable<PlaceId, Int>
 
-// A route's price is in cents: its fares, plus the cost of the delay that can be expected.
-pub data Choices { any_time: List<Route> = [], after_school: List<Route> = [] }
+// A route's price is in cents: its fares, plus the cost of the delay that can be expected. The
+// routes `after_late_landing` are listed only where they may differ from those at any time.
+pub data Choices {
+  any_time: List<Route> = [],
+  after_late_landing: List<Route>? = none,
+  after_school: List<Route> = [],
+}
+
+// Returns the routes for someone who doesn't work that day.
+pub fn Choices.for_travel(self, landed_late: Bool) -> [Route] {
+  if landed_late and @after_late_landing is some(routes) { routes } else { @any_time }
+}
 
 pub type Hops { pub readonly season: Span, choices: List<SideTable<PlaceId, Choices>> }
 
@@ -31,8 +41,15 @@ pub fn Hops.new(board: Board, timetable: Timetable, delay_cost: Price) -> Hops {
     surcharges = surcharges_on(board, timetable, day, tomorrow, delay_cost)
     var today = copy tomorrow, from = SideTable<PlaceId, Choices>.filled(board.places, Choices {})
     for origin: PlaceId, _ in board.places {
+      has_early_flight =
+        timetable.leaving(day, origin).any(id => board.flights[id].departs < after_late_landing)
       from[origin] = Choices {
         any_time: best_routes(board, timetable, day, origin, 0, surcharges),
+        after_late_landing: if has_early_flight {
+          best_routes(board, timetable, day, origin, after_late_landing, surcharges)
+        } else {
+          none
+        },
         after_school: best_routes(board, timetable, day, origin, after_school, surcharges),
       }
 
@@ -98,20 +115,20 @@ fn best_routes(
   earliest: Int,
   surcharges: Map<FlightId, SideTable<PlaceId, Int>>,
 ) -> List<Route> {
-  reachable = timetable.routes(board, day, origin, first => first.departs >= earliest, _ => 0)
+  var goals = List<PlaceId>()
+  for route in timetable.routes(board, day, origin, first => first.departs >= earliest, _ => 0) {
+    goals.push_unique(route.to)
+  }
 
   // A flight's price depends on the goal, so each goal takes a search of its own.
-  reachable.map(goal => {
+  goals.flat_map(goal => {
     priced = timetable.routes(
       board,
       day,
       origin,
       first => first.departs >= earliest,
-      flight => {
-        board.flights[flight].fare.units + surcharges[flight][goal.to]
-      },
+      flight => board.flights[flight].fare.units + surcharges[flight][goal],
     )
-    priced.first_where(route => route.to == goal.to)
-      else panic("prices don't change what's reached")
+    priced.filter(route => route.to == goal)
   })
 }

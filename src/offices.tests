@@ -61,7 +61,7 @@ pub fn random_office(edit rng: Rng) -> Office {
     office.entries.push(Entry { place, kind: :closed, period: part_of(edit rng, term, 4) })
     office.entries.push(Entry { place, kind: :keep_free, period: part_of(edit rng, term, 4) })
     office.spells.push(Spell { place, period: part_of(edit rng, term, 20), percent: rng.below(60) })
-    office.add_inns(edit rng, place, season)
+    if rng.chance(0.9) { office.add_inns(edit rng, place, season) }
     for service in ["speech", "early reading"] {
       days = rng.below(6)
       if days > 0 {

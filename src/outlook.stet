@@ -1,8 +1,8 @@
 // The rules that the recoveries from canceled flights have to keep. As with tours, the search only
 // proposes them. They can be reported once they're in an Outlook, which takes passing these checks.
 import ./board { Board, FlightId, LodgingId, connection_minutes }
-import ./dates { Day }
-import ./plan { Plan, can_be_flown, day_counts, guests }
+import ./dates { Day, Minute }
+import ./plan { Plan, can_be_flown, connects_overnight, day_counts, guests }
 import ./recovery_promises { has_room }
 import ./tours { Tour, TourDay }
 
@@ -34,6 +34,7 @@ pub type Outlook { pub readonly plan: Plan, pub readonly setbacks: List<List<Set
         leads_home(@plan.board, @plan.tours[at], setback, recovery.days)
           and flights_run(@plan.board, recovery.days)
           and can_be_caught(@plan.board, setback.flight, recovery.days[0].flights)
+          and nights_connect(@plan.board, setback.flight, recovery.days)
           and has_beds(@plan, at, recovery.days)
           and keeps_to_booked_service(@plan.board, @plan.tours[at], recovery.days)
           and harm_adds_up(@plan.board, @plan.tours[at], recovery)
@@ -79,6 +80,7 @@ fn check(plan: Plan, at: Int, setback: Setback, recovery: Recovery) fails Flaw {
   if not leads_home(board, tour, setback, days) { fail Flaw.not_a_way_home }
   if not flights_run(board, days) { fail Flaw.flight_does_not_run }
   if not can_be_caught(board, setback.flight, days[0].flights) { fail Flaw.flight_cannot_be_caught }
+  if not nights_connect(board, setback.flight, days) { fail Flaw.flight_cannot_be_caught }
   if not has_beds(plan, at, days) { fail Flaw.no_bed }
   if not keeps_to_booked_service(board, tour, days) { fail Flaw.service_does_not_count }
   if not harm_adds_up(board, tour, recovery) { fail Flaw.harm_misstated }
@@ -104,6 +106,14 @@ fn can_be_caught(board: Board, canceled: FlightId, flights: [FlightId]) -> Bool 
   flights.all(flight => board.flights[flight].number != lost.number)
     and (flights.is_empty()
       or board.flights[flights[0]].departs >= lost.departs + connection_minutes)
+}
+
+// There's time across midnight too, after a landing or after the wait at the gate.
+fn nights_connect(board: Board, canceled: FlightId, days: [TourDay]) -> Bool {
+  every at in 1..days.size {
+    at_the_gate: Minute? = if at == 1 { board.flights[canceled].departs } else { none }
+    connects_overnight(board, days[at - 1].landing(board) else at_the_gate, days[at])
+  }
 }
 
 // A night away can only go without a bed if there's none to be had, and the specialist hasn't flown

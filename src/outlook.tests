@@ -87,6 +87,15 @@ test "it can't use the canceled plane, or one that leaves too soon" {
   expect flaw_on(with_later_flight("1", "10:30"), found_on) == :flight_cannot_be_caught
 }
 
+fn with_late_flight(departs: Str) -> Sample {
+  back = "2,A,H,daily,{departs},23:59,100,SEPT,\n3,A,H,daily,00:00,01:00,1,SEPT,"
+  Sample { ..usual, flights: "1,H,A,daily,10:00,11:00,100,SEPT,\n{back}" }
+}
+
+test "it can't use a plane that leaves too soon after midnight" {
+  expect flaw_on(with_late_flight("23:31"), with_late_flight("23:30")) == :flight_cannot_be_caught
+}
+
 const with_bo = Sample { ..usual, specialists: "Ann,speech,H,10,2,10\nBo,speech,H,10,2,10" }
 
 test "a bed has to be there, open, free and welcome" {

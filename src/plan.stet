@@ -1,7 +1,7 @@
 // The rules that a year's tours have to keep. The planner only proposes tours. They can be reported
 // once they're in a Plan, and the only way to make one is to pass these checks.
-import ./board { Board, DayCount, LodgingId, NeedId, after_school }
-import ./dates { Day }
+import ./board { Board, DayCount, LodgingId, NeedId, after_school, connection_minutes }
+import ./dates { Day, Minute }
 import ./tours { Tour, TourDay, booked_days }
 
 pub type Plan {
@@ -15,6 +15,7 @@ pub type Plan {
   claim every tour in @tours { service_counts(@board, tour) }
   claim every tour in @tours { respects_free_dates(@board, tour) }
   claim specialists_rest(@board, @tours)
+  claim nights_connect(@board, @tours)
   claim beds_suffice(@board, @tours)
   claim service_is_owed(@board, @tours)
   claim every tour in @tours { visits_are_unbroken(tour) }
@@ -27,6 +28,7 @@ pub type Breach =
   | service_does_not_count
   | free_date_booked
   | no_rest
+  | no_time_at_midnight
   | too_many_guests
   | service_not_owed
   | visit_is_broken
@@ -43,6 +45,7 @@ pub fn Plan.new(take board: Board, take tours: List<Tour>, gap: DayCount) -> Pla
   if not tours.all(tour => service_counts(board, tour)) { fail Breach.service_does_not_count }
   if not tours.all(tour => respects_free_dates(board, tour)) { fail Breach.free_date_booked }
   if not specialists_rest(board, tours) { fail Breach.no_rest }
+  if not nights_connect(board, tours) { fail Breach.no_time_at_midnight }
   if not beds_suffice(board, tours) { fail Breach.too_many_guests }
   if not service_is_owed(board, tours) { fail Breach.service_not_owed }
   if not tours.all(tour => visits_are_unbroken(tour)) { fail Breach.visit_is_broken }
@@ -139,6 +142,22 @@ fn leaves_rest(board: Board, one: Tour, other: Tour) -> Bool {
   one.specialist != other.specialist
     or one.last_day() + rest < other.first_day()
     or other.last_day() + rest < one.first_day()
+}
+
+// There's time to change planes across midnight, within a tour and from one tour to the next.
+fn nights_connect(board: Board, tours: [Tour]) -> Bool {
+  tours.all(one => tours.all(other => {
+    one.specialist != other.specialist or one.days.all(eve => other.days.all(day => {
+      day.date != eve.date + 1 or connects_overnight(board, eve.landing(board), day)
+    }))
+  }))
+}
+
+// The day's first flight can be caught by someone who was traveling `until` then the night before.
+pub fn connects_overnight(board: Board, until: Minute?, day: TourDay) -> Bool {
+  free_from = until else return true
+  first = day.flights.first() else return true
+  24 * 60 + board.flights[first].departs >= free_from + connection_minutes
 }
 
 fn beds_suffice(board: Board, tours: [Tour]) -> Bool {

@@ -46,6 +46,16 @@ test "flights have to run, and go where the tour goes" {
   }) == :flight_does_not_run
 }
 
+test "there has to be time to change planes across midnight" {
+  (lands, found) = each(("23:35", none), ("23:36", some(Breach.no_time_at_midnight)))
+  board = Sample {
+    flights: "1,H,A,daily,00:05,01:00,100,SEPT,\n2,A,H,daily,22:00,{lands},100,SEPT,",
+    specialists: "Ann,speech,H,10,0,10",
+  }.board()
+
+  expect breach(board, [tour_to_ayr(board, 5, 6), tour_to_ayr(board, 7, 8)]) == found
+}
+
 test "every night needs a bed that's there, open and free" {
   expect breach_after((edit tour, _) => { tour.days[1].bed = none }) == :no_bed
   expect breach_on(Sample { beds: "B,Inn,1,50,SEPT" }) == :no_bed

@@ -1,6 +1,7 @@
 // Follows each printed recovery as a specialist would, and works out again what it's said to cost.
 import ./audit {
-  Trip, TripDay, cells, connects, connects_overnight, guests, leg_text, money, read_day, read_inn, read_leg, runs,
+  Trip, TripDay, cells, connects, connects_overnight, guests, leg_text, money, read_day, read_inn,
+  read_leg, runs,
 }
 import ./offices { Inn, Leg, Office, date_of, day_of }
 import ./summary_audit { counted, section }
@@ -153,7 +154,12 @@ fn Traveler.follow(self) -> Effect {
     legs = (new_legs + @legs_kept(date)).sorted_by(leg => leg.departs)
     @check_legs(date, place, legs, works)
     expect connects_overnight(free_from, legs)
-    free_from = if legs.is_empty() and date == @advice.date { @advice.leg.departs } else { legs.last()?.arrives }
+    free_from = if legs.is_empty() and date == @advice.date {
+      @advice.leg.departs
+    } else {
+      legs.last()?.arrives
+    }
+
     to = legs.last()?.to else place
     has_flown = has_flown or not legs.is_empty()
 

@@ -98,10 +98,12 @@ pub fn Router.best_tour(
     var awake = replace(edit search.tomorrow, Map())
     if covers(busy, day) { continue }
     if day <= last_start {
-      awake[(0, person.home)] = [Progress { start: day, price: 0, trail: none }]
+      awake[Morning { done: 0, place: person.home }] = [
+        Progress { start: day, price: 0, trail: none },
+      ]
     }
 
-    for (done, place), ways in awake { search.try_day(day, done, place, ways) }
+    for morning, ways in awake { search.try_day(day, morning, ways) }
   }
 
   Booking {
@@ -112,6 +114,9 @@ pub fn Router.best_tour(
 }
 
 fn Slot.deadline(self) -> Day { @dates[@dates.size - 1] }
+
+// Waking in `place` with `done` slots filled.
+type Morning { done: Int, place: PlaceId, landed_late: Bool = false }
 
 // One way to get this far. `trail` is the position of its latest day in `Search.trails`.
 type Progress { start: Day, price: Int, trail: Size? }
@@ -128,11 +133,12 @@ type Search {
   ceiling: Int,  // This falls to the price of the best tour so far.
   best: Size? = none,
   trails: List<Trail> = [],
-  tomorrow: Map<(Int, PlaceId), List<Progress>> = Map(),
+  tomorrow: Map<Morning, List<Progress>> = Map(),
 }
 
-// Tries each way to spend `date` after waking in `place` with `done` slots filled.
-fn Search.try_day(edit self, date: Day, done: Int, place: PlaceId, ways: [Progress]) {
+// Tries each way to spend `date`.
+fn Search.try_day(edit self, date: Day, morning: Morning, ways: [Progress]) {
+  Morning { done, place, landed_late } = morning
   choices = @router.hops.from(date, place)
   next: read Slot? = @slots.get(done)
   stay = Step { date, from: place, serves: none, route: none, bed: none }
@@ -153,7 +159,7 @@ fn Search.try_day(edit self, date: Day, done: Int, place: PlaceId, ways: [Progre
   }
 
   if next?.is_first else true {
-    for route in choices.any_time { @advance(Step { ..stay, route }, done, 0, ways) }
+    for route in choices.for_travel(landed_late) { @advance(Step { ..stay, route }, done, 0, ways) }
   }
 }
 
@@ -176,6 +182,7 @@ fn Search.advance(edit self, step: Step, done: Int, drift: Int, ways: [Progress]
   cost =
     person.allowance.units + (step.route?.price else 0) + tours.bed_rate(board, bed).units + drift
   days_left = if is_home { 0 } else { max(slots_left, 1) }
+  morning = Morning { done, place: to, landed_late: step.route?.lands_late(board) else false }
 
   for way in ways {
     price = way.price + cost
@@ -186,7 +193,7 @@ fn Search.advance(edit self, step: Step, done: Int, drift: Int, ways: [Progress]
       @best = @trails.size
     } else {
       longer = Progress { start: way.start, price, trail: @trails.size }
-      if not keep_if_useful(edit @tomorrow.get_or_insert((done, to), []), longer) { continue }
+      if not keep_if_useful(edit @tomorrow.get_or_insert(morning, []), longer) { continue }
     }
 
     @trails.push(Trail { step: Step { ..step, bed }, previous: way.trail })

@@ -4,7 +4,7 @@
 // runs and every other specialist keeps their beds. The schools keep the dates that they were
 // given, so a day that's missed is lost.
 import ./beds { Beds }
-import ./board { Board, FlightId, LodgingId, PlaceId, after_school }
+import ./board { Board, FlightId, LodgingId, PlaceId, after_late_landing, after_school, is_late }
 import ./dates { Day }
 import ./outlook { Harm, Outlook, Recovery, Setback }
 import ./plan { Plan }
@@ -45,14 +45,16 @@ fn Replanner.setback(self, date: Day, flight: FlightId) -> Setback {
 
 // A specialist who hasn't yet got away from the canceled flight's airport has to stay there, bed or
 // no bed. After that, a night can only be spent where it can be booked.
-type Position { place: PlaceId, is_stuck: Bool }
+type Position { place: PlaceId, is_stuck: Bool, landed_late: Bool }
 
 // The least harmful way to be in each position after some date.
 type Ways = Map<Position, Recovery>
 
 fn Replanner.recover(self, date: Day, canceled: FlightId) -> Recovery? {
   flight = @board.flights[canceled]
-  gate = Position { place: flight.from, is_stuck: true }
+
+  // Being turned back at the gate late at night is like landing then.
+  gate = Position { place: flight.from, is_stuck: true, landed_late: is_late(flight.departs) }
   var ways = Ways()
   @extend(edit ways, gate, Recovery {}, TourDay { date, from: gate.place, to: gate.place })
   for route in @timetable.routes_after_canceling(@board, date, flight, id => @new_fare(date, id)) {
@@ -99,7 +101,14 @@ fn Replanner.after_day(self, date: Day, ways: Ways) -> Ways {
     from = position.place
     serves = if due is some(need) and @board.needs[need].place == from { due } else { none }
     @extend(edit next, position, way, TourDay { date, from, serves, to: from })
-    for route in @timetable.routes(@board, date, from, _ => true, id => @new_fare(date, id)) {
+    earliest = if position.landed_late { after_late_landing } else { 0 }
+    for route in @timetable.routes(
+      @board,
+      date,
+      from,
+      first => first.departs >= earliest,
+      id => @new_fare(date, id),
+    ) {
       @extend(edit next, position, way, TourDay {
         date,
         from,
@@ -133,7 +142,17 @@ fn Replanner.after_day(self, date: Day, ways: Ways) -> Ways {
 // Adds a day to `way`, finds its bed, and keeps the result if it's the best way to end up there.
 fn Replanner.extend(self, edit ways: Ways, position: Position, way: Recovery, day: TourDay) {
   planned: read TourDay? = @tour.day_on(day.date)
-  end = Position { place: day.to, is_stuck: position.is_stuck and day.flights.is_empty() }
+  landed_late = match day.landing(@board) {
+    some(minute) => is_late(minute)
+    none => way.days.is_empty() and position.landed_late
+  }
+
+  end = Position {
+    place: day.to,
+    is_stuck: position.is_stuck and day.flights.is_empty(),
+    landed_late,
+  }
+
   var harm = way.harm, bed: LodgingId? = none
   harm.cents += day.flights.sum(flight => @new_fare(day.date, flight))
 

@@ -1,5 +1,5 @@
 // The flights that run on each date, and the routes that they make within one day.
-import ./board { Board, Flight, FlightId, PlaceId, connection_minutes }
+import ./board { Board, Flight, FlightId, PlaceId, connection_minutes, is_late }
 import ./dates { Day, Span }
 
 pub type Timetable {
@@ -9,6 +9,10 @@ pub type Timetable {
 
 // Flights that connect, all on one day.
 pub data Route { to: PlaceId, flights: List<FlightId>, price: Int }
+
+pub fn Route.lands_late(self, board: Board) -> Bool {
+  is_late(board.flights[@flights[@flights.size - 1]].arrives)
+}
 
 // Days past the end of the last possible tour in which a stranded specialist can still get home.
 const days_to_recover = 60
@@ -39,7 +43,8 @@ pub fn Timetable.leaving(self, day: Day, place: PlaceId) -> [FlightId] {
 
 // Returns the cheapest route to each other place that can be reached on `day`, and of equally cheap
 // ones the one with the fewest flights. A route begins with a flight that `may_start` accepts, and
-// uses only flights that have a `price`, which mustn't be negative.
+// uses only flights that have a `price`, which mustn't be negative. If a place's cheapest route
+// lands late, its cheapest that doesn't is there too.
 pub fn Timetable.routes(
   self,
   board: Board,
@@ -76,7 +81,11 @@ pub fn Timetable.routes(
       open.push(Route { to, flights: route.flights + [next], price: route.price + extra })
     }
 
-    if not found.any(other => other.to == route.to) { found.push(route) }
+    is_outdone = found.any(other => {
+      other.to == route.to and (route.lands_late(board) or not other.lands_late(board))
+    })
+
+    if not is_outdone { found.push(route) }
   }
 
   found

@@ -1,6 +1,6 @@
 // A tour, day by day, and what it costs.
 import ./board { Board, FlightId, LodgingId, Money, NeedId, PlaceId, SpecialistId }
-import ./dates { Day, Span }
+import ./dates { Day, Minute, Span }
 
 // A specialist wakes in `from`, may work at its school, may fly, and sleeps in `to`.
 pub data TourDay {
@@ -11,6 +11,9 @@ pub data TourDay {
   to: PlaceId,
   bed: LodgingId? = none,
 }
+
+// Returns the time at which the day's last flight lands.
+pub fn TourDay.landing(self, board: Board) -> Minute? { board.flights[try @flights.last()].arrives }
 
 pub data Tour { specialist: SpecialistId, days: List<TourDay> } where days.size > 0
 
