@@ -9,6 +9,8 @@ test "dates and times read back as they're printed" (date: time.Date, minute: Mi
 
 expect parse_day("2027-02-29") is none
 expect parse_minute("9:05") == 545
+expect parse_minute("9:05:00") == 545
+expect parse_minute(":30") is none
 expect parse_minute(each("", "24:00", "9", "09:05:30", "9h05")) is none
 
 expect parse_weekdays("mon-Wed Friday Tue") == [:monday, :tuesday, :wednesday, :friday]
