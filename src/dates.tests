@@ -7,6 +7,21 @@ test "dates and times read back as they're printed" (date: time.Date, minute: Mi
   expect parse_minute(minute_text(minute)) == minute
 }
 
+test "a time is read exactly when it has an hour and two digits of minutes" {
+  (hour_part, hour) =
+    each(("", none), ("0", some(0)), ("9", 9), ("09", 9), ("23", 23), ("24", none), ("009", none))
+  (minute_part, minute) =
+    each(("", none), (":", none), (":5", none), (":05", some(5)), (":59", 59), (":60", none))
+  seconds = if minute is none { "" } else { each("", ":00") }
+  expected: Int? = if hour is some(hours) and minute is some(minutes) {
+    60 * hours + minutes
+  } else {
+    none
+  }
+
+  expect parse_minute("{hour_part}{minute_part}{seconds}") == expected
+}
+
 expect parse_day("2027-02-29") is none
 expect parse_minute("9:05") == 545
 expect parse_minute("9:05:00") == 545
