@@ -43,7 +43,7 @@ pub fn parse_day(text: Str) -> Day? { (try time.Date.parse(text)).day_number() }
 
 // Reads a time such as 09:05, or 9:05 as a spreadsheet saves it.
 pub fn parse_minute(text: Str) -> Minute? {
-  clock = try time.TimeOfDay.parse(text.pad_start(5, '0'))
+  clock = try time.TimeOfDay.parse(if text.find(':') == 1 { "0{text}" } else { "{text}" })
   if clock.second != 0 or clock.ms != 0 { return none }
   clock.hour * 60 + clock.minute
 }
