@@ -1,13 +1,26 @@
 # Notes
 
 ## Open questions for the owner
+- **Should a tour keep a day in hand before an overnight connection, or a bed in hand after it leaves?**
+  We keep neither. A cancellation is priced only by the delay to where that day's flying ends. So a
+  specialist takes the last daily flight before a weekly one, at any `--delay-cost`, though losing it
+  loses the visit. And a colleague may be given the only bed from the night that they're due to leave.
+  The report shows both harms. Guarding against them would add nights away to many tours.
 - **Does a date that's kept free rule out changing planes there?** We take it that it doesn't. No
   specialist works there that day, or sleeps there that night or the night before, but one may pass
-  through the airport.
+  through the airport, even with a wait of many hours, and be stranded there by a cancellation.
 - **Does part of a school day count?** We take it that it doesn't. A day counts if the specialist
   slept there the night before, and doesn't fly out before 16:00.
-- **When the days that are owed can't all be booked, who goes short?** We share the shortage out,
-  and don't favor the communities that are cheaper to reach.
+- **When the days that are owed can't all be booked, who goes short?** We share the shortage out a
+  whole visit at a time, and cost only breaks a tie. So if there's time for only one of two schools'
+  single visits, the one that's cheaper to reach may get all of its days and the other none. A visit
+  that can't be made in its own part of the year waits until all the others are booked.
+- **May a recovery fly into a night with no bed?** We take it that it may not, even if the specialist
+  then has a week with no bed where they are, in place of one night at a hub.
+- **Who serves the school in a specialist's home town?** We plan no work at home, so a colleague is
+  flown in, or else its days are listed as short. It could be counted as served without a tour.
+- **Is a flight that's listed twice for one date a mistake?** We take the rows to be two flights, so
+  the lower fare is used, and a date that only one row excepts still has a flight. It could be refused.
 
 ## Rules that must always hold
 1. Every tour starts and ends at home, and a specialist is never on two tours at once.
@@ -36,8 +49,9 @@ Input
 Tours
 - Someone who lands after 23:30, or whose flight after 23:30 is canceled, takes no flight before 00:30.
   A tour that lands or leaves in that hour has at least one rest day on that side.
-- A night at home ends a tour, though a tour may change planes at home. A specialist isn't planned for
-  the school at home, so unless a colleague from elsewhere can go, its days are listed as short.
+- A night at home ends a tour, though a tour may change planes at home.
+- A school's visits count as too long for a tour if they wouldn't fit in most of their parts of the
+  year that can be reached, even with nothing else booked.
 - A visit is one unbroken stay, and may span a weekend. School days spent waiting for a flight after
   it aren't counted.
 - Any specialist who gives the service may make any visit, and gets the cheapest free bed each night.

@@ -43,12 +43,13 @@ weather.csv, a place of `*` means every place.
 - Each visit gets an equal part of the school's open days, and is drawn toward the middle of it. Days
   that don't fit there are made up in other, longer or extra visits, or else listed as short.
 - Routes are compared by their cost plus, for each flight, the chance that it's canceled times the
-  days until there's another way. So a flight with a later one behind it can beat a cheaper one.
+  days until there's another way to where that day's flying ends. So a flight with a later one behind
+  it can beat a cheaper one. A connection that would be missed on a later day isn't counted.
 - The year's plan is a good one, but may not be the cheapest, or the fullest when days are short.
 
 ## What's proved and what's tested
 The proofs begin with the board as it was read, and end with the plan before it's put into words.
-Reading the files and printing are only tested, apart from the two refusals under **Proved**.
+Reading the files and printing are only tested, apart from the last item under **Proved**.
 
 **Checked on every run.** The searches for tours and recoveries aren't proved. Nothing is printed
 until their answers have passed the checks in src/plan.stet and src/outlook.stet, and an answer that
@@ -92,7 +93,8 @@ check covers "no way home", or whether a recovery is the best one. Those are onl
   most a day. Their parts of the year don't overlap, leave out none of the open days that were found,
   and differ by at most one of those. A date nearer the middle of a part never counts as worse.
   Finding the open days, and booking each visit in its part, are only tested.
-- Files that list a school's service twice, or a lodging's night twice, are refused.
+- A board that has been read never has a school's service twice, or a lodging's night twice. That
+  such files are refused, and that no row is lost in reading, are only tested.
 
 **Only tested,** on small random boards:
 - Against an exhaustive search: each day's route has the lowest price with the weather and its
@@ -107,6 +109,7 @@ check covers "no way home", or whether a recovery is the best one. Those are onl
   recovery can be followed as it's printed and has the effect that it states, and "no way home" gives
   the true reason.
 
-Refusing other mistakes in the files, the options' defaults, making up missed visits, sharing out a
-shortage and the reasons that are given for one are tested by examples. test/territory.py runs a board
-the size of Nunavut.
+Refusing mistakes in the files, the options' defaults, making up missed visits, sharing out a shortage
+and the reasons that are given for one are tested by examples. So is finding the best way where there
+are flights near midnight, which the exhaustive search's boards don't have. test/territory.py runs a
+board the size of Nunavut.
