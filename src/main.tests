@@ -255,6 +255,24 @@ test "refuses bad input with 2, and prints no plan" with scenarios {
   })
 }
 
+test "ditto marks don't swallow a date that's kept free" with scenarios {
+  calendars = """
+    place,kind,first,last,note
+    *,term,2027-09-07,2027-09-07,
+    H,keep-free,2027-09-20,2027-09-21,Camp
+    B,keep-free,2027-09-07,2027-09-08,"
+    A,keep-free,2027-09-07,2027-09-08,"
+
+    """
+
+  with_sample(Sample { owed: "A,speech,1,1" }, () => {
+    write_file("in/calendars.csv", calendars)
+    expect run_command("in --summary") == refusal(
+      "calendars.csv, line 4: a quote isn't closed on this line, and no heading or cell may hold a line break. Look for a stray quotation mark"
+    )
+  })
+}
+
 test "a reader that goes away ends the tool with 141" with scenarios {
   with_sample(Sample {}, () => {
     process = start_command("in")
