@@ -35,6 +35,7 @@
 9. A recovery from a canceled flight keeps rule 2, books no bed that rule 3 or 5 forbids, and ends at
    home. It reports each night that it leaves with no bed.
 10. Every cost comes from the prices in the files, and every total is the sum of its parts.
+11. Every row of a file is read, or the file is refused.
 
 ## Other rules that a user would notice
 Input

@@ -21,6 +21,8 @@ input, and 3 if the output couldn't be written. The same files always give the s
 
 ## The files
 The folder holds these CSV files. Each needs all of its columns, and may have others, such as notes.
+No heading or cell may hold a line break, even in a column that isn't used, since a note of two lines
+can't be told from a row that's lost between two stray quotation marks.
 
 | File | Columns | A row is |
 |-|-|-|

@@ -15,6 +15,7 @@ pub type Row { file: Text, line: Int, cells: Map<Text, Text> }
 // Every one of `columns` has to be there, even one whose cells may be blank, so that a misspelled
 // heading can't hide what's under it. Other columns are for people, and are ignored.
 pub fn rows(file: Str, text: Str, columns: [Str]) -> List<Row> fails Mistake {
+  refuse_line_breaks(file, text)
   var found = List<Row>()
   {
     var reader = csv.named_reader(text, ',')
@@ -36,6 +37,23 @@ pub fn rows(file: Str, text: Str, columns: [Str]) -> List<Row> fails Mistake {
   }
 
   found
+}
+
+// CSV lets a quoted cell run over several lines, so two ditto marks would hide the rows between
+// them. This reads each line by itself, and leaves its other faults for `rows` to find.
+fn refuse_line_breaks(file: Str, text: Str) fails Mistake {
+  for at, line in text.lines() {
+    // A carriage return alone is a line break too.
+    _ = csv.rows(line.cut('\r').0, ',') catch csv.ParseError(e) {
+      if e.kind is not :unclosed_quote { continue }
+      fail Mistake {
+        file,
+        line: at + 1,
+        message: "a quote isn't closed on this line, and no heading or cell may hold a line break. "
+          + "Look for a stray quotation mark",
+      }
+    }
+  }
 }
 
 pub fn Row.mistake(self, message: Str) -> Mistake { Mistake { file: @file, line: @line, message } }

@@ -67,7 +67,8 @@ expect row("10").number("x", 0, 9) fails Mistake {
 }
 
 expect row("ᐃᖃᓗᐃᑦ").name("x") == "ᐃᖃᓗᐃᑦ"
-expect row(each(" ", "a\u{1b}[2J", "\"a\nb\"")).name("x") fails Mistake { .. }
+expect row(each(" ", "a\u{1b}[2J")).name("x") fails Mistake { .. }
+expect row("\"a\nb\"") fails Mistake { line: 2, .. }
 
 expect rows("a.csv", "first,last\n1970-01-02,1970-01-03", [])[0].span()
   == Span { first: 1, last: 2 }
