@@ -196,6 +196,54 @@ test "the weather moves a tour, unless delays cost nothing" with scenarios {
   })
 }
 
+// A daily plane goes to Resolute, and a Tuesday morning one goes on to Grise Fiord.
+const grise_fiord = Sample {
+  places: "YFB,Iqaluit\nYRB,Resolute\nYGZ,Grise Fiord",
+  calendars: "*,term,2027-09-08,2027-09-09",
+  flights: """
+    N1,YFB,YRB,daily,14:00,18:00,1500,SEPT,
+    N2,YRB,YGZ,Tue,09:00,10:30,560,SEPT,
+    N3,YGZ,YRB,Thu,16:10,17:40,560,SEPT,
+    N4,YRB,YFB,daily,18:30,22:30,1500,SEPT,
+    """,
+  beds: "YRB,Hotel,2,350,SEPT\nYGZ,Lodge,1,340,SEPT",
+  specialists: "Leah,speech,YFB,10,4,165",
+  owed: "YGZ,speech,2,1",
+}
+
+test "keeps a day in hand before a weekly connection, if that costs less than the risk"
+    with scenarios {
+  // The extra day costs $515. A week's delay weighs $525, or $490 at $1,400 a day.
+  (options, tour) = each(
+    ("", "Sun 2027-09-05  Thu 2027-09-09  $6,325.00"),
+    ("--delay-cost 100000", "Sun 2027-09-05  Thu 2027-09-09  $6,325.00"),
+    ("--delay-cost 1400", "Mon 2027-09-06  Thu 2027-09-09  $5,810.00"),
+  )
+  with_sample(grise_fiord, () => {
+    expect run_command("in --summary {options}").stdout.contains("{tour}  Grise Fiord 2\n")
+  })
+}
+
+test "keeps a day in hand on the way home too" with scenarios {
+  // The bed is $100 dearer in Resolute, and Leah could wait in Grise Fiord until Wednesday.
+  sample = Sample {
+    ..grise_fiord,
+    calendars: "*,term,2027-09-06,2027-09-07",
+    flights: """
+      N1,YFB,YGZ,Sun,09:00,15:00,2000,SEPT,
+      N3,YGZ,YRB,daily,16:10,17:40,560,SEPT,
+      N4,YRB,YFB,Thu,09:00,13:00,1500,SEPT,
+      """,
+    beds: "YRB,Hotel,2,350,SEPT\nYGZ,Lodge,1,250,SEPT",
+  }
+
+  with_sample(sample, () => {
+    printed = run_command("in").stdout
+    expect printed.contains("Sun 2027-09-05  Thu 2027-09-09  $6,085.00  Grise Fiord 2\n")
+    expect printed.contains("\nWed 2027-09-08  No school in Resolute ")
+  })
+}
+
 test "unless told otherwise, visits have 21 days between them" with scenarios {
   // The beds allow service on the 7th, and again after 20 days or 21.
   (night, exit_code) = each(("2027-09-27", 1), ("2027-09-28", 0))
