@@ -74,12 +74,12 @@ fn check_routes(
     expect worlds.chains(board, from, day).has(route.flights)
     expect route.to == worlds.end_of(board, from, route.flights)
     expect worlds.allows_work(board, route.flights) or not is_after_work
-    expect route.price == worlds.price_of(board, day, route.flights, delay_dollars)
+    expect route.price == worlds.price_of(board, day, route.flights, route.to, delay_dollars)
   }
 
   for to: PlaceId, _ in board.places {
     if to == from { continue }
     expect routes.first_where(route => route.to == to)?.price
-      == worlds.lowest_price(board, day, from, to, is_after_work, delay_dollars)
+      == worlds.lowest_price(board, day, from, to, to, is_after_work, delay_dollars)
   }
 }

@@ -182,8 +182,10 @@ fn check_tour(board: Board, tour: Tour, others: [Tour], gap: Int) {
 
     // No other way to the same place has a lower price, with the weather in it.
     to = worlds.end_of(board, place, day.flights)
-    expect worlds.lowest_price(board, day.date, place, to, day.serves is not none, delay_dollars)
-      == worlds.price_of(board, day.date, day.flights, delay_dollars)
+    goal = worlds.goal_after(board, tour, day.date)
+    works = day.serves is not none
+    expect worlds.lowest_price(board, day.date, place, to, goal, works, delay_dollars)
+      == worlds.price_of(board, day.date, day.flights, goal, delay_dollars)
 
     place = to
     expect (place == person.home) == (at == tour.days.size - 1)

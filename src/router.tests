@@ -94,7 +94,11 @@ fn check_against_model(
   booking = found else return false
   tour = Plan(board, [booking.tour], gap: 0).tours[0]
   cost = tour.cost(board)
-  travel = tour.days.sum(day => worlds.price_of(board, day.date, day.flights, delay_dollars))
+  travel = tour.days.sum(day => {
+    goal = worlds.goal_after(board, tour, day.date)
+    worlds.price_of(board, day.date, day.flights, goal, delay_dollars)
+  })
+
   drift = visits.sum(visit => tour.days.sum(day => {
     if day.serves == visit.need { date_prices(visit)[day.date] } else { 0 }
   }))

@@ -188,7 +188,8 @@ fn Errand.travel(
     rest = bed + try @finish(board, start, day + 1, to, done)
   }
 
-  @specialist.allowance.units + price_of(board, day, chain, @delay_dollars) + rest
+  goal = @schools.get(done) else @specialist.home
+  @specialist.allowance.units + price_of(board, day, chain, goal, @delay_dollars) + rest
 }
 
 // Returns the chance, in percent, that a flight is canceled.
@@ -208,33 +209,67 @@ pub fn is_left_after(board: Board, canceled: Flight, chain: [FlightId]) -> Bool 
     and (chain.is_empty() or board.flights[chain[0]].departs >= canceled.departs + 30)
 }
 
-// Returns the days until `goal` can be reached after a cancellation, or 14 if it takes any more.
-fn days_delayed(board: Board, canceled: Flight, day: Day, goal: PlaceId) -> Int {
-  var reached = Set.of([canceled.from])
-  for delay in 0..14 {
-    for place in reached.keys() {
-      for chain in chains(board, place, day + delay) {
-        if delay > 0 or is_left_after(board, canceled, chain) {
-          reached.add(end_of(board, place, chain))
-        }
+// Where a day ends, and whether the specialist was still traveling after 23:30.
+type Evening { place: PlaceId, is_late: Bool }
+
+fn evening_after(board: Board, start: PlaceId, chain: [FlightId], free_from: Int = 0) -> Evening {
+  minute = chain.last().map(last => Int(board.flights[last].arrives)) else free_from
+  Evening { place: end_of(board, start, chain), is_late: minute > 23 * 60 + 30 }
+}
+
+// Returns the first date on which someone who can end `day` in any of these ways could be at
+// `goal`.
+fn soonest(board: Board, day: Day, evenings: [Evening], goal: PlaceId) -> Day? {
+  var reached = Set.of(evenings), date = day
+  while not reached.any(evening => evening.place == goal) {
+    date += 1
+    if board.flights.all(flight => flight.dates.last < date) { return none }
+    for evening in reached.keys() {
+      for chain in chains(board, evening.place, date) {
+        if evening.is_late and chain.size > 0 and board.flights[chain[0]].departs < 30 { continue }
+        reached.add(evening_after(board, evening.place, chain))
       }
     }
-
-    if reached.has(goal) { return delay }
   }
 
-  14
+  date
+}
+
+// Returns how many days later `goal` can be reached if a flight is canceled than if it flies.
+fn days_delayed(board: Board, id: FlightId, day: Day, goal: PlaceId) -> Int {
+  flight = board.flights[id]
+  all = chains(board, flight.from, day)
+  flown =
+    all.filter(chain => chain.first() == id).map(chain => evening_after(board, flight.from, chain))
+  left = all
+    .filter(chain => is_left_after(board, flight, chain))
+    .map(chain => evening_after(board, flight.from, chain, flight.departs))
+
+  if_it_flies = soonest(board, day, flown, goal) else return 0
+  if_canceled = soonest(board, day, left, goal) else return 14
+  (if_canceled - if_it_flies).clamp(0, 14)
 }
 
 // Returns the cents by which a day's flights are compared, if a day's delay costs `delay_dollars`.
-pub fn price_of(board: Board, day: Day, chain: [FlightId], delay_dollars: Int) -> Int {
+// The `goal` is the next school that the tour serves, or else home.
+pub fn price_of(
+  board: Board,
+  day: Day,
+  chain: [FlightId],
+  goal: PlaceId,
+  delay_dollars: Int,
+) -> Int {
   fares = chain.sum(id => board.flights[id].fare.units)
-  if chain.is_empty() or delay_dollars == 0 { return fares }
-  goal = board.flights[chain[chain.size - 1]].to
+  if delay_dollars == 0 { return fares }
   fares + chain.sum(id => {
-    flight = board.flights[id]
-    risk_of(board, flight, day) * days_delayed(board, flight, day, goal) * delay_dollars
+    risk_of(board, board.flights[id], day) * days_delayed(board, id, day, goal) * delay_dollars
   })
+}
+
+// Returns the next school that a tour serves after `date`, or home if none is left.
+pub fn goal_after(board: Board, tour: Tour, date: Day) -> PlaceId {
+  tour.days.first_where(day => day.date > date and day.serves is not none)?.from
+    else board.specialists[tour.specialist].home
 }
 
 // Returns the lowest price of any way from one place to another that day.
@@ -243,6 +278,7 @@ pub fn lowest_price(
   day: Day,
   from: PlaceId,
   to: PlaceId,
+  goal: PlaceId,
   is_after_work: Bool,
   delay_dollars: Int,
 ) -> Int? {
@@ -250,6 +286,6 @@ pub fn lowest_price(
     .filter(
       chain => end_of(board, from, chain) == to and (allows_work(board, chain) or not is_after_work)
     )
-    .map(chain => price_of(board, day, chain, delay_dollars))
+    .map(chain => price_of(board, day, chain, goal, delay_dollars))
     .min()
 }
