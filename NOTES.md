@@ -1,11 +1,6 @@
 # Notes
 
 ## Open questions for the owner
-- **Should a tour keep a day in hand before an overnight connection, or a bed in hand after it leaves?**
-  We keep neither. A cancellation is priced only by the delay to where that day's flying ends. So a
-  specialist takes the last daily flight before a weekly one, at any `--delay-cost`, though losing it
-  loses the visit. And a colleague may be given the only bed from the night that they're due to leave.
-  The report shows both harms. Guarding against them would add nights away to many tours.
 - **Does a date that's kept free rule out changing planes there?** We take it that it doesn't. No
   specialist works there that day, or sleeps there that night or the night before, but one may pass
   through the airport, even with a wait of many hours, and be stranded there by a cancellation.
@@ -59,8 +54,7 @@ Tours
 - The allowance is paid for every day of a tour, including the first and the last.
 - The days owed matter more than the number of visits. A plan that books all the days in more or fewer
   visits than were asked for shows that, and still exits with 0.
-- When routes are compared, a fallback is a way to where that day's flying ends, whether or not it has
-  beds, and any delay of two weeks or more counts as two weeks.
+- No spare bed is held after a specialist is due to leave.
 
 Canceled flights
 - The specialist learns of it at the gate, and can take another plane from 30 minutes later. The

@@ -44,9 +44,12 @@ weather.csv, a place of `*` means every place.
 - A school whose visits would be too long for a tour gets more, shorter ones.
 - Each visit gets an equal part of the school's open days, and is drawn toward the middle of it. Days
   that don't fit there are made up in other, longer or extra visits, or else listed as short.
-- Routes are compared by their cost plus, for each flight, the chance that it's canceled times the
-  days until there's another way to where that day's flying ends. So a flight with a later one behind
-  it can beat a cheaper one. A connection that would be missed on a later day isn't counted.
+- Routes are compared by their cost plus, for each flight, the chance that it's canceled times its
+  delay times `--delay-cost`. The delay is measured to the next school that the tour serves, or to home
+  if none is left. It's how many days later the specialist could be there, at the soonest, if the flight
+  is canceled than if it flies, from 0 to 14, whatever the beds and calendars. So a flight with a later
+  one behind it can beat a cheaper one, and a tour may keep a day in hand before a weekly connection.
+  This weight is never part of a printed cost.
 - The year's plan is a good one, but may not be the cheapest, or the fullest when days are short.
 
 ## What's proved and what's tested

@@ -1,12 +1,22 @@
+import random
 import ./board { Money }
 import ./samples { Sample, numbers, sept, timetable_of }
 import ./worlds
 
+// Returns the routes that are offered for a goal, with their whole prices.
+fn priced(hops: Hops, day: Day, goal: PlaceId, choices: [Hop]) -> List<Route> {
+  choices.filter_map(hop => {
+    Route { ..hop.route, price: hop.route.price + try hops.surcharges(day, goal)[hop.at] }
+  })
+}
+
 // Describes the best route from the hub to Bay on Monday the 6th, when a day's delay costs $1,000.
-fn best(flights: [Str], weather: Str = "*,SEPT,10") -> Text {
+// The goal is Bay, or with 1, Ayr.
+fn best(flights: [Str], weather: Str = "*,SEPT,10", goal: Int = 2) -> Text {
   board = Sample { flights: flights.join("\n"), weather }.board()
   hops = Hops(board, timetable_of(board), 1000)
-  routes = hops.from(sept(6), PlaceId.at(board.places, 0)).any_time
+  choices = hops.from(sept(6), PlaceId.at(board.places, 0))
+  routes = priced(hops, sept(6), PlaceId.at(board.places, goal), choices.any_time)
   route = routes.first_where(found => Int(found.to) == 2) else return "none"
   "{numbers(board, route.flights)} at {route.price / 100}"
 }
@@ -35,29 +45,69 @@ test "a later flight is no fallback if it misses the connection" {
   ]) == "1 3 at 1600"
 }
 
+const daily = "1,H,B,daily,09:00,10:00,100,SEPT,"
+
+test "a delay is measured to the goal, against the soonest arrival if the flight flies" {
+  (onward, price) = each(
+    ("2,B,A,Tue,09:00,10:00,1,SEPT,", 800),
+    ("2,B,A,Wed,09:00,10:00,1,SEPT,", 100),
+    ("2,B,A,Tue,10:30,11:30,1,SEPT,", 100),
+    ("2,B,A,Mon Tue,10:30,11:30,1,SEPT,", 200),
+  )
+  expect best([daily, onward], goal: 1) == "1 at {price}"
+}
+
+test "a delay is never below 0 or above two weeks, however far off the goal is" {
+  expect best([daily, "2,H,A,Mon,12:00,13:00,1,SEPT,", "3,B,A,Fri,09:00,10:00,1,SEPT,"], goal: 1)
+    == "1 at 100"
+
+  once = "1,H,B,Mon,09:00,10:00,100,2027-09-06,2027-09-06,"
+  onward = "2,B,A,daily,09:00,10:00,1,2027-09-27,2027-09-27,"
+  (fallback, price) = each(("2027-09-30", 400), ("2027-10-10", 1400), ("2027-10-12", 1500))
+  expect best([once, onward, "3,H,A,daily,09:00,10:00,1,{fallback},{fallback},"], goal: 1)
+    == "1 at {price}"
+}
+
 test "only flights from 16:00 on can follow a day's work" {
   board = Sample { flights: "1,H,A,Mon,15:59,17:00,1,SEPT,\n2,H,B,Mon,16:00,17:00,1,SEPT," }.board()
   hops = Hops(board, timetable_of(board), 0)
   choices = hops.from(sept(6), PlaceId.at(board.places, 0))
   expect choices.any_time.size == 2
-  expect choices.after_school.map(route => numbers(board, route.flights)) == ["2"]
+  expect choices.after_school.map(hop => numbers(board, hop.route.flights)) == ["2"]
 }
 
 type DelayDollars = Int where 0 <= it <= 5000
 
+// Moves some of the flights to either side of midnight.
+fn add_night_flights(edit board: Board, seed: u32) {
+  var rng = random.new(seed)
+  for edit flight in board.flights {
+    if rng.chance(0.4) { continue }
+    flight.departs = (23 * 60 + 15 * rng.between(1, 6)) % (24 * 60)
+    flight.arrives = flight.departs + rng.below(2)
+  }
+}
+
 test "each route has the model's price with the weather in it, and none has a lower one" (
   seed: u32,
   delay_dollars: DelayDollars,
+  flies_at_night: Bool,
 ) {
-  board = worlds.random_board(seed, longest_tour: 6)
+  var board = worlds.random_board(seed, longest_tour: 6)
+  if flies_at_night { add_night_flights(edit board, seed) }
   hops = Hops(board, timetable_of(board), Money.units(100 * delay_dollars))
 
   // The timetable ends on the 30th, so the later dates have no fallbacks.
   for day in sept(3)..=sept(30) by 2 {
     for from: PlaceId, _ in board.places {
       choices = hops.from(day, from)
-      check_routes(board, day, from, choices.any_time, is_after_work: false, delay_dollars)
-      check_routes(board, day, from, choices.after_school, is_after_work: true, delay_dollars)
+      for goal: PlaceId, _ in board.places {
+        for is_after_work in [false, true] {
+          offered = if is_after_work { choices.after_school } else { choices.any_time }
+          routes = priced(hops, day, goal, offered)
+          check_routes(board, day, from, goal, routes, is_after_work, delay_dollars)
+        }
+      }
     }
   }
 }
@@ -66,6 +116,7 @@ fn check_routes(
   board: Board,
   day: Day,
   from: PlaceId,
+  goal: PlaceId,
   routes: [Route],
   is_after_work: Bool,
   delay_dollars: Int,
@@ -74,12 +125,12 @@ fn check_routes(
     expect worlds.chains(board, from, day).has(route.flights)
     expect route.to == worlds.end_of(board, from, route.flights)
     expect worlds.allows_work(board, route.flights) or not is_after_work
-    expect route.price == worlds.price_of(board, day, route.flights, route.to, delay_dollars)
+    expect route.price == worlds.price_of(board, day, route.flights, goal, delay_dollars)
   }
 
   for to: PlaceId, _ in board.places {
     if to == from { continue }
-    expect routes.first_where(route => route.to == to)?.price
-      == worlds.lowest_price(board, day, from, to, to, is_after_work, delay_dollars)
+    expect routes.filter(route => route.to == to).map(route => route.price).min()
+      == worlds.lowest_price(board, day, from, to, goal, is_after_work, delay_dollars)
   }
 }

@@ -5,7 +5,7 @@
 import ./board { Board, DayCount, LodgingId, NeedId, PlaceId, Price, SpecialistId }
 import ./bookings { Booking, Bookings }
 import ./dates { Day, Span, covers }
-import ./hops { Hops }
+import ./hops { Hop, Hops }
 import ./timetable { Route, Timetable }
 import ./tours { Tour, TourDay }
 import ./visits { Visit, service_dates }
@@ -151,20 +151,31 @@ fn Search.try_day(edit self, date: Day, morning: Morning, ways: [Progress]) {
     work = Step { ..stay, serves: slot.visit.need }
     drift = slot.visit.drift_cost(date)
     @advance(work, done + 1, drift, ways)
-    if slot.is_last {
-      for route in choices.after_school { @advance(Step { ..work, route }, done + 1, drift, ways) }
-    }
+    if slot.is_last { @try_hops(work, choices.after_school, done + 1, drift, ways) }
   } else {
     @advance(stay, done, 0, ways)
   }
 
   if next?.is_first else true {
-    for route in choices.for_travel(landed_late) { @advance(Step { ..stay, route }, done, 0, ways) }
+    @try_hops(stay, choices.for_travel(landed_late), done, 0, ways)
   }
 }
 
-// Adds a day to each of `ways`, and finds a bed for its night unless it ends the tour.
-fn Search.advance(edit self, step: Step, done: Int, drift: Int, ways: [Progress]) {
+// Tries ending a day with each of `hops`, priced for the next school, or for home if none is left.
+fn Search.try_hops(edit self, step: Step, hops: [Hop], done: Int, drift: Int, ways: [Progress]) {
+  from step, hops
+
+  goal = @slots.get(done)?.place else @router.board.specialists[@specialist].home
+  surcharges = @router.hops.surcharges(step.date, goal)
+  for hop in hops {
+    surcharge = surcharges[hop.at] else continue
+    @advance(Step { ..step, route: hop.route }, done, drift + surcharge, ways)
+  }
+}
+
+// Adds a day to each of `ways`, and finds a bed for its night unless it ends the tour. `surcharge`
+// is what the day weighs beyond its costs.
+fn Search.advance(edit self, step: Step, done: Int, surcharge: Int, ways: [Progress]) {
   from step
 
   board = @router.board
@@ -179,8 +190,10 @@ fn Search.advance(edit self, step: Step, done: Int, drift: Int, ways: [Progress]
     bed = @bookings.beds.cheapest_free(to, step.date) else return
   }
 
-  cost =
-    person.allowance.units + (step.route?.price else 0) + tours.bed_rate(board, bed).units + drift
+  cost = person.allowance.units
+    + (step.route?.price else 0)
+    + tours.bed_rate(board, bed).units
+    + surcharge
   days_left = if is_home { 0 } else { max(slots_left, 1) }
   morning = Morning { done, place: to, landed_late: step.route?.lands_late(board) else false }
 
