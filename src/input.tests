@@ -59,6 +59,20 @@ test "refuses what's listed twice" {
     == "owed.csv, line 3: speech is listed already for Ayr"
 }
 
+test "refuses a flight that's listed twice for a date, and names the first such date" {
+  summer = "N1,H,A,daily,09:00,09:45,310,SEPT,"
+  winter = "n1,Hub,Ayr,daily,08:00,08:45,340,2027-09-20,2028-07-31,2027-09-23"
+  expect mistake_in(Sample { flights: "{summer}\nN2,A,H,daily,17:00,17:45,310,SEPT,\n{winter}" })
+    == "flights.csv, line 4: N1 from Hub to Ayr is listed already for 2027-09-20"
+}
+
+test "a flight may have two rows if their weekdays or exceptions keep them apart" {
+  (days, except) = each(("daily", "2027-09-06"), ("Tue-Sun", ""))
+  extra = "N1,H,A,Mon,13:00,13:45,340,2027-09-01,2027-09-10,"
+  expect mistake_in(Sample { flights: "N1,H,A,{days},09:00,09:45,310,SEPT,{except}\n{extra}" })
+    == "none"
+}
+
 test "refuses what can't be meant" {
   expect mistake_in(Sample { calendars: "Ary,keep-free,SEPT" })
     == "calendars.csv, line 2: place should be a code or name in places.csv, but is \"Ary\""
