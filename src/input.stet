@@ -1,7 +1,8 @@
 // Builds a Board from the CSV files that its staff keep.
 import unicode { name_key }
 import ./board { Board, Flight, Lodging, Need, Place, PlaceId, Specialist, Weather, year_days }
-import ./dates
+import ./dates { Day }
+import ./promises { day_of_week, is_listed }
 import ./sheets { Mistake, Row }
 
 // The text of each file.
@@ -24,6 +25,9 @@ pub fn read_board(files: Files) -> Board fails Mistake {
   // The plan's checks go by rows, so a second row would count a school's day or a bed twice.
   claim if succeeds { has_distinct_needs(result) }
   claim if succeeds { has_distinct_lodgings(result) }
+
+  // With two rows for a flight on one date, there's no telling which of them is true.
+  claim if succeeds { has_distinct_flights(result) }
 
   var board = Board {}
   read_places(edit board, files.places)
@@ -55,6 +59,26 @@ spec fn has_distinct_lodgings(board: Board) -> Bool {
         or rows[j].nights.last < rows[i].nights.first
     }
   }
+}
+
+spec fn has_distinct_flights(board: Board) -> Bool {
+  rows = board.flights
+  every i in 0..rows.size {
+    every j in 0..i {
+      rows[i].number != rows[j].number
+        or rows[i].from != rows[j].from
+        or rows[i].to != rows[j].to
+        or every date: Day {
+          not (is_scheduled(rows[i], date) and is_scheduled(rows[j], date))
+        }
+    }
+  }
+}
+
+spec fn is_scheduled(flight: Flight, date: Day) -> Bool {
+  flight.dates.first <= date <= flight.dates.last
+    and not is_listed(flight.exceptions, date)
+    and any weekday in flight.weekdays { Int(weekday) == day_of_week(date) }
 }
 
 fn find_place(board: Board, name: Str) -> PlaceId? {

@@ -1,4 +1,5 @@
-import ./dates { Span }
+import random { Rng }
+import ./dates { Span, date_text }
 import ./samples { Sample, sept }
 
 fn mistake_in(sample: Sample) -> Text {
@@ -71,6 +72,61 @@ test "a flight may have two rows if their weekdays or exceptions keep them apart
   extra = "N1,H,A,Mon,13:00,13:45,340,2027-09-01,2027-09-10,"
   expect mistake_in(Sample { flights: "N1,H,A,{days},09:00,09:45,310,SEPT,{except}\n{extra}" })
     == "none"
+}
+
+// A row of flights.csv, and the days of September on which it runs.
+type Listing { leg: Text, row: Text, days: List<Int> }
+
+fn some_listing(edit rng: Rng) -> Listing {
+  (number, from, to) = match rng.below(8) {
+    0 => ("N2", "Hub", "Ayr")
+    1 => ("N1", "Bay", "Ayr")
+    2 => ("N1", "Hub", "Bay")
+    else => ("N1", "Hub", "Ayr")
+  }
+
+  first = rng.between(1, 15)
+  last = rng.between(first, 30)
+  breaks =
+    List.filled_by(rng.below(3), _ => rng.between(1, 30)).map(day => (day, day + rng.below(9)))
+  names = ["Wed", "Thu", "Fri", "Sat", "Sun", "Mon", "Tue"]  // The 1st is a Wednesday.
+  weekdays = rng.sample(names, rng.between(1, 5))
+
+  period = "{date_text(sept(first))},{date_text(sept(last))}"
+  except = breaks.map(((start, end)) => "{date_text(sept(start))}..{date_text(sept(end))}")
+  Listing {
+    leg: "{number} from {from} to {to}",
+    row: "{number},{from},{to},{weekdays.join(" ")},09:00,10:00,1,{period},{except.join(" ")}",
+    days: List.filled_by(last - first + 1, at => first + at).filter(day => {
+      weekdays.has(names[(day - 1) % 7]) and not breaks.any(((start, end)) => start <= day <= end)
+    }),
+  }
+}
+
+// Returns whether the timetable was refused.
+fn check_listings(seed: u32) -> Bool {
+  var rng = random.new(seed)
+  listings = List.filled_by(rng.between(2, 4), _ => some_listing(edit rng))
+  found = mistake_in(Sample { flights: listings.map(listing => listing.row).join("\n") })
+  for at, later in listings {
+    twice = later.days.first_where(day => {
+      listings[..at].any(earlier => earlier.leg == later.leg and earlier.days.has(day))
+    })
+
+    date = date_text(sept(twice else continue))
+    expect found == "flights.csv, line {at + 2}: {later.leg} is listed already for {date}"
+    return true
+  }
+
+  expect found == "none"
+  false
+}
+
+test "a timetable is refused exactly when it has a flight twice on some date" {
+  seeds = List.filled_by(1000, seed => u32(seed))
+
+  // Both answers have to be common, or this shows little.
+  expect 200 <= seeds.count(seed => check_listings(seed)) <= 800
 }
 
 test "refuses what can't be meant" {
