@@ -14,8 +14,6 @@
   then has a week with no bed where they are, in place of one night at a hub.
 - **Who serves the school in a specialist's home town?** We plan no work at home, so a colleague is
   flown in, or else its days are listed as short. It could be counted as served without a tour.
-- **Is a flight that's listed twice for one date a mistake?** We take the rows to be two flights, so
-  the lower fare is used, and a date that only one row excepts still has a flight. It could be refused.
 
 ## Rules that must always hold
 1. Every tour starts and ends at home, and a specialist is never on two tours at once.
@@ -31,6 +29,7 @@
    home. It reports each night that it leaves with no bed.
 10. Every cost comes from the prices in the files, and every total is the sum of its parts.
 11. Every row of a file is read, or the file is refused.
+12. No flight is booked that the timetable lists twice for that date.
 
 ## Other rules that a user would notice
 Input
@@ -41,6 +40,8 @@ Input
 - Where weather rows overlap, the worst counts, and a flight has the chance of its worse end.
 - Names of places and services match whatever their case. A row that owes 0 days is ignored.
 - A place, a specialist, a school's service, or a lodging's night that's listed twice is refused.
+- A flight that's listed twice is refused even if the date is outside the school year. The message
+  names the first row that repeats an earlier one, and the first date on which it does.
 
 Tours
 - Someone who lands after 23:30, or whose flight after 23:30 is canceled, takes no flight before 00:30.

@@ -35,7 +35,8 @@ can't be told from a row that's lost between two stray quotation marks.
 | weather.csv (optional) | place, first, last, percent | The chance that a flight in or out is canceled. Where no row applies, it's 5%. |
 
 Dates are like `2027-09-30`, and times are local, on the 24-hour clock. In calendars.csv and
-weather.csv, a place of `*` means every place.
+weather.csv, a place of `*` means every place. Two rows of flights.csv with the same flight, `from` and
+`to` are refused if there's any date on which both run.
 
 ## How it plans
 - A day counts as service if the school is open, and the specialist slept there the night before and
@@ -98,8 +99,9 @@ check covers "no way home", or whether a recovery is the best one. Those are onl
   most a day. Their parts of the year don't overlap, leave out none of the open days that were found,
   and differ by at most one of those. A date nearer the middle of a part never counts as worse.
   Finding the open days, and booking each visit in its part, are only tested.
-- A board that has been read never has a school's service twice, or a lodging's night twice. That
-  such files are refused, and that no row is lost in reading, are only tested.
+- A board that has been read never has a school's service twice, a lodging's night twice, or a leg of
+  a flight twice on one date, so no such flight can be booked. That such files are refused, and that no
+  row is lost in reading, are only tested.
 
 **Only tested,** on small random boards:
 - Against an exhaustive search: each day's route has the lowest price with the weather and its

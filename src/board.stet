@@ -105,6 +105,33 @@ pub fn Flight.runs_on(self, day: Day) -> Bool {
   @dates.has(day) and @weekdays.has(weekday(day)) and not covers(@exceptions, day)
 }
 
+// Returns the first date on which both rows run, if they're for the same leg of the same flight.
+pub fn Flight.first_clash(self, other: Flight) -> Day? {
+  spec is_same_leg = @number == other.number and @from == other.from and @to == other.to
+  claim if result is some(first) { is_same_leg and @runs_on(first) and other.runs_on(first) }
+  claim every date: Day {
+    if is_same_leg and @runs_on(date) and other.runs_on(date) {
+      result is some(first) and first <= date
+    }
+  }
+
+  if @from != other.from or @to != other.to or @number != other.number { return none }
+
+  // A row may run for centuries. With a weekday in common, only an exception can put a clash off
+  // for a week or more, and each of those is skipped whole.
+  if not @weekdays.any(day => other.weekdays.has(day)) { return none }
+  exceptions = @exceptions + other.exceptions
+  var day = max(@dates.first, other.dates.first)
+  while day <= min(@dates.last, other.dates.last) {
+    invariant every date: Day { date >= day or not (@runs_on(date) and other.runs_on(date)) }
+
+    if @runs_on(day) and other.runs_on(day) { return day }
+    day = (exceptions.first_where(span => span.has(day))?.last else day) + 1
+  }
+
+  none
+}
+
 // Both times are on one airport's clock, so time zones don't matter.
 pub fn Flight.connects_to(self, next: Flight) -> Bool {
   claim if result { next.from == @to and next.departs >= @arrives }

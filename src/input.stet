@@ -64,21 +64,48 @@ spec fn has_distinct_lodgings(board: Board) -> Bool {
 spec fn has_distinct_flights(board: Board) -> Bool {
   rows = board.flights
   every i in 0..rows.size {
-    every j in 0..i {
-      rows[i].number != rows[j].number
-        or rows[i].from != rows[j].from
-        or rows[i].to != rows[j].to
-        or every date: Day {
-          not (is_scheduled(rows[i], date) and is_scheduled(rows[j], date))
-        }
-    }
+    every j in 0..i { are_apart(rows[i], rows[j]) }
   }
+}
+
+spec fn are_apart(one: Flight, other: Flight) -> Bool {
+  one.number != other.number
+    or one.from != other.from
+    or one.to != other.to
+    or every date: Day { not (is_scheduled(one, date) and is_scheduled(other, date)) }
 }
 
 spec fn is_scheduled(flight: Flight, date: Day) -> Bool {
   flight.dates.first <= date <= flight.dates.last
     and not is_listed(flight.exceptions, date)
     and any weekday in flight.weekdays { Int(weekday) == day_of_week(date) }
+}
+
+proof fn a_scheduled_flight_runs(flight: Flight, date: Day) {
+  claim if is_scheduled(flight, date) { flight.runs_on(date) }
+}
+
+// Returns the first date on which a flight is listed already.
+fn first_repeat(listed: [Flight], flight: Flight) -> Day? {
+  claim if result is none {
+    every other in listed { are_apart(flight, other) }
+  }
+
+  prove every date: Day {
+    if is_scheduled(flight, date) { flight.runs_on(date) }
+  } by {
+    a_scheduled_flight_runs(flight, date)
+  }
+
+  prove every other in listed {
+    every date: Day {
+      if is_scheduled(other, date) { other.runs_on(date) }
+    }
+  } by {
+    a_scheduled_flight_runs(other, date)
+  }
+
+  listed.filter_map(other => flight.first_clash(other)).min()
 }
 
 fn find_place(board: Board, name: Str) -> PlaceId? {
@@ -136,10 +163,14 @@ fn read_calendars(edit board: Board, text: Str) {
 }
 
 fn read_flights(edit board: Board, text: Str) {
+  claim if has_distinct_flights(old board) { has_distinct_flights(board) }
+
   columns = [
     "flight", "from", "to", "days", "departs", "arrives", "fare", "first", "last", "except",
   ]
   for row in sheets.rows("flights.csv", text, columns) {
+    invariant if has_distinct_flights(old board) { has_distinct_flights(board) }
+
     flight = Flight {
       number: row.name("flight").upper_ascii(),
       from: place_in(board, row, "from"),
@@ -157,6 +188,12 @@ fn read_flights(edit board: Board, text: Str) {
     if flight.from == flight.to { fail row.mistake("from and to are the same place") }
     if flight.arrives < flight.departs - widest_zone_gap_minutes {
       fail row.mistake("a flight has to land on the day that it leaves")
+    }
+
+    if first_repeat(board.flights, flight) is some(date) {
+      leg =
+        "{flight.number} from {board.places[flight.from].name} to {board.places[flight.to].name}"
+      fail row.mistake("{leg} is listed already for {dates.date_text(date)}")
     }
 
     board.flights.push(flight)

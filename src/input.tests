@@ -74,6 +74,13 @@ test "a flight may have two rows if their weekdays or exceptions keep them apart
     == "none"
 }
 
+test "rows that run for centuries are compared to their ends" {
+  always = "N1,H,A,Mon,09:00,09:45,310,2027-09-01,9999-12-31,"
+  expect mistake_in(Sample { flights: "{always}\n{always.replace("Mon", "Tue")}" }) == "none"
+  expect mistake_in(Sample { flights: "{always}\n{always}2027-09-01..9999-12-20" })
+    == "flights.csv, line 3: N1 from Hub to Ayr is listed already for 9999-12-27"
+}
+
 // A row of flights.csv, and the days of September on which it runs.
 type Listing { leg: Text, row: Text, days: List<Int> }
 

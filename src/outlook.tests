@@ -78,7 +78,8 @@ test "its flights have to run" {
 }
 
 fn with_later_flight(number: Str, departs: Str) -> Sample {
-  Sample { ..usual, flights: "{flights}\n{number},H,A,daily,{departs},12:00,100,SEPT," }
+  by_way_of_bay = "{number},H,B,daily,{departs},11:00,50,SEPT,\n4,B,A,daily,11:30,12:00,50,SEPT,"
+  Sample { ..usual, flights: "{flights}\n{by_way_of_bay}" }
 }
 
 test "it can't use the canceled plane, or one that leaves too soon" {

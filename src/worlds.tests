@@ -25,6 +25,21 @@ fn some_flight(edit rng: Rng) -> Text {
   "{rng.below(8)},{codes[from]},{codes[to]},{days},{times},{50 * rng.below(6)},SEPT,{except}"
 }
 
+// A row is left out if it repeats a flight on some weekday, since the file would be refused.
+fn some_flights(edit rng: Rng) -> Text {
+  var rows = List<Text>(), listed = Set<Text>()
+  for _ in 0..8 + rng.below(10) {
+    row = some_flight(edit rng)
+    cells = row.split(',').list()
+    runs = cells[3].words().map(day => "{cells[..3].join(",")} {day}")
+    if runs.any(run => listed.has(run)) { continue }
+    listed.extend(runs)
+    rows.push(row)
+  }
+
+  rows.join("\n")
+}
+
 // School runs from Monday the 6th to Friday the 24th.
 pub fn random_board(seed: u32, longest_tour: Int) -> Board {
   var rng = random.new(seed), calendars = "*,term,2027-09-06,2027-09-24"
@@ -45,7 +60,7 @@ pub fn random_board(seed: u32, longest_tour: Int) -> Board {
     specialists.add("{person},{longest_tour - rng.below(2)},{rng.below(3)},{10 * rng.below(4)}\n")
   }
 
-  flights = List.filled_by(8 + rng.below(10), _ => some_flight(edit rng)).join("\n")
+  flights = some_flights(edit rng)
   places = "H,Hub\nA,Ayr\nB,Bay\nC,Cove"
   Sample { places, calendars, flights, beds, specialists, owed, weather }.board()
 }
