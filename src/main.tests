@@ -279,13 +279,28 @@ test "says what's short and why, and exits with 1" with scenarios {
         calendars: "A,term,2027-11-01,2027-11-30",
         beds: "A,Inn,1,50,2027-11-01,2027-11-30",
       },
-      "no more fit around the flights, the beds, the calendar and the other tours",
+      "no more fit around the flights, the beds, the calendar, the other tours and the --gap between visits",
     ),
   )
   with_sample(sample, () => {
     result = run_command("in")
     expect result.exit_code == 1
     expect result.stdout.contains("\nSHORT\nAyr is short 2 days of speech: {reason}.\n")
+  })
+}
+
+test "a school that's short only because of --gap is told of it" with scenarios {
+  sample = Sample {
+    calendars: "*,term,2027-09-07,2027-09-07\n*,term,2027-09-21,2027-09-21",
+    beds: "A,Inn,1,50,2027-09-06,2027-09-06\nA,Inn,1,90,2027-09-20,2027-09-20",
+    owed: "A,speech,2,2",
+  }
+
+  with_sample(sample, () => {
+    expect run_command("in --gap 13").exit_code == 0
+    expect run_command("in").stdout.contains(
+      "\nAyr is short 1 day of speech: no more fit around the flights, the beds, the calendar, the other tours and the --gap between visits.\n"
+    )
   })
 }
 
