@@ -367,6 +367,31 @@ test "what's printed agrees with the files" (seed: u32) with scenarios {
   _ = audit_random_board(seed)
 }
 
+// Returns how many of a random board's shortages go away with no gap between visits.
+fn check_gap_is_blamed(seed: u32) -> Int {
+  var rng = random.new(seed), cured = 0
+  with_sample(offices.random_office(edit rng).sample(edit rng), () => {
+    [with_gap, without] = [21, 0].map(gap => {
+      summary_audit.section(run_command("in --summary --effort 0 --gap {gap}").stdout, "SHORT")
+        else []
+    }) else panic("two")
+
+    for line in with_gap {
+      (school, _) = line.cut_text(" is short ")
+      service = line.cut(':').0.cut_text(" of ").1 else panic("{line} names no service")
+      if without.any(other => other.starts_with(school) and other.contains(service)) { continue }
+      expect line.contains("--gap")
+      cured += 1
+    }
+  })
+
+  cured
+}
+
+test "whenever a smaller --gap would end a shortage, its reason names --gap" with scenarios {
+  expect List.filled_by(40, seed => check_gap_is_blamed(u32(seed))).sum() >= 10
+}
+
 test "the random boards print every kind of line, so the audit isn't idle" with scenarios {
   printed = List.filled_by(200, seed => audit_random_board(u32(seed)))
   for words in [
