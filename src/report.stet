@@ -116,7 +116,7 @@ fn obstacle(board: Board, id: NeedId) -> Text {
   } else if not board.flights.any(flight => flight.from == need.place) {
     "no flight leaves there"
   } else {
-    "no more fit around the flights, the beds, the calendar and the other tours"
+    "no more fit around the flights, the beds, the calendar, the other tours and the --gap between visits"
   }
 }
 
