@@ -148,6 +148,23 @@ test "a tour doesn't leave ten minutes after the last one lands" {
   expect tours_for(sample, gap: 0) == ["Ann 5:1 6*:2"]
 }
 
+test "a flight near midnight takes a day's rest between tours, whichever is booked first" {
+  (lands, leaves, count) = each(("23:31", "10:00", 1), ("18:00", "00:29", 1), ("23:30", "00:30", 2))
+  sample = Sample {
+    flights: """
+      1,H,A,daily,10:00,11:00,100,SEPT,
+      2,A,H,daily,17:00,{lands},100,SEPT,
+      3,H,B,daily,{leaves},11:00,100,SEPT,
+      4,B,H,daily,17:00,18:00,100,SEPT,
+      """,
+    calendars: "A,term,2027-09-06,2027-09-06\nB,term,2027-09-08,2027-09-08",
+    specialists: "Ann,speech,H,2,0,10",
+    owed: "A,speech,1,1\nB,speech,1,1",
+  }
+
+  expect tours_for(sample, effort: each(0, 5)).size == count
+}
+
 test "reworking moves a visit that took the only dates another could have" {
   sample = Sample {
     flights: spokes,
