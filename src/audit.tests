@@ -169,13 +169,18 @@ fn read_trip_day(office: Office, from: Str, row: [Text]) -> TripDay {
   TripDay { date, from, serves, legs, to, inn }
 }
 
+// Returns the whole days at home that are due before a tour, to someone who lands at `minute`.
+pub fn rest_before(trip: Trip, minute: Int?) -> Int {
+  is_near_midnight =
+    (minute is some(landing) and landing > 23 * 60 + 30) or trip.days[0].legs[0].departs < 30
+  max(trip.person.rest, Int(is_near_midnight))
+}
+
 fn check_apart(earlier: Trip, later: Trip, gap: Int) {
   expect earlier.first_date() <= later.first_date()
   if earlier.person == later.person {
-    expect later.first_date() - earlier.last_date() > later.person.rest
-    if later.first_date() == earlier.last_date() + 1 {
-      expect connects_overnight(earlier.days.last()?.legs.last()?.arrives, later.days[0].legs)
-    }
+    landing = earlier.days.last()?.legs.last()?.arrives
+    expect later.first_date() - earlier.last_date() > rest_before(later, landing)
   }
 
   for day in earlier.days {

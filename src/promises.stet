@@ -59,6 +59,26 @@ pub proof fn nobody_goes_without_rest(plan: Plan, i: Int, j: Int, a: Int, b: Int
   no_date_is_skipped(plan, plan.tours[j], plan.tours[j].days.size - 1)
 }
 
+// Where one tour leaves on the day after another gets home, neither flight is near midnight.
+pub proof fn nobody_goes_without_a_night_at_home(plan: Plan, i: Int, j: Int) {
+  require 0 <= i < plan.tours.size, 0 <= j < plan.tours.size
+  require plan.tours[i].specialist == plan.tours[j].specialist
+
+  spec back = plan.tours[i].days[plan.tours[i].days.size - 1]
+  spec out = plan.tours[j].days[0]
+  claim if out.date == back.date + 1 and back.flights.size > 0 {
+    plan.board.flights[back.flights[back.flights.size - 1]].arrives <= 23 * 60 + 30
+  }
+
+  claim if out.date == back.date + 1 and out.flights.size > 0 {
+    plan.board.flights[out.flights[0]].departs >= 30
+  }
+
+  // Neither tour ends before it begins.
+  no_date_is_skipped(plan, plan.tours[i], plan.tours[i].days.size - 1)
+  no_date_is_skipped(plan, plan.tours[j], plan.tours[j].days.size - 1)
+}
+
 pub proof fn nobody_waits_for_a_flight_that_is_not_coming(
   plan: Plan,
   tour: Tour,
