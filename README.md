@@ -62,7 +62,8 @@ until their answers have passed the checks in src/plan.stet and src/outlook.stet
 failed would stop the program with a panic. It's proved, in src/promises.stet, that in any plan that
 passes:
 - Every tour starts and ends at home, skips no date and is within its specialist's longest tour.
-  Nobody is on two tours at once, or has fewer than their rest days between two.
+  Nobody is on two tours at once, or has fewer than their rest days between two. There's at least one
+  if the first lands after 23:30, or the second leaves before 00:30.
 - Every flight runs on its date, leaves from where the specialist is, and can be caught, even just
   after midnight.
 - Every night away has a bed in that place, and no row of beds.csv has more guests than beds.

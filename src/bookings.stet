@@ -1,6 +1,6 @@
 // The tours that are booked so far, and the beds, specialists and school days that they leave free.
 import ./beds { Beds }
-import ./board { Board, NeedId, SpecialistId, after_late_landing, is_late }
+import ./board { Board, NeedId, SpecialistId }
 import ./dates { Span }
 import ./tours { Tour }
 import ./visits { Visit }
@@ -34,6 +34,14 @@ pub fn Bookings.without(edit self, at: Int, consider: fn(Bookings, Booking)) {
   @all.insert(at, booking)
 }
 
+pub fn Bookings.tour_dates(self, specialist: SpecialistId) -> List<Span> {
+  @all.filter_map(booking => if booking.tour.specialist == specialist {
+    booking.tour.dates()
+  } else {
+    none
+  })
+}
+
 // Returns the dates on which a specialist is on tour, or has to rest before or after one. A tour
 // that leaves or lands near midnight takes a day's rest on that side, so that the planes can't be
 // too close.
@@ -42,8 +50,8 @@ pub fn Bookings.busy_dates(self, board: Board, specialist: SpecialistId) -> List
   @all.filter_map(booking => {
     if booking.tour.specialist != specialist { return none }
     tour = booking.tour
-    leaves_early = board.flights[tour.days[0].flights[0]].departs < after_late_landing
-    lands_late = tour.days[tour.days.size - 1].landing(board) is some(minute) and is_late(minute)
+    leaves_early = tour.days[0].leaves_early(board)
+    lands_late = tour.days[tour.days.size - 1].lands_late(board)
     Span {
       first: tour.first_day() - max(rest, Int(leaves_early)),
       last: tour.last_day() + max(rest, Int(lands_late)),

@@ -138,10 +138,9 @@ fn specialists_rest(board: Board, tours: [Tour]) -> Bool {
 }
 
 fn leaves_rest(board: Board, one: Tour, other: Tour) -> Bool {
-  rest = board.specialists[one.specialist].rest_days
   one.specialist != other.specialist
-    or one.last_day() + rest < other.first_day()
-    or other.last_day() + rest < one.first_day()
+    or other.has_rest_after(board, one.days[one.days.size - 1])
+    or one.has_rest_after(board, other.days[other.days.size - 1])
 }
 
 // There's time to change planes across midnight, within a tour and from one tour to the next.

@@ -49,11 +49,30 @@ test "flights have to run, and go where the tour goes" {
 test "there has to be time to change planes across midnight" {
   (lands, found) = each(("23:35", none), ("23:36", some(Breach.no_time_at_midnight)))
   board = Sample {
-    flights: "1,H,A,daily,00:05,01:00,100,SEPT,\n2,A,H,daily,22:00,{lands},100,SEPT,",
+    flights: "1,H,A,daily,22:00,{lands},100,SEPT,\n2,A,H,daily,00:05,01:00,100,SEPT,",
+  }.board()
+
+  var tour = tour_to_ayr(board, 5, 6)
+  tour.days[1].serves = none
+  expect breach(board, [tour]) == found
+}
+
+test "a flight near midnight takes a day's rest between two tours" {
+  (lands, leaves, found) = each(
+    ("23:30", "00:30", none),
+    ("23:31", "00:30", some(Breach.no_rest)),
+    ("23:30", "00:29", some(Breach.no_rest)),
+    ("23:36", "00:05", some(Breach.no_rest)),
+  )
+  board = Sample {
+    flights: "1,H,A,daily,{leaves},01:00,100,SEPT,\n2,A,H,daily,22:00,{lands},100,SEPT,",
     specialists: "Ann,speech,H,10,0,10",
   }.board()
 
-  expect breach(board, [tour_to_ayr(board, 5, 6), tour_to_ayr(board, 7, 8)]) == found
+  first = tour_to_ayr(board, 5, 6)
+  next = tour_to_ayr(board, 7, 8)
+  expect breach(board, each([first, next], [next, first])) == found
+  expect breach(board, [first, tour_to_ayr(board, 8, 9)]) is none
 }
 
 test "every night needs a bed that's there, open and free" {

@@ -88,6 +88,7 @@ pub fn Router.best_tour(
     bookings,
     specialist,
     slots,
+    other_tours: bookings.tour_dates(specialist),
     ceiling: ceiling else Int.max_value(),
   }
 
@@ -98,7 +99,9 @@ pub fn Router.best_tour(
     var awake = replace(edit search.tomorrow, Map())
     if covers(busy, day) { continue }
     if day <= last_start {
-      awake[Morning { done: 0, place: person.home }] = [
+      // The day after another tour is like the day after a late landing.
+      landed_late = covers(search.other_tours, day - 1)
+      awake[Morning { done: 0, place: person.home, landed_late }] = [
         Progress { start: day, price: 0, trail: none },
       ]
     }
@@ -116,7 +119,7 @@ pub fn Router.best_tour(
 fn Slot.deadline(self) -> Day { @dates[@dates.size - 1] }
 
 // Waking in `place` with `done` slots filled.
-type Morning { done: Int, place: PlaceId, landed_late: Bool = false }
+type Morning { done: Int, place: PlaceId, landed_late: Bool }
 
 // One way to get this far. `trail` is the position of its latest day in `Search.trails`.
 type Progress { start: Day, price: Int, trail: Size? }
@@ -130,7 +133,8 @@ type Search {
   bookings: read Bookings,
   specialist: SpecialistId,
   slots: [Slot],
-  ceiling: Int,  // This falls to the price of the best tour so far.
+  other_tours: List<Span>,  // This one can't fly near midnight without a day between them.
+  ceiling: Int,             // This falls to the price of the best tour so far.
   best: Size? = none,
   trails: List<Trail> = [],
   tomorrow: Map<Morning, List<Progress>> = Map(),
@@ -196,6 +200,7 @@ fn Search.advance(edit self, step: Step, done: Int, surcharge: Int, ways: [Progr
     + surcharge
   days_left = if is_home { 0 } else { max(slots_left, 1) }
   morning = Morning { done, place: to, landed_late: step.route?.lands_late(board) else false }
+  if is_home and morning.landed_late and covers(@other_tours, step.date + 1) { return }
 
   for way in ways {
     price = way.price + cost

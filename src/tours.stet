@@ -1,5 +1,7 @@
 // A tour, day by day, and what it costs.
-import ./board { Board, FlightId, LodgingId, Money, NeedId, PlaceId, SpecialistId }
+import ./board {
+  Board, FlightId, LodgingId, Money, NeedId, PlaceId, SpecialistId, after_late_landing, is_late,
+}
 import ./dates { Day, Minute, Span }
 
 // A specialist wakes in `from`, may work at its school, may fly, and sleeps in `to`.
@@ -15,6 +17,14 @@ pub data TourDay {
 // Returns the time at which the day's last flight lands.
 pub fn TourDay.landing(self, board: Board) -> Minute? { board.flights[try @flights.last()].arrives }
 
+pub fn TourDay.lands_late(self, board: Board) -> Bool {
+  @landing(board) is some(minute) and is_late(minute)
+}
+
+pub fn TourDay.leaves_early(self, board: Board) -> Bool {
+  @flights.first() is some(first) and board.flights[first].departs < after_late_landing
+}
+
 pub data Tour { specialist: SpecialistId, days: List<TourDay> } where days.size > 0
 
 pub fn Tour.first_day(self) -> Day { @days[0].date }
@@ -22,6 +32,13 @@ pub fn Tour.first_day(self) -> Day { @days[0].date }
 pub fn Tour.last_day(self) -> Day { @days[@days.size - 1].date }
 
 pub fn Tour.dates(self) -> Span { Span { first: @first_day(), last: @last_day() } }
+
+// Returns whether a specialist who gets home on the day `back` has their rest before this tour. A
+// flight near midnight on either side takes at least one whole day.
+pub fn Tour.has_rest_after(self, board: Board, back: TourDay) -> Bool {
+  is_near_midnight = back.lands_late(board) or @days[0].leaves_early(board)
+  back.date + max(board.specialists[@specialist].rest_days, Int(is_near_midnight)) < @first_day()
+}
 
 pub fn Tour.day_on(self, date: Day) -> read TourDay? { @days.get(date - @first_day()) }
 
