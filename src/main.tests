@@ -127,6 +127,30 @@ test "warns of a return that's too late for the next tour" with scenarios {
   })
 }
 
+test "warns of a return with no day's rest beside a flight near midnight" with scenarios {
+  // If Tuesday's flight home is canceled, Ann lands on Wednesday, and leaves again on Thursday.
+  (lands, leaves, warnings) =
+    each(("23:55", "00:05", 1), ("23:31", "09:00", 1), ("18:00", "00:29", 1), ("23:30", "00:30", 0))
+  sample = Sample {
+    calendars: "A,term,2027-09-07,2027-09-07\nB,term,2027-09-10,2027-09-10",
+    flights: """
+      1,H,A,Mon,09:00,09:45,310,SEPT,
+      2,A,H,Tue,17:00,17:45,310,SEPT,
+      3,A,H,Wed,17:00,{lands},310,SEPT,
+      4,H,B,Thu,{leaves},10:00,590,SEPT,
+      5,B,H,Fri Sat,17:00,18:20,590,SEPT,
+      """,
+    specialists: "Ann,speech,H,2,0,165",
+    owed: "A,speech,1,1\nB,speech,1,1",
+  }
+
+  with_sample(sample, () => {
+    printed = run_command("in").stdout
+    expect printed.contains("Wed 2027-09-08  Take 3 Ayr 17:00 to Hub {lands}\n")
+    expect printed.count("      Cuts short the rest before tour 2\n") == warnings
+  })
+}
+
 test "a specialist isn't stranded beside the bed that's held for their own next tour"
     with scenarios {
   sample = Sample {
