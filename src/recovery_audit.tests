@@ -180,7 +180,7 @@ fn Traveler.follow(self) -> Effect {
 
   expect place == person.home
   is_off = effect.lost > 0 and not has_slept_away
-  expect @advice.notes[noted_dates.size..] == @closing_notes(is_off, back)
+  expect @advice.notes[noted_dates.size..] == @closing_notes(is_off, back, free_from)
   effect
 }
 
@@ -249,7 +249,8 @@ fn Traveler.stranding(self, place: Str, night: Int) -> Text {
   "Stranded in {place} {if is_kept_free { "over a date that it keeps free" } else { "with no bed" }}"
 }
 
-fn Traveler.closing_notes(self, is_off: Bool, back: Int) -> List<Text> {
+// `landing` is the time of the last flight on the date `back`, if it has any.
+fn Traveler.closing_notes(self, is_off: Bool, back: Int, landing: Int?) -> List<Text> {
   var notes: List<Text> = if is_off { ["The rest of the tour is off"] } else { [] }
   for at in @at + 1..@trips.size {
     later = @trips[at]
@@ -257,7 +258,7 @@ fn Traveler.closing_notes(self, is_off: Bool, back: Int) -> List<Text> {
     days_at_home = later.first_date() - back - 1
     if days_at_home < 0 {
       notes.push("Not home before the day that tour {at + 1} leaves")
-    } else if days_at_home < later.person.rest {
+    } else if days_at_home < audit.rest_before(later, landing) {
       notes.push("Cuts short the rest before tour {at + 1}")
     }
   }
