@@ -68,7 +68,8 @@ Canceled flights
 - A recovery lists only what changes: missed service, flights to skip, flights to take and new nights.
   A night that it doesn't mention is at home, or in the bed that was planned.
 - A recovery may run past the specialist's longest tour. If it runs into the next tour, or the rest
-  before it, the report says so and leaves that tour as it is.
+  before it, the report says so and leaves that tour as it is. It's held to the same rest as a tour: at
+  least one day if it lands after 23:30, or if the later tour leaves before 00:30.
 - A way home is looked for until 60 days after the last date that a tour could end. If there's none,
   the report says whether it's flights that are missing, or only a bed along the way.
 - A tour's chance of any cancellation treats its legs as independent.

@@ -140,14 +140,13 @@ fn new_night(board: Board, day: TourDay) -> Text {
 
 // Lists the specialist's later tours that coming home late would run into.
 fn clashes(plan: Plan, tour: Tour, recovery: Recovery) -> List<Text> {
-  back = recovery.days[recovery.days.size - 1].date
-  rest_days = plan.board.specialists[tour.specialist].rest_days
+  back = recovery.days[recovery.days.size - 1]
   var lines = List<Text>()
   for at, later in plan.tours {
     if later.specialist != tour.specialist or later.first_day() <= tour.last_day() { continue }
-    if later.first_day() <= back {
+    if later.first_day() <= back.date {
       lines.push("Not home before the day that tour {at + 1} leaves")
-    } else if later.first_day() <= back + rest_days {
+    } else if not later.has_rest_after(plan.board, back) {
       lines.push("Cuts short the rest before tour {at + 1}")
     }
   }
