@@ -150,6 +150,9 @@ test "a tour doesn't leave ten minutes after the last one lands" {
 
 test "a flight near midnight takes a day's rest between tours, whichever is booked first" {
   (lands, leaves, count) = each(("23:31", "10:00", 1), ("18:00", "00:29", 1), ("23:30", "00:30", 2))
+
+  // Ayr's tour comes first in the year. It's booked second if its term ends later than Bay's.
+  term_end = each("2027-09-06", "2027-09-10")
   sample = Sample {
     flights: """
       1,H,A,daily,10:00,11:00,100,SEPT,
@@ -157,7 +160,8 @@ test "a flight near midnight takes a day's rest between tours, whichever is book
       3,H,B,daily,{leaves},11:00,100,SEPT,
       4,B,H,daily,17:00,18:00,100,SEPT,
       """,
-    calendars: "A,term,2027-09-06,2027-09-06\nB,term,2027-09-08,2027-09-08",
+    calendars: "A,term,2027-09-06,{term_end}\nB,term,2027-09-08,2027-09-08",
+    beds: "A,Inn,1,50,2027-09-05,2027-09-05\nB,Lodge,1,60,SEPT",
     specialists: "Ann,speech,H,2,0,10",
     owed: "A,speech,1,1\nB,speech,1,1",
   }
