@@ -1,19 +1,7 @@
 # Notes
 
 ## Open questions for the owner
-- **Does a date that's kept free rule out changing planes there?** We take it that it doesn't. No
-  specialist works there that day, or sleeps there that night or the night before, but one may pass
-  through the airport, even with a wait of many hours, and be stranded there by a cancellation.
-- **Does part of a school day count?** We take it that it doesn't. A day counts if the specialist
-  slept there the night before, and doesn't fly out before 16:00.
-- **When the days that are owed can't all be booked, who goes short?** We share the shortage out a
-  whole visit at a time, and cost only breaks a tie. So if there's time for only one of two schools'
-  single visits, the one that's cheaper to reach may get all of its days and the other none. A visit
-  that can't be made in its own part of the year waits until all the others are booked.
-- **May a recovery fly into a night with no bed?** We take it that it may not, even if the specialist
-  then has a week with no bed where they are, in place of one night at a hub.
-- **Who serves the school in a specialist's home town?** We plan no work at home, so a colleague is
-  flown in, or else its days are listed as short. It could be counted as served without a tour.
+None.
 
 ## Rules that must always hold
 1. Every tour starts and ends at home, and a specialist is never on two tours at once.
@@ -56,6 +44,13 @@ Tours
 - The days owed matter more than the number of visits. A plan that books all the days in more or fewer
   visits than were asked for shows that, and still exits with 0.
 - No spare bed is held after a specialist is due to leave.
+- Changing planes on a date that's kept free is allowed, even with a wait of many hours.
+- Part of a school day doesn't count.
+- No work is planned in a specialist's own home town. A colleague is flown in, or its days are short.
+- A shortage is shared a whole visit at a time, and cost only breaks a tie. A visit that can't be made
+  in its own part of the year waits until all the others are booked.
+- A flight's delay allows for the time to change planes, across midnight too, and for the wait at the
+  gate that's given below. It may use flights that aren't in the tour, whether the flight flies or not.
 
 Canceled flights
 - The specialist learns of it at the gate, and can take another plane from 30 minutes later. The
@@ -64,7 +59,7 @@ Canceled flights
 - A recovery has the fewest stranded nights, then the fewest days of service lost, then the earliest
   return, then the lowest cost. Missed days aren't moved to other dates.
 - A night is stranded if it has no bed or touches a date that's kept free. That can only happen where
-  the flight was canceled, since a recovery never flies into such a night.
+  the flight was canceled, since a recovery never flies into such a night, even to save a week of them.
 - A recovery lists only what changes: missed service, flights to skip, flights to take and new nights.
   A night that it doesn't mention is at home, or in the bed that was planned.
 - A recovery may run past the specialist's longest tour. If it runs into the next tour, or the rest

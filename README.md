@@ -114,10 +114,14 @@ check covers "no way home", or whether a recovery is the best one. Those are onl
   visits as that allows.
 - From the files to the printed text, with none of the program's own rules: the itineraries keep the
   rules above, the tables and the exit code agree with them and with the files' prices, each
-  recovery can be followed as it's printed and has the effect that it states, and "no way home" gives
-  the true reason.
+  recovery can be followed as it's printed and has the effect that it states, it warns of each later
+  tour whose rest it cuts short, and "no way home" gives the true reason. A shortage that goes away
+  with no `--gap` names that option.
 
-Refusing mistakes in the files, the options' defaults, making up missed visits, sharing out a shortage
-and the reasons that are given for one are tested by examples. So is finding the best way where there
-are flights near midnight, which the exhaustive search's boards don't have. test/territory.py runs a
-board the size of Nunavut.
+On random files, every row is read or the file is refused, whatever quotes its notes hold, and a
+timetable is refused exactly when it has a flight twice, with the right line and date.
+
+Refusing other mistakes in the files, the options' defaults, making up missed visits, sharing out a
+shortage and the reasons that are given for one are tested by examples. So is finding the best tour or
+recovery where there are flights near midnight, which the exhaustive search has only for a day's
+routes and their delays. test/territory.py runs a board the size of Nunavut.
