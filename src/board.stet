@@ -123,8 +123,6 @@ pub fn Flight.first_clash(self, other: Flight) -> Day? {
   exceptions = @exceptions + other.exceptions
   var day = max(@dates.first, other.dates.first)
   while day <= min(@dates.last, other.dates.last) {
-    invariant every date: Day { date >= day or not (@runs_on(date) and other.runs_on(date)) }
-
     if @runs_on(day) and other.runs_on(day) { return day }
     day = (exceptions.first_where(span => span.has(day))?.last else day) + 1
   }

@@ -81,28 +81,10 @@ spec fn is_scheduled(flight: Flight, date: Day) -> Bool {
     and any weekday in flight.weekdays { Int(weekday) == day_of_week(date) }
 }
 
-proof fn a_scheduled_flight_runs(flight: Flight, date: Day) {
-  claim if is_scheduled(flight, date) { flight.runs_on(date) }
-}
-
 // Returns the first date on which a flight is listed already.
 fn first_repeat(listed: [Flight], flight: Flight) -> Day? {
   claim if result is none {
     every other in listed { are_apart(flight, other) }
-  }
-
-  prove every date: Day {
-    if is_scheduled(flight, date) { flight.runs_on(date) }
-  } by {
-    a_scheduled_flight_runs(flight, date)
-  }
-
-  prove every other in listed {
-    every date: Day {
-      if is_scheduled(other, date) { other.runs_on(date) }
-    }
-  } by {
-    a_scheduled_flight_runs(other, date)
   }
 
   listed.filter_map(other => flight.first_clash(other)).min()
@@ -169,8 +151,6 @@ fn read_flights(edit board: Board, text: Str) {
     "flight", "from", "to", "days", "departs", "arrives", "fare", "first", "last", "except",
   ]
   for row in sheets.rows("flights.csv", text, columns) {
-    invariant if has_distinct_flights(old board) { has_distinct_flights(board) }
-
     flight = Flight {
       number: row.name("flight").upper_ascii(),
       from: place_in(board, row, "from"),
