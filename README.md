@@ -14,7 +14,7 @@ The board in example/ has real place names, but its flights, prices and dates ar
 |-|-|-|
 | `--gap DAYS` | 21 | The fewest days between two visits to a school for the same service. |
 | `--delay-cost DOLLARS` | 1500 | What it's worth to save a day's delay. Raise it for safer connections, or set it to 0 to ignore the weather. |
-| `--effort N` | 5 | How long to look for a better plan. The example takes 2 seconds, and 24 schools with 288 visits take about 35. With 0, they take a tenth of that or less. |
+| `--effort N` | 5 | How long to look for a better plan. The example takes 2 seconds, and 24 schools with 288 visits take about 40. With 0, they take a tenth of that or less. |
 
 It exits with 0 if every day that's owed is booked, 1 if the plan is short, 2 for a mistake in the
 input, and 3 if the output couldn't be written. The same files always give the same plan.
