@@ -1,9 +1,14 @@
 # Notes
 
 ## Open questions for the owner
-None.
+1. Should a shortage's reason name `--from`? The reasons are as they were, and go by the whole year's
+   calendar. So a school that has no days left after DATE is told that no more fit.
+2. Should a saved plan keep columns that were added to it, such as notes? They're allowed, but `--save`
+   writes only the ticket's eight, so saving over the file loses them.
 
 ## Rules that must always hold
+History is taken as written. Rules 1 to 5, 7, 8, 10 and 12 are for all other tours, and hold between
+those and history too.
 1. Every tour starts and ends at home, and a specialist is never on two tours at once.
 2. Every flight runs on its date, and leaves from where the specialist is, in time to be caught.
 3. There's a bed for every night away, and no guest house has more guests than beds.
@@ -18,6 +23,11 @@ None.
 10. Every cost comes from the prices in the files, and every total is the sum of its parts.
 11. Every row of a file is read, or the file is refused.
 12. No flight is booked that the timetable lists twice for that date.
+13. History is never changed. Any other saved tour keeps its flights and nights, or is listed as dropped.
+14. No new tour leaves before `--from`.
+15. Saving a complete plan and keeping it, with the same files and options, changes no tour, whatever
+    `--from` is.
+16. A plan is saved whole or not at all.
 
 ## Other rules that a user would notice
 Input
@@ -36,7 +46,7 @@ Tours
   A tour that lands or leaves in that hour has at least one rest day on that side.
 - A night at home ends a tour, though a tour may change planes at home.
 - A school's visits count as too long for a tour if they wouldn't fit in most of their parts of the
-  year that can be reached, even with nothing else booked.
+  year that can be reached, even with nothing else booked or kept.
 - A visit is one unbroken stay, and may span a weekend. School days spent waiting for a flight after
   it aren't counted.
 - Any specialist who gives the service may make any visit, and gets the cheapest free bed each night.
@@ -68,3 +78,32 @@ Canceled flights
 - A way home is looked for until 60 days after the last date that a tour could end. If there's none,
   the report says whether it's flights that are missing, or only a bed along the way.
 - A tour's chance of any cancellation treats its legs as independent.
+
+Saved plans
+- The plan is saved before it's printed, even if it's short. If it can't be saved, nothing is printed.
+- A tour's number is from 0 to 1,000,000,000. Tours that leave on one day are in order of number.
+- Every row but a day of service needs a cost, even in a later tour. A day of service can't have one.
+- Flights, lodgings and specialists match whatever their case. History is saved again with its places'
+  and specialists' names as the board gives them, its costs to the cent, and its rows in order.
+
+History
+- It runs from the date of its earliest row to that of its latest, which may be its allowance.
+- Its service is what its rows name, whoever gave it. A service that isn't in owed.csv is owed 0 days.
+- All of one tour's days at a school count as one visit, even if it left and came back.
+- It takes a day's rest if its last flight is in the timetable and lands after 23:30, or if it has a
+  night on its last date.
+- From DATE on, a bed isn't there if rows of history higher in the file have filled the lodging.
+- Of several rows that could be refused for what they clash with, the first in the file is named.
+
+Later saved tours
+- A day of service no longer counts if the school is shut, the specialist isn't there for all of it or
+  doesn't give that service, or the school has it on that date already. Each lost day gets a line.
+- `--gap` is judged on the days that are left. A tour that breaks it is dropped, and not trimmed.
+- A tour that loses a whole visit still flies there. One whose lodging is full isn't moved to another.
+- Its allowance row is ignored, and the allowance is worked out again.
+
+New tours in a replanning
+- The rest of the year is a school's open days after DATE. Its new visits get parts of those that are
+  as wide as they can all be, with half a part clear on each side of a visit that stays. Each is drawn
+  to the middle of its part. With one visit to make and none that stays, any date is as good.
+- A shortage is shared by what each school gets in the whole year, history included.
