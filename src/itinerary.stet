@@ -4,7 +4,7 @@ import ./board { Board, FlightId, dollars }
 import ./dates { day_text, minute_text }
 import ./tours { Tour, TourDay }
 
-pub fn itinerary(board: Board, number: Int, tour: Tour) -> Text {
+pub fn itinerary(board: Board, tour: Tour) -> Text {
   specialist = board.specialists[tour.specialist]
   var rows = List<List<Text>>()
   for day in tour.days {
@@ -18,7 +18,7 @@ pub fn itinerary(board: Board, number: Int, tour: Tour) -> Text {
   cost = tour.cost(board)
   parts =
     "fares {dollars(cost.fares)}, beds {dollars(cost.beds)}, allowance {dollars(cost.allowance)}"
-  heading = "TOUR {number}: {specialist.name}, {specialist.service}, {tour.days.size} days"
+  heading = "TOUR {tour.number}: {specialist.name}, {specialist.service}, {tour.days.size} days"
   "{heading}\n{format_table(rows, [])}Cost: {dollars(cost.total())} ({parts})\n"
 }
 

@@ -22,9 +22,10 @@ pub fn plan_year(board: Board, timetable: Timetable, settings: Settings) -> Plan
   planner.improve(settings.effort)
   planner.make_up()
 
-  tours = planner.bookings.all
+  var tours = planner.bookings.all
     .map(booking => booking.tour)
     .sorted_by(tour => (tour.first_day(), tour.specialist))
+  for at, edit tour in tours { tour.number = at + 1 }
   Plan(board, tours, settings.gap) catch breach { panic("the planner broke a rule: {breach}") }
 }
 

@@ -27,7 +27,7 @@ pub fn details(outlook: Outlook) -> Text {
   plan = outlook.plan
   var text = ""
   for at, tour in plan.tours {
-    text.add("\n{itinerary(plan.board, at + 1, tour)}")
+    text.add("\n{itinerary(plan.board, tour)}")
     text.add(setback_report.each_flight(outlook, at))
   }
 
@@ -40,9 +40,9 @@ fn tour_list(plan: Plan) -> Text {
   var rows: List<List<Text>> = [
     ["Tour", "Specialist", "Leaves", "Returns", "Cost", "Days of service"],
   ]
-  for at, tour in plan.tours {
+  for tour in plan.tours {
     rows.push([
-      "{at + 1}",
+      "{tour.number}",
       board.specialists[tour.specialist].name,
       day_text(tour.first_day()),
       day_text(tour.last_day()),

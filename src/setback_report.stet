@@ -24,7 +24,7 @@ pub fn overview(outlook: Outlook) -> Text {
       )
     ) else panic("every tour has flights")
     rows.push([
-      "{at + 1}",
+      "{plan.tours[at].number}",
       "{of_tour.size}",
       "{percent_chance_of_any(board, of_tour).to_fixed(0)}%",
       "{board.flights[worst.flight].number} on {date_text(worst.date)}",
@@ -142,12 +142,12 @@ fn new_night(board: Board, day: TourDay) -> Text {
 fn clashes(plan: Plan, tour: Tour, recovery: Recovery) -> List<Text> {
   back = recovery.days[recovery.days.size - 1]
   var lines = List<Text>()
-  for at, later in plan.tours {
+  for later in plan.tours {
     if later.specialist != tour.specialist or later.first_day() <= tour.last_day() { continue }
     if later.first_day() <= back.date {
-      lines.push("Not home before the day that tour {at + 1} leaves")
+      lines.push("Not home before the day that tour {later.number} leaves")
     } else if not later.has_rest_after(plan.board, back) {
-      lines.push("Cuts short the rest before tour {at + 1}")
+      lines.push("Cuts short the rest before tour {later.number}")
     }
   }
 

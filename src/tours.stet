@@ -25,7 +25,8 @@ pub fn TourDay.leaves_early(self, board: Board) -> Bool {
   @flights.first() is some(first) and board.flights[first].departs < after_late_landing
 }
 
-pub data Tour { specialist: SpecialistId, days: List<TourDay> } where days.size > 0
+// A new tour gets its `number` once all of them are booked.
+pub data Tour { number: Int = 0, specialist: SpecialistId, days: List<TourDay> } where days.size > 0
 
 pub fn Tour.first_day(self) -> Day { @days[0].date }
 
