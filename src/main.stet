@@ -8,6 +8,7 @@ import ./board { DayCount, Price }
 import ./input { Files }
 import ./planner { Settings }
 import ./report
+import ./saved { SavedTour }
 import ./setbacks { outlook_for }
 import ./sheets { Mistake }
 import ./timetable { Timetable, season_of }
@@ -20,12 +21,16 @@ data Options {
   gap: DayCount = 21,        // the fewest days between two visits to a school for the same service
   delay_cost: Price = 1500,  // what it's worth to save a specialist a day's delay
   effort: Effort = 5,        // how long to look for a better plan
+  save: cli.File?,           // also write the plan to this file, as CSV
 }
 
 type Effort = Int where 0 <= it <= 1_000_000
 
 Options is cli.Cli {
-  folder as "FOLDER", gap as "--gap DAYS", delay_cost as "--delay-cost DOLLARS"
+  folder as "FOLDER",
+  gap as "--gap DAYS",
+  delay_cost as "--delay-cost DOLLARS",
+  save as "--save FILE"
 }
 
 const exit_short: u8 = 1
@@ -70,6 +75,15 @@ fn main() -> u8 {
   })
 
   outlook = outlook_for(plan, timetable)
+
+  // This comes first, since a reader that goes away ends the program.
+  if options.save is some(file) {
+    text = saved.file_text(board, plan.tours.map(tour => SavedTour.of(board, tour)))
+    io.save(file.path(), text) catch e {
+      return complain(exit_output_lost, "the plan couldn't be saved: {e.unquoted()}")
+    }
+  }
+
   io.with_stdout(print => {
     print(report.summary(outlook))
     if not options.summary { print(report.details(outlook)) }

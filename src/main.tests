@@ -1,6 +1,8 @@
 // These tests run the real main on a simulated machine.
 import random
-import server/scenarios { CommandResult, run_command, start_command, write_file }
+import server/scenarios {
+  CommandResult, check_all_or_nothing, read_file, run_command, start_command, write_file,
+}
 import ./audit
 import ./offices
 import ./recovery_audit
@@ -365,6 +367,50 @@ test "a reader that goes away ends the tool with 141" with scenarios {
     process = start_command("in")
     process.close_output()
     expect process.wait_for_exit(1m) == 141
+  })
+}
+
+const header = "tour,specialist,date,kind,place,to,name,cost"
+
+const saved_plan = """
+  {header}
+  1,Ann,2027-09-05,flight,Hub,Ayr,1,100.00
+  1,Ann,2027-09-05,night,Ayr,,Inn,50.00
+  1,Ann,2027-09-06,service,Ayr,,speech,
+  1,Ann,2027-09-06,night,Ayr,,Inn,50.00
+  1,Ann,2027-09-07,service,Ayr,,speech,
+  1,Ann,2027-09-07,flight,Ayr,Hub,2,100.00
+  1,Ann,2027-09-07,allowance,,,,30.00
+
+  """
+
+test "--save writes the plan, and prints the same" with scenarios {
+  with_sample(Sample {}, () => {
+    expect run_command("in --summary --save plan.csv") == CommandResult { stdout: summary }
+    expect read_file("plan.csv") == saved_plan
+  })
+}
+
+test "a plan that's short is saved too" with scenarios {
+  with_sample(Sample { flights: "" }, () => {
+    expect run_command("in --save plan.csv").exit_code == 1
+    expect read_file("plan.csv") == "{header}\n"
+  })
+}
+
+test "a plan that can't be saved isn't printed, and exits with 3" with scenarios {
+  with_sample(Sample {}, () => {
+    expect run_command("in --save out/plan.csv") == CommandResult {
+      exit_code: 3,
+      stderr: "circuits: the plan couldn't be saved: out/plan.csv: no such file or folder\n",
+    }
+  })
+}
+
+test "a plan is saved whole or not at all" with scenarios {
+  with_sample(Sample {}, () => {
+    write_file("plan.csv", "{header}\n")
+    check_all_or_nothing("in --summary --effort 0 --save plan.csv")
   })
 }
 
