@@ -1,7 +1,7 @@
 // The tours that are booked so far, and the beds, specialists and school days that they leave free.
 import ./beds { Beds }
 import ./board { Board, NeedId, SpecialistId }
-import ./dates { Span }
+import ./dates { Day, Span }
 import ./tours { Tour }
 import ./visits { Visit }
 
@@ -9,10 +9,14 @@ import ./visits { Visit }
 // the cost in cents, plus the surcharges for risky flights and for badly spaced visits.
 pub data Booking { visits: List<Visit>, tour: Tour, price: Int }
 
-pub type Bookings { pub readonly beds: Beds, pub readonly all: List<Booking> = [] }
+pub type Bookings {
+  pub readonly beds: Beds,
+  pub readonly all: List<Booking> = [],
+  pub readonly from: Day,  // No tour can be booked that leaves before this.
+}
 
-pub fn Bookings.new(board: Board, season: Span) -> Bookings {
-  Bookings { beds: Beds(board, season) }
+pub fn Bookings.new(board: Board, season: Span, from: Day? = none) -> Bookings {
+  Bookings { beds: Beds(board, season), from: from else season.first }
 }
 
 pub fn Bookings.add(edit self, take booking: Booking) {

@@ -4,6 +4,7 @@
 import cli
 import io
 import system
+import time
 import ./board { DayCount, Price }
 import ./input { Files }
 import ./planner { Settings }
@@ -22,6 +23,7 @@ data Options {
   delay_cost: Price = 1500,  // what it's worth to save a specialist a day's delay
   effort: Effort = 5,        // how long to look for a better plan
   save: cli.File?,           // also write the plan to this file, as CSV
+  from: time.Date?,          // no new tour leaves before this date
 }
 
 type Effort = Int where 0 <= it <= 1_000_000
@@ -30,7 +32,8 @@ Options is cli.Cli {
   folder as "FOLDER",
   gap as "--gap DAYS",
   delay_cost as "--delay-cost DOLLARS",
-  save as "--save FILE"
+  save as "--save FILE",
+  from as "--from DATE"
 }
 
 const exit_short: u8 = 1
@@ -72,6 +75,7 @@ fn main() -> u8 {
     gap: options.gap,
     delay_cost: options.delay_cost,
     effort: options.effort,
+    from: options.from?.day_number(),
   })
 
   outlook = outlook_for(plan, timetable)

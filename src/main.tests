@@ -414,6 +414,29 @@ test "a plan is saved whole or not at all" with scenarios {
   })
 }
 
+test "with --from, a tour may leave on that date and no sooner" with scenarios {
+  (from, leaves) = each(("0001-01-01", "Sun 2027-09-05"), ("2027-09-13", "Mon 2027-09-13"))
+  with_sample(Sample {}, () => {
+    printed = run_command("in --summary --from {from}").stdout
+    expect printed.starts_with("TOURS\n") and printed.contains("   1  Ann         {leaves}  ")
+  })
+}
+
+test "with --from, visits are spread over the rest of the year" with scenarios {
+  with_sample(Sample { calendars: "A,term,2027-09-06,2027-09-24", owed: "A,speech,2,2" }, () => {
+    printed = run_command("in --gap 0 --from 2027-09-12").stdout
+    expect printed.contains("2 of 2  2027-09-15 2027-09-22\n")
+  })
+}
+
+test "--from has to be a date, and one after the school year leaves it all short" with scenarios {
+  with_sample(Sample {}, () => {
+    expect run_command("in --from 2027-09-31").exit_code == 2
+    result = run_command("in --from 9999-12-31")
+    expect result.exit_code == 1 and result.stdout.starts_with("TOURS\nNone.\n")
+  })
+}
+
 // Plans a random board with random options, holds all that's printed against its files, and returns
 // it.
 fn audit_random_board(seed: u32) -> Text {

@@ -8,7 +8,9 @@ pub type Plan {
   pub readonly board: Board,
   pub readonly tours: List<Tour>,
   pub readonly gap: DayCount,  // The fewest days between two visits for the same need.
+  pub readonly from: Day?,     // No tour leaves before this.
 }
+  claim every tour in @tours { is_to_come(tour, @from) }
   claim every tour in @tours { is_round_trip(@board, tour) }
   claim every tour in @tours { flights_run(@board, tour) }
   claim every tour in @tours { has_beds(@board, tour) }
@@ -22,6 +24,7 @@ pub type Plan {
   claim visits_are_apart(@tours, @gap)
 
 pub type Breach =
+  | leaves_too_soon
   | not_a_round_trip
   | flight_does_not_run
   | no_bed
@@ -34,11 +37,16 @@ pub type Breach =
   | visit_is_broken
   | visits_too_close
 
-pub fn Plan.new(take board: Board, take tours: List<Tour>, gap: DayCount) -> Plan fails Breach {
+pub fn Plan.new(take board: Board, take tours: List<Tour>, gap: DayCount, from: Day? = none) -> Plan
+    fails Breach {
   claim if succeeds {
-    result.board == old board and result.tours == old tours and result.gap == gap
+    result.board == old board
+      and result.tours == old tours
+      and result.gap == gap
+      and result.from == from
   }
 
+  if not tours.all(tour => is_to_come(tour, from)) { fail Breach.leaves_too_soon }
   if not tours.all(tour => is_round_trip(board, tour)) { fail Breach.not_a_round_trip }
   if not tours.all(tour => flights_run(board, tour)) { fail Breach.flight_does_not_run }
   if not tours.all(tour => has_beds(board, tour)) { fail Breach.no_bed }
@@ -50,7 +58,7 @@ pub fn Plan.new(take board: Board, take tours: List<Tour>, gap: DayCount) -> Pla
   if not service_is_owed(board, tours) { fail Breach.service_not_owed }
   if not tours.all(tour => visits_are_unbroken(tour)) { fail Breach.visit_is_broken }
   if not visits_are_apart(tours, gap) { fail Breach.visits_too_close }
-  Plan { board, tours, gap }
+  Plan { board, tours, gap, from }
 }
 
 // Returns the days that are owed and not booked.
@@ -73,6 +81,8 @@ pub fn Plan.is_complete(self) -> Bool {
 
   true
 }
+
+fn is_to_come(tour: Tour, from: Day?) -> Bool { tour.first_day() >= (from else return true) }
 
 // The tour leaves home, skips no day, takes up each morning where it left off, and is back in time.
 fn is_round_trip(board: Board, tour: Tour) -> Bool {

@@ -30,6 +30,13 @@ test "a tour has to be one unbroken trip from home" {
   expect breach_after((edit tour, _) => { _ = tour.days.remove(at) }) == :not_a_round_trip
 }
 
+test "no tour leaves before the date that the plan is from" {
+  board = Sample {}.board()
+  tours: List<Tour> = [tour_to_ayr(board, 6, 8)]
+  expect Plan(board, tours, gap: 0, from: sept(6)).tours == tours
+  expect Plan(board, tours, gap: 0, from: sept(7)) fails :leaves_too_soon
+}
+
 test "flights have to run, and go where the tour goes" {
   out = each(
     "1,H,A,Tue-Sun,10:00,11:00,100,SEPT,",

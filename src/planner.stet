@@ -3,21 +3,21 @@
 import random { Rng }
 import ./board { Board, DayCount, NeedId, Price, SpecialistId }
 import ./bookings { Booking, Bookings }
-import ./dates { Span, covers }
+import ./dates { Day, Span, covers }
 import ./plan { Plan }
 import ./router { Router }
 import ./timetable { Timetable }
 import ./visits { Visit, spread }
 
-pub data Settings { gap: DayCount, delay_cost: Price, effort: Size }
+pub data Settings { gap: DayCount, delay_cost: Price, effort: Size, from: Day? = none }
 
 type Planner { router: read Router, bookings: Bookings, unplaced: List<Visit> = [] }
 
 pub fn plan_year(board: Board, timetable: Timetable, settings: Settings) -> Plan {
-  claim result.board == board and result.gap == settings.gap
+  claim result.board == board and result.gap == settings.gap and result.from == settings.from
 
   router = Router(board, timetable, settings.delay_cost, settings.gap)
-  var planner = Planner { router, bookings: Bookings(board, timetable.season) }
+  var planner = Planner { router, bookings: Bookings(board, timetable.season, settings.from) }
   planner.place_all()
   planner.improve(settings.effort)
   planner.make_up()
@@ -26,7 +26,14 @@ pub fn plan_year(board: Board, timetable: Timetable, settings: Settings) -> Plan
     .map(booking => booking.tour)
     .sorted_by(tour => (tour.first_day(), tour.specialist))
   for at, edit tour in tours { tour.number = at + 1 }
-  Plan(board, tours, settings.gap) catch breach { panic("the planner broke a rule: {breach}") }
+  Plan(board, tours, settings.gap, settings.from) catch breach {
+    panic("the planner broke a rule: {breach}")
+  }
+}
+
+// Returns the dates on which a new tour could serve a need. None serves on the day that it leaves.
+fn Planner.dates_left(self, need: NeedId) -> List<Day> {
+  @router.service_dates[need].filter(day => day > @bookings.from)
 }
 
 // Returns how much of a need is booked, in millionths.
@@ -39,7 +46,7 @@ fn Planner.part_met(self, need: NeedId) -> Int {
 fn Planner.place_all(edit self) {
   var waiting = List<Visit>()
   for id: NeedId, need in @router.board.needs {
-    waiting.append(spread(id, need.days, @visit_count(id), @router.service_dates[id]))
+    waiting.append(spread(id, need.days, @visit_count(id), @dates_left(id)))
   }
 
   while waiting.find_min_by(visit => (@part_met(visit.need), visit.window.last)) is some(next) {
@@ -52,7 +59,7 @@ fn Planner.place_all(edit self) {
 // tour. It goes by the middle one of their parts of the year, since any one of them may be unusual.
 fn Planner.visit_count(self, need: NeedId) -> Int {
   owed = @router.board.needs[need]
-  stays = spread(need, owed.days, owed.visits, @router.service_dates[need])
+  stays = spread(need, owed.days, owed.visits, @dates_left(need))
     .filter_map(visit => @longest_stay(Visit { ..visit, days: owed.days.ceil_div(owed.visits) }))
     .sorted()
 
@@ -200,7 +207,7 @@ fn Planner.add_days(edit self, need: NeedId) -> Bool {
 fn Planner.add_visit(edit self, need: NeedId) -> Bool {
   owed = @router.board.needs[need]
   too_close = @bookings.visited_dates(need, @router.gap)
-  stretches = @router.service_dates[need]
+  stretches = @dates_left(need)
     .split_where(day => covers(too_close, day))
     .filter(dates => not dates.is_empty())
     .sorted_by(dates => -dates.size)

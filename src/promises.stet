@@ -29,6 +29,13 @@ pub proof fn no_date_is_skipped(plan: Plan, tour: Tour, at: Int) {
   if at > 0 { no_date_is_skipped(plan, tour, at - 1) }
 }
 
+pub proof fn nothing_is_booked_in_the_past(plan: Plan, tour: Tour, at: Int, from: Day) {
+  require plan.tours.has(tour), 0 <= at < tour.days.size, plan.from == from
+  claim tour.days[at].date >= from
+
+  no_date_is_skipped(plan, tour, at)
+}
+
 pub proof fn no_tour_is_too_long(plan: Plan, tour: Tour, at: Int) {
   require plan.tours.has(tour), 0 <= at < tour.days.size
   claim tour.days[at].date - tour.days[0].date

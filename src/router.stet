@@ -93,7 +93,7 @@ pub fn Router.best_tour(
   }
 
   busy = bookings.busy_dates(@board, specialist)
-  first_start = slots[slots.size - 1].dates[0] - person.longest_tour + 1
+  first_start = max(bookings.from, slots[slots.size - 1].dates[0] - person.longest_tour + 1)
   last_start = slots[0].deadline() - 1
   for day in first_start..last_start + person.longest_tour {
     var awake = replace(edit search.tomorrow, Map())
