@@ -99,7 +99,7 @@ fn find_place(board: Board, name: Str) -> PlaceId? {
   none
 }
 
-fn place_in(board: Board, row: Row, column: Str) -> PlaceId {
+pub fn place_in(board: Board, row: Row, column: Str) -> PlaceId {
   find_place(board, row.cell(column)) else fail row.expected(column, "a code or name in places.csv")
 }
 

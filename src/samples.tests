@@ -78,3 +78,8 @@ pub fn outline(board: Board, days: [TourDay]) -> Text {
     })
     .join(" ")
 }
+
+// Returns a saved plan with these rows, in which @ stands for 2027-09-.
+pub fn plan_file(rows: Str) -> Text {
+  file("tour,specialist,date,kind,place,to,name,cost", rows.replace("@", "2027-09-"))
+}

@@ -1,11 +1,17 @@
 // A plan as it's saved in a file, which its owner may edit. Flights, lodgings and services are only
 // names here, since the board's files may not have them by the time that it's read.
 import csv
-import ./board { Board, Money, PlaceId, SpecialistId }
-import ./dates { Day, date_text }
+import unicode { name_key }
+import ./board { Board, Money, PlaceId, SpecialistId, highest_price, year_days }
+import ./dates { Day, Span, date_text }
+import ./input { place_in }
+import ./sheets { Mistake, Row }
 import ./tours { Tour }
 
 const columns: List<Text> = ["tour", "specialist", "date", "kind", "place", "to", "name", "cost"]
+
+// This leaves room to number new tours without overflow.
+const highest_tour_number = 1_000_000_000
 
 // A day's rows are saved in this order.
 pub type Kind = service | flight | night | allowance
@@ -18,10 +24,22 @@ pub data Entry {
   to: PlaceId? = none,
   name: Text = "",
   cost: Money = 0,
+  line: Int = 0,  // This is 0 if the row wasn't read from a file.
 }
 
 pub data SavedTour { number: Int, specialist: SpecialistId, entries: List<Entry> }
   where entries.size > 0
+
+// Returns the dates from the earliest row to the latest.
+pub fn SavedTour.dates(self) -> Span {
+  var first = @entries[0].date, last = first
+  for entry in @entries {
+    first = min(first, entry.date)
+    last = max(last, entry.date)
+  }
+
+  Span { first, last }
+}
 
 // Returns a tour's rows, at the board's prices.
 pub fn SavedTour.of(board: Board, tour: Tour) -> SavedTour {
@@ -77,4 +95,76 @@ pub fn file_text(board: Board, tours: [SavedTour]) -> Text {
   }
 
   file.take_text()
+}
+
+// Returns the tours in order of leaving, each with its rows in the order in which they're saved.
+pub fn read_tours(board: Board, file: Str, text: Str) -> List<SavedTour> fails Mistake {
+  var by_number = Map<Int, SavedTour>()
+  for row in sheets.rows(file, text, columns.map(column => column[..])) {
+    number = row.number("tour", 0, highest_tour_number)
+    specialist = specialist_in(board, row)
+    entry = read_entry(board, row)
+    if edit by_number.get(number) is some(tour) {
+      if tour.specialist != specialist {
+        name = board.specialists[tour.specialist].name
+        fail row.mistake(
+          "tour {number} is {name}'s on line {tour.entries[0].line}, and can't have two specialists"
+        )
+      }
+
+      tour.entries.push(entry)
+    } else {
+      by_number[number] = SavedTour { number, specialist, entries: [entry] }
+    }
+  }
+
+  // The sort is stable, so a day's flights stay in the file's order.
+  var tours = by_number.values()
+  for edit tour in tours {
+    tour.entries.sort_by(entry => (entry.kind is :allowance, entry.date, Int(entry.kind)))
+  }
+
+  tours.sorted_by(tour => (tour.dates().first, tour.number))
+}
+
+fn specialist_in(board: Board, row: Row) -> SpecialistId {
+  key = name_key(row.cell("specialist"))
+  for id: SpecialistId, specialist in board.specialists {
+    if name_key(specialist.name) == key { return id }
+  }
+
+  fail row.expected("specialist", "a name in specialists.csv")
+}
+
+// A place or a name that the row's kind has no use for is kept, so that history is saved as it was.
+fn read_entry(board: Board, row: Row) -> Entry {
+  kind = Kind.from_name(row.cell("kind").lower_ascii())
+    else fail row.expected("kind", "service, flight, night or allowance")
+  Entry {
+    date: row.day("date"),
+    kind,
+    place: place_if_any(board, row, "place", is_needed: kind is not :allowance),
+    to: place_if_any(board, row, "to", is_needed: kind is :flight),
+    name: if kind is :allowance { row.cell("name") } else { row.name("name") },
+    cost: cost_in(row, kind),
+    line: row.line,
+  }
+}
+
+fn place_if_any(board: Board, row: Row, column: Str, is_needed: Bool) -> PlaceId? {
+  if is_needed or not row.cell(column).is_empty() { place_in(board, row, column) } else { none }
+}
+
+fn cost_in(row: Row, kind: Kind) -> Money {
+  match kind {
+    :flight | :night => row.price("cost")
+    :allowance => row.dollars("cost", highest_price * year_days)
+
+    // The table of costs has no column for it.
+    :service => if row.cell("cost").is_empty() {
+      0
+    } else {
+      fail row.expected("cost", "blank for a day of service")
+    }
+  }
 }

@@ -1,7 +1,7 @@
 // Reads a CSV file's cells as the values that they stand for, and says where a mistake is.
 import csv
 import unicode
-import ./board { Money, Price }
+import ./board { Money, Price, highest_price }
 import ./dates { Day, Minute, Span }
 
 pub data Mistake { file: Text, line: Int, message: Text }
@@ -10,7 +10,7 @@ Mistake is Shown {
   fn text(self) -> Text { "{@file}, line {@line}: {@message}" }
 }
 
-pub type Row { file: Text, line: Int, cells: Map<Text, Text> }
+pub type Row { file: Text, pub readonly line: Int, cells: Map<Text, Text> }
 
 // Every one of `columns` has to be there, even one whose cells may be blank, so that a misspelled
 // heading can't hide what's under it. Other columns are for people, and are ignored.
@@ -83,20 +83,22 @@ pub fn Row.number(self, column: Str, low: Int, high: Int) -> Int {
   fail @expected(column, "a whole number from {low} to {high}")
 }
 
-pub fn Row.price(self, column: Str) -> Price {
+pub fn Row.price(self, column: Str) -> Price { @dollars(column, highest_price) }
+
+pub fn Row.dollars(self, column: Str, most: Int) -> Money {
   if Money.read(@cell(column).trim_prefix("$")) is some(amount)
-      and Price.of(amount) is some(price) {
-    return price
+      and 0 <= amount.units <= 100 * most {
+    return amount
   }
 
-  fail @expected(column, "dollars from 0 to 1000000, such as 412.50")
+  fail @expected(column, "dollars from 0 to {most}, such as 412.50")
 }
 
 pub fn Row.minute(self, column: Str) -> Minute {
   dates.parse_minute(@cell(column)) else fail @expected(column, "a 24-hour time, such as 14:05")
 }
 
-fn Row.day(self, column: Str) -> Day {
+pub fn Row.day(self, column: Str) -> Day {
   dates.parse_day(@cell(column)) else fail @expected(column, "a date, such as 2027-09-30")
 }
 
