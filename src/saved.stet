@@ -30,6 +30,10 @@ pub data Entry {
 pub data SavedTour { number: Int, specialist: SpecialistId, entries: List<Entry> }
   where entries.size > 0
 
+pub fn SavedTour.rows(self, kind: Kind) -> List<Entry> {
+  @entries.filter(entry => entry.kind == kind)
+}
+
 // Returns the dates from the earliest row to the latest.
 pub fn SavedTour.dates(self) -> Span {
   var first = @entries[0].date, last = first
