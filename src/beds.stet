@@ -1,6 +1,7 @@
 // The guest beds that are free on each night of the season.
 import ./board { Board, LodgingId, PlaceId }
 import ./dates { Day, Span }
+import ./footprints { Footprint }
 import ./tours { Tour }
 
 // The lodgings that can take guests in each place, cheapest first, and the beds left in each.
@@ -36,6 +37,14 @@ pub fn Beds.cheapest_free(self, place: PlaceId, night: Day) -> LodgingId? {
 pub fn Beds.hold(edit self, tour: Tour) { @change_free_beds(tour, -1) }
 
 pub fn Beds.release(edit self, tour: Tour) { @change_free_beds(tour, 1) }
+
+// History may have nights outside the season, when nobody else could want a bed.
+pub fn Beds.set_aside(edit self, footprint: Footprint) {
+  for night in footprint.nights {
+    at = night.date - @first_night
+    if 0 <= at < @nights.size { @nights[at].free_beds[night.bed] -= 1 }
+  }
+}
 
 fn Beds.change_free_beds(edit self, tour: Tour, change: Int) {
   for day in tour.days {

@@ -1,7 +1,8 @@
 // What a tour takes up and what it gives. That's all that other tours need to know of one that
 // stays as it is, and it can be said of history, which may break any rule.
-import ./board { LodgingId, NeedId, SpecialistId }
+import ./board { Board, LodgingId, NeedId, SpecialistId }
 import ./dates { Day, Span }
+import ./tours { Tour }
 
 pub data ServiceDay { date: Day, need: NeedId }
 pub data GuestNight { date: Day, bed: LodgingId }
@@ -13,4 +14,28 @@ pub data Footprint {
   lands_late: Bool,
   service: List<ServiceDay>,  // In order of date.
   nights: List<GuestNight>,
+}
+
+pub fn Footprint.days_for(self, need: NeedId) -> Int { @service.count(day => day.need == need) }
+
+pub fn Footprint.guests(self, bed: LodgingId, date: Day) -> Int {
+  @nights.count(night => night.date == date and night.bed == bed)
+}
+
+// Returns whether a tour that leaves no sooner than this one gives its specialist their rest.
+pub fn Footprint.leaves_rest_before(self, board: Board, later: Tour) -> Bool {
+  is_near_midnight = @lands_late or later.days[0].leaves_early(board)
+  rest = max(board.specialists[later.specialist].rest_days, Int(is_near_midnight))
+  later.specialist != @specialist or @dates.last + rest < later.first_day()
+}
+
+// Returns whether the whole of a tour's visit for a need is `gap` days clear of this one's.
+pub fn Footprint.leaves_gap(self, tour: Tour, need: NeedId, gap: Int) -> Bool {
+  is_earlier = @service.all(day => {
+    day.need != need or tour.days.all(other => other.serves != need or other.date - day.date > gap)
+  })
+
+  is_earlier or @service.all(day => {
+    day.need != need or tour.days.all(other => other.serves != need or day.date - other.date > gap)
+  })
 }

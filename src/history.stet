@@ -1,5 +1,5 @@
 // The saved tours that left before the date of a replanning. They're taken as they were written.
-import ./board { Board, NeedId, is_late }
+import ./board { Board, LodgingId, NeedId, is_late }
 import ./dates { Day, date_text }
 import ./footprints { Footprint, GuestNight, ServiceDay }
 import ./listings { bed_for, flight_for, need_for, no_bed, obstacle_to }
@@ -7,6 +7,14 @@ import ./saved { Entry, SavedTour, place_name }
 import ./sheets { Mistake }
 
 pub data PastTour { saved: SavedTour, footprint: Footprint }
+
+pub fn past_days(history: [PastTour], need: NeedId) -> Int {
+  history.sum(past => past.footprint.days_for(need))
+}
+
+pub fn past_guests(history: [PastTour], bed: LodgingId, night: Day) -> Int {
+  history.sum(past => past.footprint.guests(bed, night))
+}
 
 pub fn is_history(tour: SavedTour, from: Day) -> Bool { tour.dates().first < from }
 

@@ -1,11 +1,10 @@
-import ./samples { Sample, plan_file, sept }
+import ./samples { Sample, history_before }
 
 // School is open from Monday the 6th, and Ayr is owed two days.
 const usual = Sample { specialists: "Ann,speech,H,10,2,10\nBo,reading,H,10,2,10" }
 
 fn history_from(day: Int, rows: Str, sample: Sample = usual) -> List<PastTour> {
-  board = sample.board()
-  history_of(board, "plan.csv", saved.read_tours(board, "plan.csv", plan_file(rows)), sept(day))
+  history_before(sample.board(), day, rows)
 }
 
 // Judges the rows of a tour that left on the 1st. The first of them is on line 3.

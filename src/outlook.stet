@@ -2,6 +2,7 @@
 // proposes them. They can be reported once they're in an Outlook, which takes passing these checks.
 import ./board { Board, FlightId, LodgingId, connection_minutes }
 import ./dates { Day, Minute }
+import ./history { past_guests }
 import ./plan { Plan, can_be_flown, connects_overnight, day_counts, guests }
 import ./recovery_promises { has_room }
 import ./tours { Tour, TourDay }
@@ -142,7 +143,8 @@ fn is_full(plan: Plan, at: Int, day: TourDay) -> Bool {
   true
 }
 
-// Other specialists keep their beds. One that's held for this specialist's next tour is theirs.
+// History and other specialists keep their beds. One that's held for this specialist's next tour is
+// theirs.
 fn can_book(plan: Plan, at: Int, day: TourDay, bed: LodgingId) -> Bool {
   claim result == has_room(plan, at, bed, day.to, day.date)
 
@@ -152,7 +154,7 @@ fn can_book(plan: Plan, at: Int, day: TourDay, bed: LodgingId) -> Bool {
   lodging.place == day.to
     and lodging.nights.has(day.date)
     and plan.board.places[day.to].welcomes_guests(day.date)
-    and guests(others, bed, day.date) < lodging.beds
+    and guests(others, bed, day.date) + past_guests(plan.history, bed, day.date) < lodging.beds
 }
 
 // Any work on the day of the cancellation was done before the flight, and isn't listed again.

@@ -1,6 +1,6 @@
 // The checks guard every recovery, so each is shown recoveries that it has to refuse.
 import ./board { NeedId, PlaceId }
-import ./samples { Sample, outline, sept, timetable_of, tour_to_ayr }
+import ./samples { Sample, history_before, outline, sept, timetable_of, tour_to_ayr }
 import ./setbacks { outlook_for }
 
 const flights = """
@@ -114,6 +114,14 @@ test "nobody is stranded beside a free bed, or is given one at home" {
   expect flaw_on(Sample { ..with_bo, beds: "A,Inn,2,50,SEPT" }, found_on: with_bo) == :no_bed
   expect flaw_after(0, (edit recovery, _) => { recovery.days[0].bed = recovery.days[1].bed })
     == :no_bed
+}
+
+test "a recovery leaves history its bed" {
+  board = with_bo.board()
+  history = history_before(board, 6, "1,Bo,@01,flight,H,A,1,5\n1,Bo,@08,night,A,,Inn,5")
+  plan = Plan(board, [tour_to_ayr(board, 6, 8)], gap: 0, history: history)
+  expect outlook_for(plan, timetable_of(board)).setbacks[0][1].recovery?.harm.stranded_nights == 1
+  expect Outlook(plan, setbacks_on(usual)) fails :no_bed
 }
 
 test "nobody is flown to a night with no bed" {

@@ -1,14 +1,17 @@
 // The rules that a year's tours have to keep. The planner only proposes tours. They can be reported
 // once they're in a Plan, and the only way to make one is to pass these checks.
+// Its history is as it was written, and the checks only ask that the other tours fit around it.
 import ./board { Board, DayCount, LodgingId, NeedId, after_school, connection_minutes }
 import ./dates { Day, Minute }
+import ./history { PastTour, past_days, past_guests }
 import ./tours { Tour, TourDay, booked_days }
 
 pub type Plan {
   pub readonly board: Board,
   pub readonly tours: List<Tour>,
   pub readonly gap: DayCount,  // The fewest days between two visits for the same need.
-  pub readonly from: Day?,     // No tour leaves before this.
+  pub readonly from: Day?,     // None of `tours` leaves before this.
+  pub readonly history: List<PastTour>,
 }
   claim every tour in @tours { is_to_come(tour, @from) }
   claim every tour in @tours { is_round_trip(@board, tour) }
@@ -18,10 +21,13 @@ pub type Plan {
   claim every tour in @tours { respects_free_dates(@board, tour) }
   claim specialists_rest(@board, @tours)
   claim nights_connect(@board, @tours)
-  claim beds_suffice(@board, @tours)
-  claim service_is_owed(@board, @tours)
+  claim beds_suffice(@board, @tours, @history)
+  claim counts_each_day_once(@tours)
   claim every tour in @tours { visits_are_unbroken(tour) }
   claim visits_are_apart(@tours, @gap)
+  claim rests_after_history(@board, @tours, @history)
+  claim keeps_gap_from_history(@tours, @history, @gap)
+  claim is_within_what_is_owed(@board, @tours, @history)
 
 pub type Breach =
   | leaves_too_soon
@@ -37,13 +43,19 @@ pub type Breach =
   | visit_is_broken
   | visits_too_close
 
-pub fn Plan.new(take board: Board, take tours: List<Tour>, gap: DayCount, from: Day? = none) -> Plan
-    fails Breach {
+pub fn Plan.new(
+  take board: Board,
+  take tours: List<Tour>,
+  gap: DayCount,
+  from: Day? = none,
+  take history: List<PastTour> = [],
+) -> Plan fails Breach {
   claim if succeeds {
     result.board == old board
       and result.tours == old tours
       and result.gap == gap
       and result.from == from
+      and result.history == old history
   }
 
   if not tours.all(tour => is_to_come(tour, from)) { fail Breach.leaves_too_soon }
@@ -54,25 +66,32 @@ pub fn Plan.new(take board: Board, take tours: List<Tour>, gap: DayCount, from: 
   if not tours.all(tour => respects_free_dates(board, tour)) { fail Breach.free_date_booked }
   if not specialists_rest(board, tours) { fail Breach.no_rest }
   if not nights_connect(board, tours) { fail Breach.no_time_at_midnight }
-  if not beds_suffice(board, tours) { fail Breach.too_many_guests }
-  if not service_is_owed(board, tours) { fail Breach.service_not_owed }
+  if not beds_suffice(board, tours, history) { fail Breach.too_many_guests }
+  if not counts_each_day_once(tours) { fail Breach.service_not_owed }
   if not tours.all(tour => visits_are_unbroken(tour)) { fail Breach.visit_is_broken }
   if not visits_are_apart(tours, gap) { fail Breach.visits_too_close }
-  Plan { board, tours, gap, from }
+  if not rests_after_history(board, tours, history) { fail Breach.no_rest }
+  if not keeps_gap_from_history(tours, history, gap) { fail Breach.visits_too_close }
+  if not is_within_what_is_owed(board, tours, history) { fail Breach.service_not_owed }
+  Plan { board, tours, gap, from, history }
 }
 
 // Returns the days that are owed and not booked.
 pub fn Plan.days_short(self, need: NeedId) -> Int {
-  claim result + @tours.sum(tour => tour.days.count(day => day.serves == need))
+  claim result
+      + @tours.sum(tour => tour.days.count(day => day.serves == need))
+      + @history.sum(past => past.footprint.service.count(day => day.need == need))
     == @board.needs[need].days
   claim result >= 0
 
-  @board.needs[need].days - booked_days(@tours, need)
+  @board.needs[need].days - booked_days(@tours, need) - past_days(@history, need)
 }
 
 pub fn Plan.is_complete(self) -> Bool {
   claim result == every need: NeedId, owed in @board.needs {
-    @tours.sum(tour => tour.days.count(day => day.serves == need)) == owed.days
+    @tours.sum(tour => tour.days.count(day => day.serves == need))
+        + @history.sum(past => past.footprint.service.count(day => day.need == need))
+      == owed.days
   }
 
   for need: NeedId, _ in @board.needs {
@@ -169,10 +188,10 @@ pub fn connects_overnight(board: Board, until: Minute?, day: TourDay) -> Bool {
   24 * 60 + board.flights[first].departs >= free_from + connection_minutes
 }
 
-fn beds_suffice(board: Board, tours: [Tour]) -> Bool {
+fn beds_suffice(board: Board, tours: [Tour], history: [PastTour]) -> Bool {
   tours.all(tour => tour.days.all(day => {
     bed = day.bed else return true
-    guests(tours, bed, day.date) <= board.lodgings[bed].beds
+    guests(tours, bed, day.date) + past_guests(history, bed, day.date) <= board.lodgings[bed].beds
   }))
 }
 
@@ -180,11 +199,16 @@ pub fn guests(tours: [Tour], lodging: LodgingId, night: Day) -> Int {
   tours.count(tour => tour.days.any(day => day.date == night and day.bed == lodging))
 }
 
-// No school gets more than it's owed, and no day there is counted twice.
-fn service_is_owed(board: Board, tours: [Tour]) -> Bool {
+fn is_within_what_is_owed(board: Board, tours: [Tour], history: [PastTour]) -> Bool {
+  every need: NeedId, owed in board.needs {
+    booked_days(tours, need) + past_days(history, need) <= owed.days
+  }
+}
+
+fn counts_each_day_once(tours: [Tour]) -> Bool {
   tours.all(tour => tour.days.all(day => {
     need = day.serves else return true
-    booked_days(tours, need) <= board.needs[need].days and visitors(tours, need, day.date) <= 1
+    visitors(tours, need, day.date) <= 1
   }))
 }
 
@@ -222,4 +246,15 @@ fn ends_before(earlier: Tour, later: Tour, need: NeedId, gap: DayCount) -> Bool 
   earlier.days.all(day => {
     day.serves != need or later.days.all(next => next.serves != need or next.date - day.date > gap)
   })
+}
+
+fn rests_after_history(board: Board, tours: [Tour], history: [PastTour]) -> Bool {
+  tours.all(tour => history.all(past => past.footprint.leaves_rest_before(board, tour)))
+}
+
+fn keeps_gap_from_history(tours: [Tour], history: [PastTour], gap: DayCount) -> Bool {
+  tours.all(tour => tour.days.all(day => {
+    need = day.serves else return true
+    history.all(past => past.footprint.leaves_gap(tour, need, gap))
+  }))
 }

@@ -1,9 +1,9 @@
 // The checks guard every plan, so each is shown tours that it has to refuse.
 import ./board { FlightId }
-import ./samples { Sample, sept, tour_to_ayr }
+import ./samples { Sample, history_before, sept, tour_to_ayr }
 
-fn breach(board: Board, tours: [Tour], gap: DayCount = 0) -> Breach? {
-  _ = Plan(board, tours, gap) catch found { return found }
+fn breach(board: Board, tours: [Tour], gap: DayCount = 0, history: [PastTour] = []) -> Breach? {
+  _ = Plan(board, tours, gap, history: history) catch found { return found }
   none
 }
 
@@ -158,4 +158,32 @@ test "a tour can't dodge the gap by leaving a school and coming back" {
   expect breach(board, [tour]) == :visit_is_broken
   tour.days[3].serves = none
   expect breach(board, [tour]) is none
+}
+
+test "a tour has to fit around history" {
+  // Ann's tour is from Monday the 13th to the 15th.
+  board = Sample {
+    flights: "{Sample {}.flights}\n3,A,H,daily,23:00,23:31,100,SEPT,",
+    specialists: "Ann,speech,H,10,0,10\nBo,speech,H,10,2,10",
+    owed: "A,speech,4,1",
+  }.board()
+
+  (rows, found) = each(
+    ("2,Ann,@01,allowance,,,,5\n2,Ann,@12,flight,A,H,2,5", none),
+    ("2,Ann,@01,allowance,,,,5\n2,Ann,@12,flight,A,H,3,5", some(Breach.no_rest)),
+    ("2,Ann,@01,allowance,,,,5\n2,Ann,@13,flight,A,H,2,5", some(Breach.no_rest)),
+    ("1,Bo,@15,night,A,,Inn,5", none),
+    ("1,Bo,@14,night,A,,Inn,5", some(Breach.too_many_guests)),
+    ("1,Bo,@09,service,A,,speech,", none),
+    ("1,Bo,@10,service,A,,speech,", some(Breach.visits_too_close)),
+    ("1,Bo,@20,service,A,,speech,", none),
+    ("1,Bo,@17,service,A,,speech,", some(Breach.visits_too_close)),
+    ("1,Bo,@09,service,A,,speech,\n1,Bo,@20,service,A,,speech,", some(Breach.visits_too_close)),
+    (
+      "1,Bo,@06,service,A,,speech,\n1,Bo,@07,service,A,,speech,\n1,Bo,@08,service,A,,speech,",
+      some(Breach.service_not_owed),
+    ),
+  )
+  history = history_before(board, 2, "1,Bo,@01,flight,H,A,1,5\n{rows}")
+  expect breach(board, [tour_to_ayr(board, 13, 15)], gap: 4, history: history) == found
 }

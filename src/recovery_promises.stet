@@ -100,8 +100,8 @@ pub proof fn nobody_is_sent_to_the_canceled_plane_or_one_that_has_left(case: Cas
   claim if at == 0 { flight.departs - canceled.departs >= 30 }
 }
 
-// The lodging is in that place, takes guests that night and has a bed that no other specialist
-// holds, and the community keeps neither of the night's dates free.
+// The lodging is in that place, takes guests that night and has a bed that neither history nor
+// another specialist holds, and the community keeps neither of the night's dates free.
 pub spec fn has_room(plan: Plan, trip: Int, id: LodgingId, place: PlaceId, night: Day) -> Bool {
   if not 0 <= trip < plan.tours.size { return false }
   lodging = plan.board.lodgings.get(Int(id)) else return false
@@ -110,6 +110,9 @@ pub spec fn has_room(plan: Plan, trip: Int, id: LodgingId, place: PlaceId, night
   lodging.place == place
     and lodging.nights.first <= night <= lodging.nights.last
     and others.count(tour => tour.days.any(day => day.date == night and day.bed == id))
+        + plan.history.sum(
+          past => past.footprint.nights.count(held => held.date == night and held.bed == id)
+        )
       < lodging.beds
     and not is_listed(community.kept_free, night)
     and not is_listed(community.kept_free, night + 1)

@@ -1,7 +1,9 @@
 // Small boards for tests, written as the rows of their files.
 import ./board { Board, FlightId, LodgingId, NeedId, PlaceId, SpecialistId }
 import ./dates { Day }
+import ./history { PastTour }
 import ./input { Files }
+import ./saved
 import ./timetable { Timetable }
 import ./tours { Tour, TourDay }
 
@@ -82,4 +84,10 @@ pub fn outline(board: Board, days: [TourDay]) -> Text {
 // Returns a saved plan with these rows, in which @ stands for 2027-09-.
 pub fn plan_file(rows: Str) -> Text {
   file("tour,specialist,date,kind,place,to,name,cost", rows.replace("@", "2027-09-"))
+}
+
+// Returns those of a saved plan's tours that left before a day of September.
+pub fn history_before(board: Board, day: Int, rows: Str) -> List<PastTour> {
+  tours = saved.read_tours(board, "plan.csv", plan_file(rows))
+  history.history_of(board, "plan.csv", tours, sept(day))
 }

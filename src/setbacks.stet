@@ -16,6 +16,7 @@ pub fn outlook_for(plan: Plan, timetable: Timetable) -> Outlook {
   claim result.plan == plan
 
   var beds = Beds(plan.board, timetable.season)
+  for past in plan.history { beds.set_aside(past.footprint) }
   var setbacks = List<List<Setback>>()
   for tour in plan.tours {
     others = plan.tours.filter(other => other.specialist != tour.specialist)
