@@ -58,7 +58,7 @@ pub fn obstacle_to(board: Board, entry: Entry) -> Text? {
 
 fn kept_free(place: Str, date: Day) -> Text { "{place} keeps {date_text(date)} free" }
 
-fn no_flight(board: Board, entry: Entry) -> Text {
+pub fn no_flight(board: Board, entry: Entry) -> Text {
   leg = "from {place_name(board, entry.place)} to {place_name(board, entry.to)}"
   "{entry.name} doesn't fly {leg} on {date_text(entry.date)}"
 }

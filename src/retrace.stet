@@ -1,0 +1,100 @@
+// Follows a saved tour's flights and nights on today's board, as its specialist would.
+import ./board { Board, FlightId, LodgingId, after_late_landing }
+import ./dates { Day, date_text }
+import ./listings { bed_for, flight_for, no_bed, no_flight, obstacle_to }
+import ./saved { Entry, SavedTour, place_name }
+import ./tours { Tour, TourDay }
+
+// Why a saved tour can't be kept, or one of its days doesn't count.
+pub data Objection { reason: Text }
+
+// Returns the tour with no service in it, or fails if it can't be traveled even with nothing else
+// booked.
+pub fn retrace(board: Board, saved: SavedTour) -> Tour fails Objection {
+  person = board.specialists[saved.specialist]
+  travel = saved.entries.filter(entry => entry.kind is :flight | :night)
+  dates = travel.map(entry => entry.date)
+  (some(first), some(last)) = (dates.min(), dates.max())
+    else fail Objection { reason: "it has no flight on {date_text(saved.dates().first)}" }
+
+  if last - first >= person.longest_tour {
+    span = "{date_text(first)} to {date_text(last)}"
+    fail Objection { reason: "{span} is longer than {person.name}'s longest tour" }
+  }
+
+  var days = List<TourDay>()
+  for date in first..last + 1 {
+    from = days.last()?.to else person.home
+    var day = TourDay { date, from, to: from }
+    for entry in travel {
+      if entry.date != date or entry.kind is not :flight { continue }
+      id = flight_to_catch(board, person.name, days, day, entry)
+      day.flights.push(id)
+      day.to = board.flights[id].to
+    }
+
+    for entry in travel {
+      if entry.date == date and entry.kind is :night {
+        day.bed = bed_to_use(board, person.name, day, entry)
+      }
+    }
+
+    check_night(board, day, is_home: day.to == person.home, is_last: date == last)
+    days.push(day)
+  }
+
+  Tour { number: saved.number, specialist: saved.specialist, days }
+}
+
+// Returns a row's flight, if it can follow the `earlier` days and what's been flown on this one.
+fn flight_to_catch(
+  board: Board,
+  name: Str,
+  earlier: [TourDay],
+  day: TourDay,
+  entry: Entry,
+) -> FlightId fails Objection {
+  id = flight_for(board, entry) else fail Objection { reason: no_flight(board, entry) }
+  flight = board.flights[id]
+  is_in_time = if day.flights.last() is some(inbound) {
+    board.flights[inbound].connects_to(flight)
+  } else {
+    flight.departs >= after_late_landing or not (earlier.last()?.lands_late(board) else false)
+  }
+
+  if flight.from == day.to and is_in_time { return id }
+  gate = board.places[flight.from].name
+  fail Objection {
+    reason: "{name} isn't in {gate} in time for {flight.number} on {date_text(day.date)}",
+  }
+}
+
+fn bed_to_use(board: Board, name: Str, day: TourDay, entry: Entry) -> LodgingId fails Objection {
+  date = date_text(day.date)
+  if day.bed is not none { fail Objection { reason: "it has two beds on {date}" } }
+  if entry.place != day.to {
+    town = place_name(board, entry.place)
+    fail Objection { reason: "{name} isn't in {town} for the night at {entry.name} on {date}" }
+  }
+
+  if obstacle_to(board, entry) is some(reason) { fail Objection { reason } }
+  bed_for(board, entry) else fail Objection { reason: no_bed(board, entry) }
+}
+
+// The last night is at home, and every other is in a bed somewhere else.
+fn check_night(board: Board, day: TourDay, is_home: Bool, is_last: Bool) fails Objection {
+  place = board.places[day.to].name
+  date = date_text(day.date)
+  if is_home and (day.bed is not none or not is_last) {
+    fail Objection { reason: "it has a night at home in {place} on {date}" }
+  }
+
+  if is_home { return }
+  if is_last {
+    fail Objection { reason: "it has no flight home from {place} after {date}" }
+  }
+
+  if day.bed is none {
+    fail Objection { reason: "it has no bed in {place} on {date}" }
+  }
+}
