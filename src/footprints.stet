@@ -16,6 +16,17 @@ pub data Footprint {
   nights: List<GuestNight>,
 }
 
+pub fn Footprint.of(board: Board, tour: Tour) -> Footprint {
+  Footprint {
+    number: tour.number,
+    specialist: tour.specialist,
+    dates: tour.dates(),
+    lands_late: tour.days[tour.days.size - 1].lands_late(board),
+    service: tour.days.filter_map(day => ServiceDay { date: day.date, need: try day.serves }),
+    nights: tour.days.filter_map(day => GuestNight { date: day.date, bed: try day.bed }),
+  }
+}
+
 pub fn Footprint.days_for(self, need: NeedId) -> Int { @service.count(day => day.need == need) }
 
 pub fn Footprint.guests(self, bed: LodgingId, date: Day) -> Int {

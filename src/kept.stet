@@ -1,0 +1,158 @@
+// Decides what stays of a saved plan: all of its history, and each later tour that still works.
+import ./board { Board, DayCount, NeedId, after_school }
+import ./dates { Day, date_text }
+import ./footprints { Footprint, ServiceDay }
+import ./history { PastTour, history_of, is_history }
+import ./listings { need_for, obstacle_to }
+import ./retrace { Objection, retrace }
+import ./saved { Entry, SavedTour, place_name }
+import ./sheets { Mistake }
+import ./tours { Tour }
+
+// Each case holds its reason.
+pub type Fate = dropped(Text) | loses_a_day(Text)
+pub data Change { tour: Int, fate: Fate }
+
+pub data Kept {
+  history: List<PastTour> = [],
+  tours: List<Tour> = [],
+  changes: List<Change> = [],
+  highest_number: Int = 0,  // This counts the tours that were dropped.
+}
+
+pub fn Kept.footprints(self, board: Board) -> List<Footprint> {
+  @history.map(past => past.footprint) + @tours.map(tour => Footprint.of(board, tour))
+}
+
+// The `saved` tours are in order of leaving, and an earlier one has first call on what's shared.
+pub fn keep(board: Board, file: Str, saved: [SavedTour], from: Day, gap: DayCount) -> Kept
+    fails Mistake {
+  var kept = Kept {
+    history: history_of(board, file, saved, from),
+    highest_number: saved.map(tour => tour.number).max() else 0,
+  }
+
+  var earlier = kept.footprints(board)
+  for later in saved {
+    if is_history(later, from) { continue }
+    (tour, losses) = refit(board, later, earlier, gap) catch objection {
+      kept.changes.push(Change { tour: later.number, fate: :dropped(objection.reason) })
+      continue
+    }
+
+    for reason in losses {
+      kept.changes.push(Change { tour: later.number, fate: :loses_a_day(reason) })
+    }
+
+    earlier.push(Footprint.of(board, tour))
+    kept.tours.push(tour)
+  }
+
+  kept
+}
+
+// Returns a later tour as it can stay, and the reason for each day of service that it loses.
+fn refit(board: Board, saved: SavedTour, earlier: [Footprint], gap: DayCount) -> (Tour, List<Text>)
+    fails Objection {
+  var tour = retrace(board, saved), losses = List<Text>()
+  check_rest(board, tour, earlier)
+  check_beds(board, tour, earlier)
+
+  // The rows are in order of date, so it's the last days that are more than is owed.
+  for entry in saved.rows(:service) {
+    need = need_served(board, tour, entry, earlier) catch objection {
+      losses.push(objection.reason)
+      continue
+    }
+
+    tour.days[entry.date - tour.first_day()].serves = need
+  }
+
+  if tour.days.all(day => day.serves is none) {
+    dates = "{date_text(tour.first_day())} to {date_text(tour.last_day())}"
+    fail Objection { reason: losses.first() else "it gives no service from {dates}" }
+  }
+
+  check_visits(board, tour, earlier, gap)
+  (tour, losses)
+}
+
+fn check_rest(board: Board, tour: Tour, earlier: [Footprint]) fails Objection {
+  other = earlier.first_where(other => not other.leaves_rest_before(board, tour)) else return
+  name = board.specialists[tour.specialist].name
+  fail Objection {
+    reason: "{name} isn't home and rested from tour {other.number} by {date_text(tour.first_day())}",
+  }
+}
+
+fn check_beds(board: Board, tour: Tour, earlier: [Footprint]) fails Objection {
+  for day in tour.days {
+    bed = day.bed else continue
+    lodging = board.lodgings[bed]
+    if earlier.sum(other => other.guests(bed, day.date)) < lodging.beds { continue }
+    last_guest = earlier.last_where(other => other.guests(bed, day.date) > 0)
+    cause = if last_guest is some(other) { ", since tour {other.number} has the last" } else { "" }
+    fail Objection {
+      reason: "{lodging.name} in {board.places[day.to].name} has no bed on {date_text(day.date)}{cause}",
+    }
+  }
+}
+
+// Returns the need that a row of service meets, or fails if the day doesn't count or isn't owed.
+fn need_served(board: Board, tour: Tour, entry: Entry, earlier: [Footprint]) -> NeedId
+    fails Objection {
+  if obstacle_to(board, entry) is some(reason) { fail Objection { reason } }
+  person = board.specialists[tour.specialist]
+  school = place_name(board, entry.place)
+  date = date_text(entry.date)
+  need = need_for(board, entry)
+    else fail Objection { reason: "{school} isn't owed {entry.name} on {date}" }
+  if board.needs[need].service != person.service {
+    fail Objection {
+      reason: "{person.name} doesn't give {entry.name}, which {school} was to have on {date}",
+    }
+  }
+
+  day = tour.days.first_where(
+    day => day.date == entry.date and day.date > tour.first_day() and day.from == entry.place
+  )
+    else fail Objection {
+      reason: "{person.name} doesn't sleep in {school} the night before {date}",
+    }
+
+  if day.flights.first() is some(id) and board.flights[id].departs < after_school {
+    fail Objection {
+      reason: "{board.flights[id].number} leaves {school} before school is over on {date}",
+    }
+  }
+
+  served = ServiceDay { date: entry.date, need }
+  if day.serves is not none or earlier.any(other => other.service.has(served)) {
+    fail Objection { reason: "{school} has {entry.name} already on {date}" }
+  }
+
+  if tour.days_for(need) + earlier.sum(other => other.days_for(need)) >= board.needs[need].days {
+    fail Objection { reason: "{school} is owed no more {entry.name} on {date}" }
+  }
+
+  need
+}
+
+// Each visit is one stay, and has the whole gap between it and the school's others.
+fn check_visits(board: Board, tour: Tour, earlier: [Footprint], gap: DayCount) fails Objection {
+  for at, day in tour.days {
+    need = day.serves else continue
+    school = board.places[day.from].name
+    date = date_text(day.date)
+    if tour.days[at..].find_where(next => not next.flights.is_empty()) is some(stay)
+        and tour.days[at + stay + 1..].first_where(next => next.serves == need) is some(again) {
+      fail Objection { reason: "it leaves {school} and comes back for {date_text(again.date)}" }
+    }
+
+    if earlier.first_where(other => not other.leaves_gap(tour, need, gap)) is some(other) {
+      fail Objection {
+        reason: "its visit to {school} from {date} is within --gap of tour {other.number}'s",
+      }
+    }
+  }
+}
