@@ -2,6 +2,7 @@
 import ./beds { Beds }
 import ./board { Board, NeedId, SpecialistId }
 import ./dates { Day, Span }
+import ./footprints { Footprint }
 import ./tours { Tour }
 import ./visits { Visit }
 
@@ -12,11 +13,17 @@ pub data Booking { visits: List<Visit>, tour: Tour, price: Int }
 pub type Bookings {
   pub readonly beds: Beds,
   pub readonly all: List<Booking> = [],
-  pub readonly from: Day,  // No tour can be booked that leaves before this.
+  pub readonly kept: List<Footprint> = [],  // These stay as they are, and aren't in `all`.
+  pub readonly from: Day,                   // No tour can be booked that leaves before this.
 }
 
 pub fn Bookings.new(board: Board, season: Span, from: Day? = none) -> Bookings {
   Bookings { beds: Beds(board, season), from: from else season.first }
+}
+
+pub fn Bookings.keep(edit self, take footprint: Footprint) {
+  @beds.set_aside(footprint)
+  @kept.push(footprint)
 }
 
 pub fn Bookings.add(edit self, take booking: Booking) {
@@ -39,11 +46,17 @@ pub fn Bookings.without(edit self, at: Int, consider: fn(Bookings, Booking)) {
 }
 
 pub fn Bookings.tour_dates(self, specialist: SpecialistId) -> List<Span> {
-  @all.filter_map(booking => if booking.tour.specialist == specialist {
+  var dates = @all.filter_map(booking => if booking.tour.specialist == specialist {
     booking.tour.dates()
   } else {
     none
   })
+
+  for tour in @kept {
+    if tour.specialist == specialist { dates.push(tour.dates) }
+  }
+
+  dates
 }
 
 // Returns the dates on which a specialist is on tour, or has to rest before or after one. A tour
@@ -51,36 +64,54 @@ pub fn Bookings.tour_dates(self, specialist: SpecialistId) -> List<Span> {
 // too close.
 pub fn Bookings.busy_dates(self, board: Board, specialist: SpecialistId) -> List<Span> {
   rest = board.specialists[specialist].rest_days
-  @all.filter_map(booking => {
+  var busy = @all.filter_map(booking => {
     if booking.tour.specialist != specialist { return none }
     tour = booking.tour
     leaves_early = tour.days[0].leaves_early(board)
     lands_late = tour.days[tour.days.size - 1].lands_late(board)
-    Span {
-      first: tour.first_day() - max(rest, Int(leaves_early)),
-      last: tour.last_day() + max(rest, Int(lands_late)),
-    }
+    with_rest(tour.dates(), rest, leaves_early, lands_late)
+  })
+
+  for tour in @kept {
+    if tour.specialist != specialist { continue }
+    busy.push(with_rest(tour.dates, rest, tour.leaves_early, tour.lands_late))
+  }
+
+  busy
+}
+
+fn with_rest(dates: Span, rest: Int, leaves_early: Bool, lands_late: Bool) -> Span {
+  Span {
+    first: dates.first - max(rest, Int(leaves_early)),
+    last: dates.last + max(rest, Int(lands_late)),
+  }
+}
+
+// Returns the dates of each visit that's booked or kept for a need, and the `gap` days on either
+// side of it.
+pub fn Bookings.visited_dates(self, need: NeedId, gap: Int) -> List<Span> {
+  booked = @all.filter_map(booking => {
+    if not booking.visits.any(visit => visit.need == need) { return none }
+    booking.tour.service_dates(need)
+  })
+
+  (booked + @kept_visits(need)).map(served => Span {
+    first: served.first - gap,
+    last: served.last + gap,
   })
 }
 
-// Returns the dates of each visit that's booked for a need, and the `gap` days on either side of
-// it.
-pub fn Bookings.visited_dates(self, need: NeedId, gap: Int) -> List<Span> {
-  @all.filter_map(booking => {
-    if not booking.visits.any(visit => visit.need == need) { return none }
-    served = try booking.tour.service_dates(need)
-    Span { first: served.first - gap, last: served.last + gap }
-  })
+pub fn Bookings.kept_visits(self, need: NeedId) -> List<Span> {
+  @kept.filter_map(tour => tour.service_dates(need))
 }
+
+pub fn Bookings.kept_days(self, need: NeedId) -> Int { @kept.sum(tour => tour.days_for(need)) }
 
 pub fn Bookings.days_for(self, need: NeedId) -> Int {
   @all.sum(booking => booking.visits.sum(visit => if visit.need == need { visit.days } else { 0 }))
+    + @kept_days(need)
 }
 
 pub fn Bookings.days_away(self, specialist: SpecialistId) -> Int {
-  @all.sum(booking => if booking.tour.specialist == specialist {
-    booking.tour.days.size
-  } else {
-    0
-  })
+  @tour_dates(specialist).sum(dates => dates.day_count())
 }

@@ -11,6 +11,7 @@ pub data Footprint {
   number: Int,
   specialist: SpecialistId,
   dates: Span,
+  leaves_early: Bool,
   lands_late: Bool,
   service: List<ServiceDay>,  // In order of date.
   nights: List<GuestNight>,
@@ -21,6 +22,7 @@ pub fn Footprint.of(board: Board, tour: Tour) -> Footprint {
     number: tour.number,
     specialist: tour.specialist,
     dates: tour.dates(),
+    leaves_early: tour.days[0].leaves_early(board),
     lands_late: tour.days[tour.days.size - 1].lands_late(board),
     service: tour.days.filter_map(day => ServiceDay { date: day.date, need: try day.serves }),
     nights: tour.days.filter_map(day => GuestNight { date: day.date, bed: try day.bed }),
@@ -28,6 +30,13 @@ pub fn Footprint.of(board: Board, tour: Tour) -> Footprint {
 }
 
 pub fn Footprint.days_for(self, need: NeedId) -> Int { @service.count(day => day.need == need) }
+
+// Returns the dates from the first day of service for a need to the last.
+pub fn Footprint.service_dates(self, need: NeedId) -> Span? {
+  first = try @service.first_where(day => day.need == need)
+  last = try @service.last_where(day => day.need == need)
+  Span { first: first.date, last: last.date }
+}
 
 pub fn Footprint.guests(self, bed: LodgingId, date: Day) -> Int {
   @nights.count(night => night.date == date and night.bed == bed)

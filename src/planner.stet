@@ -1,9 +1,10 @@
 // Plans a year. It strings the visits into tours one at a time, reworks those tours, and then makes
 // up what's still owed.
 import random { Rng }
-import ./board { Board, DayCount, NeedId, Price, SpecialistId }
+import ./board { Board, DayCount, Need, NeedId, Price, SpecialistId }
 import ./bookings { Booking, Bookings }
 import ./dates { Day, Span, covers }
+import ./kept { Kept }
 import ./plan { Plan }
 import ./router { Router }
 import ./timetable { Timetable }
@@ -13,22 +14,39 @@ pub data Settings { gap: DayCount, delay_cost: Price, effort: Size, from: Day? =
 
 type Planner { router: read Router, bookings: Bookings, unplaced: List<Visit> = [] }
 
-pub fn plan_year(board: Board, timetable: Timetable, settings: Settings) -> Plan {
+// Plans new tours for all that's owed and that `kept` doesn't give.
+pub fn plan_year(
+  board: Board,
+  timetable: Timetable,
+  settings: Settings,
+  kept: Kept = Kept {},
+) -> Plan {
   claim result.board == board and result.gap == settings.gap and result.from == settings.from
 
   router = Router(board, timetable, settings.delay_cost, settings.gap)
-  var planner = Planner { router, bookings: Bookings(board, timetable.season, settings.from) }
-  planner.place_all()
+  nothing_booked = Bookings(board, timetable.season, settings.from)
+  var planner = Planner { router, bookings: nothing_booked }
+  for footprint in kept.footprints(board) { planner.bookings.keep(footprint) }
+  planner.place_all(nothing_booked)
   planner.improve(settings.effort)
   planner.make_up()
 
-  var tours = planner.bookings.all
+  var added = planner.bookings.all
     .map(booking => booking.tour)
     .sorted_by(tour => (tour.first_day(), tour.specialist))
-  for at, edit tour in tours { tour.number = at + 1 }
-  Plan(board, tours, settings.gap, settings.from) catch breach {
+  for at, edit tour in added { tour.number = kept.highest_number + at + 1 }
+  tours = (kept.tours + added).sorted_by(tour => (tour.first_day(), tour.number))
+  Plan(board, tours, settings.gap, settings.from, kept.history) catch breach {
     panic("the planner broke a rule: {breach}")
   }
+}
+
+// Returns what new tours have to give a school, or none if the kept ones give it all.
+fn Planner.still_owed(self, need: NeedId) -> Need? {
+  owed = @router.board.needs[need]
+  days = owed.days - @bookings.kept_days(need)
+  if days == 0 { return none }
+  Need { ..owed, days, visits: (owed.visits - @bookings.kept_visits(need).size).clamp(1, days) }
 }
 
 // Returns the dates on which a new tour could serve a need. None serves on the day that it leaves.
@@ -43,10 +61,12 @@ fn Planner.part_met(self, need: NeedId) -> Int {
 
 // The school that has had the least goes next, so that none gets all its visits while another that
 // could be reached gets none.
-fn Planner.place_all(edit self) {
+fn Planner.place_all(edit self, nothing_booked: Bookings) {
   var waiting = List<Visit>()
-  for id: NeedId, need in @router.board.needs {
-    waiting.append(spread(id, need.days, @visit_count(id), @dates_left(id)))
+  for need: NeedId, _ in @router.board.needs {
+    owed = @still_owed(need) else continue
+    count = @visit_count(need, owed, nothing_booked)
+    waiting.append(spread(need, owed.days, count, @dates_left(need)))
   }
 
   while waiting.find_min_by(visit => (@part_met(visit.need), visit.window.last)) is some(next) {
@@ -57,10 +77,12 @@ fn Planner.place_all(edit self) {
 
 // Returns the number of visits that a school is owed, or more if those would be too long for a
 // tour. It goes by the middle one of their parts of the year, since any one of them may be unusual.
-fn Planner.visit_count(self, need: NeedId) -> Int {
-  owed = @router.board.needs[need]
+fn Planner.visit_count(self, need: NeedId, owed: Need, nothing_booked: Bookings) -> Int {
   stays = spread(need, owed.days, owed.visits, @dates_left(need))
-    .filter_map(visit => @longest_stay(Visit { ..visit, days: owed.days.ceil_div(owed.visits) }))
+    .filter_map(visit => @longest_stay(nothing_booked, Visit {
+      ..visit,
+      days: owed.days.ceil_div(owed.visits),
+    }))
     .sorted()
 
   usual_stay = stays.get(stays.size / 2) else return owed.visits
@@ -68,10 +90,10 @@ fn Planner.visit_count(self, need: NeedId) -> Int {
 }
 
 // Returns the most of a visit's days that a new tour could give, or none if it couldn't give any.
-fn Planner.longest_stay(self, visit: Visit) -> Int? {
+fn Planner.longest_stay(self, bookings: Bookings, visit: Visit) -> Int? {
   for days in reverse 1..visit.days + 1 {
     for specialist in @specialists_for(visit.need) {
-      if @router.best_tour(@bookings, specialist, [Visit { ..visit, days }]) is not none {
+      if @router.best_tour(bookings, specialist, [Visit { ..visit, days }]) is not none {
         return days
       }
     }
@@ -205,7 +227,7 @@ fn Planner.add_days(edit self, need: NeedId) -> Bool {
 
 // Books as long a visit as will fit, up to the usual length, in the longest stretch that has room.
 fn Planner.add_visit(edit self, need: NeedId) -> Bool {
-  owed = @router.board.needs[need]
+  owed = @still_owed(need) else return false
   too_close = @bookings.visited_dates(need, @router.gap)
   stretches = @dates_left(need)
     .split_where(day => covers(too_close, day))

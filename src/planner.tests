@@ -1,8 +1,9 @@
 import ./board { Money }
 import ./tours { Tour }
+import ./saved { read_tours }
 import ./worlds { Errand }
 import ./dates { Day, date_text }
-import ./samples { Sample, outline, sept, timetable_of }
+import ./samples { Sample, outline, plan_file, sept, timetable_of }
 
 const delay_dollars = 1000
 
@@ -178,6 +179,59 @@ test "reworking moves a visit that took the only dates another could have" {
 
   expect tours_for(sample, effort: 0) == ["Ann 5:1 6*:2"]
   expect tours_for(sample, effort: 20) == ["Ann 5:3 6*:4", "Ann 9:1 10*:2"]
+}
+
+// Replans from a day of September around a saved plan's rows, and describes the tours to come.
+fn replanned(sample: Sample, from: Int, rows: Str, gap: DayCount = 0) -> List<Text> {
+  board = sample.board()
+  saved = read_tours(board, "plan.csv", plan_file(rows))
+  stays = kept.keep(board, "plan.csv", saved, sept(from), gap)
+  settings = Settings { gap, delay_cost: 0, effort: each(0, 3), from: sept(from) }
+  plan_year(board, timetable_of(board), settings, stays).tours.map(tour => {
+    "{tour.number} {board.specialists[tour.specialist].name} {outline(board, tour.days)}"
+  })
+}
+
+test "a new tour leaves history its rest, its bed and its gap" {
+  // The beds allow service on the 7th, or at a far higher price on the 14th.
+  sample = Sample {
+    beds: "A,Inn,1,50,2027-09-06,2027-09-06\nA,Inn,1,90000,2027-09-13,2027-09-13",
+    specialists: "Ann,speech,H,10,2,10\nBo,reading,H,10,2,10",
+    owed: "A,speech,2,2",
+  }
+
+  (row, gap, tour) = each(
+    ("5,Ann,@03,allowance,,,,5", 5, "6 Ann 6:1 7*:2"),
+    ("5,Ann,@04,allowance,,,,5", 5, "6 Ann 13:1 14*:2"),
+    ("5,Ann,@03,allowance,,,,5", 6, "6 Ann 13:1 14*:2"),
+    ("4,Bo,@01,night,A,,Inn,5\n4,Bo,@06,night,A,,Inn,5", 5, "6 Ann 13:1 14*:2"),
+  )
+  expect replanned(sample, 5, "5,Ann,@01,service,A,,speech,\n{row}", gap) == [tour]
+}
+
+test "nothing is added to a tour that stays, even a day that it could give for free" {
+  rows = """
+    3,Ann,@20,flight,H,A,1,5
+    3,Ann,@20,night,A,,Inn,5
+    3,Ann,@21,service,A,,speech,
+    3,Ann,@21,night,A,,Inn,5
+    3,Ann,@22,flight,A,H,2,5
+    """
+
+  sample = Sample { calendars: "A,term,2027-09-21,2027-09-22" }
+  expect replanned(sample, 1, rows) == ["3 Ann 20:1 21* 22:2"]
+  expect replanned(
+    Sample { calendars: "{sample.calendars}\nA,term,2027-09-07,2027-09-07" },
+    1,
+    rows,
+  ) == ["4 Ann 6:1 7*:2", "3 Ann 20:1 21* 22:2"]
+}
+
+test "what's still owed is given in the visits that are left, and in one at least" {
+  (owed, lengths) =
+    each<(Text, List<Int>)>(("7,3", [3, 3]), ("7,2", [6]), ("7,1", [6]), ("1,1", []))
+  tours = replanned(Sample { owed: "A,speech,{owed}" }, 7, "1,Ann,@06,service,A,,speech,")
+  expect tours.map(tour => tour.count("*")) == lengths
 }
 
 // Follows a specialist through a tour by the model's rules. `others` are the rest of the plan.
