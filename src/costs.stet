@@ -1,6 +1,8 @@
-// What the tours cost each specialist, and the board as a whole.
+// What the tours cost each specialist, and the board as a whole. History costs what its rows say.
 import ./board { Board, SpecialistId }
+import ./history { PastTour }
 import ./plan { Plan }
+import ./saved { written_cents }
 import ./tours { Cost, Tour, allowance_cents, bed_cents, fare_cents }
 
 pub data Spending { tour_count: Int, days_away: Int, cost: Cost }
@@ -11,11 +13,8 @@ pub data Accounts { by_specialist: List<Spending>, all: Spending }
 pub fn accounts(plan: Plan) -> Accounts {
   spec rows = result.by_specialist
   claim rows.size == plan.board.specialists.size
-  claim every at, row in rows {
-    is_spent_on(row, plan.board, plan.tours.filter(tour => Int(tour.specialist) == at))
-  }
-
-  claim is_spent_on(result.all, plan.board, plan.tours)
+  claim every at, row in rows { is_row_of(row, plan, at) }
+  claim is_spent_on(result.all, plan.board, plan.tours, plan.history)
 
   // Each column adds up.
   claim rows.sum(row => row.tour_count) == result.all.tour_count
@@ -27,53 +26,83 @@ pub fn accounts(plan: Plan) -> Accounts {
   var by_specialist = List<Spending>()
   for at in 0..plan.board.specialists.size {
     invariant by_specialist.size == at
-    invariant every done, row in by_specialist {
-      is_spent_on(row, plan.board, plan.tours.filter(tour => Int(tour.specialist) == done))
-    }
+    invariant every done, row in by_specialist { is_row_of(row, plan, done) }
 
-    by_specialist.push(spending(plan.board, plan.tours.filter(tour => Int(tour.specialist) == at)))
+    tours = plan.tours.filter(tour => Int(tour.specialist) == at)
+    history = plan.history.filter(past => Int(past.saved.specialist) == at)
+    by_specialist.push(spending(plan.board, tours, history))
   }
 
   spec board = plan.board
-  proof column_adds_up(by_specialist, plan.tours, row => row.tour_count, _ => 1)
-  proof column_adds_up(by_specialist, plan.tours, row => row.days_away, tour => tour.days.size)
+  proof column_adds_up(by_specialist, plan, row => row.tour_count, _ => 1, _ => 1)
   proof column_adds_up(
     by_specialist,
-    plan.tours,
+    plan,
+    row => row.days_away,
+    tour => tour.days.size,
+    past => days_of(past),
+  )
+  proof column_adds_up(
+    by_specialist,
+    plan,
     row => row.cost.fares.units,
     tour => fare_cents(board, tour),
+    past => written_cents(past.saved, :flight),
   )
   proof column_adds_up(
     by_specialist,
-    plan.tours,
+    plan,
     row => row.cost.beds.units,
     tour => bed_cents(board, tour),
+    past => written_cents(past.saved, :night),
   )
   proof column_adds_up(
     by_specialist,
-    plan.tours,
+    plan,
     row => row.cost.allowance.units,
     tour => allowance_cents(board, tour),
+    past => written_cents(past.saved, :allowance),
   )
 
-  Accounts { by_specialist, all: spending(plan.board, plan.tours) }
+  Accounts { by_specialist, all: spending(plan.board, plan.tours, plan.history) }
 }
 
-spec fn is_spent_on(row: Spending, board: Board, tours: [Tour]) -> Bool {
-  row.tour_count == tours.size
-    and row.days_away == tours.sum(tour => tour.days.size)
-    and row.cost.fares.units == tours.sum(tour => fare_cents(board, tour))
-    and row.cost.beds.units == tours.sum(tour => bed_cents(board, tour))
-    and row.cost.allowance.units == tours.sum(tour => allowance_cents(board, tour))
+// The row covers just the tours of the specialist at this position.
+spec fn is_row_of(row: Spending, plan: Plan, at: Int) -> Bool {
+  is_spent_on(
+    row,
+    plan.board,
+    plan.tours.filter(tour => Int(tour.specialist) == at),
+    plan.history.filter(past => Int(past.saved.specialist) == at),
+  )
 }
 
-fn spending(board: Board, tours: [Tour]) -> Spending {
-  claim is_spent_on(result, board, tours)
+spec fn is_spent_on(row: Spending, board: Board, tours: [Tour], history: [PastTour]) -> Bool {
+  row.tour_count == tours.size + history.size
+    and row.days_away == tours.sum(tour => tour.days.size) + history.sum(past => days_of(past))
+    and row.cost.fares.units
+      == tours.sum(tour => fare_cents(board, tour))
+        + history.sum(past => written_cents(past.saved, :flight))
+    and row.cost.beds.units
+      == tours.sum(tour => bed_cents(board, tour))
+        + history.sum(past => written_cents(past.saved, :night))
+    and row.cost.allowance.units
+      == tours.sum(tour => allowance_cents(board, tour))
+        + history.sum(past => written_cents(past.saved, :allowance))
+}
 
-  each_cost = tours.map(tour => tour.cost(board))
+spec fn days_of(past: PastTour) -> Int {
+  past.footprint.dates.last - past.footprint.dates.first + 1
+}
+
+fn spending(board: Board, tours: [Tour], history: [PastTour]) -> Spending {
+  claim is_spent_on(result, board, tours, history)
+
+  each_cost = tours.map(tour => tour.cost(board)) + history.map(past => past.saved.cost())
   Spending {
-    tour_count: tours.size,
-    days_away: tours.sum(tour => tour.days.size),
+    tour_count: tours.size + history.size,
+    days_away: tours.sum(tour => tour.days.size)
+      + history.sum(past => past.footprint.dates.day_count()),
     cost: Cost {
       fares: each_cost.sum(cost => cost.fares),
       beds: each_cost.sum(cost => cost.beds),
@@ -85,18 +114,26 @@ fn spending(board: Board, tours: [Tour]) -> Spending {
 // Each tour is in the row of its own specialist, and in no other.
 proof fn column_adds_up(
   rows: [Spending],
-  tours: [Tour],
+  plan: Plan,
   of_row: fn(Spending) -> Int,
   of_tour: fn(Tour) -> Int,
+  of_past: fn(PastTour) -> Int,
 ) {
   require every at, row in rows {
-    of_row(row) == tours.filter(tour => Int(tour.specialist) == at).sum(of_tour)
+    of_row(row)
+      == plan.tours.filter(tour => Int(tour.specialist) == at).sum(of_tour)
+        + plan.history.filter(past => Int(past.saved.specialist) == at).sum(of_past)
   }
 
   claim rows.sum(of_row)
-    == tours.sum(tour => if Int(tour.specialist) < rows.size { of_tour(tour) } else { 0 })
+    == plan.tours.sum(tour => if Int(tour.specialist) < rows.size { of_tour(tour) } else { 0 })
+      + plan.history.sum(past => if Int(past.saved.specialist) < rows.size {
+        of_past(past)
+      } else {
+        0
+      })
 
   if rows.size > 0 {
-    column_adds_up(rows[..rows.size - 1], tours, of_row, of_tour)
+    column_adds_up(rows[..rows.size - 1], plan, of_row, of_tour, of_past)
   }
 }

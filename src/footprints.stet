@@ -1,8 +1,8 @@
-// What a tour takes up and what it gives. That's all that other tours need to know of one that
-// stays as it is, and it can be said of history, which may break any rule.
+// What a tour takes up and what it gives. That's all that the summary and the other tours need to
+// know of it, and it can be said of history, which may break any rule.
 import ./board { Board, LodgingId, NeedId, SpecialistId }
 import ./dates { Day, Span }
-import ./tours { Tour }
+import ./tours { Cost, Tour }
 
 pub data ServiceDay { date: Day, need: NeedId }
 pub data GuestNight { date: Day, bed: LodgingId }
@@ -11,6 +11,7 @@ pub data Footprint {
   number: Int,
   specialist: SpecialistId,
   dates: Span,
+  cost: Cost,
   leaves_early: Bool,
   lands_late: Bool,
   service: List<ServiceDay>,  // In order of date.
@@ -22,6 +23,7 @@ pub fn Footprint.of(board: Board, tour: Tour) -> Footprint {
     number: tour.number,
     specialist: tour.specialist,
     dates: tour.dates(),
+    cost: tour.cost(board),
     leaves_early: tour.days[0].leaves_early(board),
     lands_late: tour.days[tour.days.size - 1].lands_late(board),
     service: tour.days.filter_map(day => ServiceDay { date: day.date, need: try day.serves }),

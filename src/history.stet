@@ -76,6 +76,7 @@ fn footprint_of(board: Board, tour: SavedTour) -> Footprint {
     number: tour.number,
     specialist: tour.specialist,
     dates: tour.dates(),
+    cost: tour.cost(),
     leaves_early: false,  // This only matters to an earlier tour, which is history too.
     lands_late: lands_late(board, tour),
     service: tour.rows(:service).map(entry => ServiceDay {

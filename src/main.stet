@@ -9,7 +9,7 @@ import ./board { DayCount, Price }
 import ./input { Files }
 import ./planner { Settings }
 import ./report
-import ./saved { SavedTour }
+import ./saved
 import ./setbacks { outlook_for }
 import ./sheets { Mistake }
 import ./timetable { Timetable, season_of }
@@ -82,8 +82,7 @@ fn main() -> u8 {
 
   // This comes first, since a reader that goes away ends the program.
   if options.save is some(file) {
-    text = saved.file_text(board, plan.tours.map(tour => SavedTour.of(board, tour)))
-    io.save(file.path(), text) catch e {
+    io.save(file.path(), saved.file_text(board, plan.saved_tours())) catch e {
       return complain(exit_output_lost, "the plan couldn't be saved: {e.unquoted()}")
     }
   }

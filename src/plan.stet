@@ -3,7 +3,9 @@
 // Its history is as it was written, and the checks only ask that the other tours fit around it.
 import ./board { Board, DayCount, LodgingId, NeedId, after_school, connection_minutes }
 import ./dates { Day, Minute }
+import ./footprints { Footprint }
 import ./history { PastTour, past_days, past_guests }
+import ./saved { SavedTour }
 import ./tours { Tour, TourDay, booked_days }
 
 pub type Plan {
@@ -74,6 +76,16 @@ pub fn Plan.new(
   if not keeps_gap_from_history(tours, history, gap) { fail Breach.visits_too_close }
   if not is_within_what_is_owed(board, tours, history) { fail Breach.service_not_owed }
   Plan { board, tours, gap, from, history }
+}
+
+// Returns all of the year's tours, with its history, in order of leaving.
+pub fn Plan.footprints(self) -> List<Footprint> {
+  @history.map(past => past.footprint) + @tours.map(tour => Footprint.of(@board, tour))
+}
+
+// Returns the same tours as they're saved.
+pub fn Plan.saved_tours(self) -> List<SavedTour> {
+  @history.map(past => past.saved) + @tours.map(tour => SavedTour.of(@board, tour))
 }
 
 // Returns the days that are owed and not booked.

@@ -3,11 +3,11 @@ import unicode { format_table }
 import ./board { Board, Money, NeedId, SpecialistId, dollars }
 import ./costs { Spending, accounts }
 import ./dates { date_text, day_text }
+import ./footprints { Footprint }
 import ./itinerary { itinerary }
 import ./outlook { Outlook }
 import ./plan { Plan }
 import ./setback_report
-import ./tours { Tour }
 import ./visits
 
 pub fn summary(outlook: Outlook) -> Text {
@@ -35,18 +35,19 @@ pub fn details(outlook: Outlook) -> Text {
 }
 
 fn tour_list(plan: Plan) -> Text {
-  if plan.tours.is_empty() { return "TOURS\nNone.\n" }
+  tours = plan.footprints()
+  if tours.is_empty() { return "TOURS\nNone.\n" }
   board = plan.board
   var rows: List<List<Text>> = [
     ["Tour", "Specialist", "Leaves", "Returns", "Cost", "Days of service"],
   ]
-  for tour in plan.tours {
+  for tour in tours {
     rows.push([
       "{tour.number}",
       board.specialists[tour.specialist].name,
-      day_text(tour.first_day()),
-      day_text(tour.last_day()),
-      dollars(tour.cost(board).total()),
+      day_text(tour.dates.first),
+      day_text(tour.dates.last),
+      dollars(tour.cost.total()),
       schools_served(board, tour),
     ])
   }
@@ -54,21 +55,23 @@ fn tour_list(plan: Plan) -> Text {
   "TOURS\n{format_table(rows, [:right, :left, :left, :left, :right])}"
 }
 
-fn schools_served(board: Board, tour: Tour) -> Text {
-  var needs = tour.days.filter_map(day => day.serves)
-  needs.dedup()
+fn schools_served(board: Board, tour: Footprint) -> Text {
+  if tour.service.is_empty() { return "none" }
+  var needs = List<NeedId>()
+  for day in tour.service { needs.push_unique(day.need) }
   needs.map(need => "{board.places[board.needs[need].place].name} {tour.days_for(need)}").join(", ")
 }
 
 fn service_list(plan: Plan) -> Text {
   board = plan.board
+  tours = plan.footprints()
   var rows: List<List<Text>> = [["Community", "Service", "Days", "Visits", "Visits begin"]]
   for id: NeedId, need in board.needs {
-    starts = plan.tours.filter_map(tour => tour.service_dates(id)?.first).sorted()
+    starts = tours.filter_map(tour => tour.service_dates(id)?.first).sorted()
     rows.push([
       board.places[need.place].name,
       need.service,
-      "{tours.booked_days(plan.tours, id)} of {need.days}",
+      "{tours.sum(tour => tour.days_for(id))} of {need.days}",
       "{starts.size} of {need.visits}",
       starts.map(day => date_text(day)).join(" "),
     ])

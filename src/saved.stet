@@ -6,7 +6,7 @@ import ./board { Board, Money, PlaceId, SpecialistId, highest_price, year_days }
 import ./dates { Day, Span, date_text }
 import ./input { place_in }
 import ./sheets { Mistake, Row }
-import ./tours { Tour }
+import ./tours { Cost, Tour }
 
 const columns: List<Text> = ["tour", "specialist", "date", "kind", "place", "to", "name", "cost"]
 
@@ -32,6 +32,23 @@ pub data SavedTour { number: Int, specialist: SpecialistId, entries: List<Entry>
 
 pub fn SavedTour.rows(self, kind: Kind) -> List<Entry> {
   @entries.filter(entry => entry.kind == kind)
+}
+
+// Returns what the rows say that it cost, whatever the board's prices are now.
+pub fn SavedTour.cost(self) -> Cost {
+  claim result.fares.units == written_cents(self, :flight)
+  claim result.beds.units == written_cents(self, :night)
+  claim result.allowance.units == written_cents(self, :allowance)
+
+  Cost { fares: @cost_of(:flight), beds: @cost_of(:night), allowance: @cost_of(:allowance) }
+}
+
+fn SavedTour.cost_of(self, kind: Kind) -> Money {
+  @entries.sum(entry => if entry.kind == kind { entry.cost } else { Money.units(0) })
+}
+
+pub spec fn written_cents(tour: SavedTour, kind: Kind) -> Int {
+  tour.entries.sum(entry => if entry.kind == kind { entry.cost.units } else { 0 })
 }
 
 // Returns the dates from the earliest row to the latest.
