@@ -5,8 +5,9 @@ import cli
 import io
 import system
 import time
-import ./board { DayCount, Price }
+import ./board { Board, DayCount, Price }
 import ./input { Files }
+import ./kept { Kept, keep }
 import ./planner { Settings }
 import ./report
 import ./saved
@@ -24,7 +25,9 @@ data Options {
   effort: Effort = 5,        // how long to look for a better plan
   save: cli.File?,           // also write the plan to this file, as CSV
   from: time.Date?,          // no new tour leaves before this date
-}
+  // start from this saved plan, in which tours that left before --from are history
+  keep: cli.File?,
+} where keep is none or from is not none, "--keep needs --from"
 
 type Effort = Int where 0 <= it <= 1_000_000
 
@@ -33,7 +36,8 @@ Options is cli.Cli {
   gap as "--gap DAYS",
   delay_cost as "--delay-cost DOLLARS",
   save as "--save FILE",
-  from as "--from DATE"
+  from as "--from DATE",
+  keep as "--keep FILE"
 }
 
 const exit_short: u8 = 1
@@ -56,13 +60,20 @@ fn read_if_there(file: Path) -> Text? {
   io.read_text(file) catch io.Error { reason: :missing, .. } { return none }
 }
 
+fn read_input(options: Options) -> (Board, Kept) {
+  board = input.read_board(read_files(options.folder.path()))
+  (some(file), some(from)) = (options.keep, options.from) else return (board, Kept {})
+  tours = saved.read_tours(board, file.text(), io.read_text(file.path()))
+  (board, keep(board, file.text(), tours, from.day_number(), options.gap))
+}
+
 fn complain(exit_code: u8, message: Str) -> u8 {
   io.report(exit_code, "circuits: {system.unquoted_line(message)}")
 }
 
 fn main() -> u8 {
   options = cli.read<Options>("circuits") catch e { return cli.report(e) }
-  board = input.read_board(read_files(options.folder.path())) catch e {
+  (board, kept) = read_input(options) catch e {
     return match e {
       io.Error(problem) => complain(exit_bad_input, problem.unquoted())
       Mistake(mistake) => complain(exit_bad_input, mistake.text())
@@ -71,13 +82,14 @@ fn main() -> u8 {
 
   season = season_of(board) else return complain(exit_bad_input, "calendars.csv has no terms")
   timetable = Timetable(board, season)
-  plan = planner.plan_year(board, timetable, Settings {
+  settings = Settings {
     gap: options.gap,
     delay_cost: options.delay_cost,
     effort: options.effort,
     from: options.from?.day_number(),
-  })
+  }
 
+  plan = planner.plan_year(board, timetable, settings, kept)
   outlook = outlook_for(plan, timetable)
 
   // This comes first, since a reader that goes away ends the program.
@@ -88,6 +100,7 @@ fn main() -> u8 {
   }
 
   io.with_stdout(print => {
+    if options.keep is not none { print(report.changes(kept, plan)) }
     print(report.summary(outlook))
     if not options.summary { print(report.details(outlook)) }
   }) catch e {

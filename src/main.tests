@@ -10,7 +10,7 @@ import ./samples { Sample }
 import ./summary_audit
 
 // Runs a scene with the sample's files in the folder "in".
-fn with_sample(sample: Sample, scene: fn()) {
+pub fn with_sample(sample: Sample, scene: fn()) {
   files = sample.files()
   var disk: List<(Str, [u8])> = [
     ("in/places.csv", files.places),
@@ -434,6 +434,34 @@ test "--from has to be a date, and one after the school year leaves it all short
     expect run_command("in --from 2027-09-31").exit_code == 2
     result = run_command("in --from 9999-12-31")
     expect result.exit_code == 1 and result.stdout.starts_with("TOURS\nNone.\n")
+  })
+}
+
+test "--keep needs --from, and a file that can be read" with scenarios {
+  with_sample(Sample {}, () => {
+    expect run_command("in --keep plan.csv --from 2027-09-01")
+      == refusal("plan.csv: no such file or folder")
+    write_file("plan.csv", saved_plan)
+    result = run_command("in --keep plan.csv")
+    expect result.exit_code == 2 and result.stderr.contains("--keep needs --from")
+  })
+}
+
+test "a plan that's refused isn't saved over" with scenarios {
+  with_sample(Sample { owed: "A,speech,1,1" }, () => {
+    write_file("plan.csv", saved_plan)
+    expect run_command("in --keep plan.csv --from 2027-09-20 --save plan.csv")
+      == refusal("plan.csv, line 6: Ayr is owed only 1 day of speech")
+    expect read_file("plan.csv") == saved_plan
+  })
+}
+
+test "a plan is saved over the one that it keeps whole or not at all" with scenarios {
+  with_sample(Sample { owed: "A,speech,3,2" }, () => {
+    write_file("plan.csv", saved_plan)
+    check_all_or_nothing(
+      "in --summary --effort 0 --keep plan.csv --from 2027-09-06 --save plan.csv"
+    )
   })
 }
 

@@ -5,10 +5,25 @@ import ./costs { Spending, accounts }
 import ./dates { date_text, day_text }
 import ./footprints { Footprint }
 import ./itinerary { itinerary }
+import ./kept { Kept }
 import ./outlook { Outlook }
 import ./plan { Plan }
 import ./setback_report
 import ./visits
+
+// Says how a plan differs from the saved one that it began with.
+pub fn changes(kept: Kept, plan: Plan) -> Text {
+  var lines = kept.changes.sorted_by(change => change.tour).map(change => match change.fate {
+    :dropped(reason) => "Tour {change.tour} is dropped: {reason}.\n"
+    :loses_a_day(reason) => "Tour {change.tour} loses a day: {reason}.\n"
+  })
+
+  for tour in plan.tours {
+    if tour.number > kept.highest_number { lines.push("Tour {tour.number} is new.\n") }
+  }
+
+  "CHANGES\n{if lines.is_empty() { "None.\n" } else { lines.join("") }}\n"
+}
 
 pub fn summary(outlook: Outlook) -> Text {
   plan = outlook.plan

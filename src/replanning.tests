@@ -1,0 +1,414 @@
+// The owner's own cases of replanning, run through the real main.
+import server/scenarios { CommandResult, read_file, run_command, write_file }
+import ./main { with_sample }
+import ./samples { Sample, plan_file }
+
+const year = "2027-08-01,2028-07-31"
+
+const kimmirut = Sample {
+  places: """
+    YFB,Iqaluit
+    YLC,Kimmirut
+    """,
+  calendars: """
+    *,term,2027-09-07,2027-09-07
+    *,term,2027-10-05,2027-10-05
+    *,term,2027-11-02,2027-11-02
+    """,
+  flights: """
+    N1,YFB,YLC,daily,09:00,09:45,310,{year},
+    N2,YLC,YFB,daily,17:00,17:45,310,{year},
+    """,
+  beds: "YLC,Hotel,1,295,{year}",
+  specialists: "Leah,speech,YFB,10,4,165",
+  owed: "YLC,speech,2,2",
+}
+
+test "a plan that's saved and kept doesn't change" with scenarios {
+  first = """
+    TOURS
+    Tour  Specialist  Leaves          Returns              Cost  Days of service
+       1  Leah        Mon 2027-10-04  Tue 2027-10-05  $1,245.00  Kimmirut 1
+       2  Leah        Mon 2027-11-01  Tue 2027-11-02  $1,245.00  Kimmirut 1
+
+    SERVICE BOOKED
+    Community  Service    Days  Visits  Visits begin
+    Kimmirut   speech   2 of 2  2 of 2  2027-10-05 2027-11-02
+
+    COSTS
+    Specialist  Tours  Days away      Fares     Beds  Allowance      Total
+    Leah            2          4  $1,240.00  $590.00    $660.00  $2,490.00
+    All             2          4  $1,240.00  $590.00    $660.00  $2,490.00
+
+    IF ONE FLIGHT IS CANCELED
+    Tour  Flights  Chance of any  Worst to lose     What it would do
+       1        2            10%  N1 on 2027-10-04  1 day of service lost
+       2        2            10%  N1 on 2027-11-01  1 day of service lost
+    Extra costs are before any refund for flights and beds that go unused.
+
+    """
+
+  second = """
+    CHANGES
+    None.
+
+    TOURS
+    Tour  Specialist  Leaves          Returns              Cost  Days of service
+       1  Leah        Mon 2027-10-04  Tue 2027-10-05  $1,245.00  Kimmirut 1
+       2  Leah        Mon 2027-11-01  Tue 2027-11-02  $1,245.00  Kimmirut 1
+
+    SERVICE BOOKED
+    Community  Service    Days  Visits  Visits begin
+    Kimmirut   speech   2 of 2  2 of 2  2027-10-05 2027-11-02
+
+    COSTS
+    Specialist  Tours  Days away      Fares     Beds  Allowance      Total
+    Leah            2          4  $1,240.00  $590.00    $660.00  $2,490.00
+    All             2          4  $1,240.00  $590.00    $660.00  $2,490.00
+
+    IF ONE FLIGHT IS CANCELED
+    Tour  Flights  Chance of any  Worst to lose     What it would do
+       2        2            10%  N1 on 2027-11-01  1 day of service lost
+    Extra costs are before any refund for flights and beds that go unused.
+
+    TOUR 2: Leah, speech, 2 days
+    Mon 2027-11-01  N1 Iqaluit 09:00 to Kimmirut 09:45  Night: Hotel, Kimmirut
+    Tue 2027-11-02  Service in Kimmirut
+                    N2 Kimmirut 17:00 to Iqaluit 17:45  Home
+    Cost: $1,245.00 (fares $620.00, beds $295.00, allowance $330.00)
+    If a flight is canceled:
+      Mon 2027-11-01  N1 Iqaluit 09:00 to Kimmirut 09:45 (5% chance)
+          Effect: 1 day of service lost
+          Tue 2027-11-02  Miss service in Kimmirut
+          Tue 2027-11-02  Skip N2 Kimmirut 17:00 to Iqaluit 17:45
+          The rest of the tour is off
+      Tue 2027-11-02  N2 Kimmirut 17:00 to Iqaluit 17:45 (5% chance)
+          Effect: home 1 day late, $770.00 more
+          Tue 2027-11-02  Night: Hotel, Kimmirut
+          Wed 2027-11-03  Take N2 Kimmirut 17:00 to Iqaluit 17:45
+
+    """
+
+  with_sample(kimmirut, () => {
+    expect run_command("in --from 2027-10-04 --save plan.csv --summary")
+      == CommandResult { stdout: first }
+    saved = read_file("plan.csv")
+    expect run_command("in --keep plan.csv --from 2027-10-11 --save plan.csv")
+      == CommandResult { stdout: second }
+    expect read_file("plan.csv") == saved
+  })
+}
+
+test "history is taken as it's written, and a new tour makes up its lost day" with scenarios {
+  sample = Sample {
+    ..kimmirut,
+    calendars: """
+      *,term,2027-10-05,2027-10-06
+      *,term,2027-10-19,2027-10-19
+      *,term,2027-11-02,2027-11-02
+      """,
+    beds: """
+      YLC,Hotel,1,195,2027-08-01,2027-10-24
+      YLC,Hotel,1,295,2027-10-25,2028-07-31
+      """,
+    owed: "YLC,speech,2,1",
+  }
+
+  rows = """
+    1,Leah,2027-10-05,night,Kimmirut,,Teacher's house,50.00
+    1,Leah,2027-10-06,service,Kimmirut,,speech,
+    1,Leah,2027-10-06,flight,Kimmirut,Iqaluit,N2,280.00
+    1,Leah,2027-10-06,allowance,,,,300.00
+    1,Leah,2027-10-05,flight,YFB,YLC,Charter,900
+    """
+
+  printed = """
+    CHANGES
+    Tour 2 is new.
+
+    TOURS
+    Tour  Specialist  Leaves          Returns              Cost  Days of service
+       1  Leah        Tue 2027-10-05  Wed 2027-10-06  $1,530.00  Kimmirut 1
+       2  Leah        Mon 2027-11-01  Tue 2027-11-02  $1,245.00  Kimmirut 1
+
+    SERVICE BOOKED
+    Community  Service    Days  Visits  Visits begin
+    Kimmirut   speech   2 of 2  2 of 1  2027-10-06 2027-11-02
+
+    COSTS
+    Specialist  Tours  Days away      Fares     Beds  Allowance      Total
+    Leah            2          4  $1,800.00  $345.00    $630.00  $2,775.00
+    All             2          4  $1,800.00  $345.00    $630.00  $2,775.00
+
+    IF ONE FLIGHT IS CANCELED
+    Tour  Flights  Chance of any  Worst to lose     What it would do
+       2        2            10%  N1 on 2027-11-01  1 day of service lost
+    Extra costs are before any refund for flights and beds that go unused.
+
+    """
+
+  with_sample(sample, () => {
+    write_file("plan.csv", plan_file(rows))
+    expect run_command("in --keep plan.csv --from 2027-10-11 --summary")
+      == CommandResult { stdout: printed }
+  })
+}
+
+test "a tour that touches a new keep-free date is dropped, and the next stays at today's prices"
+    with scenarios {
+  sample = Sample {
+    ..kimmirut,
+    calendars: """
+      *,term,2027-10-05,2027-10-05
+      *,term,2027-10-26,2027-10-26
+      *,term,2027-11-30,2027-11-30
+      YLC,keep-free,2027-10-05,2027-10-05
+      """,
+    flights: """
+      N1,YFB,YLC,daily,09:00,09:45,330,{year},
+      N2,YLC,YFB,daily,17:00,17:45,330,{year},
+      N3,YFB,YLC,daily,08:00,08:45,200,{year},
+      """,
+  }
+
+  rows = """
+    3,Leah,2027-10-04,flight,Iqaluit,Kimmirut,N1,310.00
+    3,Leah,2027-10-04,night,Kimmirut,,Hotel,295.00
+    3,Leah,2027-10-05,service,Kimmirut,,speech,
+    3,Leah,2027-10-05,flight,Kimmirut,Iqaluit,N2,310.00
+    3,Leah,2027-10-05,allowance,,,,330.00
+    7,Leah,2027-11-29,flight,Iqaluit,Kimmirut,N1,310.00
+    7,Leah,2027-11-29,night,Kimmirut,,Hotel,295.00
+    7,Leah,2027-11-30,service,Kimmirut,,speech,
+    7,Leah,2027-11-30,flight,Kimmirut,Iqaluit,N2,310.00
+    7,Leah,2027-11-30,allowance,,,,330.00
+    """
+
+  printed = """
+    CHANGES
+    Tour 3 is dropped: Kimmirut keeps 2027-10-05 free.
+    Tour 8 is new.
+
+    TOURS
+    Tour  Specialist  Leaves          Returns              Cost  Days of service
+       8  Leah        Mon 2027-10-25  Tue 2027-10-26  $1,155.00  Kimmirut 1
+       7  Leah        Mon 2027-11-29  Tue 2027-11-30  $1,285.00  Kimmirut 1
+
+    SERVICE BOOKED
+    Community  Service    Days  Visits  Visits begin
+    Kimmirut   speech   2 of 2  2 of 2  2027-10-26 2027-11-30
+
+    COSTS
+    Specialist  Tours  Days away      Fares     Beds  Allowance      Total
+    Leah            2          4  $1,190.00  $590.00    $660.00  $2,440.00
+    All             2          4  $1,190.00  $590.00    $660.00  $2,440.00
+
+    IF ONE FLIGHT IS CANCELED
+    Tour  Flights  Chance of any  Worst to lose     What it would do
+       8        2            10%  N2 on 2027-10-26  home 1 day late, $790.00 more
+       7        2            10%  N1 on 2027-11-29  1 day of service lost
+    Extra costs are before any refund for flights and beds that go unused.
+
+    """
+
+  with_sample(sample, () => {
+    write_file("plan.csv", plan_file(rows))
+    expect run_command("in --keep plan.csv --from 2027-10-04 --summary")
+      == CommandResult { stdout: printed }
+  })
+}
+
+test "a tour loses a day on which the school is now closed" with scenarios {
+  sample = Sample {
+    ..kimmirut,
+    calendars: """
+      *,term,2027-10-05,2027-10-06
+      YLC,closed,2027-10-06,2027-10-06
+      """,
+    owed: "YLC,speech,2,1",
+  }
+
+  rows = """
+    1,Leah,2027-10-04,flight,Iqaluit,Kimmirut,N1,310.00
+    1,Leah,2027-10-04,night,Kimmirut,,Hotel,295.00
+    1,Leah,2027-10-05,service,Kimmirut,,speech,
+    1,Leah,2027-10-05,night,Kimmirut,,Hotel,295.00
+    1,Leah,2027-10-06,service,Kimmirut,,speech,
+    1,Leah,2027-10-06,flight,Kimmirut,Iqaluit,N2,310.00
+    1,Leah,2027-10-06,allowance,,,,495.00
+    """
+
+  printed = """
+    CHANGES
+    Tour 1 loses a day: Kimmirut has no school on 2027-10-06.
+
+    TOURS
+    Tour  Specialist  Leaves          Returns              Cost  Days of service
+       1  Leah        Mon 2027-10-04  Wed 2027-10-06  $1,705.00  Kimmirut 1
+
+    SERVICE BOOKED
+    Community  Service    Days  Visits  Visits begin
+    Kimmirut   speech   1 of 2  1 of 1  2027-10-05
+
+    SHORT
+    Kimmirut is short 1 day of speech: its calendar leaves 1 school day.
+
+    COSTS
+    Specialist  Tours  Days away    Fares     Beds  Allowance      Total
+    Leah            1          3  $620.00  $590.00    $495.00  $1,705.00
+    All             1          3  $620.00  $590.00    $495.00  $1,705.00
+
+    IF ONE FLIGHT IS CANCELED
+    Tour  Flights  Chance of any  Worst to lose     What it would do
+       1        2            10%  N1 on 2027-10-04  1 day of service lost
+    Extra costs are before any refund for flights and beds that go unused.
+
+    """
+
+  with_sample(sample, () => {
+    write_file("plan.csv", plan_file(rows))
+    expect run_command("in --keep plan.csv --from 2027-10-01 --summary")
+      == CommandResult { exit_code: 1, stdout: printed }
+  })
+}
+
+test "a tour that's under way keeps its bed, unless its flight home is gone" with scenarios {
+  sample = Sample {
+    ..kimmirut,
+    calendars: "*,term,2027-10-05,2027-10-05",
+    beds: """
+      YLC,Hotel,1,295,{year}
+      YLC,Lodge,1,400,{year}
+      """,
+    specialists: """
+      Leah,speech,YFB,10,4,165
+      Marc,reading,YFB,10,4,165
+      """,
+    owed: """
+      YLC,speech,1,1
+      YLC,reading,1,1
+      """,
+  }
+
+  rows = """
+    1,Marc,2027-10-03,flight,Iqaluit,Kimmirut,N1,310.00
+    1,Marc,2027-10-03,night,Kimmirut,,Hotel,295.00
+    1,Marc,2027-10-04,night,Kimmirut,,Hotel,295.00
+    1,Marc,2027-10-05,service,Kimmirut,,reading,
+    1,Marc,2027-10-05,night,Kimmirut,,Hotel,295.00
+    1,Marc,2027-10-06,flight,Kimmirut,Iqaluit,N2,310.00
+    1,Marc,2027-10-06,allowance,,,,660.00
+    """
+
+  printed = """
+    CHANGES
+    Tour 2 is new.
+
+    TOURS
+    Tour  Specialist  Leaves          Returns              Cost  Days of service
+       1  Marc        Sun 2027-10-03  Wed 2027-10-06  $2,165.00  Kimmirut 1
+       2  Leah        Mon 2027-10-04  Tue 2027-10-05  $1,350.00  Kimmirut 1
+
+    SERVICE BOOKED
+    Community  Service    Days  Visits  Visits begin
+    Kimmirut   speech   1 of 1  1 of 1  2027-10-05
+    Kimmirut   reading  1 of 1  1 of 1  2027-10-05
+
+    COSTS
+    Specialist  Tours  Days away      Fares       Beds  Allowance      Total
+    Leah            1          2    $620.00    $400.00    $330.00  $1,350.00
+    Marc            1          4    $620.00    $885.00    $660.00  $2,165.00
+    All             2          6  $1,240.00  $1,285.00    $990.00  $3,515.00
+
+    IF ONE FLIGHT IS CANCELED
+    Tour  Flights  Chance of any  Worst to lose     What it would do
+       2        2            10%  N1 on 2027-10-04  1 day of service lost
+    Extra costs are before any refund for flights and beds that go unused.
+
+    TOUR 2: Leah, speech, 2 days
+    Mon 2027-10-04  N1 Iqaluit 09:00 to Kimmirut 09:45  Night: Lodge, Kimmirut
+    Tue 2027-10-05  Service in Kimmirut
+                    N2 Kimmirut 17:00 to Iqaluit 17:45  Home
+    Cost: $1,350.00 (fares $620.00, beds $400.00, allowance $330.00)
+    If a flight is canceled:
+      Mon 2027-10-04  N1 Iqaluit 09:00 to Kimmirut 09:45 (5% chance)
+          Effect: 1 day of service lost
+          Tue 2027-10-05  Miss service in Kimmirut
+          Tue 2027-10-05  Skip N2 Kimmirut 17:00 to Iqaluit 17:45
+          The rest of the tour is off
+      Tue 2027-10-05  N2 Kimmirut 17:00 to Iqaluit 17:45 (5% chance)
+          Effect: home 1 day late, $875.00 more
+          Tue 2027-10-05  Night: Lodge, Kimmirut
+          Wed 2027-10-06  Take N2 Kimmirut 17:00 to Iqaluit 17:45
+
+    """
+
+  with_sample(sample, () => {
+    write_file("plan.csv", plan_file(rows))
+    expect run_command("in --keep plan.csv --from 2027-10-04") == CommandResult { stdout: printed }
+  })
+
+  with_sample(Sample { ..sample, flights: "{sample.flights}2027-10-06" }, () => {
+    write_file("plan.csv", plan_file(rows))
+    expect run_command("in --keep plan.csv --from 2027-10-04") == CommandResult {
+      exit_code: 2,
+      stderr: "circuits: plan.csv, line 7: N2 doesn't fly from Kimmirut to Iqaluit on 2027-10-06. This tour has left already, so change its rows to what will happen instead\n",
+    }
+  })
+}
+
+test "history with no service isn't a visit, but its rest counts" with scenarios {
+  sample = Sample {
+    ..kimmirut,
+    calendars: """
+      *,term,2027-10-05,2027-10-05
+      *,term,2027-10-13,2027-10-14
+      """,
+    beds: """
+      YLC,Hotel,1,195,2027-08-01,2027-10-12
+      YLC,Hotel,1,295,2027-10-13,2028-07-31
+      """,
+    owed: "YLC,speech,1,1",
+  }
+
+  rows = """
+    1,Leah,2027-10-04,flight,Iqaluit,Kimmirut,N1,310.00
+    1,Leah,2027-10-04,night,Kimmirut,,Hotel,195.00
+    1,Leah,2027-10-05,night,Kimmirut,,Hotel,195.00
+    1,Leah,2027-10-06,night,Kimmirut,,Hotel,195.00
+    1,Leah,2027-10-07,night,Kimmirut,,Hotel,195.00
+    1,Leah,2027-10-08,flight,Kimmirut,Iqaluit,N2,310.00
+    1,Leah,2027-10-08,allowance,,,,825.00
+    """
+
+  printed = """
+    CHANGES
+    Tour 2 is new.
+
+    TOURS
+    Tour  Specialist  Leaves          Returns              Cost  Days of service
+       1  Leah        Mon 2027-10-04  Fri 2027-10-08  $2,225.00  none
+       2  Leah        Wed 2027-10-13  Thu 2027-10-14  $1,245.00  Kimmirut 1
+
+    SERVICE BOOKED
+    Community  Service    Days  Visits  Visits begin
+    Kimmirut   speech   1 of 1  1 of 1  2027-10-14
+
+    COSTS
+    Specialist  Tours  Days away      Fares       Beds  Allowance      Total
+    Leah            2          7  $1,240.00  $1,075.00  $1,155.00  $3,470.00
+    All             2          7  $1,240.00  $1,075.00  $1,155.00  $3,470.00
+
+    IF ONE FLIGHT IS CANCELED
+    Tour  Flights  Chance of any  Worst to lose     What it would do
+       2        2            10%  N1 on 2027-10-13  1 day of service lost
+    Extra costs are before any refund for flights and beds that go unused.
+
+    """
+
+  with_sample(sample, () => {
+    write_file("plan.csv", plan_file(rows))
+    expect run_command("in --keep plan.csv --from 2027-10-09 --summary")
+      == CommandResult { stdout: printed }
+  })
+}
