@@ -7,6 +7,7 @@ import ./dates { Day, Span, covers }
 import ./kept { Kept }
 import ./plan { Plan }
 import ./router { Router }
+import ./spacing { spread_around }
 import ./timetable { Timetable }
 import ./visits { Visit, spread }
 
@@ -54,6 +55,14 @@ fn Planner.dates_left(self, need: NeedId) -> List<Day> {
   @router.service_dates[need].filter(day => day > @bookings.from)
 }
 
+// Returns the runs of those dates that are clear of the school's other visits and their gaps.
+fn Planner.free_stretches(self, need: NeedId) -> List<List<Day>> {
+  too_close = @bookings.visited_dates(need, @router.gap)
+  @dates_left(need)
+    .split_where(day => covers(too_close, day))
+    .filter_map(dates => if dates.is_empty() { none } else { copy dates })
+}
+
 // Returns how much of a need is booked, in millionths.
 fn Planner.part_met(self, need: NeedId) -> Int {
   1_000_000 * @bookings.days_for(need) / @router.board.needs[need].days
@@ -66,7 +75,21 @@ fn Planner.place_all(edit self, nothing_booked: Bookings) {
   for need: NeedId, _ in @router.board.needs {
     owed = @still_owed(need) else continue
     count = @visit_count(need, owed, nothing_booked)
-    waiting.append(spread(need, owed.days, count, @dates_left(need)))
+    staying = @bookings.kept_visits(need)
+    waiting.append(
+      if staying.is_empty() {
+        spread(need, owed.days, count, @dates_left(need))
+      } else {
+        spread_around(
+          need,
+          owed.days,
+          count,
+          @router.service_dates[need],
+          @free_stretches(need),
+          staying,
+        )
+      }
+    )
   }
 
   while waiting.find_min_by(visit => (@part_met(visit.need), visit.window.last)) is some(next) {
@@ -228,10 +251,7 @@ fn Planner.add_days(edit self, need: NeedId) -> Bool {
 // Books as long a visit as will fit, up to the usual length, in the longest stretch that has room.
 fn Planner.add_visit(edit self, need: NeedId) -> Bool {
   owed = @still_owed(need) else return false
-  too_close = @bookings.visited_dates(need, @router.gap)
-  stretches = @dates_left(need)
-    .split_where(day => covers(too_close, day))
-    .filter(dates => not dates.is_empty())
+  stretches = @free_stretches(need)
     .sorted_by(dates => -dates.size)
     .map(dates => Span { first: dates[0], last: dates[dates.size - 1] })
 

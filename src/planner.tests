@@ -1,6 +1,6 @@
 import ./board { Money }
 import ./tours { Tour }
-import ./saved { read_tours }
+import ./saved { SavedTour, read_tours }
 import ./worlds { Errand }
 import ./dates { Day, date_text }
 import ./samples { Sample, outline, plan_file, sept, timetable_of }
@@ -227,6 +227,13 @@ test "nothing is added to a tour that stays, even a day that it could give for f
   ) == ["4 Ann 6:1 7*:2", "3 Ann 20:1 21* 22:2"]
 }
 
+test "a last visit is drawn away from history, but comes nearer if it has to" {
+  // Of the 19 school days after the 6th, 6 are left clear, and the 23rd is amid the other 13.
+  (last_night, tour) = each(("30", "2 Ann 22:1 23*:2"), ("09", "2 Ann 9:1 10*:2"))
+  sample = Sample { beds: "A,Inn,1,50,2027-09-01,2027-09-{last_night}", owed: "A,speech,2,2" }
+  expect replanned(sample, 7, "1,Ann,@06,service,A,,speech,") == [tour]
+}
+
 test "what's still owed is given in the visits that are left, and in one at least" {
   (owed, lengths) =
     each<(Text, List<Int>)>(("7,3", [3, 3]), ("7,2", [6]), ("7,1", [6]), ("1,1", []))
@@ -348,6 +355,33 @@ test "where there's room, each visit is in its own part of the year, and a singl
       possible = part.filter(day => not worlds.touches_free_date(board, ayr, day - 1))
       expect possible.all(day => off_middle(part, served[0]) <= off_middle(part, day))
     }
+  }
+}
+
+test "where there's room, a visit that's deleted from a plan is made again in its own part of the year" (
+  seed: u32,
+) {
+  var rng = random.new(seed)
+  count = 2 + rng.below(4)
+  board = roomy_board(edit rng, count * (1 + rng.below(3)), count)
+  ayr = board.needs[0].place
+  open = List.filled_by(330, at => sept(at)).filter(day => {
+    worlds.is_school_day(board, ayr, day) and not worlds.is_kept_free(board, ayr, day)
+  })
+
+  // The tours before `first` are history. That one is deleted, and so are some of those after it.
+  tours = plan_for(board, gap: 0, effort: 0).tours
+  first = rng.below(count)
+  from = if first == 0 { sept(1) } else { tours[first - 1].last_day() }
+  left = tours[..first] + tours[first + 1..].filter(_ => rng.chance(0.5))
+  stays = kept.keep(board, "plan.csv", left.map(tour => SavedTour.of(board, tour)), from, gap: 0)
+  settings = Settings { gap: 0, delay_cost: 0, effort: rng.below(3), from }
+  plan = plan_year(board, timetable_of(board), settings, stays)
+
+  expect plan.is_complete() and plan.footprints().size == count
+  for at, tour in plan.footprints() {
+    part = open[open.size * at / count..open.size * (at + 1) / count]
+    expect tour.service.all(day => part.has(day.date))
   }
 }
 
