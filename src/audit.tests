@@ -2,7 +2,7 @@
 import time { Date }
 import ./offices { Inn, Kind, Leg, Office, Person, clock, day_of, weekday_of }
 
-pub data Trip { person: Person, days: List<TripDay> }
+pub data Trip { number: Int, person: Person, days: List<TripDay> }
 
 pub data TripDay { date: Int, from: Text, serves: Bool, legs: List<Leg>, to: Text, inn: Inn? }
 
@@ -74,13 +74,13 @@ pub fn connects_overnight(minute: Int?, legs: [Leg]) -> Bool {
   24 * 60 + (legs.first()?.departs else return true) - (minute else return true) >= 30
 }
 
-fn is_listed(office: Office, kind: Kind, place: Str, date: Int) -> Bool {
+pub fn is_listed(office: Office, kind: Kind, place: Str, date: Int) -> Bool {
   office.entries.any(entry => {
     entry.kind == kind and (entry.place else place) == place and entry.period.has(date)
   })
 }
 
-fn is_open(office: Office, place: Str, date: Int) -> Bool {
+pub fn is_open(office: Office, place: Str, date: Int) -> Bool {
   weekday_of(date) < 5
     and is_listed(office, :term, place, date)
     and not is_listed(office, :closed, place, date)
@@ -100,7 +100,7 @@ pub fn read_trips(office: Office, printed: Str, gap: Int) -> List<Trip> {
   for section in printed.split_text("\n\n") {
     if not section.starts_with("TOUR ") { continue }
     (itinerary, _) = section.cut_text("\nIf a flight is canceled:")
-    trip = read_trip(office, trips.size + 1, itinerary.lines())
+    trip = read_trip(office, itinerary.lines())
     for earlier in trips { check_apart(earlier, trip, gap) }
     trips.push(trip)
     for day in trip.days {
@@ -111,7 +111,8 @@ pub fn read_trips(office: Office, printed: Str, gap: Int) -> List<Trip> {
   trips
 }
 
-fn read_trip(office: Office, number: Int, lines: [Str]) -> Trip {
+fn read_trip(office: Office, lines: [Str]) -> Trip {
+  number = lines[0].trim_prefix("TOUR ").cut(':').0.to_int() else panic("{lines[0]} has no number")
   person = office.people.first_where(found => lines[0].contains(": {found.name},"))
     else panic("nobody makes {lines[0]}")
 
@@ -136,7 +137,7 @@ fn read_trip(office: Office, number: Int, lines: [Str]) -> Trip {
     days.push(day)
   }
 
-  trip = Trip { person, days }
+  trip = Trip { number, person, days }
   (fares, beds, allowance) = trip.cents()
   parts = "fares {money(fares)}, beds {money(beds)}, allowance {money(allowance)}"
   expect 2 <= days.size <= person.longest

@@ -28,7 +28,7 @@ pub fn check_recoveries(office: Office, trips: [Trip], printed: Str) {
     all_advice = read_advice(office, trips[at], text.cut_text("\n\n").0)
     effects = all_advice.map(advice => Traveler { office, trips, at, advice }.follow())
     for position, advice in all_advice { expect advice.effect == effects[position].words() }
-    check_overview_row(office, cells(overview[at + 1]), at + 1, all_advice, effects)
+    check_overview_row(office, cells(overview[at + 1]), trips[at].number, all_advice, effects)
   }
 }
 
@@ -257,9 +257,9 @@ fn Traveler.closing_notes(self, is_off: Bool, back: Int, landing: Int?) -> List<
     if later.person != @trip().person { continue }
     days_at_home = later.first_date() - back - 1
     if days_at_home < 0 {
-      notes.push("Not home before the day that tour {at + 1} leaves")
+      notes.push("Not home before the day that tour {later.number} leaves")
     } else if days_at_home < audit.rest_before(later, landing) {
-      notes.push("Cuts short the rest before tour {at + 1}")
+      notes.push("Cuts short the rest before tour {later.number}")
     }
   }
 

@@ -19,6 +19,7 @@ pub fn counted(number: Int, noun: Str) -> Text {
 }
 
 pub fn check_summary(office: Office, trips: [Trip], printed: Str, exit_code: Int) {
+  expect every at, trip in trips { trip.number == at + 1 }
   expect table_rows(printed, "TOURS")
     == List.filled_by(trips.size, at => tour_row(at + 1, trips[at]))
   expect table_rows(printed, "SERVICE BOOKED") == office.debts.map(debt => service_row(trips, debt))
