@@ -24,7 +24,7 @@ pub fn Kept.footprints(self, board: Board) -> List<Footprint> {
   @history.map(past => past.footprint) + @tours.map(tour => Footprint.of(board, tour))
 }
 
-// The `saved` tours are in order of leaving, and an earlier one has first call on what's shared.
+// A tour that leaves earlier has first call on what's shared.
 pub fn keep(board: Board, file: Str, saved: [SavedTour], from: Day, gap: DayCount) -> Kept
     fails Mistake {
   var kept = Kept {
@@ -33,8 +33,8 @@ pub fn keep(board: Board, file: Str, saved: [SavedTour], from: Day, gap: DayCoun
   }
 
   var earlier = kept.footprints(board)
-  for later in saved {
-    if is_history(later, from) { continue }
+  later_tours = saved.filter(tour => not is_history(tour, from))
+  for later in later_tours.sorted_by(tour => (leaving_date(tour), tour.number)) {
     (tour, losses) = refit(board, later, earlier, gap) catch objection {
       kept.changes.push(Change { tour: later.number, fate: :dropped(objection.reason) })
       continue
@@ -49,6 +49,11 @@ pub fn keep(board: Board, file: Str, saved: [SavedTour], from: Day, gap: DayCoun
   }
 
   kept
+}
+
+// An edit may have left a row of service, or the allowance, dated before the first flight.
+fn leaving_date(tour: SavedTour) -> Day {
+  tour.entries.first_where(entry => entry.kind is :flight)?.date else tour.dates().first
 }
 
 // Returns a later tour as it can stay, and the reason for each day of service that it loses.

@@ -110,6 +110,11 @@ test "a tour that's dropped holds nothing against the next" {
   expect fates(broken + rows("2,Ann", 6, 7), Sample {})[0] == "2 stays: 6:1 7*:2"
 }
 
+test "a stray row doesn't put a tour ahead of one that leaves before it" {
+  expect fates("{rows("1,Ann", 6, 7)}{rows("2,Ann", 13, 14)}2,Ann,@02,allowance,,,,5")
+    == ["1 stays: 6:1 7*:2", "2 stays: 13:1 14*:2"]
+}
+
 test "a tour can't leave a school and come back" {
   sample = Sample { ..roomy, flights: "{roomy.flights}\n3,H,A,daily,19:00,20:00,100,SEPT," }
   expect fates("{rows("1,Ann", 6, 8)}1,Ann,@07,flight,A,H,2,5\n1,Ann,@07,flight,H,A,3,5", sample)

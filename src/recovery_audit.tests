@@ -21,12 +21,13 @@ data Effect {
 
 Effect is Ordered
 
-pub fn check_recoveries(office: Office, trips: [Trip], printed: Str) {
+// `held` has the lodging and the date of each of history's nights.
+pub fn check_recoveries(office: Office, trips: [Trip], printed: Str, held: [(Inn, Int)] = []) {
   overview = section(printed, "IF ONE FLIGHT IS CANCELED") else []
   expect overview.size == if trips.is_empty() { 0 } else { trips.size + 2 }
   for at, text in printed.split_text("If a flight is canceled:\n").list()[1..] {
     all_advice = read_advice(office, trips[at], text.cut_text("\n\n").0)
-    effects = all_advice.map(advice => Traveler { office, trips, at, advice }.follow())
+    effects = all_advice.map(advice => Traveler { office, trips, held, at, advice }.follow())
     for position, advice in all_advice { expect advice.effect == effects[position].words() }
     check_overview_row(office, cells(overview[at + 1]), trips[at].number, all_advice, effects)
   }
@@ -105,7 +106,13 @@ fn Effect.words(self) -> Text {
 }
 
 // The specialist on the tour at position `at`.
-type Traveler { office: read Office, trips: [Trip], at: Int, advice: read Advice }
+type Traveler {
+  office: read Office,
+  trips: [Trip],
+  held: [(Inn, Int)],
+  at: Int,
+  advice: read Advice,
+}
 
 fn Traveler.trip(self) -> read Trip { @trips[@at] }
 
@@ -236,7 +243,9 @@ fn Traveler.check_legs(self, date: Int, from: Str, legs: [Leg], works: Bool) {
 fn Traveler.has_room(self, inn: Inn, night: Int) -> Bool {
   inn.period.has(night)
     and not audit.touches_free_date(@office, inn.place, night)
-    and guests(@trips.filter(trip => trip.person != @trip().person), inn, night) < inn.beds
+    and guests(@trips.filter(trip => trip.person != @trip().person), inn, night)
+        + @held.count(bed => bed == (inn, night))
+      < inn.beds
 }
 
 fn Traveler.has_room_in(self, place: Str, night: Int) -> Bool {

@@ -9,7 +9,7 @@ pub fn section(printed: Str, title: Str) -> List<Text>? {
 }
 
 // Returns a table's cells, without its heading.
-fn table_rows(printed: Str, title: Str) -> List<List<Text>> {
+pub fn table_rows(printed: Str, title: Str) -> List<List<Text>> {
   lines = section(printed, title) else panic("there's no {title}")
   lines[1..].map(line => cells(line))
 }
