@@ -125,6 +125,10 @@ proof fn column_adds_up(
         + plan.history.filter(past => Int(past.saved.specialist) == at).sum(of_past)
   }
 
+  claim if rows.size == plan.board.specialists.size {
+    rows.sum(of_row) == plan.tours.sum(of_tour) + plan.history.sum(of_past)
+  }
+
   claim rows.sum(of_row)
     == plan.tours.sum(tour => if Int(tour.specialist) < rows.size { of_tour(tour) } else { 0 })
       + plan.history.sum(past => if Int(past.saved.specialist) < rows.size {
@@ -133,7 +137,32 @@ proof fn column_adds_up(
         0
       })
 
+  prove every tour in plan.tours { Int(tour.specialist) < plan.board.specialists.size }
+
+  if rows.size == plan.board.specialists.size {
+    prove plan.tours.sum(tour => if Int(tour.specialist) < rows.size { of_tour(tour) } else { 0 })
+      == plan.tours.sum(of_tour)
+    prove plan.history.sum(past => if Int(past.saved.specialist) < rows.size {
+      of_past(past)
+    } else {
+      0
+    }) == plan.history.sum(of_past)
+  }
+
   if rows.size > 0 {
     column_adds_up(rows[..rows.size - 1], plan, of_row, of_tour, of_past)
+    one_more_owner(plan.tours, rows.size - 1, tour => Int(tour.specialist), of_tour)
+    one_more_owner(plan.history, rows.size - 1, past => Int(past.saved.specialist), of_past)
   }
+}
+
+proof fn one_more_owner<T: Exact>(
+  items: [T],
+  last: Int,
+  owner: fn(T) -> Int,
+  amount: fn(T) -> Int,
+) {
+  claim items.sum(item => if owner(item) < last + 1 { amount(item) } else { 0 })
+    == items.sum(item => if owner(item) < last { amount(item) } else { 0 })
+      + items.filter(item => owner(item) == last).sum(amount)
 }

@@ -16,11 +16,18 @@ pub fn past_guests(history: [PastTour], bed: LodgingId, night: Day) -> Int {
   history.sum(past => past.footprint.guests(bed, night))
 }
 
-pub fn is_history(tour: SavedTour, from: Day) -> Bool { tour.dates().first < from }
+pub fn is_history(tour: SavedTour, from: Day) -> Bool {
+  tour.entries.any(entry => entry.date < from)
+}
 
 // Returns those of the `tours` in a file that left before `from`.
 pub fn history_of(board: Board, file: Str, tours: [SavedTour], from: Day) -> List<PastTour>
     fails Mistake {
+  claim if succeeds {
+    result.map(past => past.saved)
+      == tours.filter(tour => any entry in tour.entries { entry.date < from })
+  }
+
   past = tours.filter(tour => is_history(tour, from))
   var tally = Tally {}
   for entry in past.flat_map(tour => tour.entries).sorted_by(entry => entry.line) {

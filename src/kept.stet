@@ -4,7 +4,7 @@ import ./dates { Day, date_text }
 import ./footprints { Footprint, ServiceDay }
 import ./history { PastTour, history_of, is_history }
 import ./listings { need_for, obstacle_to }
-import ./retrace { Objection, retrace }
+import ./retrace { Objection, retrace, travels_as_saved }
 import ./saved { Entry, SavedTour, place_name }
 import ./sheets { Mistake }
 import ./tours { Tour }
@@ -27,28 +27,56 @@ pub fn Kept.footprints(self, board: Board) -> List<Footprint> {
 // A tour that leaves earlier has first call on what's shared.
 pub fn keep(board: Board, file: Str, saved: [SavedTour], from: Day, gap: DayCount) -> Kept
     fails Mistake {
+  claim if succeeds {
+    result.history.map(past => past.saved)
+      == saved.filter(tour => any entry in tour.entries { entry.date < from })
+  }
+
+  claim if succeeds {
+    every tour in saved {
+      is_history(tour, from) or stays_or_is_listed(board, tour, result.tours, result.changes)
+    }
+  }
+
   var kept = Kept {
     history: history_of(board, file, saved, from),
     highest_number: saved.map(tour => tour.number).max() else 0,
   }
 
   var earlier = kept.footprints(board)
-  later_tours = saved.filter(tour => not is_history(tour, from))
-  for later in later_tours.sorted_by(tour => (leaving_date(tour), tour.number)) {
+  in_turn = saved
+    .filter(tour => not is_history(tour, from))
+    .sorted_by(tour => (leaving_date(tour), tour.number))
+  for at, later in in_turn {
+    invariant every done in in_turn[..at] {
+      stays_or_is_listed(board, done, kept.tours, kept.changes)
+    }
+
     (tour, losses) = refit(board, later, earlier, gap) catch objection {
       kept.changes.push(Change { tour: later.number, fate: :dropped(objection.reason) })
       continue
     }
 
-    for reason in losses {
-      kept.changes.push(Change { tour: later.number, fate: :loses_a_day(reason) })
-    }
+    kept.changes.append(losses.map(reason => Change {
+      tour: later.number,
+      fate: :loses_a_day(reason),
+    }))
 
     earlier.push(Footprint.of(board, tour))
     kept.tours.push(tour)
   }
 
   kept
+}
+
+spec fn stays_or_is_listed(
+  board: Board,
+  saved: SavedTour,
+  tours: [Tour],
+  changes: [Change],
+) -> Bool {
+  (any tour in tours { travels_as_saved(board, tour, saved) })
+    or any change in changes { change.tour == saved.number and change.fate is :dropped(_) }
 }
 
 // An edit may have left a row of service, or the allowance, dated before the first flight.
@@ -59,6 +87,8 @@ fn leaving_date(tour: SavedTour) -> Day {
 // Returns a later tour as it can stay, and the reason for each day of service that it loses.
 fn refit(board: Board, saved: SavedTour, earlier: [Footprint], gap: DayCount) -> (Tour, List<Text>)
     fails Objection {
+  claim if succeeds { travels_as_saved(board, result.0, saved) }
+
   var tour = retrace(board, saved), losses = List<Text>()
   check_rest(board, tour, earlier)
   check_beds(board, tour, earlier)

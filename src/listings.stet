@@ -4,7 +4,19 @@ import ./board { Board, FlightId, LodgingId, NeedId }
 import ./dates { Day, covers, date_text }
 import ./saved { Entry, place_name }
 
+pub spec fn is_flight(board: Board, id: FlightId, entry: Entry) -> Bool {
+  flight = board.flights.get(Int(id)) else return false
+  flight.from == entry.place and flight.to == entry.to and flight.number == entry.name.upper_ascii()
+}
+
+pub spec fn is_bed(board: Board, id: LodgingId, entry: Entry) -> Bool {
+  lodging = board.lodgings.get(Int(id)) else return false
+  lodging.place == entry.place and name_key(lodging.name) == name_key(entry.name)
+}
+
 pub fn flight_for(board: Board, entry: Entry) -> FlightId? {
+  claim if result is some(id) { is_flight(board, id, entry) }
+
   number = entry.name.upper_ascii()
   for id: FlightId, flight in board.flights {
     is_same_leg = flight.from == entry.place and flight.to == entry.to and flight.number == number
@@ -16,6 +28,8 @@ pub fn flight_for(board: Board, entry: Entry) -> FlightId? {
 
 // The lodging takes guests that night, but it may be full.
 pub fn bed_for(board: Board, entry: Entry) -> LodgingId? {
+  claim if result is some(id) { is_bed(board, id, entry) }
+
   for id: LodgingId, lodging in board.lodgings {
     is_open_there = lodging.place == entry.place and lodging.nights.has(entry.date)
     if is_open_there and name_key(lodging.name) == name_key(entry.name) { return id }

@@ -27,6 +27,7 @@ pub type Plan {
   claim counts_each_day_once(@tours)
   claim every tour in @tours { visits_are_unbroken(tour) }
   claim visits_are_apart(@tours, @gap)
+  claim every past in @history { Int(past.saved.specialist) < @board.specialists.size }
   claim rests_after_history(@board, @tours, @history)
   claim keeps_gap_from_history(@tours, @history, @gap)
   claim is_within_what_is_owed(@board, @tours, @history)
@@ -44,6 +45,7 @@ pub type Breach =
   | service_not_owed
   | visit_is_broken
   | visits_too_close
+  | unknown_specialist
 
 pub fn Plan.new(
   take board: Board,
@@ -72,6 +74,10 @@ pub fn Plan.new(
   if not counts_each_day_once(tours) { fail Breach.service_not_owed }
   if not tours.all(tour => visits_are_unbroken(tour)) { fail Breach.visit_is_broken }
   if not visits_are_apart(tours, gap) { fail Breach.visits_too_close }
+  if not history.all(past => Int(past.saved.specialist) < board.specialists.size) {
+    fail Breach.unknown_specialist
+  }
+
   if not rests_after_history(board, tours, history) { fail Breach.no_rest }
   if not keeps_gap_from_history(tours, history, gap) { fail Breach.visits_too_close }
   if not is_within_what_is_owed(board, tours, history) { fail Breach.service_not_owed }

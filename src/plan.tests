@@ -187,3 +187,9 @@ test "a tour has to fit around history" {
   history = history_before(board, 2, "1,Bo,@01,flight,H,A,1,5\n{rows}")
   expect breach(board, [tour_to_ayr(board, 13, 15)], gap: 4, history: history) == found
 }
+
+test "history has to be by one of the board's specialists" {
+  with_bo = Sample { specialists: "Ann,speech,H,10,2,10\nBo,speech,H,10,2,10" }.board()
+  history = history_before(with_bo, 2, "1,Bo,@01,flight,H,A,1,5")
+  expect breach(Sample {}.board(), [], history: history) == :unknown_specialist
+}

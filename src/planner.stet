@@ -23,6 +23,8 @@ pub fn plan_year(
   kept: Kept = Kept {},
 ) -> Plan {
   claim result.board == board and result.gap == settings.gap and result.from == settings.from
+  claim result.history == kept.history
+  claim every tour in kept.tours { result.tours.has(tour) }
 
   router = Router(board, timetable, settings.delay_cost, settings.gap)
   nothing_booked = Bookings(board, timetable.season, settings.from)

@@ -2,6 +2,8 @@
 // the board's own data, and not by the checks' helpers, so that a slip in a check can't hide here.
 import ./board { FlightId, NeedId }
 import ./dates { Day, Span }
+import ./footprints { ServiceDay }
+import ./history { PastTour }
 import ./plan { Plan }
 import ./tours { Tour, TourDay }
 
@@ -144,7 +146,11 @@ pub proof fn nobody_sleeps_outside(plan: Plan, tour: Tour, at: Int) {
     and plan.board.lodgings[bed].nights.first <= day.date <= plan.board.lodgings[bed].nights.last
     and plan.tours.count(
       other => other.days.any(night => night.date == day.date and night.bed == bed)
-    ) <= plan.board.lodgings[bed].beds
+    )
+        + plan.history.sum(
+          past => past.footprint.nights.count(night => night.date == day.date and night.bed == bed)
+        )
+      <= plan.board.lodgings[bed].beds
 }
 
 pub proof fn no_school_is_counted_as_served_while_shut(
@@ -237,4 +243,36 @@ pub proof fn no_community_has_a_visitor_on_a_free_date(plan: Plan, tour: Tour, a
   }
 
   claim if at < tour.days.size - 1 { not is_listed(plan.board.places[day.to].kept_free, day.date) }
+}
+
+pub proof fn nobody_goes_without_rest_after_history(
+  plan: Plan,
+  past: PastTour,
+  tour: Tour,
+  at: Int,
+) {
+  require plan.history.has(past), plan.tours.has(tour), 0 <= at < tour.days.size
+  require past.footprint.specialist == tour.specialist
+
+  spec days_at_home = tour.days[at].date - past.footprint.dates.last - 1
+  claim days_at_home >= plan.board.specialists[tour.specialist].rest_days
+  claim if past.footprint.lands_late { days_at_home >= 1 }
+  claim if tour.days[0].flights.size > 0
+      and plan.board.flights[tour.days[0].flights[0]].departs < 30 {
+    days_at_home >= 1
+  }
+
+  no_date_is_skipped(plan, tour, at)
+}
+
+pub proof fn no_school_is_visited_too_near_to_history(
+  plan: Plan,
+  past: PastTour,
+  given: ServiceDay,
+  tour: Tour,
+  day: TourDay,
+) {
+  require plan.history.has(past), past.footprint.service.has(given)
+  require plan.tours.has(tour), tour.days.has(day), day.serves == given.need
+  claim days_between(given.date, day.date) >= plan.gap
 }
