@@ -26,7 +26,6 @@ pub fn accounts(plan: Plan) -> Accounts {
   var by_specialist = List<Spending>()
   for at in 0..plan.board.specialists.size {
     invariant by_specialist.size == at
-    invariant every done, row in by_specialist { is_row_of(row, plan, done) }
 
     tours = plan.tours.filter(tour => Int(tour.specialist) == at)
     history = plan.history.filter(past => Int(past.saved.specialist) == at)

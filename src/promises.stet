@@ -34,8 +34,6 @@ pub proof fn no_date_is_skipped(plan: Plan, tour: Tour, at: Int) {
 pub proof fn nothing_is_booked_in_the_past(plan: Plan, tour: Tour, at: Int, from: Day) {
   require plan.tours.has(tour), 0 <= at < tour.days.size, plan.from == from
   claim tour.days[at].date >= from
-
-  no_date_is_skipped(plan, tour, at)
 }
 
 pub proof fn no_tour_is_too_long(plan: Plan, tour: Tour, at: Int) {
@@ -261,8 +259,6 @@ pub proof fn nobody_goes_without_rest_after_history(
       and plan.board.flights[tour.days[0].flights[0]].departs < 30 {
     days_at_home >= 1
   }
-
-  no_date_is_skipped(plan, tour, at)
 }
 
 pub proof fn no_school_is_visited_too_near_to_history(
