@@ -6,8 +6,8 @@ pub type Money = Decimal(2)
 pub fn dollars(amount: Money) -> Text { "${amount.text().with_commas()}" }
 
 // The range is far above any real price, and keeps a year's totals from overflowing.
-pub const highest_price = 1_000_000
-pub type Price = Money where 0 <= it.units <= 100 * highest_price
+pub const highest_price: Money = 1_000_000
+pub type Price = Money where 0 <= it <= highest_price
 pub type Percent = Int where 0 <= it <= 100
 
 // A plan is for one school year, so no count of days in the input can be longer than that.

@@ -339,6 +339,8 @@ test "refuses bad input with 2, and prints no plan" with scenarios {
     expect run_command("in") == refusal("calendars.csv has no terms")
     expect run_command("out") == refusal("out/places.csv: no such file or folder")
     expect run_command("in --gap -1").exit_code == 2
+    expect run_command("in --delay-cost=-1")
+      == refusal("--delay-cost must be 0 to 1000000 (see --help)")
     write_file("in/weather.csv", "place,first,last\n")
     expect run_command("in") == refusal("weather.csv, line 1: there's no column named percent")
   })

@@ -85,13 +85,12 @@ pub fn Row.number(self, column: Str, low: Int, high: Int) -> Int {
 
 pub fn Row.price(self, column: Str) -> Price { @dollars(column, highest_price) }
 
-pub fn Row.dollars(self, column: Str, most: Int) -> Money {
-  if Money.read(@cell(column).trim_prefix("$")) is some(amount)
-      and 0 <= amount.units <= 100 * most {
+pub fn Row.dollars(self, column: Str, most: Money) -> Money {
+  if Money.read(@cell(column).trim_prefix("$")) is some(amount) and 0 <= amount <= most {
     return amount
   }
 
-  fail @expected(column, "dollars from 0 to {most}, such as 412.50")
+  fail @expected(column, "dollars from 0 to {most.text().without_trailing_zeros()}, such as 412.50")
 }
 
 pub fn Row.minute(self, column: Str) -> Minute {
