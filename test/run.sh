@@ -31,3 +31,29 @@ expect_text err 'no such file or folder'
 
 expect_exit 0 "$PROGRAM" --help
 expect_text out usage
+
+# The replanning that README.md shows.
+cp -R "$example" board
+chmod -R u+w board
+expect_exit 0 "$PROGRAM" board --save plan.csv
+diff first out
+grep -v '^4,Marc,2027-09-22,service' plan.csv > edited.csv
+mv edited.csv plan.csv
+echo 'Pangnirtung,keep-free,2027-12-15,2027-12-15,Feast' >> board/calendars.csv
+echo 'Kinngait,closed,2028-01-06,2028-01-06,Repairs' >> board/calendars.csv
+expect_exit 0 "$PROGRAM" board --keep plan.csv --from 2027-11-08 --save plan.csv
+sed '/^$/q' out > changes
+diff - changes <<END
+CHANGES
+Tour 17 is dropped: Pangnirtung keeps 2027-12-15 free.
+Tour 18 is dropped: Pangnirtung keeps 2027-12-15 free.
+Tour 20 loses a day: Kinngait has no school on 2028-01-06.
+Tour 37 is new.
+Tour 38 is new.
+Tour 39 is new.
+Tour 40 is new.
+
+END
+
+expect_exit 0 "$PROGRAM" board --keep plan.csv --from 2028-03-01 --save again.csv
+diff plan.csv again.csv

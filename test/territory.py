@@ -1,5 +1,5 @@
 #!/usr/bin/env python3
-"""Plans a board the size of all Nunavut, with enough specialists and with far too few."""
+"""Plans a board the size of all Nunavut, with enough specialists and with far too few, and replans it."""
 import os
 import random
 import re
@@ -55,17 +55,32 @@ def write_board(specialists_per_hub):
           [f"{code},{service},12,4" for code in schools for service in SERVICES])
 
 
-def plan(specialists_per_hub, exit_code):
+def plan(specialists_per_hub, *options, exit_code):
     """Returns the days that each school gets of each service."""
     write_board(specialists_per_hub)
-    run = subprocess.run([os.environ["PROGRAM"], "territory", "--effort", "1"], capture_output=True, text=True)
+    command = [os.environ["PROGRAM"], "territory", "--effort", "1", *options]
+    run = subprocess.run(command, capture_output=True, text=True)
     assert run.returncode == exit_code, (run.returncode, run.stderr)
     days = [int(count) for count in re.findall(r" (\d+) of 12 ", run.stdout)]
     assert len(days) == HUBS * SPOKES_PER_HUB * len(SERVICES)
     return days
 
 
-assert set(plan([1, 1, 1], exit_code=0)) == {12}
+def rows(name):
+    with open(name) as file:
+        return file.readlines()
+
+
+assert set(plan([1, 1, 1], "--save", "plan.csv", exit_code=0)) == {12}
+plan([1, 1, 1], "--keep", "plan.csv", "--from", "2028-01-12", "--save", "again.csv", exit_code=0)
+assert rows("again.csv") == rows("plan.csv")
+
+# Every tour with a number that ends in 5 is deleted. Its days are made up, and the others stay.
+left = [row for row in rows("plan.csv") if not row.split(",")[0].endswith("5")]
+with open("plan.csv", "w") as file:
+    file.writelines(left)
+plan([1, 1, 1], "--keep", "plan.csv", "--from", "2027-10-01", "--save", "plan.csv", exit_code=0)
+assert set(left) < set(rows("plan.csv"))
 
 # One specialist for each service can't give it all, but no school should be left with nothing.
 assert min(plan([1, 0, 0], exit_code=1)) >= 3
