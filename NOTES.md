@@ -93,14 +93,15 @@ History
 - It takes a day's rest if its last flight is in the timetable and lands after 23:30, or if it has a
   night on its last date.
 - From DATE on, a bed isn't there if rows of history higher in the file have filled the lodging.
-- Of several rows that could be refused for what they clash with, the first in the file is named.
+- Its rows are judged in the order of the file, so a refusal names the first that repeats a day, or
+  goes over what's owed.
 
 Later saved tours
 - A day of service no longer counts if the school is shut, the specialist isn't there for all of it or
   doesn't give that service, or the school has it on that date already. Each lost day gets a line.
 - `--gap` is judged on the days that are left. A tour that breaks it is dropped, and not trimmed.
 - A tour that loses a whole visit still flies there. One whose lodging is full isn't moved to another.
-- Its allowance row is ignored, and the allowance is worked out again.
+- It leaves on the date of its first flight. Its allowance is worked out again.
 
 New tours in a replanning
 - The rest of the year is a school's open days after DATE. Its new visits get parts of those that are

@@ -15,9 +15,13 @@ The board in example/ has real place names, but its flights, prices and dates ar
 | `--gap DAYS` | 21 | The fewest days between two visits to a school for the same service. |
 | `--delay-cost DOLLARS` | 1500 | What it's worth to save a day's delay. Raise it for safer connections, or set it to 0 to ignore the weather. |
 | `--effort N` | 5 | How long to look for a better plan. The example takes 2 seconds, and 24 schools with 288 visits take about 40. With 0, they take a tenth of that or less. |
+| `--save FILE` | | Also write the plan to FILE as CSV, whole or not at all. |
+| `--from DATE` | | No new tour leaves before DATE. |
+| `--keep FILE` | | Start from a saved plan. This needs `--from`, and may name the same file as `--save`. |
 
 It exits with 0 if every day that's owed is booked, 1 if the plan is short, 2 for a mistake in the
-input, and 3 if the output couldn't be written. The same files always give the same plan.
+input, and 3 if the output or the saved plan couldn't be written. The same files and options always
+give the same plan.
 
 ## The files
 The folder holds these CSV files. Each needs all of its columns, and may have others, such as notes.
@@ -53,9 +57,73 @@ weather.csv, a place of `*` means every place. Two rows of flights.csv with the 
   This weight is never part of a printed cost.
 - The year's plan is a good one, but may not be the cheapest, or the fullest when days are short.
 
+## Replanning during the year
+Save the plan at the start of the year:
+
+    cp -R example board
+    tmp/main board --save plan.csv
+
+Each day has its service, flights and night, in that order, and a tour ends with its allowance:
+
+    tour,specialist,date,kind,place,to,name,cost
+    ...
+    4,Marc,2027-09-20,flight,Iqaluit,Kimmirut,N101,310.00
+    4,Marc,2027-09-20,night,Kimmirut,,Co-op hotel,295.00
+    4,Marc,2027-09-21,service,Kimmirut,,reading,
+    4,Marc,2027-09-21,night,Kimmirut,,Co-op hotel,295.00
+    4,Marc,2027-09-22,service,Kimmirut,,reading,
+    4,Marc,2027-09-22,night,Kimmirut,,Co-op hotel,295.00
+    4,Marc,2027-09-23,night,Kimmirut,,Co-op hotel,295.00
+    4,Marc,2027-09-24,flight,Kimmirut,Iqaluit,N101,310.00
+    4,Marc,2027-09-24,allowance,,,,825.00
+
+Say that it's now November 8. A storm shut Kimmirut's school on September 22, so delete that day's row
+of service from plan.csv. Two communities have sent new dates, so add them to board/calendars.csv:
+
+    Pangnirtung,keep-free,2027-12-15,2027-12-15,Feast
+    Kinngait,closed,2028-01-06,2028-01-06,Repairs
+
+Then plan what's left:
+
+    tmp/main board --keep plan.csv --from 2027-11-08 --save plan.csv
+
+The report begins with what changed, and plan.csv is ready for the next time:
+
+    CHANGES
+    Tour 17 is dropped: Pangnirtung keeps 2027-12-15 free.
+    Tour 18 is dropped: Pangnirtung keeps 2027-12-15 free.
+    Tour 20 loses a day: Kinngait has no school on 2028-01-06.
+    Tour 37 is new.
+    Tour 38 is new.
+    Tour 39 is new.
+    Tour 40 is new.
+
+Tours 37 and 38 replace the two that were dropped, and 39 and 40 make up Kinngait's day and Kimmirut's.
+The other 33 are as they were. To see the changes before you take them, leave out `--save`.
+
+- **The file** is read like the others. You can delete or add rows, or delete a tour to have it planned
+  afresh. Rows may be in any order, except a day's flights. An unknown place, specialist or kind is
+  refused, and so is a tour with two specialists, so leave anyone who has made a tour in
+  specialists.csv. Columns that you add aren't saved again.
+- **History** is each tour whose earliest row is before DATE. It's taken as written, costs included,
+  even where it breaks a rule. It counts in the tables and is saved again, but has no itinerary or
+  cancellations. Other tours leave it its beds, and rest days and `--gap` count from it.
+- **History is refused** if it gives a school's service twice on a date, or for more days than are
+  owed. So is a row of it from DATE on whose flight, bed or school day isn't there, or whose night or
+  service touches a date that's kept free. Change that row to what will happen instead.
+- **Later tours** are taken in order of leaving, at today's prices. One loses any day of service that no
+  longer counts, and its last days if they're more than is still owed. It's dropped if it has no
+  service left or breaks any other rule, alone or with the tours before it. Otherwise its flights and
+  nights stay, and nothing is added to it.
+- **New tours** make up what's still owed, in the visits that are left, or in one if none are. They're
+  spread over the rest of the year, away from the visits that stay, and are numbered on from the
+  file's highest.
+
 ## What's proved and what's tested
-The proofs begin with the board as it was read, and end with the plan before it's put into words.
-Reading the files and printing are only tested, apart from the last item under **Proved**.
+The proofs begin with the board and any saved plan as they were read, and end with the plan before it's
+put into words. Reading the files, printing and saving are only tested, apart from the last item under
+**Proved**. Below, a tour is a new or a kept one, and history is named where it's meant. Working out
+history's dates, beds and days of service from its rows is only tested.
 
 **Checked on every run.** The searches for tours and recoveries aren't proved. Nothing is printed
 until their answers have passed the checks in src/plan.stet and src/outlook.stet, and an answer that
@@ -64,12 +132,15 @@ passes:
 - Every tour starts and ends at home, skips no date and is within its specialist's longest tour.
   Nobody is on two tours at once, or has fewer than their rest days between two. There's at least one
   if the first lands after 23:30, or the second leaves before 00:30.
+- No tour has a day before `--from`. Each has its specialist's rest days after their history, and at
+  least `--gap` days between its service and any that history gave for the same need.
 - Every flight runs on its date, leaves from where the specialist is, and can be caught, even just
   after midnight.
-- Every night away has a bed in that place, and no row of beds.csv has more guests than beds.
+- Every night away has a bed in that place, and that row of beds.csv has no more guests than beds,
+  counting history's.
 - Service is counted only on a weekday in term when the school isn't closed, from a specialist who
   gives that service, slept there the night before and doesn't fly out before 16:00.
-- A school's day is counted only once for a service.
+- No two tours count the same school day for a service, and none counts a day that history did.
 - Two tours that give a school the same service have at least `--gap` days between the end of one
   visit and the start of the other. A tour that leaves a school doesn't come back to give it that
   service again.
@@ -80,8 +151,8 @@ It's proved, in src/recovery_promises.stet, that every flight of every tour has 
 report of cancellations, and that in any recovery that passes:
 - The days run unbroken from the canceled flight's airport to home, on flights that run and connect.
   That day, none is on the canceled plane, and the first leaves at least 30 minutes after it was due to.
-- Each bed is in that place, is open that night, isn't needed by another specialist, and doesn't touch
-  a date that's kept free.
+- Each bed is in that place, is open that night, isn't needed by history or another specialist, and
+  doesn't touch a date that's kept free.
 - A night is stranded only if no such bed is there, and the specialist hasn't flown since.
 - Service is counted only on a date that was booked for it, by someone who spent the night there and
   doesn't fly out before 16:00.
@@ -91,15 +162,20 @@ A recovery's extra cost is also checked against its days, but nothing is proved 
 check covers "no way home", or whether a recovery is the best one. Those are only tested.
 
 **Proved.**
-- The days booked and the days short add up to the days owed, and no school is booked for more. A plan
-  counts as complete exactly when every day is booked.
+- The days booked, with history's, and the days short add up to the days owed, and no school is booked
+  for more. A plan counts as complete exactly when every day is booked.
+- A replanning's history is just the saved tours with a row before `--from`, with their rows as they were
+  read. Every other saved tour is either among the changes as dropped, or is in the plan with its
+  number, its specialist, and the same flights and lodgings on the same dates. Which of the two it
+  should be, and which days it loses, are only tested.
 - A tour's fares, beds and allowance are the board's prices for its flights, nights and days, and its
-  total is their sum. In the table of costs, each specialist's row covers just their own tours, and
-  each column adds up to the row for all.
+  total is their sum. History's are the sums of its rows. In the table of costs, each specialist's row
+  covers just their own tours and history, and each column adds up to the row for all.
 - Dividing a school's days into visits loses none, if it opens at all, and the visits differ by at
   most a day. Their parts of the year don't overlap, leave out none of the open days that were found,
   and differ by at most one of those. A date nearer the middle of a part never counts as worse.
-  Finding the open days, and booking each visit in its part, are only tested.
+  Finding the open days, booking each visit in its part, and dividing the year around visits that stay
+  are only tested.
 - A board that has been read never has a school's service twice, a lodging's night twice, or a leg of
   a flight twice on one date, so no such flight can be booked. That such files are refused, and that no
   row is lost in reading, are only tested.
@@ -117,6 +193,12 @@ check covers "no way home", or whether a recovery is the best one. Those are onl
   recovery can be followed as it's printed and has the effect that it states, it warns of each later
   tour whose rest it cuts short, and "no way home" gives the true reason. A shortage that goes away
   with no `--gap` names that option.
+- Saving a plan and keeping it changes no tour, whatever the date, and adds none if it was complete.
+- After random changes to the files and edits to the saved plan, against a plain model: history is
+  refused at the right line or saved again as it was, the right later tours are dropped or lose days,
+  new tours keep the rules, and the report agrees with the saved file.
+- Where flights and beds are no obstacle, a visit that's deleted from a plan is made again in its own
+  part of the year.
 
 On random files, every row is read or the file is refused, whatever quotes its notes hold, and a
 timetable is refused exactly when it has a flight twice, with the right line and date.
@@ -124,4 +206,6 @@ timetable is refused exactly when it has a flight twice, with the right line and
 Refusing other mistakes in the files, the options' defaults, making up missed visits, sharing out a
 shortage and the reasons that are given for one are tested by examples. So is finding the best tour or
 recovery where there are flights near midnight, which the exhaustive search has only for a day's
-routes and their delays. test/territory.py runs a board the size of Nunavut.
+routes and their delays. Saving is tested with a kill, a power cut and a failing disk at each step.
+test/run.sh runs the replanning above, and test/territory.py plans and replans a board the size of
+Nunavut.
