@@ -1,10 +1,11 @@
 # Notes
 
 ## Open questions for the owner
-1. Should a shortage's reason name `--from`? The reasons are as they were, and go by the whole year's
-   calendar. So a school that has no days left after DATE is told that no more fit.
-2. Should a saved plan keep columns that were added to it, such as notes? They're allowed, but `--save`
-   writes only the ticket's eight, so saving over the file loses them.
+1. May a spare day be worked within `--gap` of another visit to that school, or in a tour's second stay
+   there? The ticket names no exception, but rules 8 and 15 would break, since the next `--keep` would
+   drop a tour. So such a day stays spare, and a later one or a new tour makes it up.
+2. Should "it has no school day left after --from" also be said if the school is open after DATE, but
+   only on dates that are kept free? The ticket says "isn't open", so that's still "no more fit".
 
 ## Rules that must always hold
 History is taken as written. Rules 1 to 5, 7, 8, 10 and 12 are for all other tours, and hold between
@@ -28,6 +29,9 @@ those and history too.
 15. Saving a complete plan and keeping it, with the same files and options, changes no tour, whatever
     `--from` is.
 16. A plan is saved whole or not at all.
+17. Gaining a day changes none of a tour's flights, nights or costs.
+18. No school is booked for more days than it's owed.
+19. Every day gained is listed in CHANGES.
 
 ## Other rules that a user would notice
 Input
@@ -48,7 +52,7 @@ Tours
 - A school's visits count as too long for a tour if they wouldn't fit in most of their parts of the
   year that can be reached, even with nothing else booked or kept.
 - A visit is one unbroken stay, and may span a weekend. School days spent waiting for a flight after
-  it aren't counted.
+  it aren't counted, unless a kept tour gains them.
 - Any specialist who gives the service may make any visit, and gets the cheapest free bed each night.
 - The allowance is paid for every day of a tour, including the first and the last.
 - The days owed matter more than the number of visits. A plan that books all the days in more or fewer
@@ -102,6 +106,14 @@ Later saved tours
 - `--gap` is judged on the days that are left. A tour that breaks it is dropped, and not trimmed.
 - A tour that loses a whole visit still flies there. One whose lodging is full isn't moved to another.
 - It leaves on the date of its first flight. Its allowance is worked out again.
+
+Spare days
+- What a school is still owed counts history and every tour that stays, even one that leaves later.
+- A day isn't gained if the school has that service on that date already, if the visit would then be
+  within `--gap` of another, earlier or later, or if the tour serves that school in another stay.
+- A tour's first day is never spare, since the night before it was spent at home.
+- A day is gained even if that gives the school more visits than it asked for, or its `--gap` leaves
+  less room for a new tour.
 
 New tours in a replanning
 - The rest of the year is a school's open days after DATE. Its new visits get parts of those that are
