@@ -88,6 +88,10 @@ pub fn Place.is_open(self, day: Day) -> Bool {
   covers(@terms, day) and not weekday(day).is_weekend and not covers(@closures, day)
 }
 
+pub fn Place.is_open_after(self, date: Day) -> Bool {
+  @terms.any(term => any day in max(term.first, date + 1)..term.last + 1 { @is_open(day) })
+}
+
 pub fn Place.welcomes_service(self, day: Day) -> Bool {
   @is_open(day) and not covers(@kept_free, day)
 }

@@ -312,6 +312,26 @@ test "says what's short and why, and exits with 1" with scenarios {
     result = run_command("in")
     expect result.exit_code == 1
     expect result.stdout.contains("\nSHORT\nAyr is short 2 days of speech: {reason}.\n")
+
+    // Only the last reason gives way to a --from that's too late.
+    expect run_command("in --from 2028-01-01").stdout.contains(reason)
+      == not reason.starts_with("no more fit")
+  })
+}
+
+test "a shortage names --from just when its own school isn't open after that date" with scenarios {
+  // Ayr's last day is Friday the 17th, unless a row below takes it away.
+  terms = "A,term,2027-09-06,2027-09-19\nB,term,SEPT"
+  (row, from, reason) = each(
+    ("", "0001-01-01", "no more fit"),
+    ("", "2027-09-16", "no more fit"),
+    ("", "2027-09-17", "it has no school day left after --from."),
+    ("", "9999-12-31", "it has no school day left after --from."),
+    ("A,closed,2027-09-17,2027-09-17", "2027-09-16", "it has no school day left after --from."),
+    ("A,keep-free,2027-09-17,2027-09-17", "2027-09-16", "no more fit"),
+  )
+  with_sample(Sample { calendars: "{terms}\n{row}", specialists: "Ann,speech,H,2,2,10" }, () => {
+    expect run_command("in --from {from}").stdout.contains(" of speech: {reason}")
   })
 }
 

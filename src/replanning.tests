@@ -412,3 +412,67 @@ test "history with no service isn't a visit, but its rest counts" with scenarios
       == CommandResult { stdout: printed }
   })
 }
+
+// The plane only comes on Mondays and leaves on Fridays, so a short visit has days to spare.
+const weekly = Sample {
+  ..kimmirut,
+  calendars: "*,term,2027-10-04,2027-10-08",
+  flights: """
+    N1,YFB,YLC,Mon,09:00,09:45,310,{year},
+    N2,YLC,YFB,Fri,10:10,10:55,310,{year},
+    """,
+  owed: "YLC,speech,2,1",
+}
+
+// Returns the rows of a tour on those planes, with service on the `worked` days of the month.
+fn week(tour: Int, month: Str, monday: Int, worked: [Int]) -> Text {
+  start = "{tour},Leah,{month}-"
+  var rows = "{start}{monday.zero_pad(2)},flight,Iqaluit,Kimmirut,N1,310.00\n"
+  for day in monday..monday + 4 {
+    if worked.has(day) {
+      rows.add("{start}{day.zero_pad(2)},service,Kimmirut,,speech,\n")
+    }
+
+    rows.add("{start}{day.zero_pad(2)},night,Kimmirut,,Hotel,295.00\n")
+  }
+
+  friday = "{start}{(monday + 4).zero_pad(2)}"
+  "{rows}{friday},flight,Kimmirut,Iqaluit,N2,310.00\n{friday},allowance,,,,825.00\n"
+}
+
+test "history gains nothing, and its shortage names --from once school is over" with scenarios {
+  (from, reason) = each(
+    (
+      "2027-10-06",
+      "no more fit around the flights, the beds, the calendar, the other tours and the --gap between visits",
+    ),
+    ("2027-10-08", "it has no school day left after --from"),
+  )
+  printed = """
+    CHANGES
+    None.
+
+    TOURS
+    Tour  Specialist  Leaves          Returns              Cost  Days of service
+       1  Leah        Mon 2027-10-04  Fri 2027-10-08  $2,625.00  Kimmirut 1
+
+    SERVICE BOOKED
+    Community  Service    Days  Visits  Visits begin
+    Kimmirut   speech   1 of 2  1 of 1  2027-10-05
+
+    SHORT
+    Kimmirut is short 1 day of speech: {reason}.
+
+    COSTS
+    Specialist  Tours  Days away    Fares       Beds  Allowance      Total
+    Leah            1          5  $620.00  $1,180.00    $825.00  $2,625.00
+    All             1          5  $620.00  $1,180.00    $825.00  $2,625.00
+
+    """
+
+  with_sample(weekly, () => {
+    write_file("plan.csv", plan_file(week(1, "2027-10", 4, worked: [5])))
+    expect run_command("in --keep plan.csv --from {from} --summary")
+      == CommandResult { exit_code: 1, stdout: printed }
+  })
+}

@@ -2,7 +2,7 @@
 import unicode { format_table }
 import ./board { Board, Money, NeedId, SpecialistId, dollars }
 import ./costs { Spending, accounts }
-import ./dates { date_text, day_text }
+import ./dates { Day, date_text, day_text }
 import ./footprints { Footprint }
 import ./itinerary { itinerary }
 import ./kept { Kept }
@@ -103,7 +103,7 @@ fn shortages(plan: Plan) -> Text {
     if missing == 0 { continue }
     school = board.places[need.place].name
     lines.add(
-      "{school} is short {missing.with_noun("day", "days")} of {need.service}: {obstacle(board, id)}.\n"
+      "{school} is short {missing.with_noun("day", "days")} of {need.service}: {obstacle(board, id, plan.from)}.\n"
     )
   }
 
@@ -111,7 +111,7 @@ fn shortages(plan: Plan) -> Text {
 }
 
 // Names the plainest thing that stands in the way of a need.
-fn obstacle(board: Board, id: NeedId) -> Text {
+fn obstacle(board: Board, id: NeedId, from: Day?) -> Text {
   need = board.needs[id]
   able = board.specialists.filter(specialist => specialist.service == need.service)
   open = visits.service_dates(board, id)
@@ -133,6 +133,8 @@ fn obstacle(board: Board, id: NeedId) -> Text {
     "no flight goes there"
   } else if not board.flights.any(flight => flight.from == need.place) {
     "no flight leaves there"
+  } else if from is some(date) and not board.places[need.place].is_open_after(date) {
+    "it has no school day left after --from"
   } else {
     "no more fit around the flights, the beds, the calendar, the other tours and the --gap between visits"
   }
