@@ -148,6 +148,14 @@ pub fn Board.risk(self, flight: FlightId, day: Day) -> Percent {
   max(@places[@flights[flight].from].risk(day), @places[@flights[flight].to].risk(day))
 }
 
+pub fn Board.need_at(self, place: PlaceId, service: Str) -> NeedId? {
+  for id: NeedId, need in @needs {
+    if need.place == place and need.service == service { return id }
+  }
+
+  none
+}
+
 // Returns the dates from the first day of any term to the last, or none if there are no terms.
 pub fn Board.school_year(self) -> Span? {
   terms = @places.flat_map(place => place.terms)

@@ -39,12 +39,7 @@ pub fn bed_for(board: Board, entry: Entry) -> LodgingId? {
 }
 
 pub fn need_for(board: Board, entry: Entry) -> NeedId? {
-  service = name_key(entry.name)
-  for id: NeedId, need in board.needs {
-    if need.place == entry.place and need.service == service { return id }
-  }
-
-  none
+  board.need_at(try entry.place, name_key(entry.name))
 }
 
 // Says why a row can't happen on its date, whatever else is booked.
