@@ -93,13 +93,14 @@ The report begins with what changed, and plan.csv is ready for the next time:
     Tour 17 is dropped: Pangnirtung keeps 2027-12-15 free.
     Tour 18 is dropped: Pangnirtung keeps 2027-12-15 free.
     Tour 20 loses a day: Kinngait has no school on 2028-01-06.
+    Tour 31 gains a day: reading in Kimmirut on 2028-04-13.
     Tour 37 is new.
     Tour 38 is new.
     Tour 39 is new.
-    Tour 40 is new.
 
-Tours 37 and 38 replace the two that were dropped, and 39 and 40 make up Kinngait's day and Kimmirut's.
-The other 33 are as they were. To see the changes before you take them, leave out `--save`.
+Marc makes up Kimmirut's day on April 13, which he'd have spent there waiting for a plane, so it costs
+nothing. Tours 37 and 38 replace the two that were dropped, and 39 makes up Kinngait's day. The other 32
+are as they were. To see the changes before you take them, leave out `--save`.
 
 - **The file** is read like the others. You can delete or add rows, or delete a tour to have it planned
   afresh. Rows may be in any order, except a day's flights. An unknown place, specialist or kind is
@@ -114,10 +115,17 @@ The other 33 are as they were. To see the changes before you take them, leave ou
 - **Later tours** are taken in order of leaving, at today's prices. One loses any day of service that no
   longer counts, and its last days if they're more than is still owed. It's dropped if it has no
   service left or breaks any other rule, alone or with the tours before it. Otherwise its flights and
-  nights stay, and nothing is added to it.
+  nights stay.
+- **Spare days** of the later tours that stay come next. A spare day has no service, the school is open,
+  and the specialist slept there and doesn't fly out before 16:00. It becomes a day of service if that
+  school is still owed one of theirs, earliest date first, then lowest tour number. At a stopover, that
+  counts as a visit. It stays spare if the school has that service that day already, if the visit would
+  come within `--gap` of another, or if the tour serves that school in another stay. A day of service
+  that you delete from a later tour may be gained again, so mark the date `closed` if it can't be worked.
 - **New tours** make up what's still owed, in the visits that are left, or in one if none are. They're
   spread over the rest of the year, away from the visits that stay, and are numbered on from the
-  file's highest.
+  file's highest. If a school that's short isn't open after DATE, and nothing plainer is in the way,
+  the reason is that "it has no school day left after --from".
 
 ## What's proved and what's tested
 The proofs begin with the board and any saved plan as they were read, and end with the plan before it's

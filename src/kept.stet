@@ -1,4 +1,5 @@
 // Decides what stays of a saved plan: all of its history, and each later tour that still works.
+// Those tours then make up what days they can.
 import ./board { Board, DayCount, NeedId, after_school }
 import ./dates { Day, date_text }
 import ./footprints { Footprint, ServiceDay }
@@ -7,10 +8,10 @@ import ./listings { need_for, obstacle_to }
 import ./retrace { Objection, retrace, travels_as_saved }
 import ./saved { Entry, SavedTour, place_name }
 import ./sheets { Mistake }
+import ./spare_days { work_spare_days }
 import ./tours { Tour }
 
-// Each case holds its reason.
-pub type Fate = dropped(Text) | loses_a_day(Text)
+pub type Fate = dropped(reason: Text) | loses_a_day(reason: Text) | gains_a_day(ServiceDay)
 pub data Change { tour: Int, fate: Fate }
 
 pub data Kept {
@@ -65,6 +66,12 @@ pub fn keep(board: Board, file: Str, saved: [SavedTour], from: Day, gap: DayCoun
     earlier.push(Footprint.of(board, tour))
     kept.tours.push(tour)
   }
+
+  gains = work_spare_days(board, kept.history.map(past => past.footprint), edit kept.tours, gap)
+  kept.changes.append(gains.map(gain => Change {
+    tour: gain.tour,
+    fate: :gains_a_day(gain.service),
+  }))
 
   kept
 }

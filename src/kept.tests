@@ -27,6 +27,7 @@ fn fates(text: Str, sample: Sample = roomy, from: Int = 1, gap: DayCount = 0) ->
       match change.fate {
         :dropped(reason) => "{change.tour} dropped: {reason}"
         :loses_a_day(reason) => "{change.tour} loses: {reason}"
+        :gains_a_day(day) => "{change.tour} gains: {date_text(day.date)}"
       }
     })
 }
@@ -119,4 +120,21 @@ test "a tour can't leave a school and come back" {
   sample = Sample { ..roomy, flights: "{roomy.flights}\n3,H,A,daily,19:00,20:00,100,SEPT," }
   expect fates("{rows("1,Ann", 6, 8)}1,Ann,@07,flight,A,H,2,5\n1,Ann,@07,flight,H,A,3,5", sample)
     == ["1 dropped: it leaves Ayr and comes back for 2027-09-08"]
+}
+
+test "a day that's lost for naming the wrong service is gained for the right one" {
+  expect fates(rows("1,Ann", 6, 8).replace("@08,service,A,,speech", "@08,service,A,,music")) == [
+    "1 stays: 6:1 7* 8*:2",
+    "1 loses: Ayr isn't owed music on 2027-09-08",
+    "1 gains: 2027-09-08",
+  ]
+}
+
+test "a dropped tour's days can be made up by a tour that left before it" {
+  waits = rows("1,Ann", 6, 8).replace("1,Ann,@08,service,A,,speech,\n", "")
+  sample = Sample { ..roomy, owed: "A,speech,2,2" }
+  expect fates(waits + rows("2,Ann", 13, 14), sample)
+    == ["1 stays: 6:1 7* 8:2", "2 stays: 13:1 14*:2"]
+  expect fates(waits + rows("2,Ann", 17, 18), sample)
+    == ["1 stays: 6:1 7* 8*:2", "2 dropped: Ayr has no school on 2027-09-18", "1 gains: 2027-09-08"]
 }

@@ -155,7 +155,7 @@ pub fn refused_line(office: Office, lines: [Line], from: Int) -> Int? {
 
 // Returns a later tour's lines as they stay beside `others`, or none if it's dropped.
 pub fn what_stays(office: Office, tour: [Line], others: [Line], gap: Int) -> List<Line>? {
-  person = office.people.first_where(person => person.name == tour[0].who) else panic("nobody")
+  person = person_of(office, tour[0])
   travel = try priced_travel(office, person, tour, others)
   first = first_date(travel)
   last = last_date(travel)
@@ -201,6 +201,30 @@ pub fn what_stays(office: Office, tour: [Line], others: [Line], gap: Int) -> Lis
   }
 
   in_order(service + travel + [allowance])
+}
+
+// Returns the days of service that the later tours in `kept` gain, in order of date. The morning
+// after each night is tried, and is worked if its tour would stay whole with that line added.
+pub fn what_is_gained(office: Office, kept: [Line], from: Int, gap: Int) -> List<Line> {
+  var gained = List<Line>()
+  later = tours_in(kept).filter(tour => first_date(tour) >= from).join([])
+  for night in later
+      .filter(line => line.kind == "night")
+      .sorted_by(line => (line.date, line.tour)) {
+    name = person_of(office, night).service
+    work = Line { ..night, date: night.date + 1, kind: "service", name, cents: 0 }
+    lines = [copy kept, gained, [work]].join([])
+    tour = in_order(lines.filter(line => line.tour == work.tour))
+    if what_stays(office, tour, lines.filter(line => line.tour != work.tour), gap) == tour {
+      gained.push(work)
+    }
+  }
+
+  gained
+}
+
+fn person_of(office: Office, line: Line) -> Person {
+  office.people.first_where(person => person.name == line.who) else panic("nobody")
 }
 
 // Returns the flights and nights at today's prices, if they make one trip from home.

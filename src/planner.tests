@@ -209,7 +209,7 @@ test "a new tour leaves history its rest, its bed and its gap" {
   expect replanned(sample, 5, "5,Ann,@01,service,A,,speech,\n{row}", gap) == [tour]
 }
 
-test "nothing is added to a tour that stays, even a day that it could give for free" {
+test "a tour that stays gives its spare day, and a new tour only what's still owed" {
   rows = """
     3,Ann,@20,flight,H,A,1,5
     3,Ann,@20,night,A,,Inn,5
@@ -219,12 +219,11 @@ test "nothing is added to a tour that stays, even a day that it could give for f
     """
 
   sample = Sample { calendars: "A,term,2027-09-21,2027-09-22" }
-  expect replanned(sample, 1, rows) == ["3 Ann 20:1 21* 22:2"]
-  expect replanned(
-    Sample { calendars: "{sample.calendars}\nA,term,2027-09-07,2027-09-07" },
-    1,
-    rows,
-  ) == ["4 Ann 6:1 7*:2", "3 Ann 20:1 21* 22:2"]
+  expect replanned(sample, 1, rows) == ["3 Ann 20:1 21* 22*:2"]
+  calendars = "{sample.calendars}\nA,term,2027-09-07,2027-09-07"
+  expect replanned(Sample { calendars }, 1, rows) == ["3 Ann 20:1 21* 22*:2"]
+  expect replanned(Sample { calendars, owed: "A,speech,3,1" }, 1, rows)
+    == ["4 Ann 6:1 7*:2", "3 Ann 20:1 21* 22*:2"]
 }
 
 test "a last visit is drawn away from history, but comes nearer if it has to" {

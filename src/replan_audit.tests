@@ -129,21 +129,36 @@ fn check_changes(office: Office, before: [Line], after: [Line], printed: Str, fr
     }
   }
 
+  gained = ledgers.what_is_gained(office, kept, from, gap)
+  kept.extend(gained)
+  for line in gained {
+    changes.push((line.tour, "gains a day: {line.name} in {line.place} on {date_of(line.date)}."))
+  }
+
   highest = before.map(line => line.tour).max() else 0
   added = tours_in(after.filter(line => line.tour > highest))
   for at, tour in added {
     expect tour[0].tour == highest + at + 1 and first_date(tour) >= from
-    expect what_stays(office, tour, after.filter(line => line.tour != tour[0].tour), gap) == tour
     changes.push((tour[0].tour, "is new."))
+  }
+
+  // Nothing that was gained or added would cost a tour a day at the next replanning.
+  for tour in tours_in(after).filter(tour => first_date(tour) >= from) {
+    expect what_stays(office, tour, after.filter(line => line.tour != tour[0].tour), gap) == tour
   }
 
   expect after == tours_in(kept + added.join([])).join([])
   said = section(printed, "CHANGES") else panic("there's no CHANGES")
-  listed = changes.sorted().map(((number, what)) => "Tour {number} {what}")
-  expect said.map(line => "{line.cut(':').0}") == if listed.is_empty() { ["None."] } else { listed }
+  listed = changes.sorted_by(change => change.0).map(((number, what)) => "Tour {number} {what}")
+  expect said.map(line => without_reason(line))
+    == if listed.is_empty() { ["None."] } else { listed }
   expect said.all(
     line => not line.contains(":") or line.contains(" 2027-") or line.contains(" 2028-")
   )
+}
+
+fn without_reason(change: Str) -> Text {
+  if change.contains(" gains a day: ") { change } else { change.cut(':').0 }
 }
 
 fn check_itineraries(office: Office, after: [Line], printed: Str, from: Int, gap: Int) {
@@ -227,6 +242,7 @@ test "the random replannings have every kind of outcome, so the audit isn't idle
     "This tour has left already",
     " is owed only ",
     "loses a day",
+    "gains a day",
     " has no school on ",
     " is owed no more ",
     " free.\n",

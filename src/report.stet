@@ -3,7 +3,7 @@ import unicode { format_table }
 import ./board { Board, Money, NeedId, SpecialistId, dollars }
 import ./costs { Spending, accounts }
 import ./dates { Day, date_text, day_text }
-import ./footprints { Footprint }
+import ./footprints { Footprint, ServiceDay }
 import ./itinerary { itinerary }
 import ./kept { Kept }
 import ./outlook { Outlook }
@@ -16,6 +16,7 @@ pub fn changes(kept: Kept, plan: Plan) -> Text {
   var lines = kept.changes.sorted_by(change => change.tour).map(change => match change.fate {
     :dropped(reason) => "Tour {change.tour} is dropped: {reason}.\n"
     :loses_a_day(reason) => "Tour {change.tour} loses a day: {reason}.\n"
+    :gains_a_day(day) => "Tour {change.tour} gains a day: {service_text(plan.board, day)}.\n"
   })
 
   for tour in plan.tours {
@@ -23,6 +24,11 @@ pub fn changes(kept: Kept, plan: Plan) -> Text {
   }
 
   "CHANGES\n{if lines.is_empty() { "None.\n" } else { lines.join("") }}\n"
+}
+
+fn service_text(board: Board, day: ServiceDay) -> Text {
+  need = board.needs[day.need]
+  "{need.service} in {board.places[need.place].name} on {date_text(day.date)}"
 }
 
 pub fn summary(outlook: Outlook) -> Text {

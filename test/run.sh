@@ -48,10 +48,10 @@ CHANGES
 Tour 17 is dropped: Pangnirtung keeps 2027-12-15 free.
 Tour 18 is dropped: Pangnirtung keeps 2027-12-15 free.
 Tour 20 loses a day: Kinngait has no school on 2028-01-06.
+Tour 31 gains a day: reading in Kimmirut on 2028-04-13.
 Tour 37 is new.
 Tour 38 is new.
 Tour 39 is new.
-Tour 40 is new.
 
 END
 
