@@ -83,6 +83,12 @@ fn audit_replanning(seed: u32) -> Text {
     }
   }
 
+  // Losing many days of service at once leaves spare days that compete for them.
+  if rng.chance(0.3) {
+    lost = rng.sample(lines, lines.size / 2)
+    lines.retain(line => line.kind != "service" or not lost.has(line))
+  }
+
   // The rows are shuffled, apart from each day's flights.
   keys = Map.of(lines, line => ((line.tour, line.date, line.kind), rng.below(1000)))
   lines.sort_by(line => keys[(line.tour, line.date, line.kind)])

@@ -71,9 +71,21 @@ def rows(name):
         return file.readlines()
 
 
+def travel(lines):
+    return [row for row in lines if ",service," not in row]
+
+
 assert set(plan([1, 1, 1], "--save", "plan.csv", exit_code=0)) == {12}
 plan([1, 1, 1], "--keep", "plan.csv", "--from", "2028-01-12", "--save", "again.csv", exit_code=0)
 assert rows("again.csv") == rows("plan.csv")
+
+# Each tour is left only its first day of service. The rest are made up, and its travel doesn't change.
+whole = rows("plan.csv")
+first_days = {row.split(",")[0]: row for row in reversed(whole) if ",service," in row}
+with open("thin.csv", "w") as file:
+    file.writelines(travel(whole) + list(first_days.values()))
+plan([1, 1, 1], "--keep", "thin.csv", "--from", "2027-08-01", "--save", "thin.csv", exit_code=0)
+assert [row for row in travel(rows("thin.csv")) if row.split(",")[0] in first_days] == travel(whole)[1:]
 
 # Every tour with a number that ends in 5 is deleted. Its days are made up, and the others stay.
 left = [row for row in rows("plan.csv") if not row.split(",")[0].endswith("5")]
