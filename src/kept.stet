@@ -8,7 +8,7 @@ import ./listings { need_for, obstacle_to }
 import ./retrace { Objection, retrace, travels_as_saved }
 import ./saved { Entry, SavedTour, place_name }
 import ./sheets { Mistake }
-import ./spare_days { work_spare_days }
+import ./spare_days { travels_alike, work_spare_days }
 import ./tours { Tour }
 
 pub type Fate = dropped(reason: Text) | loses_a_day(reason: Text) | gains_a_day(ServiceDay)
@@ -39,6 +39,10 @@ pub fn keep(board: Board, file: Str, saved: [SavedTour], from: Day, gap: DayCoun
     }
   }
 
+  claim if succeeds {
+    every tour in result.tours { service_is_saved_or_listed(tour, saved, result.changes) }
+  }
+
   var kept = Kept {
     history: history_of(board, file, saved, from),
     highest_number: saved.map(tour => tour.number).max() else 0,
@@ -52,6 +56,8 @@ pub fn keep(board: Board, file: Str, saved: [SavedTour], from: Day, gap: DayCoun
     invariant every done in in_turn[..at] {
       stays_or_is_listed(board, done, kept.tours, kept.changes)
     }
+
+    invariant every tour in kept.tours { service_is_saved_or_listed(tour, saved, []) }
 
     (tour, losses) = refit(board, later, earlier, gap) catch objection {
       kept.changes.push(Change { tour: later.number, fate: :dropped(objection.reason) })
@@ -67,7 +73,16 @@ pub fn keep(board: Board, file: Str, saved: [SavedTour], from: Day, gap: DayCoun
     kept.tours.push(tour)
   }
 
+  spec settled = kept.tours
   gains = work_spare_days(board, kept.history.map(past => past.footprint), edit kept.tours, gap)
+  prove every source in saved {
+    every at, tour in settled {
+      if travels_as_saved(board, tour, source) { travels_as_saved(board, kept.tours[at], source) }
+    }
+  } by {
+    still_travels_as_saved(board, source, tour, kept.tours[at])
+  }
+
   kept.changes.append(gains.map(gain => Change {
     tour: gain.tour,
     fate: :gains_a_day(gain.service),
@@ -86,6 +101,27 @@ spec fn stays_or_is_listed(
     or any change in changes { change.tour == saved.number and change.fate is :dropped(_) }
 }
 
+proof fn still_travels_as_saved(board: Board, saved: SavedTour, before: Tour, after: Tour) {
+  require travels_alike(before, after), travels_as_saved(board, before, saved)
+  claim travels_as_saved(board, after, saved)
+}
+
+spec fn service_is_saved_or_listed(tour: Tour, saved: [SavedTour], changes: [Change]) -> Bool {
+  every day in tour.days {
+    if day.serves is some(need) {
+      (any source in saved { source.number == tour.number and serves_on(source, day.date) })
+        or changes.has(Change {
+          tour: tour.number,
+          fate: :gains_a_day(ServiceDay { date: day.date, need }),
+        })
+    }
+  }
+}
+
+spec fn serves_on(saved: SavedTour, date: Day) -> Bool {
+  any entry in saved.entries { entry.kind is :service and entry.date == date }
+}
+
 // An edit may have left a row of service, or the allowance, dated before the first flight.
 fn leaving_date(tour: SavedTour) -> Day {
   tour.entries.first_where(entry => entry.kind is :flight)?.date else tour.dates().first
@@ -95,6 +131,9 @@ fn leaving_date(tour: SavedTour) -> Day {
 fn refit(board: Board, saved: SavedTour, earlier: [Footprint], gap: DayCount) -> (Tour, List<Text>)
     fails Objection {
   claim if succeeds { travels_as_saved(board, result.0, saved) }
+  claim if succeeds {
+    every day in result.0.days { day.serves is none or serves_on(saved, day.date) }
+  }
 
   var tour = retrace(board, saved), losses = List<Text>()
   check_rest(board, tour, earlier)

@@ -44,6 +44,9 @@ spec fn has_rows(
 // booked.
 pub fn retrace(board: Board, saved: SavedTour) -> Tour fails Objection {
   claim if succeeds { travels_as_saved(board, result, saved) }
+  claim if succeeds {
+    every at, day in result.days { day.date == result.first_day() + at and day.serves is none }
+  }
 
   person = board.specialists[saved.specialist]
   dates = saved.entries.filter(entry => entry.kind is :flight | :night).map(entry => entry.date)
@@ -58,6 +61,7 @@ pub fn retrace(board: Board, saved: SavedTour) -> Tour fails Objection {
   var days = List<TourDay>()
   for date in first..last + 1 {
     invariant days.size == date - first
+    invariant every day in days { day.serves is none }
     invariant every at, day in days {
       day.date == first + at and has_rows(board, day.date, day.flights, day.bed, saved.entries)
     }
@@ -78,6 +82,7 @@ pub fn retrace(board: Board, saved: SavedTour) -> Tour fails Objection {
 
 fn retrace_day(board: Board, saved: SavedTour, earlier: [TourDay], date: Day) -> TourDay
     fails Objection {
+  claim if succeeds { result.serves is none }
   claim if succeeds {
     result.date == date and has_rows(board, date, result.flights, result.bed, saved.entries)
   }

@@ -1,7 +1,7 @@
 // Makes up lost days of service on the school days that kept tours would spend waiting for a plane.
 import ./board { Board, DayCount, NeedId, after_school }
 import ./footprints { Footprint, ServiceDay }
-import ./tours { Tour }
+import ./tours { Tour, TourDay, allowance_cents, bed_cents, fare_cents }
 
 pub data Gain { tour: Int, service: ServiceDay }
 
@@ -16,10 +16,21 @@ pub fn work_spare_days(
   edit tours: List<Tour>,
   gap: DayCount,
 ) -> List<Gain> {
+  spec before = old tours
+  claim tours.size == before.size
+  claim every at in 0..tours.size {
+    travels_alike(before[at], tours[at]) and differs_as_listed(before[at], tours[at], result)
+  }
+
   var gains = List<Gain>()
   var booked = tours.map(tour => Footprint.of(board, tour))
   booked.extend(history)
   for spare in spare_days(board, tours) {
+    invariant tours.size == before.size
+    invariant every at in 0..tours.size {
+      travels_alike(before[at], tours[at]) and differs_as_listed(before[at], tours[at], gains)
+    }
+
     var tour = copy tours[spare.tour_at]
     tour.days[spare.day_at].serves = spare.need
     if not visit_fits(board, tour, spare.need, booked, gap) { continue }
@@ -31,6 +42,30 @@ pub fn work_spare_days(
   }
 
   gains
+}
+
+pub spec fn travels_alike(one: Tour, other: Tour) -> Bool {
+  one.number == other.number
+    and one.specialist == other.specialist
+    and one.days.size == other.days.size
+    and every at, day in one.days { day == TourDay { ..other.days[at], serves: day.serves } }
+}
+
+pub spec fn differs_as_listed(before: Tour, after: Tour, gains: [Gain]) -> Bool {
+  before.days.size == after.days.size and every at, day in after.days {
+    day.serves == before.days[at].serves or any gain in gains {
+      gain.tour == after.number
+        and gain.service.date == day.date
+        and gain.service.need == day.serves
+    }
+  }
+}
+
+pub proof fn a_gained_day_costs_nothing(board: Board, before: Tour, after: Tour) {
+  require travels_alike(before, after)
+  claim fare_cents(board, after) == fare_cents(board, before)
+  claim bed_cents(board, after) == bed_cents(board, before)
+  claim allowance_cents(board, after) == allowance_cents(board, before)
 }
 
 // The earliest comes first, and then the one in the tour with the lowest number.
