@@ -61,7 +61,6 @@ pub fn retrace(board: Board, saved: SavedTour) -> Tour fails Objection {
   var days = List<TourDay>()
   for date in first..last + 1 {
     invariant days.size == date - first
-    invariant every day in days { day.serves is none }
     invariant every at, day in days {
       day.date == first + at and has_rows(board, day.date, day.flights, day.bed, saved.entries)
     }

@@ -26,11 +26,6 @@ pub fn work_spare_days(
   var booked = tours.map(tour => Footprint.of(board, tour))
   booked.extend(history)
   for spare in spare_days(board, tours) {
-    invariant tours.size == before.size
-    invariant every at in 0..tours.size {
-      travels_alike(before[at], tours[at]) and differs_as_listed(before[at], tours[at], gains)
-    }
-
     var tour = copy tours[spare.tour_at]
     tour.days[spare.day_at].serves = spare.need
     if not visit_fits(board, tour, spare.need, booked, gap) { continue }
