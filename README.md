@@ -149,6 +149,7 @@ passes:
 - Service is counted only on a weekday in term when the school isn't closed, from a specialist who
   gives that service, slept there the night before and doesn't fly out before 16:00.
 - No two tours count the same school day for a service, and none counts a day that history did.
+- No school is booked for more days than it's owed, counting history's and those that were gained.
 - Two tours that give a school the same service have at least `--gap` days between the end of one
   visit and the start of the other. A tour that leaves a school doesn't come back to give it that
   service again.
@@ -170,12 +171,15 @@ A recovery's extra cost is also checked against its days, but nothing is proved 
 check covers "no way home", or whether a recovery is the best one. Those are only tested.
 
 **Proved.**
-- The days booked, with history's, and the days short add up to the days owed, and no school is booked
-  for more. A plan counts as complete exactly when every day is booked.
+- The days booked, with history's, and the days short add up to the days owed. A plan counts as complete
+  exactly when every day is booked.
 - A replanning's history is just the saved tours with a row before `--from`, with their rows as they were
   read. Every other saved tour is either among the changes as dropped, or is in the plan with its
   number, its specialist, and the same flights and lodgings on the same dates. Which of the two it
   should be, and which days it loses, are only tested.
+- Gaining a day changes none of a tour's dates, flights, nights or costs. Each day of service in a kept
+  tour is on a date that had one in its saved rows, or is among the changes as gained. Which days are
+  gained, and that no others are listed, are only tested.
 - A tour's fares, beds and allowance are the board's prices for its flights, nights and days, and its
   total is their sum. History's are the sums of its rows. In the table of costs, each specialist's row
   covers just their own tours and history, and each column adds up to the row for all.
@@ -204,7 +208,8 @@ check covers "no way home", or whether a recovery is the best one. Those are onl
 - Saving a plan and keeping it changes no tour, whatever the date, and adds none if it was complete.
 - After random changes to the files and edits to the saved plan, against a plain model: history is
   refused at the right line or saved again as it was, the right later tours are dropped or lose days,
-  new tours keep the rules, and the report agrees with the saved file.
+  the right spare days are gained and listed in order, kept and new tours keep the rules, and the report
+  agrees with the saved file.
 - Where flights and beds are no obstacle, a visit that's deleted from a plan is made again in its own
   part of the year.
 
