@@ -128,23 +128,23 @@ are as they were. To see the changes before you take them, leave out `--save`.
   the reason is that "it has no school day left after --from".
 
 ## What's proved and what's tested
-The proofs begin with the board and any saved plan as they were read, and end with the plan before it's
-put into words. Reading the files, printing and saving are only tested, apart from the last item under
-**Proved**. Below, a tour is a new or a kept one, and history is named where it's meant. Working out
-history's dates, beds and days of service from its rows is only tested.
+The proofs are about the plan itself. Reading the files, printing and saving are only tested, apart from
+the last item under **Proved**. So is working out history's dates, beds and days of service from its
+rows. Below, "tour" means a new or a kept tour. History may break these rules, so they cover it only
+where they say so.
 
 **Checked on every run.** The searches for tours and recoveries aren't proved. Nothing is printed
 until their answers have passed the checks in src/plan.stet and src/outlook.stet, and an answer that
-failed would stop the program with a panic. It's proved, in src/promises.stet, that in any plan that
-passes:
+failed would stop the program with a panic. It's proved, in src/plan.stet and src/promises.stet, that in
+any plan that passes:
 - Every tour starts and ends at home, skips no date and is within its specialist's longest tour.
   Nobody is on two tours at once, or has fewer than their rest days between two. There's at least one
-  if the first lands after 23:30, or the second leaves before 00:30.
-- No tour has a day before `--from`. Each has its specialist's rest days after their history, and at
-  least `--gap` days between its service and any that history gave for the same need.
+  rest day if the first lands after 23:30, or the second leaves before 00:30.
+- No tour has a day before `--from`. Each leaves its specialist their rest days after history. Its
+  visits are at least `--gap` days from any day on which history gave that school the same service.
 - Every flight runs on its date, leaves from where the specialist is, and can be caught, even just
   after midnight.
-- Every night away has a bed in that place, and that row of beds.csv has no more guests than beds,
+- Every night away has a bed in that place, in a lodging that has no more guests than beds that night,
   counting history's.
 - Service is counted only on a weekday in term when the school isn't closed, from a specialist who
   gives that service, slept there the night before and doesn't fly out before 16:00.
@@ -160,34 +160,39 @@ It's proved, in src/recovery_promises.stet, that every flight of every tour has 
 report of cancellations, and that in any recovery that passes:
 - The days run unbroken from the canceled flight's airport to home, on flights that run and connect.
   That day, none is on the canceled plane, and the first leaves at least 30 minutes after it was due to.
-- Each bed is in that place, is open that night, isn't needed by history or another specialist, and
-  doesn't touch a date that's kept free.
+- Each bed is in that place, is open that night, isn't booked for history or for another specialist's
+  planned tour, and doesn't touch a date that's kept free.
 - A night is stranded only if no such bed is there, and the specialist hasn't flown since.
 - Service is counted only on a date that was booked for it, by someone who spent the night there and
   doesn't fly out before 16:00.
 - The nights stranded, the days of service lost and the days late are what its days add up to.
 
-A recovery's extra cost is also checked against its days, but nothing is proved of that check. No
-check covers "no way home", or whether a recovery is the best one. Those are only tested.
+Each recovery is worked out and checked alone, as if everyone else's tour went as planned. **If two
+specialists are on the canceled plane, both may be sent to the same last bed,** and the report won't say
+that one is stranded. See REVIEWS.md.
+
+A recovery's extra cost is checked against its days, but nothing is proved of that check. That a
+recovery is the best one, and that "no way home" is true, are only tested.
 
 **Proved.**
 - The days booked, with history's, and the days short add up to the days owed. A plan counts as complete
   exactly when every day is booked.
-- A replanning's history is just the saved tours with a row before `--from`, with their rows as they were
-  read. Every other saved tour is either among the changes as dropped, or is in the plan with its
-  number, its specialist, and the same flights and lodgings on the same dates. Which of the two it
-  should be, and which days it loses, are only tested.
-- Gaining a day changes none of a tour's dates, flights, nights or costs. Each day of service in a kept
-  tour is on a date that had one in its saved rows, or is among the changes as gained. Which days are
-  gained, and that no others are listed, are only tested.
+- History is exactly the saved tours that have a row before `--from`, and their rows are unchanged. Every
+  other saved tour is listed as dropped, or stays with its number, its specialist, and the same flights
+  and lodgings on the same dates. Which tours are dropped, which days are lost, and that each lost day
+  is listed are only tested.
+- Gaining a day changes none of a tour's dates, flights, nights or costs. If a kept tour gives service
+  on a date when the saved one didn't, that day is listed as gained. That the right days are gained, and
+  that every day listed really was gained, are only tested.
 - A tour's fares, beds and allowance are the board's prices for its flights, nights and days, and its
   total is their sum. History's are the sums of its rows. In the table of costs, each specialist's row
   covers just their own tours and history, and each column adds up to the row for all.
-- Dividing a school's days into visits loses none, if it opens at all, and the visits differ by at
-  most a day. Their parts of the year don't overlap, leave out none of the open days that were found,
-  and differ by at most one of those. A date nearer the middle of a part never counts as worse.
-  Finding the open days, booking each visit in its part, and dividing the year around visits that stay
-  are only tested.
+- Before anything is booked, the days that a school is owed are shared evenly among its visits, with
+  none lost, as long as it has an open day. Its open days are shared evenly too, so that each visit has
+  its own part of the year, and a date nearer the middle of that part never counts as worse. "Evenly"
+  means to within a day. The visits that end up booked can be uneven, or outside their parts, when days
+  are made up or gained. Finding the open days, booking the visits, and spacing new visits around kept
+  ones and history are only tested.
 - A board that has been read never has a school's service twice, a lodging's night twice, or a leg of
   a flight twice on one date, so no such flight can be booked. That such files are refused, and that no
   row is lost in reading, are only tested.
