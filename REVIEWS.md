@@ -1,5 +1,83 @@
 # Reviews
 
+## 2027-01-09, second review, of commit 284bde0
+This looked where the review below didn't. One new bug was found, in the built program. The code hasn't
+changed since that review, so its two bugs are still open.
+
+### Bug
+**1. A shortage isn't shared: one school gets both of its visits, and another gets neither.** Run the
+program on this folder, with no options:
+
+    places.csv       code,name
+                     YFB,Iqaluit
+                     YLC,Kimmirut
+                     YTE,Kinngait
+    calendars.csv    place,kind,first,last
+                     *,term,2027-10-04,2027-10-08
+                     *,term,2028-03-06,2028-03-10
+    flights.csv      flight,from,to,days,departs,arrives,fare,first,last,except
+                     N1,YFB,YLC,Sun,09:00,10:00,300,2027-08-01,2028-07-31,
+                     N2,YLC,YFB,Fri,17:00,18:00,300,2027-08-01,2028-07-31,
+                     N3,YFB,YTE,Sun,09:00,10:00,300,2027-08-01,2028-07-31,
+                     N4,YTE,YFB,Fri,17:00,18:00,300,2027-08-01,2028-07-31,
+    beds.csv         place,lodging,beds,rate,first,last
+                     YLC,Hotel,1,300,2027-08-01,2028-07-31
+                     YTE,Inn,1,300,2027-08-01,2028-07-31
+    specialists.csv  name,service,home,longest_tour,rest_days,allowance
+                     Leah,speech,YFB,10,4,165
+    owed.csv         place,service,days,visits
+                     YTE,speech,10,2
+                     YLC,speech,2,2
+
+Each school is owed two visits, and Leah can make two in all. Any tour costs $3,090.
+- Right answer: one visit to each. NOTES.md says that "a shortage is shared a whole visit at a time".
+  With `--effort 0` the program does that: Kinngait gets 5 of 10 days, and Kimmirut 2 of 2.
+- What it did, with the default effort and with `--effort 100`:
+
+      Kinngait   speech   10 of 10  2 of 2  2027-10-04 2028-03-06
+      Kimmirut   speech     0 of 2  0 of 2
+
+  A replanning does the same. Save that plan, delete tour 2, and keep it with `--from 2028-01-01`:
+  Kinngait has had a visit, and still gets the last one. It shows on the example too. With Leah's
+  rest_days at 35, Qikiqtarjuaq gets no speech all year, where `--effort 0` leaves no school with none.
+
+### For the owner to decide
+These follow README.md or NOTES.md, or break neither, but could hurt. Each was seen.
+1. **It can say "no more fit" when all of it fits.** Take one school with daily flights, out at 09:00
+   and back at 17:00, a term from 2027-10-04 to 2027-11-05, and a longest tour of 6 days. Owed 10 days in
+   2 visits, it gets 5, even with `--effort 10000`. Owed them in 3 visits, it gets all 10, in 2 visits
+   from October 4 and November 1. The example with `--from 2027-11-15` is 3 days short, and complete with
+   `--effort 20`. README.md warns that a plan may not be the fullest, but the report doesn't.
+2. **A school's own term doesn't replace the one for `*`.** With `*,term,2027-08-23,2027-12-17` and
+   `YLC,term,2027-09-07,2027-12-17`, Kimmirut is booked for August 23 and 24, and the plan is complete.
+   The terms are added together, which README.md doesn't say. A later start needs a `closed` row.
+3. **A `--from` with last year's number rewrites history.** After a replanning from 2028-01-10, one from
+   2027-01-10 said "None." under CHANGES, and saved a fare of $2,400 that had been paid as the timetable's
+   $1,180. Once the autumn's flights were out of flights.csv, it dropped 18 tours that had been made.
+4. **Stranding plays no part in choosing a tour.** With a weekly plane, and a hotel that's shut from
+   October 6 to 17, the tour was to fly home on October 6, so one cancellation meant 7 nights with no
+   bed. The same tour two weeks later costs the same, with a bed to fall back on. The report does show it.
+5. **A tour can spend all day in a community on a date that it keeps free.** One waited in Kinngait from
+   08:00 to 20:00 to change planes, with no warning, though the next week was free of that.
+6. **A recovery will pay anything to avoid one stranded night.** Where the next day's plane went
+   straight home, one flew to a town with a bed and no flight out for weeks: 46 days late, and $21,780.
+7. **A kept tour still flies to a school that has shut.** Close Grise Fiord for March 2028 in the example,
+   and replan from 2027-11-08. Tour 26 still spends two nights there, and tour 37 makes the trip again.
+8. **CHANGES says "None." when a kept flight's time or fare has changed.** With N101 to Kimmirut moved
+   from 09:00 to 06:00 and made dearer, the example's year cost $8,370 more.
+9. **A saved plan doesn't remember `--gap`.** One that was made with `--gap 7`, and kept without it, had
+   two tours dropped. CHANGES gives the reason.
+
+### What else was tried, with no bug found
+- 6,000 random boards with two homes, flights near midnight and 16:00, and flights that land before they
+  leave, each planned and then replanned. A separate search agreed with the effect of all 58,000 canceled
+  flights, including 889 with no way home, taking each specialist alone. For none of 47,000 shortages
+  could it find another tour that would give a day.
+- Repeated and blank headings, blank lines, ditto marks beside a byte-order mark or a CR, UTF-16, empty
+  files, and about 40 ways to write a number, a time, a date or a weekday. Each was read right or refused.
+- A board the size of Nunavut with a row for each night's beds or each date's flights, with half a year's
+  timetable, or with monthly visits. None took over 25 s, with four runs going at once.
+
 ## 2027-01-09, of commit e750d5b
 Two bugs were found. Both were seen in the built program.
 
