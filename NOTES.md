@@ -1,11 +1,7 @@
 # Notes
 
 ## Open questions for the owner
-1. May a spare day be worked within `--gap` of another visit to that school, or in a tour's second stay
-   there? The ticket names no exception, but rules 8 and 15 would break, since the next `--keep` would
-   drop a tour. So such a day stays spare, and a later one or a new tour makes it up.
-2. Should "it has no school day left after --from" also be said if the school is open after DATE, but
-   only on dates that are kept free? The ticket says "isn't open", so that's still "no more fit".
+None.
 
 ## Rules that must always hold
 History is taken as written. Rules 1 to 5, 7, 8, 10 and 12 are for all other tours, and hold between
@@ -120,3 +116,5 @@ New tours in a replanning
   as wide as they can all be, with half a part clear on each side of a visit that stays. Each is drawn
   to the middle of its part. With one visit to make and none that stays, any date is as good.
 - A shortage is shared by what each school gets in the whole year, history included.
+- A school that's open after DATE, but only on dates that are kept free, isn't said to have "no school
+  day left after --from".
