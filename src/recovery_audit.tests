@@ -3,7 +3,7 @@ import ./audit {
   Trip, TripDay, cells, connects, connects_overnight, guests, leg_text, money, read_day, read_inn,
   read_leg, runs,
 }
-import ./offices { Inn, Leg, Office, date_of, day_of }
+import ./offices { Inn, Leg, Office, Person, date_of, day_of }
 import ./summary_audit { counted, section }
 
 // What's printed for one canceled flight. `notes` are the lines below its effect.
@@ -25,9 +25,11 @@ Effect is Ordered
 pub fn check_recoveries(office: Office, trips: [Trip], printed: Str, held: [(Inn, Int)] = []) {
   overview = section(printed, "IF ONE FLIGHT IS CANCELED") else []
   expect overview.size == if trips.is_empty() { 0 } else { trips.size + 2 }
-  for at, text in printed.split_text("If a flight is canceled:\n").list()[1..] {
-    all_advice = read_advice(office, trips[at], text.cut_text("\n\n").0)
-    effects = all_advice.map(advice => Traveler { office, trips, held, at, advice }.follow())
+  texts = printed.split_text("If a flight is canceled:\n").list()[1..]
+  told =
+    List.filled_by(texts.size, at => read_advice(office, trips[at], texts[at].cut_text("\n\n").0))
+  for at, all_advice in told {
+    effects = all_advice.map(advice => Traveler { office, trips, told, held, at, advice }.follow())
     for position, advice in all_advice { expect advice.effect == effects[position].words() }
     check_overview_row(office, cells(overview[at + 1]), trips[at].number, all_advice, effects)
   }
@@ -109,6 +111,7 @@ fn Effect.words(self) -> Text {
 type Traveler {
   office: read Office,
   trips: [Trip],
+  told: [List<Advice>],  // What's printed for each of `trips`.
   held: [(Inn, Int)],
   at: Int,
   advice: read Advice,
@@ -243,9 +246,21 @@ fn Traveler.check_legs(self, date: Int, from: Str, legs: [Leg], works: Bool) {
 fn Traveler.has_room(self, inn: Inn, night: Int) -> Bool {
   inn.period.has(night)
     and not audit.touches_free_date(@office, inn.place, night)
-    and guests(@trips.filter(trip => trip.person != @trip().person), inn, night)
+    and @office.people.count(person => person != @trip().person and @has_bed(person, inn, night))
         + @held.count(bed => bed == (inn, night))
       < inn.beds
+}
+
+// Someone else has a bed by their itinerary, or because they lost the same leg and chose first.
+fn Traveler.has_bed(self, person: Person, inn: Inn, night: Int) -> Bool {
+  note = "{day_of(night)}  Night: {inn.name}, {inn.place}"
+  any at, trip in @trips {
+    is_sent = trip.number < @trip().number and @told[at].any(other => {
+      other.date == @advice.date and other.leg == @advice.leg and other.notes.has(note)
+    })
+
+    trip.person == person and (is_sent or guests(@trips[at..at + 1], inn, night) > 0)
+  }
 }
 
 fn Traveler.has_room_in(self, place: Str, night: Int) -> Bool {

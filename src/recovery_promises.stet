@@ -123,6 +123,42 @@ pub proof fn nobody_is_sent_to_a_bed_that_is_not_there(case: Case, day: TourDay,
   claim has_room(case.outlook.plan, case.trip, bed, day.to, day.date)
 }
 
+spec fn sleeps_in(days: [TourDay], id: LodgingId, night: Day) -> Bool {
+  days.any(day => day.date == night and day.bed == id)
+}
+
+// One of a tour's `setbacks` is for the same canceled leg, and its recovery has that bed.
+spec fn is_sent_to(setbacks: [Setback], canceled: Setback, id: LodgingId, night: Day) -> Bool {
+  setbacks.any(setback => {
+    setback.date == canceled.date
+      and setback.flight == canceled.flight
+      and setback.recovery is some(recovery)
+      and sleeps_in(recovery.days, id, night)
+  })
+}
+
+// This counts everyone who'd come for a bed, whether by their tour or by their recovery.
+pub proof fn one_canceled_flight_never_overfills_a_lodging(
+  case: Case,
+  day: TourDay,
+  bed: LodgingId,
+) {
+  require is_reported(case), case.recovery.days.has(day), day.bed == bed
+
+  spec plan = case.outlook.plan
+  claim range_list(0, plan.board.specialists.size).count(who => {
+    any trip, tour in plan.tours {
+      Int(tour.specialist) == who
+        and (sleeps_in(tour.days, bed, day.date)
+          or is_sent_to(case.outlook.setbacks[trip], case.setback, bed, day.date))
+    }
+  })
+      + plan.history.sum(
+        past => past.footprint.nights.count(held => held.date == day.date and held.bed == bed)
+      )
+    <= plan.board.lodgings[bed].beds
+}
+
 spec fn is_stranded(case: Case, day: TourDay) -> Bool {
   plan = case.outlook.plan
   day.bed is none and day.to != plan.board.specialists[plan.tours[case.trip].specialist].home

@@ -1,3 +1,5 @@
+import random { Rng }
+import ./board { SpecialistId }
 import ./planner { Settings }
 import ./worlds
 import ./samples { Sample, outline, timetable_of, tour_to_ayr }
@@ -85,6 +87,8 @@ test "a recovery leaves time to change planes across midnight" {
 
 // The model: stranded nights, days lost, days late and cents, which matter in that order.
 type Score = (Int, Int, Int, Int)
+
+// `others` has one entry for each other specialist, with all the nights that they have a bed for.
 type Case { board: Board, tour: Tour, others: List<Tour>, setback: Setback }
 type Walk { place: PlaceId, has_flown: Bool = false, score: Score = (0, 0, 0, 0) }
 
@@ -183,14 +187,75 @@ fn Case.check(self) {
   expect walk.score == score and walk.place == @board.specialists[@tour.specialist].home
 }
 
-test "each recovery can be made, and none does less harm" (seed: u32) {
-  board = worlds.random_board(seed, longest_tour: 7)
+// Returns the nights that a specialist holds when the tour at `at` recovers: those of their tours,
+// and of their own recovery if they were on the same leg and had a lower number.
+fn nights_held(outlook: Outlook, who: SpecialistId, at: Int, canceled: Setback) -> Tour? {
+  var days = List<TourDay>()
+  for trip, tour in outlook.plan.tours {
+    if tour.specialist != who { continue }
+    days.extend(tour.days)
+    if tour.number > outlook.plan.tours[at].number { continue }
+    for setback in outlook.setbacks[trip] {
+      if (setback.date, setback.flight) != (canceled.date, canceled.flight) { continue }
+      days.extend(setback.recovery?.days else [])
+    }
+  }
+
+  days.sort_by(day => (day.date, day.bed.map(bed => Int(bed)) else -1))
+  days.dedup_by(day => (day.date, day.bed))
+  if days.is_empty() { none } else { Tour { specialist: who, days } }
+}
+
+// The tours are given their numbers in any order, as they may be in a saved plan.
+fn check_recoveries(board: Board, edit rng: Rng) {
   timetable = timetable_of(board)
-  plan = planner.plan_year(board, timetable, Settings { gap: 2, delay_cost: 500, effort: 0 })
-  for at, setbacks in outlook_for(plan, timetable).setbacks {
+  settings = Settings { gap: 2, delay_cost: 500, effort: 0 }
+  var tours = copy planner.plan_year(board, timetable, settings).tours
+  rng.shuffle(edit tours)
+  for at, edit tour in tours { tour.number = at }
+  plan = Plan(board, tours.sorted_by(tour => tour.first_day()), gap: 2)
+
+  outlook = outlook_for(plan, timetable)
+  for at, setbacks in outlook.setbacks {
     tour = plan.tours[at]
     expect setbacks.map(setback => setback.flight) == tour.days.flat_map(day => day.flights)
-    others = plan.tours.filter(other => other.specialist != tour.specialist)
-    for setback in setbacks { Case { board, tour, others, setback }.check() }
+    for setback in setbacks {
+      others = List
+        .filled_by(board.specialists.size, who => SpecialistId.at(board.specialists, who))
+        .filter(who => who != tour.specialist)
+        .filter_map(who => nights_held(outlook, who, at, setback))
+      Case { board, tour, others, setback }.check()
+    }
   }
+}
+
+test "each recovery can be made, and none does less harm" (seed: u32) {
+  var rng = random.new(seed)
+  check_recoveries(worlds.random_board(seed, longest_tour: 7), edit rng)
+}
+
+// Three specialists are owed the same days in Ayr, and so tend to share their flights by way of
+// Bay.
+test "those who lose one flight take turns at the beds that are left" (seed: u32) {
+  var rng = random.new(seed), flights = "", beds = "A,Hall,3,40,SEPT"
+  for leg in [
+    "1,H,B,*,09:00,10:00", "2,B,A,*,11:00,12:00", "3,A,B,*,16:00,17:00", "4,B,H,*,18:00,19:00",
+  ] {
+    days = rng.sample(dates.Weekday.all, rng.between(2, 7)).map(day => day.name).join(" ")
+    flights.add("{leg.replace("*", days)},100,SEPT,\n")
+  }
+
+  for name in ["Lodge", "Cot"] {
+    beds.add("\nB,{name},{rng.below(3)},{20 * rng.below(5)},SEPT")
+  }
+
+  sample = Sample {
+    calendars: "*,term,2027-09-06,2027-09-24",
+    flights,
+    beds,
+    specialists: "Ann,speech,H,9,0,10\nBo,reading,H,9,0,10\nCy,hearing,H,9,0,10",
+    owed: "A,speech,3,3\nA,reading,3,3\nA,hearing,2,2",
+  }
+
+  check_recoveries(sample.board(), edit rng)
 }
