@@ -28,6 +28,7 @@ those and history too.
 17. Gaining a day changes none of a tour's flights, nights or costs.
 18. No school is booked for more days than it's owed.
 19. Every day gained is listed in CHANGES.
+20. The recoveries from one canceled flight, taken together, never give a lodging more guests than beds.
 
 ## Other rules that a user would notice
 Input
@@ -66,6 +67,8 @@ Canceled flights
 - The specialist learns of it at the gate, and can take another plane from 30 minutes later. The
   canceled plane's other legs that day are no use. All else runs, and other specialists keep their
   beds. A bed that's held for the specialist's own next tour can be used, and counts as a new cost.
+- Of those who lose one leg, someone who has no way home takes no bed from the rest. A planned bed stays
+  held even if its specialist's recovery doesn't use it.
 - A recovery has the fewest stranded nights, then the fewest days of service lost, then the earliest
   return, then the lowest cost. Missed days aren't moved to other dates.
 - A night is stranded if it has no bed or touches a date that's kept free. That can only happen where

@@ -55,6 +55,9 @@ weather.csv, a place of `*` means every place. Two rows of flights.csv with the 
   is canceled than if it flies, from 0 to 14, whatever the beds and calendars. So a flight with a later
   one behind it can beat a cheaper one, and a tour may keep a day in hand before a weekly connection.
   This weight is never part of a printed cost.
+- Specialists who are booked on the same canceled leg recover in order of tour number, lowest first. Each
+  does the least harm with the beds that those before left. Anyone who's booked only on another leg of
+  that plane travels as planned.
 - The year's plan is a good one, but may not be the cheapest, or the fullest when days are short.
 
 ## Replanning during the year
@@ -160,16 +163,15 @@ It's proved, in src/recovery_promises.stet, that every flight of every tour has 
 report of cancellations, and that in any recovery that passes:
 - The days run unbroken from the canceled flight's airport to home, on flights that run and connect.
   That day, none is on the canceled plane, and the first leaves at least 30 minutes after it was due to.
-- Each bed is in that place, is open that night, isn't booked for history or for another specialist's
-  planned tour, and doesn't touch a date that's kept free.
+- Each bed is in that place, is open that night, and doesn't touch a date that's kept free. It isn't
+  booked for history or for another specialist's planned tour, or taken by someone with a lower tour
+  number who lost the same leg.
+- No lodging that it uses has more guests than beds, counting all the recoveries from that canceled leg,
+  every planned tour and history.
 - A night is stranded only if no such bed is there, and the specialist hasn't flown since.
 - Service is counted only on a date that was booked for it, by someone who spent the night there and
   doesn't fly out before 16:00.
 - The nights stranded, the days of service lost and the days late are what its days add up to.
-
-Each recovery is worked out and checked alone, as if everyone else's tour went as planned. **If two
-specialists are on the canceled plane, both may be sent to the same last bed,** and the report won't say
-that one is stranded. See REVIEWS.md.
 
 A recovery's extra cost is checked against its days, but nothing is proved of that check. That a
 recovery is the best one, and that "no way home" is true, are only tested.
@@ -201,7 +203,7 @@ recovery is the best one, and that "no way home" is true, are only tested.
 - Against an exhaustive search: each day's route has the lowest price with the weather and its
   fallbacks in it, and so does the tour for a list of visits, with their pull toward the middle. The
   planner keeps the rules, and leaves a school short only if no further tour could give it a day. Each
-  recovery does the least harm and has the right bed, and "no way home" is true.
+  recovery does the least harm with the beds that are left, and has the right bed, and "no way home" is true.
 - Where flights and beds are no obstacle, each visit is in its own part of the year, and a visit of one
   day is as near the middle as it can be. A school with a weekly plane gets its days in as few even
   visits as that allows.

@@ -2,7 +2,7 @@
 import ./board { Board, LodgingId, PlaceId }
 import ./dates { Day, Span }
 import ./footprints { Footprint }
-import ./tours { Tour }
+import ./tours { TourDay }
 
 // The lodgings that can take guests in each place, cheapest first, and the beds left in each.
 type Night { open: SideTable<PlaceId, List<LodgingId>>, free_beds: SideTable<LodgingId, Int> }
@@ -34,9 +34,9 @@ pub fn Beds.cheapest_free(self, place: PlaceId, night: Day) -> LodgingId? {
   beds.open[place].first_where(lodging => beds.free_beds[lodging] > 0)
 }
 
-pub fn Beds.hold(edit self, tour: Tour) { @change_free_beds(tour, -1) }
+pub fn Beds.hold(edit self, days: [TourDay]) { @change_free_beds(days, -1) }
 
-pub fn Beds.release(edit self, tour: Tour) { @change_free_beds(tour, 1) }
+pub fn Beds.release(edit self, days: [TourDay]) { @change_free_beds(days, 1) }
 
 // History may have nights outside the season, when nobody else could want a bed.
 pub fn Beds.set_aside(edit self, footprint: Footprint) {
@@ -46,8 +46,8 @@ pub fn Beds.set_aside(edit self, footprint: Footprint) {
   }
 }
 
-fn Beds.change_free_beds(edit self, tour: Tour, change: Int) {
-  for day in tour.days {
+fn Beds.change_free_beds(edit self, days: [TourDay], change: Int) {
+  for day in days {
     if day.bed is some(bed) { @nights[day.date - @first_night].free_beds[bed] += change }
   }
 }

@@ -27,13 +27,13 @@ pub fn Bookings.keep(edit self, take footprint: Footprint) {
 }
 
 pub fn Bookings.add(edit self, take booking: Booking) {
-  @beds.hold(booking.tour)
+  @beds.hold(booking.tour.days)
   @all.push(booking)
 }
 
 pub fn Bookings.remove(edit self, at: Int) -> Booking {
   booking = @all.remove(at)
-  @beds.release(booking.tour)
+  @beds.release(booking.tour.days)
   booking
 }
 
@@ -41,7 +41,7 @@ pub fn Bookings.remove(edit self, at: Int) -> Booking {
 pub fn Bookings.without(edit self, at: Int, consider: fn(Bookings, Booking)) {
   booking = @remove(at)
   consider(self, booking)
-  @beds.hold(booking.tour)
+  @beds.hold(booking.tour.days)
   @all.insert(at, booking)
 }
 

@@ -3,8 +3,8 @@
 import ./board { Board, FlightId, LodgingId, connection_minutes }
 import ./dates { Day, Minute }
 import ./history { past_guests }
-import ./plan { Plan, can_be_flown, connects_overnight, day_counts, guests }
-import ./recovery_promises { has_room }
+import ./plan { Plan, can_be_flown, connects_overnight, day_counts, guests, sleeps_in }
+import ./recovery_promises { has_room, head_count, is_sent_to }
 import ./tours { Tour, TourDay }
 
 // The fields are compared in order, so each one matters more than all those after it.
@@ -36,7 +36,8 @@ pub type Outlook { pub readonly plan: Plan, pub readonly setbacks: List<List<Set
           and flights_run(@plan.board, recovery.days)
           and can_be_caught(@plan.board, setback.flight, recovery.days[0].flights)
           and nights_connect(@plan.board, setback.flight, recovery.days)
-          and has_beds(@plan, at, recovery.days)
+          and has_beds(@plan, @setbacks, at, setback, recovery.days)
+          and beds_suffice(@plan, @setbacks, setback, recovery.days)
           and keeps_to_booked_service(@plan.board, @plan.tours[at], recovery.days)
           and harm_adds_up(@plan.board, @plan.tours[at], recovery)
       }
@@ -49,6 +50,7 @@ pub type Flaw =
   | flight_does_not_run
   | flight_cannot_be_caught
   | no_bed
+  | too_many_guests
   | service_does_not_count
   | harm_misstated
 
@@ -59,7 +61,7 @@ pub fn Outlook.new(take plan: Plan, take setbacks: List<List<Setback>>) -> Outlo
   for at, of_tour in setbacks {
     if not lists_each_flight(plan.tours[at], of_tour) { fail Flaw.flights_not_listed }
     for setback in of_tour {
-      if setback.recovery is some(recovery) { check(plan, at, setback, recovery) }
+      if setback.recovery is some(recovery) { check(plan, setbacks, at, setback, recovery) }
     }
   }
 
@@ -74,7 +76,8 @@ fn lists_each_flight(tour: Tour, setbacks: [Setback]) -> Bool {
 }
 
 // Judges a recovery of the tour at position `at` in the plan.
-fn check(plan: Plan, at: Int, setback: Setback, recovery: Recovery) fails Flaw {
+fn check(plan: Plan, setbacks: [List<Setback>], at: Int, setback: Setback, recovery: Recovery)
+    fails Flaw {
   board = plan.board
   tour = plan.tours[at]
   days = recovery.days
@@ -82,7 +85,8 @@ fn check(plan: Plan, at: Int, setback: Setback, recovery: Recovery) fails Flaw {
   if not flights_run(board, days) { fail Flaw.flight_does_not_run }
   if not can_be_caught(board, setback.flight, days[0].flights) { fail Flaw.flight_cannot_be_caught }
   if not nights_connect(board, setback.flight, days) { fail Flaw.flight_cannot_be_caught }
-  if not has_beds(plan, at, days) { fail Flaw.no_bed }
+  if not has_beds(plan, setbacks, at, setback, days) { fail Flaw.no_bed }
+  if not beds_suffice(plan, setbacks, setback, days) { fail Flaw.too_many_guests }
   if not keeps_to_booked_service(board, tour, days) { fail Flaw.service_does_not_count }
   if not harm_adds_up(board, tour, recovery) { fail Flaw.harm_misstated }
 }
@@ -119,11 +123,20 @@ fn nights_connect(board: Board, canceled: FlightId, days: [TourDay]) -> Bool {
 
 // A night away can only go without a bed if there's none to be had, and the specialist hasn't flown
 // since the cancellation.
-fn has_beds(plan: Plan, at: Int, days: [TourDay]) -> Bool {
+fn has_beds(
+  plan: Plan,
+  setbacks: [List<Setback>],
+  at: Int,
+  canceled: Setback,
+  days: [TourDay],
+) -> Bool {
   home = plan.board.specialists[plan.tours[at].specialist].home
   days.all(day => {
-    if day.bed is some(bed) { return day.to != home and can_book(plan, at, day, bed) }
-    day.to == home or (has_not_flown(days, day.date) and is_full(plan, at, day))
+    if day.bed is some(bed) {
+      return day.to != home and can_book(plan, setbacks, at, canceled, day, bed)
+    }
+
+    day.to == home or (has_not_flown(days, day.date) and is_full(plan, setbacks, at, canceled, day))
   })
 }
 
@@ -131,30 +144,91 @@ fn has_not_flown(days: [TourDay], night: Day) -> Bool {
   days.all(day => day.date > night or day.flights.is_empty())
 }
 
-fn is_full(plan: Plan, at: Int, day: TourDay) -> Bool {
+fn is_full(
+  plan: Plan,
+  setbacks: [List<Setback>],
+  at: Int,
+  canceled: Setback,
+  day: TourDay,
+) -> Bool {
   claim if result {
-    every bed: LodgingId { not has_room(plan, at, bed, day.to, day.date) }
+    every bed: LodgingId {
+      not has_room(plan, setbacks, at, canceled, bed, day.to, day.date)
+    }
   }
 
   for bed: LodgingId, _ in plan.board.lodgings {
-    if can_book(plan, at, day, bed) { return false }
+    if can_book(plan, setbacks, at, canceled, day, bed) { return false }
   }
 
   true
 }
 
-// History and other specialists keep their beds. One that's held for this specialist's next tour is
-// theirs.
-fn can_book(plan: Plan, at: Int, day: TourDay, bed: LodgingId) -> Bool {
-  claim result == has_room(plan, at, bed, day.to, day.date)
+// History and other specialists keep their beds, and so do those who lost the same leg and had an
+// earlier turn. One that's held for this specialist's next tour is theirs.
+fn can_book(
+  plan: Plan,
+  setbacks: [List<Setback>],
+  at: Int,
+  canceled: Setback,
+  day: TourDay,
+  bed: LodgingId,
+) -> Bool {
+  claim result == has_room(plan, setbacks, at, canceled, bed, day.to, day.date)
 
   lodging = plan.board.lodgings[bed]
-  specialist = plan.tours[at].specialist
-  others = plan.tours.filter(tour => tour.specialist != specialist)
-  lodging.place == day.to
-    and lodging.nights.has(day.date)
-    and plan.board.places[day.to].welcomes_guests(day.date)
-    and guests(others, bed, day.date) + past_guests(plan.history, bed, day.date) < lodging.beds
+  if lodging.place != day.to or not lodging.nights.has(day.date) { return false }
+  own = plan.tours[at]
+  others = plan.tours.filter(tour => tour.specialist != own.specialist)
+  newcomers = List.filled_by(plan.tours.size, trip => trip).count(trip => {
+    (plan.tours[trip].number, trip) < (own.number, at)
+      and recovers_in(setbacks[trip], canceled, bed, day.date)
+      and not plan.has_bed_for(plan.tours[trip].specialist, bed, day.date)
+  })
+
+  plan.board.places[day.to].welcomes_guests(day.date)
+    and guests(others, bed, day.date) + past_guests(plan.history, bed, day.date) + newcomers
+      < lodging.beds
+}
+
+// Returns whether a tour's recovery from the same canceled leg has that bed.
+fn recovers_in(of_tour: [Setback], canceled: Setback, bed: LodgingId, night: Day) -> Bool {
+  claim result == is_sent_to(of_tour, canceled, bed, night)
+
+  of_tour.any(setback => {
+    setback.date == canceled.date
+      and setback.flight == canceled.flight
+      and setback.recovery is some(recovery)
+      and sleeps_in(recovery.days, bed, night)
+  })
+}
+
+// Whatever their turns, there's room for all who are booked or sent to each of these beds.
+fn beds_suffice(plan: Plan, setbacks: [List<Setback>], canceled: Setback, days: [TourDay]) -> Bool {
+  days.all(day => {
+    bed = day.bed else return true
+    sleepers(plan, setbacks, canceled, bed, day.date) <= plan.board.lodgings[bed].beds
+  })
+}
+
+fn sleepers(
+  plan: Plan,
+  setbacks: [List<Setback>],
+  canceled: Setback,
+  bed: LodgingId,
+  night: Day,
+) -> Int {
+  claim result == head_count(plan, setbacks, canceled, bed, night)
+
+  specialists = List.filled_by(plan.board.specialists.size, who => who).count(who => {
+    List.filled_by(plan.tours.size, trip => trip).any(trip => {
+      Int(plan.tours[trip].specialist) == who
+        and (sleeps_in(plan.tours[trip].days, bed, night)
+          or recovers_in(setbacks[trip], canceled, bed, night))
+    })
+  })
+
+  specialists + past_guests(plan.history, bed, night)
 }
 
 // Any work on the day of the cancellation was done before the flight, and isn't listed again.

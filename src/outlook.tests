@@ -116,6 +116,27 @@ test "nobody is stranded beside a free bed, or is given one at home" {
     == :no_bed
 }
 
+// Ann and Bo are both to fly home on the 8th, and Ayr has this many beds left from that night on.
+fn sharing_a_flight(beds_left: Int, numbers: (Int, Int)) -> Plan {
+  board = Sample {
+    ..with_bo,
+    beds: "A,Inn,2,50,2027-09-01,2027-09-07\nA,Inn,{beds_left},50,2027-09-08,2027-09-30",
+  }.board()
+
+  var bo = Tour { ..tour_to_ayr(board, 6, 8, specialist: 1), number: numbers.1 }
+  for edit day in bo.days { day.serves = none }
+  Plan(board, [Tour { ..tour_to_ayr(board, 6, 8), number: numbers.0 }, bo], gap: 0)
+}
+
+test "the last bed goes to one of those who lose a flight, and to the lower tour number" {
+  plan = sharing_a_flight(1, (1, 2))
+  timetable = timetable_of(plan.board)
+  both_have_it = outlook_for(sharing_a_flight(2, (1, 2)), timetable).setbacks
+  expect Outlook(plan, both_have_it) fails :too_many_guests
+  bo_has_it = outlook_for(sharing_a_flight(1, (2, 1)), timetable).setbacks
+  expect Outlook(plan, bo_has_it) fails :no_bed
+}
+
 test "a recovery leaves history its bed" {
   board = with_bo.board()
   history = history_before(board, 6, "1,Bo,@01,flight,H,A,1,5\n1,Bo,@08,night,A,,Inn,5")

@@ -1,7 +1,9 @@
 // The rules that a year's tours have to keep. The planner only proposes tours. They can be reported
 // once they're in a Plan, and the only way to make one is to pass these checks.
 // Its history is as it was written, and the checks only ask that the other tours fit around it.
-import ./board { Board, DayCount, LodgingId, NeedId, after_school, connection_minutes }
+import ./board {
+  Board, DayCount, LodgingId, NeedId, SpecialistId, after_school, connection_minutes,
+}
 import ./dates { Day, Minute }
 import ./footprints { Footprint }
 import ./history { PastTour, past_days, past_guests }
@@ -92,6 +94,10 @@ pub fn Plan.footprints(self) -> List<Footprint> {
 // Returns the same tours as they're saved.
 pub fn Plan.saved_tours(self) -> List<SavedTour> {
   @history.map(past => past.saved) + @tours.map(tour => SavedTour.of(@board, tour))
+}
+
+pub fn Plan.has_bed_for(self, specialist: SpecialistId, bed: LodgingId, night: Day) -> Bool {
+  @tours.any(tour => tour.specialist == specialist and sleeps_in(tour.days, bed, night))
 }
 
 // Returns the days that are owed and not booked.
@@ -214,7 +220,11 @@ fn beds_suffice(board: Board, tours: [Tour], history: [PastTour]) -> Bool {
 }
 
 pub fn guests(tours: [Tour], lodging: LodgingId, night: Day) -> Int {
-  tours.count(tour => tour.days.any(day => day.date == night and day.bed == lodging))
+  tours.count(tour => sleeps_in(tour.days, lodging, night))
+}
+
+pub fn sleeps_in(days: [TourDay], lodging: LodgingId, night: Day) -> Bool {
+  days.any(day => day.date == night and day.bed == lodging)
 }
 
 fn is_within_what_is_owed(board: Board, tours: [Tour], history: [PastTour]) -> Bool {

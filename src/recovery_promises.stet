@@ -101,18 +101,38 @@ pub proof fn nobody_is_sent_to_the_canceled_plane_or_one_that_has_left(case: Cas
 }
 
 // The lodging is in that place, takes guests that night and has a bed that neither history nor
-// another specialist holds, and the community keeps neither of the night's dates free.
-pub spec fn has_room(plan: Plan, trip: Int, id: LodgingId, place: PlaceId, night: Day) -> Bool {
+// another specialist holds, and the community keeps neither of the night's dates free. A specialist
+// also holds the beds of their recovery from the same canceled leg, if their tour's number is
+// lower.
+pub spec fn has_room(
+  plan: Plan,
+  setbacks: [List<Setback>],
+  trip: Int,
+  canceled: Setback,
+  id: LodgingId,
+  place: PlaceId,
+  night: Day,
+) -> Bool {
   if not 0 <= trip < plan.tours.size { return false }
   lodging = plan.board.lodgings.get(Int(id)) else return false
   community = plan.board.places.get(Int(place)) else return false
   others = plan.tours.filter(tour => tour.specialist != plan.tours[trip].specialist)
+  newcomers = range_list(0, plan.tours.size).count(at => {
+    plan.tours.get(at) is some(earlier)
+      and (earlier.number, at) < (plan.tours[trip].number, trip)
+      and is_sent_to(setbacks.get(at) else [], canceled, id, night)
+      and not plan.tours.any(
+        tour => tour.specialist == earlier.specialist and sleeps_in(tour.days, id, night)
+      )
+  })
+
   lodging.place == place
     and lodging.nights.first <= night <= lodging.nights.last
     and others.count(tour => tour.days.any(day => day.date == night and day.bed == id))
         + plan.history.sum(
           past => past.footprint.nights.count(held => held.date == night and held.bed == id)
         )
+        + newcomers
       < lodging.beds
     and not is_listed(community.kept_free, night)
     and not is_listed(community.kept_free, night + 1)
@@ -120,7 +140,9 @@ pub spec fn has_room(plan: Plan, trip: Int, id: LodgingId, place: PlaceId, night
 
 pub proof fn nobody_is_sent_to_a_bed_that_is_not_there(case: Case, day: TourDay, bed: LodgingId) {
   require is_reported(case), case.recovery.days.has(day), day.bed == bed
-  claim has_room(case.outlook.plan, case.trip, bed, day.to, day.date)
+  claim has_room(
+    case.outlook.plan, case.outlook.setbacks, case.trip, case.setback, bed, day.to, day.date,
+  )
 }
 
 spec fn sleeps_in(days: [TourDay], id: LodgingId, night: Day) -> Bool {
@@ -128,7 +150,7 @@ spec fn sleeps_in(days: [TourDay], id: LodgingId, night: Day) -> Bool {
 }
 
 // One of a tour's `setbacks` is for the same canceled leg, and its recovery has that bed.
-spec fn is_sent_to(setbacks: [Setback], canceled: Setback, id: LodgingId, night: Day) -> Bool {
+pub spec fn is_sent_to(setbacks: [Setback], canceled: Setback, id: LodgingId, night: Day) -> Bool {
   setbacks.any(setback => {
     setback.date == canceled.date
       and setback.flight == canceled.flight
@@ -137,26 +159,35 @@ spec fn is_sent_to(setbacks: [Setback], canceled: Setback, id: LodgingId, night:
   })
 }
 
-// This counts everyone who'd come for a bed, whether by their tour or by their recovery.
+// Counts everyone who'd come for a bed if a leg is canceled, by their tour or by their recovery.
+pub spec fn head_count(
+  plan: Plan,
+  setbacks: [List<Setback>],
+  canceled: Setback,
+  id: LodgingId,
+  night: Day,
+) -> Int {
+  range_list(0, plan.board.specialists.size).count(who => {
+    range_list(0, plan.tours.size).any(trip => {
+      plan.tours.get(trip) is some(tour)
+        and Int(tour.specialist) == who
+        and (sleeps_in(tour.days, id, night)
+          or is_sent_to(setbacks.get(trip) else [], canceled, id, night))
+    })
+  })
+    + plan.history.sum(
+      past => past.footprint.nights.count(held => held.date == night and held.bed == id)
+    )
+}
+
 pub proof fn one_canceled_flight_never_overfills_a_lodging(
   case: Case,
   day: TourDay,
   bed: LodgingId,
 ) {
   require is_reported(case), case.recovery.days.has(day), day.bed == bed
-
-  spec plan = case.outlook.plan
-  claim range_list(0, plan.board.specialists.size).count(who => {
-    any trip, tour in plan.tours {
-      Int(tour.specialist) == who
-        and (sleeps_in(tour.days, bed, day.date)
-          or is_sent_to(case.outlook.setbacks[trip], case.setback, bed, day.date))
-    }
-  })
-      + plan.history.sum(
-        past => past.footprint.nights.count(held => held.date == day.date and held.bed == bed)
-      )
-    <= plan.board.lodgings[bed].beds
+  claim head_count(case.outlook.plan, case.outlook.setbacks, case.setback, bed, day.date)
+    <= case.outlook.plan.board.lodgings[bed].beds
 }
 
 spec fn is_stranded(case: Case, day: TourDay) -> Bool {
@@ -172,7 +203,9 @@ pub proof fn nobody_flies_into_a_night_with_no_bed(case: Case, day: TourDay, ear
 pub proof fn nobody_is_stranded_beside_a_free_bed(case: Case, day: TourDay, bed: LodgingId) {
   require is_reported(case), case.recovery.days.has(day)
   claim if is_stranded(case, day) {
-    not has_room(case.outlook.plan, case.trip, bed, day.to, day.date)
+    not has_room(
+      case.outlook.plan, case.outlook.setbacks, case.trip, case.setback, bed, day.to, day.date,
+    )
   }
 }
 

@@ -1,8 +1,9 @@
 // What one canceled flight would do to a tour.
 //
 // The specialist learns of it at the gate, and then makes the best of it while every other flight
-// runs and every other specialist keeps their beds. The schools keep the dates that they were
-// given, so a day that's missed is lost.
+// runs and every other specialist keeps their beds. Those who were booked on the same leg take
+// turns, lowest tour number first. The schools keep the dates that they were given, so a day that's
+// missed is lost.
 import ./beds { Beds }
 import ./board { Board, FlightId, LodgingId, PlaceId, after_late_landing, after_school, is_late }
 import ./dates { Day }
@@ -17,16 +18,47 @@ pub fn outlook_for(plan: Plan, timetable: Timetable) -> Outlook {
 
   var beds = Beds(plan.board, timetable.season)
   for past in plan.history { beds.set_aside(past.footprint) }
-  var setbacks = List<List<Setback>>()
-  for tour in plan.tours {
+  var setbacks = List.filled(plan.tours.size, List<Setback>())
+  for at in List.filled_by(plan.tours.size, at => at).sorted_by(at => plan.tours[at].number) {
+    tour = plan.tours[at]
     others = plan.tours.filter(other => other.specialist != tour.specialist)
-    for other in others { beds.hold(other) }
-    replanner = Replanner { board: plan.board, timetable, beds, tour }
-    setbacks.push(tour.days.flat_map(day => day.flights.map(id => replanner.setback(day.date, id))))
-    for other in others { beds.release(other) }
+    for other in others { beds.hold(other.days) }
+    var of_tour = List<Setback>()
+    for day in tour.days {
+      for flight in day.flights {
+        taken = nights_taken(plan, setbacks, day.date, flight)
+        beds.hold(taken)
+        of_tour.push(
+          Replanner { board: plan.board, timetable, beds, tour }.setback(day.date, flight)
+        )
+        beds.release(taken)
+      }
+    }
+
+    setbacks[at] = of_tour
+    for other in others { beds.release(other.days) }
   }
 
   Outlook(plan, setbacks) catch flaw { panic("a recovery broke a rule: {flaw}") }
+}
+
+// Returns the nights that the recoveries so far from a canceled leg add to those that are booked.
+fn nights_taken(
+  plan: Plan,
+  setbacks: [List<Setback>],
+  date: Day,
+  flight: FlightId,
+) -> List<TourDay> {
+  var nights = List<TourDay>()
+  for at, of_tour in setbacks {
+    earlier = of_tour.first_where(setback => setback.date == date and setback.flight == flight)
+    for day in earlier?.recovery?.days else [] {
+      bed = day.bed else continue
+      if not plan.has_bed_for(plan.tours[at].specialist, bed, day.date) { nights.push(day) }
+    }
+  }
+
+  nights
 }
 
 type Replanner {
