@@ -82,8 +82,21 @@ pub fn is_listed(office: Office, kind: Kind, place: Str, date: Int) -> Bool {
 
 pub fn is_open(office: Office, place: Str, date: Int) -> Bool {
   weekday_of(date) < 5
-    and is_listed(office, :term, place, date)
+    and is_in_term(office, place, date)
     and not is_listed(office, :closed, place, date)
+}
+
+// A term for every place doesn't apply to one that has a term of its own on any of its dates.
+fn is_in_term(office: Office, place: Str, date: Int) -> Bool {
+  terms = office.entries.filter(entry => entry.kind == :term)
+  own = terms.filter(term => term.place is some(name) and name == place)
+  own.any(term => term.period.has(date)) or terms.any(common => {
+    common.place is none
+      and common.period.has(date)
+      and every day in common.period.first..common.period.last + 1 {
+        not own.any(term => term.period.has(day))
+      }
+  })
 }
 
 pub fn touches_free_date(office: Office, place: Str, night: Int) -> Bool {

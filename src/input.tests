@@ -1,4 +1,6 @@
 import random { Rng }
+import ./audit
+import ./offices { Office, Period }
 import ./dates { Span, date_text }
 import ./samples { Sample, sept }
 
@@ -134,6 +136,29 @@ test "a timetable is refused exactly when it has a flight twice on some date" {
 
   // Both answers have to be common, or this shows little.
   expect 200 <= seeds.count(seed => check_listings(seed)) <= 800
+}
+
+// The rows are short and close together, so that they often touch, overlap or hold one another.
+test "each school is open on just the dates that the calendar gives it, in any order of rows" (
+  seed: u32,
+) {
+  var rng = random.new(seed), office = Office {}
+  for _ in 0..rng.between(1, 8) {
+    first = sept(rng.between(1, 20))
+    office.entries.push(offices.Entry {
+      place: if rng.chance(0.5) { none } else { offices.places[rng.below(2)] },
+      kind: if rng.chance(0.7) { :term } else if rng.chance(0.5) { :closed } else { :keep_free },
+      period: Period { first, last: first + rng.below(8) },
+    })
+  }
+
+  for place in office.sample(edit rng).board().places {
+    for day in sept(0)..sept(30) {
+      expect place.is_open(day) == audit.is_open(office, place.name, day)
+      expect dates.covers(place.kept_free, day)
+        == audit.is_listed(office, :keep_free, place.name, day)
+    }
+  }
 }
 
 test "refuses what can't be meant" {

@@ -70,6 +70,11 @@ pub fn random_office(edit rng: Rng) -> Office {
     }
   }
 
+  if rng.chance(0.3) {
+    place = places[rng.below(places.size)]
+    office.entries.push(Entry { place, kind: :term, period: part_of(edit rng, term, 30) })
+  }
+
   for number in 0..4 + rng.below(4) { office.add_plane(edit rng, "N{number}", season) }
   for (name, service, home) in [
     ("Ann", "speech", 0),
