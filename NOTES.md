@@ -1,7 +1,9 @@
 # Notes
 
 ## Open questions for the owner
-None.
+1. Should a specialist whose tour is under way at `--from` take a turn at the beds if a leg that they
+   share with a later tour is canceled? That tour is history, which has no cancellations, so for now it
+   holds only its booked beds. The other specialist may be sent to a last bed that both would need.
 
 ## Rules that must always hold
 History is taken as written. Rules 1 to 5, 7, 8, 10 and 12 are for all other tours, and hold between

@@ -2,9 +2,9 @@
 import random
 import server/scenarios { read_file, run_command }
 import ./audit
-import ./ledgers { first_date, lines_of, read_lines, tours_in, what_stays }
+import ./ledgers { Line, first_date, lines_of, read_lines, tours_in, what_stays }
 import ./main { with_sample }
-import ./offices { Debt, date_of }
+import ./offices { Debt, date_of, day_of }
 import ./summary_audit { section }
 
 // Returns whether the plan was complete.
@@ -50,15 +50,29 @@ fn check_round_trip(seed: u32) -> Bool {
     }
 
     // The tours to come have the same itineraries and recoveries as before.
-    history_count = tours_in(lines).count(tour => first_date(tour) < from)
-    expect itineraries(second.stdout) == itineraries(first.stdout)[history_count..]
+    history = tours_in(lines).filter(tour => first_date(tour) < from)
+    flown = history.join([]).filter(line => line.kind == "flight")
+    expect itineraries(second.stdout, flown) == itineraries(first.stdout, flown)[history.size..]
   })
 
   is_complete
 }
 
-fn itineraries(printed: Str) -> List<Text> {
-  printed.split_text("\nTOUR ").map(text => "{text}")[1..]
+// History has no recoveries, and so takes no turn at the beds. This leaves out the recoveries from
+// the legs that it's booked on, which are `flown`.
+fn itineraries(printed: Str, flown: [Line]) -> List<List<Text>> {
+  printed.split_text("\nTOUR ")
+    .map(text => {
+      var lines = List<Text>(), is_shared = false
+      for line in text.lines() {
+        if is_shared and line.starts_with("      ") { continue }
+        is_shared =
+          flown.any(leg => line.starts_with("  {day_of(leg.date)}  {leg.name} {leg.place} "))
+        lines.push(line)
+      }
+
+      lines
+    })[1..]
 }
 
 test "keeping a saved plan changes no tour, whatever the date" (seed: u32) with scenarios {
