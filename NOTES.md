@@ -34,7 +34,8 @@ those and history too.
 
 ## Other rules that a user would notice
 Input
-- A plan is for one school year. Terms that cover more than 366 days are refused.
+- A plan is for one school year. Terms that cover more than 366 days are refused, counting any that
+  a place's own term replaces.
 - A flight lands on the day that it leaves. By the local clocks it may land up to two hours earlier.
 - Legs with one flight number on one date are one plane. Staying aboard needs no connection time,
   each leg has its own fare, and there's always a seat.

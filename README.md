@@ -42,6 +42,11 @@ Dates are like `2027-09-30`, and times are local, on the 24-hour clock. In calen
 weather.csv, a place of `*` means every place. Two rows of flights.csv with the same flight, `from` and
 `to` are refused if there's any date on which both run.
 
+For that place alone, a place's own `term` replaces the whole of each `*` term with which it shares a
+date, whatever the order of the rows. So to start a school late, give it a term from that date to the
+usual end. Other `*` terms still apply to it, and so do all `closed` and `keep-free` rows. A place's own
+terms add up.
+
 ## How it plans
 - A day counts as service if the school is open, and the specialist slept there the night before and
   doesn't fly out before 16:00. Changing planes takes 30 minutes.
@@ -221,7 +226,8 @@ recovery is the best one, and that "no way home" is true, are only tested.
   part of the year.
 
 On random files, every row is read or the file is refused, whatever quotes its notes hold, and a
-timetable is refused exactly when it has a flight twice, with the right line and date.
+timetable is refused exactly when it has a flight twice, with the right line and date. Each school is
+open on just the dates that its own terms, those for `*` and its closures give it.
 
 Refusing other mistakes in the files, the options' defaults, making up missed visits, sharing out a
 shortage and the reasons that are given for one are tested by examples. So is finding the best tour or

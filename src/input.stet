@@ -1,7 +1,7 @@
 // Builds a Board from the CSV files that its staff keep.
 import unicode { name_key }
 import ./board { Board, Flight, Lodging, Need, Place, PlaceId, Specialist, Weather, year_days }
-import ./dates { Day }
+import ./dates { Day, Span }
 import ./promises { day_of_week, is_listed }
 import ./sheets { Mistake, Row }
 
@@ -125,6 +125,7 @@ fn read_places(edit board: Board, text: Str) {
 }
 
 fn read_calendars(edit board: Board, text: Str) {
+  var own_terms = SideTable<PlaceId, List<Span>>.filled(board.places, [])
   for row in sheets.rows("calendars.csv", text, ["place", "kind", "first", "last"]) {
     kind = Entry.from_name(row.cell("kind").lower_ascii().replace("-", "_").replace(" ", "_"))
       else fail row.expected("kind", "term, closed or keep-free")
@@ -136,11 +137,19 @@ fn read_calendars(edit board: Board, text: Str) {
         :closed => place.closures.push(span)
         :keep_free => place.kept_free.push(span)
       }
+
+      if kind is :term and row.cell("place") != "*" { own_terms[id].push(span) }
     }
 
     if board.school_year() is some(year) and year.day_count() > year_days {
       fail row.mistake("the terms now cover more than a year, and a plan is for one school year")
     }
+  }
+
+  // A place's own term replaces the whole of each term for * with which it shares a date.
+  for id: PlaceId, edit place in board.places {
+    own = own_terms[id]
+    place.terms.retain(term => own.has(term) or not own.any(other => other.overlaps(term)))
   }
 }
 
