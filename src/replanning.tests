@@ -693,3 +693,68 @@ test "a stopover becomes a visit" with scenarios {
       == CommandResult { stdout: printed }
   })
 }
+
+test "forgetting --keep doesn't wipe out the year's history" with scenarios {
+  sample = Sample {
+    places: """
+      YFB,Iqaluit
+      YLC,Kimmirut
+      """,
+    calendars: """
+      *,term,2027-10-05,2027-10-05
+      *,term,2028-03-07,2028-03-07
+      """,
+    flights: """
+      N1,YFB,YLC,daily,09:00,10:00,300,{year},
+      N2,YLC,YFB,daily,17:00,18:00,300,{year},
+      """,
+    beds: "YLC,Hotel,1,300,{year}",
+    specialists: "Leah,speech,YFB,10,4,165",
+    owed: "YLC,speech,2,2",
+  }
+
+  rows = """
+    1,Leah,2027-10-04,flight,Iqaluit,Kimmirut,N1,2400.00
+    1,Leah,2027-10-04,night,Kimmirut,,Hotel,300.00
+    1,Leah,2027-10-05,service,Kimmirut,,speech,
+    1,Leah,2027-10-05,flight,Kimmirut,Iqaluit,N2,300.00
+    1,Leah,2027-10-05,allowance,,,,330.00
+    """
+
+  printed = """
+    CHANGES
+    Tour 2 is new.
+
+    TOURS
+    Tour  Specialist  Leaves          Returns              Cost  Days of service
+       1  Leah        Mon 2027-10-04  Tue 2027-10-05  $3,330.00  Kimmirut 1
+       2  Leah        Mon 2028-03-06  Tue 2028-03-07  $1,230.00  Kimmirut 1
+
+    SERVICE BOOKED
+    Community  Service    Days  Visits  Visits begin
+    Kimmirut   speech   2 of 2  2 of 2  2027-10-05 2028-03-07
+
+    COSTS
+    Specialist  Tours  Days away      Fares     Beds  Allowance      Total
+    Leah            2          4  $3,300.00  $600.00    $660.00  $4,560.00
+    All             2          4  $3,300.00  $600.00    $660.00  $4,560.00
+
+    IF ONE FLIGHT IS CANCELED
+    Tour  Flights  Chance of any  Worst to lose     What it would do
+       2        2            10%  N1 on 2028-03-06  1 day of service lost
+    Extra costs are before any refund for flights and beds that go unused.
+
+    """
+
+  with_sample(sample, () => {
+    write_file("plan.csv", plan_file(rows))
+    expect run_command("in --from 2028-01-03 --save plan.csv --summary") == CommandResult {
+      exit_code: 2,
+      stderr: "circuits: plan.csv already exists. Add --keep to replan from it, or delete the file first\n",
+    }
+
+    expect read_file("plan.csv") == plan_file(rows)
+    expect run_command("in --keep plan.csv --from 2028-01-03 --save plan.csv --summary")
+      == CommandResult { stdout: printed }
+  })
+}
