@@ -40,6 +40,13 @@ Options is cli.Cli {
   keep as "--keep FILE"
 }
 
+// Without --keep, saving never replaces a file. Of these calls, only `io.save` can.
+claim before io.save(_, _, _) {
+  any cli.read<Options>(_, _, _, _, _) returned options { options.keep is not none }
+}
+
+claim never uses files except [files.read, io.save, io.save_new]
+
 const exit_short: u8 = 1
 const exit_bad_input: u8 = 2
 const exit_output_lost: u8 = 3

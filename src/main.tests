@@ -1,7 +1,8 @@
 // These tests run the real main on a simulated machine.
 import random
 import server/scenarios {
-  CommandResult, check_all_or_nothing, read_file, run_command, start_command, write_file,
+  CommandResult, check_all_or_nothing, check_concurrent, read_file, run_command, start_command,
+  write_file,
 }
 import ./audit
 import ./offices
@@ -426,6 +427,27 @@ test "a plan that can't be saved isn't printed, and exits with 3" with scenarios
       exit_code: 3,
       stderr: "circuits: the plan couldn't be saved: out/plan.csv: no such file or folder\n",
     }
+  })
+}
+
+test "without --keep, a file that exists is left as it was, whatever it holds" with scenarios {
+  (file, text) = each<(Text, Text)>(
+    ("plan.csv", saved_plan),
+    ("plan.csv", ""),
+    ("in/owed.csv", Sample {}.files().owed),
+  )
+  with_sample(Sample {}, () => {
+    write_file(file, text)
+    expect run_command("in --save {file} {each("", "--from 2027-09-20")}")
+      == refusal("{file} already exists. Add --keep to replan from it, or delete the file first")
+    expect read_file(file) == text
+  })
+}
+
+test "of two runs that save to one new file, one is refused" with scenarios {
+  with_sample(Sample {}, () => {
+    options = "in --summary --effort 0 --save plan.csv"
+    check_concurrent(options, "{options} --from 2027-09-20")
   })
 }
 
