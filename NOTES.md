@@ -31,6 +31,7 @@ those and history too.
 18. No school is booked for more days than it's owed.
 19. Every day gained is listed in CHANGES.
 20. The recoveries from one canceled flight, taken together, never give a lodging more guests than beds.
+21. Without `--keep`, saving never replaces a file.
 
 ## Other rules that a user would notice
 Input
@@ -87,6 +88,8 @@ Canceled flights
 
 Saved plans
 - The plan is saved before it's printed, even if it's short. If it can't be saved, nothing is printed.
+- Without `--keep`, a link or a device such as /dev/stdout counts as a file that exists. A folder can't
+  be saved to, and exits with 3.
 - A tour's number is from 0 to 1,000,000,000. Tours that leave on one day are in order of number.
 - Every row but a day of service needs a cost, even in a later tour. A day of service can't have one.
 - Flights, lodgings and specialists match whatever their case. History is saved again with its places'

@@ -15,12 +15,12 @@ The board in example/ has real place names, but its flights, prices and dates ar
 | `--gap DAYS` | 21 | The fewest days between two visits to a school for the same service. |
 | `--delay-cost DOLLARS` | 1500 | What it's worth to save a day's delay. Raise it for safer connections, or set it to 0 to ignore the weather. |
 | `--effort N` | 5 | How long to look for a better plan. The example takes 2 seconds, and 24 schools with 288 visits take about 40. With 0, they take a tenth of that or less. |
-| `--save FILE` | | Also write the plan to FILE as CSV, whole or not at all. |
+| `--save FILE` | | Also write the plan to FILE as CSV, whole or not at all. Without `--keep`, a FILE that exists already is refused, and left as it was. |
 | `--from DATE` | | No new tour leaves before DATE. |
 | `--keep FILE` | | Start from a saved plan. This needs `--from`, and may name the same file as `--save`. |
 
 It exits with 0 if every day that's owed is booked, 1 if the plan is short, 2 for a mistake in the
-input, and 3 if the output or the saved plan couldn't be written. The same files and options always
+input or a `--save` that's refused, and 3 if the output or the saved plan couldn't be written. The same files and options always
 give the same plan.
 
 ## The files
@@ -137,7 +137,7 @@ are as they were. To see the changes before you take them, leave out `--save`.
 
 ## What's proved and what's tested
 The proofs are about the plan itself. Reading the files, printing and saving are only tested, apart from
-the last item under **Proved**. So is working out history's dates, beds and days of service from its
+the last two items under **Proved**. So is working out history's dates, beds and days of service from its
 rows. Below, "tour" means a new or a kept tour. History may break these rules, so they cover it only
 where they say so.
 
@@ -203,6 +203,8 @@ recovery is the best one, and that "no way home" is true, are only tested.
 - A board that has been read never has a school's service twice, a lodging's night twice, or a leg of
   a flight twice on one date, so no such flight can be booked. That such files are refused, and that no
   row is lost in reading, are only tested.
+- Without `--keep`, the program only writes by a call that won't replace a file. The refusal's message
+  and exit code are only tested.
 
 **Only tested,** on small random boards:
 - Against an exhaustive search: each day's route has the lowest price with the weather and its
@@ -232,6 +234,6 @@ open on just the dates that its own terms, those for `*` and its closures give i
 Refusing other mistakes in the files, the options' defaults, making up missed visits, sharing out a
 shortage and the reasons that are given for one are tested by examples. So is finding the best tour or
 recovery where there are flights near midnight, which the exhaustive search has only for a day's
-routes and their delays. Saving is tested with a kill, a power cut and a failing disk at each step.
-test/run.sh runs the replanning above, and test/territory.py plans and replans a board the size of
+routes and their delays. Saving is tested with a kill, a power cut and a failing disk at each step,
+and with two runs at once. test/run.sh runs the replanning above, and test/territory.py plans and replans a board the size of
 Nunavut.

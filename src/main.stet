@@ -23,7 +23,7 @@ data Options {
   gap: DayCount = 21,        // the fewest days between two visits to a school for the same service
   delay_cost: Price = 1500,  // what it's worth to save a specialist a day's delay
   effort: Effort = 5,        // how long to look for a better plan
-  save: cli.File?,           // also write the plan to this file, as CSV
+  save: cli.File?,           // also write the plan as CSV, to a new file unless there's --keep
   from: time.Date?,          // no new tour leaves before this date
   // start from this saved plan, in which tours that left before --from are history
   keep: cli.File?,
@@ -78,8 +78,31 @@ fn complain(exit_code: u8, message: Str) -> u8 {
   io.report(exit_code, "circuits: {system.unquoted_line(message)}")
 }
 
+fn save(file: Path, text: Str, may_replace: Bool) {
+  if may_replace { io.save(file, text) } else { io.save_new(file, text) }
+}
+
+// Nobody should be told to delete a folder. Saving reports that, or a name that can't be looked up.
+fn is_taken(file: Path) -> Bool {
+  (io.exists(file) and io.stat(file)?.kind != :folder) catch _ { false }
+}
+
+fn refuse_to_replace(file: cli.File) -> u8 {
+  complain(
+    exit_bad_input,
+    "{file.text()} already exists. Add --keep to replan from it, or delete the file first",
+  )
+}
+
 fn main() -> u8 {
   options = cli.read<Options>("circuits") catch e { return cli.report(e) }
+
+  // Saving would refuse it too, but only after the wait for a plan.
+  may_replace = options.keep is not none
+  if not may_replace and options.save is some(file) and is_taken(file.path()) {
+    return refuse_to_replace(file)
+  }
+
   (board, kept) = read_input(options) catch e {
     return match e {
       io.Error(problem) => complain(exit_bad_input, problem.unquoted())
@@ -101,7 +124,8 @@ fn main() -> u8 {
 
   // This comes first, since a reader that goes away ends the program.
   if options.save is some(file) {
-    io.save(file.path(), saved.file_text(board, plan.saved_tours())) catch e {
+    save(file.path(), saved.file_text(board, plan.saved_tours()), may_replace) catch e {
+      if e.reason is :exists and is_taken(file.path()) { return refuse_to_replace(file) }
       return complain(exit_output_lost, "the plan couldn't be saved: {e.unquoted()}")
     }
   }

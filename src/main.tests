@@ -427,6 +427,9 @@ test "a plan that can't be saved isn't printed, and exits with 3" with scenarios
       exit_code: 3,
       stderr: "circuits: the plan couldn't be saved: out/plan.csv: no such file or folder\n",
     }
+
+    result = run_command("in --save in")
+    expect result.exit_code == 3 and result.stdout == "" and not result.stderr.contains("delete")
   })
 }
 
@@ -453,7 +456,6 @@ test "of two runs that save to one new file, one is refused" with scenarios {
 
 test "a plan is saved whole or not at all" with scenarios {
   with_sample(Sample {}, () => {
-    write_file("plan.csv", "{header}\n")
     check_all_or_nothing("in --summary --effort 0 --save plan.csv")
   })
 }

@@ -37,6 +37,8 @@ cp -R "$example" board
 chmod -R u+w board
 expect_exit 0 "$PROGRAM" board --save plan.csv
 diff first out
+expect_exit 2 "$PROGRAM" board --from 2028-01-03 --save plan.csv
+expect_text err 'plan.csv already exists'
 grep -v '^4,Marc,2027-09-22,service' plan.csv > edited.csv
 mv edited.csv plan.csv
 echo 'Pangnirtung,keep-free,2027-12-15,2027-12-15,Feast' >> board/calendars.csv
