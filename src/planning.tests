@@ -325,3 +325,77 @@ test "a school's own term leaves it the other terms and all the closures, and ch
     expect run_command("in --summary") == CommandResult { exit_code: 1, stdout: printed }
   })
 }
+
+// Leah can make two tours, and only the second can go to Kimmirut.
+const two_tours = Sample {
+  places: """
+    YFB,Iqaluit
+    YLC,Kimmirut
+    YTE,Kinngait
+    """,
+  calendars: """
+    *,term,2027-10-04,2027-10-08
+    *,term,2028-03-06,2028-03-10
+    YLC,closed,2027-10-04,2027-10-08
+    YLC,closed,2028-03-08,2028-03-10
+    """,
+  flights: """
+    N1,YFB,YLC,Sun,09:00,10:00,300,{year},
+    N2,YLC,YFB,Fri,17:00,18:00,300,{year},
+    N3,YFB,YTE,Sun,09:00,10:00,300,{year},
+    N4,YTE,YFB,Fri,17:00,18:00,300,{year},
+    """,
+  beds: """
+    YLC,Hotel,1,300,{year}
+    YTE,Inn,1,300,{year}
+    """,
+  specialists: "Leah,speech,YFB,10,4,165",
+  owed: """
+    YTE,speech,10,2
+    YLC,speech,2,1
+    """,
+}
+
+test "one school doesn't get both tours while another gets nothing" with scenarios {
+  printed = """
+    TOURS
+    Tour  Specialist  Leaves          Returns              Cost  Days of service
+       1  Leah        Sun 2027-10-03  Fri 2027-10-08  $3,090.00  Kinngait 5
+       2  Leah        Sun 2028-03-05  Fri 2028-03-10  $3,090.00  Kimmirut 2
+
+    SERVICE BOOKED
+    Community  Service     Days  Visits  Visits begin
+    Kinngait   speech   5 of 10  1 of 2  2027-10-04
+    Kimmirut   speech    2 of 2  1 of 1  2028-03-06
+
+    SHORT
+    Kinngait is short 5 days of speech: no room was found around the flights, the beds, the calendar, the other tours and the --gap between visits.
+
+    COSTS
+    Specialist  Tours  Days away      Fares       Beds  Allowance      Total
+    Leah            2         12  $1,200.00  $3,000.00  $1,980.00  $6,180.00
+    All             2         12  $1,200.00  $3,000.00  $1,980.00  $6,180.00
+
+    IF ONE FLIGHT IS CANCELED
+    Tour  Flights  Chance of any  Worst to lose     What it would do
+       1        2            10%  N3 on 2027-10-03  5 days of service lost
+       2        2            10%  N1 on 2028-03-05  2 days of service lost
+    Extra costs are before any refund for flights and beds that go unused.
+
+    """
+
+  with_sample(two_tours, () => {
+    expect run_command("in --summary {each("", "--effort 0", "--effort 100")}")
+      == CommandResult { exit_code: 1, stdout: printed }
+  })
+}
+
+test "a school that has had a visit leaves the last tour to one that hasn't" with scenarios {
+  with_sample(two_tours, () => {
+    rows = List.filled_by(5, at => "1,Leah,2027-10-0{4 + at},service,Kinngait,,speech,")
+    write_file("plan.csv", plan_file(rows.join("\n")))
+    printed = run_command("in --summary --keep plan.csv --from 2028-01-01").stdout
+    expect printed.contains("Kinngait   speech   5 of 10")
+      and printed.contains("Kimmirut   speech    2 of 2")
+  })
+}

@@ -59,3 +59,11 @@ END
 
 expect_exit 0 "$PROGRAM" board --keep plan.csv --from 2028-03-01 --save again.csv
 diff plan.csv again.csv
+
+# With far too little of Leah's time to go round, every school still gets some speech.
+for rest in 35 120; do
+  sed "s/^Leah,speech,Iqaluit,16,4,/Leah,speech,Iqaluit,16,$rest,/" "$example/specialists.csv" > board/specialists.csv
+  cp "$example/calendars.csv" board
+  expect_exit 1 "$PROGRAM" board --summary
+  if grep ' 0 of ' out; then exit 1; fi
+done
