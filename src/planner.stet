@@ -44,6 +44,24 @@ pub fn plan_year(
   }
 }
 
+// Counts the rows of SERVICE BOOKED that are at 0 days.
+spec fn rows_with_nothing(plan: Plan) -> Int {
+  range_list(0, plan.board.needs.size).count(row => {
+    not plan.tours.any(tour => tour.days.any(day => day.serves is some(need) and Int(need) == row))
+      and not plan.history.any(past => past.footprint.service.any(day => Int(day.need) == row))
+  })
+}
+
+pub proof fn effort_never_leaves_more_schools_with_nothing(
+  board: Board,
+  timetable: Timetable,
+  settings: Settings,
+  kept: Kept,
+) {
+  claim rows_with_nothing(plan_year(board, timetable, settings, kept))
+    <= rows_with_nothing(plan_year(board, timetable, Settings { ..settings, effort: 0 }, kept))
+}
+
 // Returns what new tours have to give a school, or none if the kept ones give it all.
 fn Planner.still_owed(self, need: NeedId) -> Need? {
   owed = @router.board.needs[need]

@@ -313,6 +313,124 @@ test "a plan keeps the rules, and is short only where no tour can be added" (see
 
 type Gap = Int where 0 <= it <= 6
 
+// Three schools share two specialists for three weeks, which is seldom enough.
+fn crowded_board(edit rng: Rng) -> Board {
+  var sample = Sample {
+    places: "H,Hub\nA,Ayr\nB,Bay\nC,Cove",
+    calendars: "*,term,2027-09-06,2027-09-24",
+    flights: "",
+    beds: "",
+    specialists: "Ann,speech,H,6,{rng.below(9)},10\nBo,{if rng.chance(0.7) { "reading" } else { "speech" }},H,5,{rng.below(9)},10",
+    owed: "",
+  }
+
+  for code in ["A", "B", "C"] {
+    shut = sept(4 + rng.below(20))
+    sample.calendars.add("\n{code},closed,{date_text(shut)},{date_text(shut + rng.below(12))}")
+    for leg in ["Out{code},H,{code},*,09:00,10:00", "Back{code},{code},H,*,17:00,18:00"] {
+      days = rng.sample(dates.Weekday.all, rng.between(1, 7)).map(day => day.name).join(" ")
+      sample.flights.add("{leg.replace("*", days)},{100 * rng.below(9)},SEPT,\n")
+    }
+
+    sample.beds.add("{code},Inn,1,50,SEPT\n")
+    for service in ["speech", "reading"] {
+      days = rng.below(9)
+      sample.owed.add("{code},{service},{days},{min(days, rng.between(1, 3))}\n")
+    }
+  }
+
+  sample.board()
+}
+
+fn some_board(edit rng: Rng) -> Board {
+  if rng.chance(0.7) {
+    crowded_board(edit rng)
+  } else {
+    worlds.random_board(u32(rng.below(1_000_000)), longest_tour: 6)
+  }
+}
+
+fn needs_served(tours: [Tour]) -> Set<NeedId> {
+  Set.of(tours.flat_map(tour => tour.days.filter_map(day => day.serves)))
+}
+
+test "no school gets nothing for want of tours that the others could do without" (
+  seed: u32,
+  gap: Gap,
+) {
+  var rng = random.new(seed)
+  board = some_board(edit rng)
+  plan = plan_for(board, gap, effort: rng.below(4))
+  served = needs_served(plan.tours)
+  expect served.size >= needs_served(plan_for(board, gap, effort: 0).tours).size
+
+  var tours = copy plan.tours
+  rng.shuffle(edit tours)
+  for at in reverse 0..tours.size {
+    if needs_served(tours[..at] + tours[at + 1..]) == served { _ = tours.remove(at) }
+  }
+
+  for need: NeedId, _ in board.needs {
+    if not served.has(need) { check_no_room(Plan(board, tours, gap), need, gap) }
+  }
+}
+
+// Returns the most schools that can each have a week of their own, of those on which they're open.
+fn most_served(open_weeks: [List<Int>], taken: [Int]) -> Int {
+  weeks = open_weeks.first() else return 0
+  var most = most_served(open_weeks[1..], taken)
+  for week in weeks {
+    if not taken.has(week) {
+      most = max(most, 1 + most_served(open_weeks[1..], taken + [week]))
+    }
+  }
+
+  most
+}
+
+// Each tour takes one of four weeks, and serves one school. History has served the first few.
+test "where a tour takes a week, as many schools get one as possibly could" (seed: u32) {
+  var rng = random.new(seed), open_weeks = List<List<Int>>(), history = ""
+  var sample = Sample {
+    places: "H,Hub",
+    calendars: "H,term,SEPT",
+    flights: "",
+    beds: "",
+    specialists: "Ann,speech,H,6,0,10",
+    owed: "",
+  }
+
+  year = "2027-08-01,2028-07-31"
+  served_already = rng.below(3)
+  for at in 0..served_already + rng.between(2, 5) {
+    weeks = rng.sample([0, 1, 2, 3], rng.between(1, 3))
+    for week in weeks {
+      sample.calendars.add(
+        "\nS{at},term,{date_text(sept(6 + 7 * week))},{date_text(sept(10 + 7 * week))}"
+      )
+    }
+
+    sample.places.add("\nS{at},School {at}")
+    sample.flights.add("Out{at},H,S{at},Sun,09:00,10:00,{100 * rng.below(9)},{year},\n")
+    sample.flights.add("Back{at},S{at},H,Fri,17:00,18:00,100,{year},\n")
+    sample.beds.add("S{at},Inn,1,50,{year}\n")
+    sample.owed.add("S{at},speech,{rng.between(3, 15)},{rng.between(1, 3)}\n")
+    if at < served_already {
+      history.add("1,Ann,@01,service,S{at},,speech,\n")
+    } else {
+      open_weeks.push(weeks)
+    }
+  }
+
+  board = sample.board()
+  stays =
+    kept.keep(board, "plan.csv", read_tours(board, "plan.csv", plan_file(history)), sept(2), gap: 0)
+  settings = Settings { gap: 0, delay_cost: 0, effort: rng.below(4), from: sept(2) }
+  plan = plan_year(board, timetable_of(board), settings, stays)
+  expect needs_served(plan.tours).count(need => Int(need) >= served_already)
+    == most_served(open_weeks, [])
+}
+
 // Ayr has a long term with breaks in it, and a flight and a bed on every date. So only the calendar
 // stands between a visit and the middle of its part of the year.
 fn roomy_board(edit rng: Rng, days: Int, visit_count: Int) -> Board {
