@@ -77,11 +77,37 @@ pub fn Router.best_tour(
 ) -> Booking? {
   require visits.size > 0
 
+  var found = @search(bookings, specialist, visits, :cheapest, ceiling else Int.max_value())
+  found.pop()
+}
+
+// Returns the cheapest tour for each run of dates that has room for one, and wouldn't if it began
+// later or ended sooner. They're in order of date, so the first is home soonest and the last leaves
+// latest.
+pub fn Router.tightest_tours(
+  self,
+  bookings: Bookings,
+  specialist: SpecialistId,
+  visits: [Visit],
+) -> List<Booking> {
+  require visits.size > 0
+
+  @search(bookings, specialist, visits, :tightest, Int.max_value())
+}
+
+type Wanted = cheapest | tightest
+
+fn Router.search(
+  self,
+  bookings: Bookings,
+  specialist: SpecialistId,
+  visits: [Visit],
+  wanted: Wanted,
+  ceiling: Int,
+) -> List<Booking> {
   person = @board.specialists[specialist]
-  slots = try @slots(bookings, visits)
-  if slots.size >= person.longest_tour or slots.any(slot => slot.place == person.home) {
-    return none
-  }
+  slots = @slots(bookings, visits) else return []
+  if slots.size >= person.longest_tour or slots.any(slot => slot.place == person.home) { return [] }
 
   var search = Search {
     router: self,
@@ -89,7 +115,8 @@ pub fn Router.best_tour(
     specialist,
     slots,
     other_tours: bookings.tour_dates(specialist),
-    ceiling: ceiling else Int.max_value(),
+    wanted,
+    ceiling,
   }
 
   busy = bookings.busy_dates(@board, specialist)
@@ -109,11 +136,11 @@ pub fn Router.best_tour(
     for morning, ways in awake { search.try_day(day, morning, ways) }
   }
 
-  Booking {
+  search.found.map(end => Booking {
     visits,
-    tour: Tour { specialist, days: search.days_up_to(try search.best) },
-    price: search.ceiling,
-  }
+    tour: Tour { specialist, days: search.days_up_to(end.trail) },
+    price: end.price,
+  })
 }
 
 fn Slot.deadline(self) -> Day { @dates[@dates.size - 1] }
@@ -123,6 +150,9 @@ type Morning { done: Int, place: PlaceId, landed_late: Bool }
 
 // One way to get this far. `trail` is the position of its latest day in `Search.trails`.
 type Progress { start: Day, price: Int, trail: Size? }
+
+// A whole tour, whose last day is at `trail`.
+type Finish { dates: Span, price: Int, trail: Size }
 
 // A day that the search has tried, and the position of the day before it.
 type Trail { step: Step, previous: Size? }
@@ -134,8 +164,9 @@ type Search {
   specialist: SpecialistId,
   slots: [Slot],
   other_tours: List<Span>,  // This one can't fly near midnight without a day between them.
-  ceiling: Int,             // This falls to the price of the best tour so far.
-  best: Size? = none,
+  wanted: Wanted,
+  ceiling: Int,  // For the cheapest, this falls to the price of the best tour so far.
+  found: List<Finish> = [],
   trails: List<Trail> = [],
   tomorrow: Map<Morning, List<Progress>> = Map(),
 }
@@ -207,8 +238,11 @@ fn Search.advance(edit self, step: Step, done: Int, surcharge: Int, ways: [Progr
     if price + days_left * person.allowance.units >= @ceiling { continue }
     if step.date + days_left - way.start >= person.longest_tour { continue }
     if is_home {
-      @ceiling = price
-      @best = @trails.size
+      @finish(Finish {
+        dates: Span { first: way.start, last: step.date },
+        price,
+        trail: @trails.size,
+      })
     } else {
       longer = Progress { start: way.start, price, trail: @trails.size }
       if not keep_if_useful(edit @tomorrow.get_or_insert(morning, []), longer) { continue }
@@ -216,6 +250,29 @@ fn Search.advance(edit self, step: Step, done: Int, surcharge: Int, ways: [Progr
 
     @trails.push(Trail { step: Step { ..step, bed }, previous: way.trail })
   }
+}
+
+// Tours finish in order of their last days.
+fn Search.finish(edit self, end: Finish) {
+  match @wanted {
+    :cheapest => {
+      @ceiling = end.price
+      @found.clear()
+    }
+    :tightest => {
+      is_outdone = @found.last() is some(other)
+        and if other.dates == end.dates {
+          other.price <= end.price
+        } else {
+          other.dates.first >= end.dates.first
+        }
+
+      if is_outdone { return }
+      @found.retain(other => other.dates.last < end.dates.last)
+    }
+  }
+
+  @found.push(end)
 }
 
 // A dearer way is worth keeping only if it left home later, since it then has more days to spare.

@@ -122,3 +122,31 @@ test "finds a tour whenever there is one, and none has a lower price" {
   // Both answers have to be common, or the comparison shows little.
   expect 20 <= seeds.count(seed => check_against_model(seed, ayr, bay, has_surcharges)) <= 180
 }
+
+test "lists each run of dates that only just has room for a tour, with its lowest price" (
+  seed: u32,
+) {
+  board = worlds.random_board(seed, longest_tour: 6)
+  timetable = timetable_of(board)
+  ann = SpecialistId.at(board.specialists, 0)
+  visit = Visit { need: NeedId.at(board.needs, 2), days: 1, window: timetable.season, aim: none }
+  errand = Errand { specialist: board.specialists[ann], schools: [board.needs[visit.need].place] }
+
+  var runs = List<(Span, Int)>()
+  for first in sept(1)..sept(30) {
+    for last in first..first + 6 {
+      busy: List<Span> = [
+        Span { first: sept(0), last: first - 1 },
+        Span { first: last + 1, last: sept(40) },
+      ]
+      price = Errand { ..errand, busy }.cheapest(board) else continue
+      runs.retain(((earlier, _)) => earlier.last < last)
+      runs.push((Span { first, last }, price))
+      break
+    }
+  }
+
+  found =
+    Router(board, timetable, 0, 0).tightest_tours(Bookings(board, timetable.season), ann, [visit])
+  expect found.map(booking => (booking.tour.dates(), booking.price)) == runs
+}
