@@ -306,7 +306,7 @@ test "says what's short and why, and exits with 1" with scenarios {
         calendars: "A,term,2027-11-01,2027-11-30",
         beds: "A,Inn,1,50,2027-11-01,2027-11-30",
       },
-      "no more fit around the flights, the beds, the calendar, the other tours and the --gap between visits",
+      "no room was found around the flights, the beds, the calendar, the other tours and the --gap between visits",
     ),
   )
   with_sample(sample, () => {
@@ -316,7 +316,7 @@ test "says what's short and why, and exits with 1" with scenarios {
 
     // Only the last reason gives way to a --from that's too late.
     expect run_command("in --from 2028-01-01").stdout.contains(reason)
-      == not reason.starts_with("no more fit")
+      == not reason.starts_with("no room was found")
   })
 }
 
@@ -324,12 +324,12 @@ test "a shortage names --from just when its own school isn't open after that dat
   // Ayr's last day is Friday the 17th, unless a row below takes it away.
   terms = "A,term,2027-09-06,2027-09-19\nB,term,SEPT"
   (row, from, reason) = each(
-    ("", "0001-01-01", "no more fit"),
-    ("", "2027-09-16", "no more fit"),
+    ("", "0001-01-01", "no room was found"),
+    ("", "2027-09-16", "no room was found"),
     ("", "2027-09-17", "it has no school day left after --from."),
     ("", "9999-12-31", "it has no school day left after --from."),
     ("A,closed,2027-09-17,2027-09-17", "2027-09-16", "it has no school day left after --from."),
-    ("A,keep-free,2027-09-17,2027-09-17", "2027-09-16", "no more fit"),
+    ("A,keep-free,2027-09-17,2027-09-17", "2027-09-16", "no room was found"),
   )
   with_sample(Sample { calendars: "{terms}\n{row}", specialists: "Ann,speech,H,2,2,10" }, () => {
     expect run_command("in --from {from}").stdout.contains(" of speech: {reason}")
@@ -346,7 +346,7 @@ test "a school that's short only because of --gap is told of it" with scenarios 
   with_sample(sample, () => {
     expect run_command("in --gap 13").exit_code == 0
     expect run_command("in").stdout.contains(
-      "\nAyr is short 1 day of speech: no more fit around the flights, the beds, the calendar, the other tours and the --gap between visits.\n"
+      "\nAyr is short 1 day of speech: no room was found around the flights, the beds, the calendar, the other tours and the --gap between visits.\n"
     )
   })
 }

@@ -444,7 +444,7 @@ test "history gains nothing, and its shortage names --from once school is over" 
   (from, reason) = each(
     (
       "2027-10-06",
-      "no more fit around the flights, the beds, the calendar, the other tours and the --gap between visits",
+      "no room was found around the flights, the beds, the calendar, the other tours and the --gap between visits",
     ),
     ("2027-10-08", "it has no school day left after --from"),
   )

@@ -142,7 +142,7 @@ fn obstacle(board: Board, id: NeedId, from: Day?) -> Text {
   } else if from is some(date) and not board.places[need.place].is_open_after(date) {
     "it has no school day left after --from"
   } else {
-    "no more fit around the flights, the beds, the calendar, the other tours and the --gap between visits"
+    "no room was found around the flights, the beds, the calendar, the other tours and the --gap between visits"
   }
 }
 
