@@ -62,8 +62,9 @@ Tours
 - Changing planes on a date that's kept free is allowed, even with a wait of many hours.
 - Part of a school day doesn't count.
 - No work is planned in a specialist's own home town. A colleague is flown in, or its days are short.
-- A shortage is shared a whole visit at a time, and cost only breaks a tie. A visit that can't be made
-  in its own part of the year waits until all the others are booked.
+- Once each school has something, a shortage is shared a whole visit at a time, and cost only breaks a
+  tie. A school that makes way for one with nothing may be left with as little as one day.
+- A visit that can't be made in its own part of the year waits until all the others are booked.
 - A flight's delay allows for the time to change planes, across midnight too, and for the wait at the
   gate that's given below. It may use flights that aren't in the tour, whether the flight flies or not.
 

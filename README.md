@@ -65,6 +65,17 @@ terms add up.
   that plane travels as planned.
 - The year's plan is a good one, but may not be the cheapest, or the fullest when days are short.
 
+### When days are short
+Giving each school some of each service that it's owed comes before more days for any, and before cost.
+History and kept tours count toward what a school gets, and never move or make way.
+
+- **A school with nothing** is tried in place of each new tour, and of each set of them that's in the
+  way of a one-day visit. Schools that this would leave with nothing get a day wherever it fits, and may
+  take another's place in turn, but at most six make way at once. Or the visit joins a tour, whose other
+  visits are cut to a day, or dropped if their schools have another. Days are then made up again, and
+  the best of the first four ways that work is kept. On a large board with many schools at 0 days, this
+  can take a minute or two.
+
 ## Replanning during the year
 Save the plan at the start of the year:
 

@@ -3,6 +3,7 @@ import ./beds { Beds }
 import ./board { Board, NeedId, SpecialistId }
 import ./dates { Day, Span }
 import ./footprints { Footprint }
+import ./plan { leaves_rest }
 import ./tours { Tour }
 import ./visits { Visit }
 
@@ -43,6 +44,20 @@ pub fn Bookings.without(edit self, at: Int, consider: fn(Bookings, Booking)) {
   consider(self, booking)
   @beds.hold(booking.tour.days)
   @all.insert(at, booking)
+}
+
+// Returns the positions of the booked tours that leave a tour no rest, or no bed on some night.
+pub fn Bookings.in_the_way(self, board: Board, tour: Tour) -> List<Int> {
+  full =
+    tour.days.filter(day => day.bed is not none and @beds.cheapest_free(day.to, day.date) is none)
+  List.filled_by(@all.size, at => at).filter(at => {
+    other = @all[at].tour
+    takes_a_bed = full.any(day => {
+      other.day_on(day.date) is some(same) and same.to == day.to and same.bed is not none
+    })
+
+    takes_a_bed or not leaves_rest(board, tour, other)
+  })
 }
 
 pub fn Bookings.tour_dates(self, specialist: SpecialistId) -> List<Span> {

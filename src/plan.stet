@@ -190,7 +190,7 @@ fn specialists_rest(board: Board, tours: [Tour]) -> Bool {
   }
 }
 
-fn leaves_rest(board: Board, one: Tour, other: Tour) -> Bool {
+pub fn leaves_rest(board: Board, one: Tour, other: Tour) -> Bool {
   one.specialist != other.specialist
     or other.has_rest_after(board, one.days[one.days.size - 1])
     or one.has_rest_after(board, other.days[other.days.size - 1])

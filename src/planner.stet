@@ -1,5 +1,7 @@
 // Plans a year. It strings the visits into tours one at a time, reworks those tours, and then makes
 // up what's still owed.
+part room
+
 import random { Rng }
 import ./board { Board, DayCount, Need, NeedId, Price, SpecialistId }
 import ./bookings { Booking, Bookings }
@@ -60,6 +62,14 @@ pub proof fn effort_never_leaves_more_schools_with_nothing(
 ) {
   claim rows_with_nothing(plan_year(board, timetable, settings, kept))
     <= rows_with_nothing(plan_year(board, timetable, Settings { ..settings, effort: 0 }, kept))
+}
+
+fn Planner.needs(self) -> List<NeedId> {
+  List.filled_by(@router.board.needs.size, at => NeedId.at(@router.board.needs, at))
+}
+
+fn Planner.year(self) -> Span {
+  @router.board.school_year() else panic("a timetable needs a term")
 }
 
 // Returns what new tours have to give a school, or none if the kept ones give it all.
@@ -229,7 +239,8 @@ fn Planner.rework(edit self, edit rng: Rng) {
 }
 
 // Missing days come before any price. They're squared, so that a shortage is better shared among
-// the schools than laid on one.
+// the schools than laid on one. A school with no whole visit may yet get a shorter one, so it's
+// left to `make_up` to see that each gets something.
 fn Planner.badness(self) -> (Int, Int) {
   var shortage = 0
   for id: NeedId, need in @router.board.needs {
@@ -239,14 +250,28 @@ fn Planner.badness(self) -> (Int, Int) {
   (shortage, @bookings.all.sum(booking => booking.price))
 }
 
-// Books days that are still owed wherever they fit, even outside their part of the year. A change
-// can make room for a school that had none, so this goes on until no school can have any more.
+// Books what's still owed, and makes room where it has to. Each change either leaves fewer schools
+// with nothing, or gives more days and takes none, so this ends.
 fn Planner.make_up(edit self) {
   var is_changed = true
   while is_changed {
     is_changed = false
-    var short = List<NeedId>()
-    for need: NeedId, _ in @router.board.needs { short.push(need) }
+    @fill(@needs())
+    for need in @needs() {
+      if @bookings.days_for(need) > 0 { continue }
+      @bookings = @with_first_day(need) else continue
+      is_changed = true
+    }
+  }
+}
+
+// Books days that are still owed wherever they fit, even outside their part of the year. A change
+// can make room for a school that had none, so this goes on until none of them can have any more.
+fn Planner.fill(edit self, needs: [NeedId]) {
+  var is_changed = true
+  while is_changed {
+    is_changed = false
+    var short = copy needs
     while short.find_min_by(need => @part_met(need)) is some(next) {
       if @add_days(short[next]) { is_changed = true } else { _ = short.remove(next) }
     }
@@ -288,7 +313,7 @@ fn Planner.add_visit(edit self, need: NeedId) -> Bool {
 // Adds a day to the shortest visit that can take one.
 fn Planner.lengthen_visit(edit self, need: NeedId) -> Bool {
   router = @router
-  year = router.board.school_year() else return false
+  year = @year()
   for at in List
       .filled_by(@bookings.all.size, at => at)
       .sorted_by(at => @bookings.all[at].tour.days_for(need)) {

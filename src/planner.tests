@@ -170,15 +170,45 @@ test "a flight near midnight takes a day's rest between tours, whichever is book
   expect tours_for(sample, effort: each(0, 5)).size == count
 }
 
-test "reworking moves a visit that took the only dates another could have" {
+test "a visit makes way if it took the only dates another could have" {
   sample = Sample {
     flights: spokes,
     beds: "A,Inn,1,50,SEPT\nB,Lodge,1,50,2027-09-05,2027-09-05",
     owed: "A,speech,1,1\nB,speech,1,1",
   }
 
-  expect tours_for(sample, effort: 0) == ["Ann 5:1 6*:2"]
-  expect tours_for(sample, effort: 20) == ["Ann 5:3 6*:4", "Ann 9:1 10*:2"]
+  expect tours_for(sample, effort: each(0, 20)) == ["Ann 5:3 6*:4", "Ann 9:1 10*:2"]
+}
+
+test "a tour that fills the term is cut down to take in a school with nothing" {
+  sample = Sample {
+    calendars: "*,term,2027-09-06,2027-09-10",
+    flights: "{spokes}\n5,A,B,daily,16:00,17:00,20,SEPT,",
+    specialists: "Ann,speech,H,6,9,10",
+    owed: "A,speech,5,1\nB,speech,5,1",
+  }
+
+  expect tours_for(sample) == ["Ann 5:1 6* 7* 8*:5 9* 10*:4"]
+}
+
+test "a long trip takes the place of two tours, which are booked again after it" {
+  // Bay is booked last, since its term ends last, but it can only be reached for the 8th.
+  sample = Sample {
+    places: "H,Hub\nA,Ayr\nB,Bay\nC,Cove",
+    calendars: "*,term,2027-09-06,2027-09-24\nB,term,2027-09-08,2027-09-08\nB,term,2027-11-01,2027-11-01",
+    flights: """
+      {Sample {}.flights}
+      3,H,B,Tue,10:00,11:00,100,SEPT,
+      4,B,H,Wed,10:00,11:00,100,SEPT,
+      5,H,C,daily,10:00,11:00,100,SEPT,
+      6,C,H,daily,17:00,18:00,100,SEPT,
+      """,
+    beds: "{Sample {}.beds}\nC,Cot,1,5,SEPT",
+    owed: "A,speech,1,1\nB,speech,1,1\nC,speech,1,1",
+  }
+
+  tours = tours_for(sample)
+  expect tours.size == 3 and tours[0] == "Ann 7:3 8* 9 10 11 12 13 14 15:4"
 }
 
 // Replans from a day of September around a saved plan's rows, and describes the tours to come.

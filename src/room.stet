@@ -1,0 +1,135 @@
+// Makes room for a school that's still short when no more days can simply be added.
+part of planner
+
+// These keep the search short on a board that's far too crowded. README.md gives both.
+const swaps_to_compare = 4
+const most_rebooked = 6
+
+// A tour to book, and the positions of those that have to make way for it, in order.
+type Swap { booking: Booking, replaces: List<Int> }
+
+// Returns the bookings with some days for a need that has none. Others may lose days for it, but
+// never all that they have.
+fn Planner.with_first_day(self, need: NeedId) -> Bookings? {
+  var trials = List<Planner>(), tried = Set.of([need])
+  for swap in @swaps(Visit { need, days: 1, window: @year(), aim: none }) {
+    var trial = copy self
+    if not trial.make_swap(swap, edit tried) { continue }
+    trial.fill(
+      @needs().filter(other => trial.bookings.days_for(other) != @bookings.days_for(other))
+    )
+    trial.settle(@bookings)
+    trials.push(trial)
+    if trials.size == swaps_to_compare { break }
+
+    // Now that there's a way, no other is worth a chain of swaps.
+    tried.extend(@needs())
+  }
+
+  trials.min_by(trial => (trial.unserved(), trial.badness()))?.bookings
+}
+
+// Returns the ways to book a visit in place of other tours, beginning with the least missed.
+fn Planner.swaps(self, visit: Visit) -> List<Swap> {
+  specialists = @specialists_for(visit.need)
+  positions = List.filled_by(@bookings.all.size, at => at)
+  only_kept = @without(positions).bookings
+  possible = specialists.flat_map(id => @router.tightest_tours(only_kept, id, [visit]))
+  if possible.is_empty() { return [] }
+
+  var groups = positions.map(at => List.filled(1, at))
+  for booking in possible {
+    groups.push_unique(@bookings.in_the_way(@router.board, booking.tour))
+  }
+
+  groups.sort_by(group => {
+    left = @without(group)
+    (left.unserved(), left.badness())
+  })
+
+  var swaps = List<Swap>()
+  for replaces in groups {
+    left = @without(replaces)
+    if replaces is [at] and specialists.has(@bookings.all[at].tour.specialist) {
+      if left.cut_down(@bookings.all[at], visit) is some(booking) {
+        swaps.push(Swap { booking, replaces })
+      }
+    }
+
+    // A tour at either end of the room that's been made leaves the most for the others.
+    if left.unserved() - @unserved() > most_rebooked { continue }
+    for specialist in specialists {
+      tours = @router.tightest_tours(left.bookings, specialist, [visit])
+      for at, booking in tours {
+        if at == 0 or at == tours.size - 1 { swaps.push(Swap { booking, replaces }) }
+      }
+    }
+  }
+
+  swaps
+}
+
+// Returns the cheapest tour that makes `visit` as well as the bare visits of one that was removed.
+fn Planner.cut_down(self, removed: Booking, visit: Visit) -> Booking? {
+  bare = @bare_visits(removed)
+  var best: Booking? = none
+  for position in 0..=bare.size {
+    var visits = copy bare
+    visits.insert(position, visit)
+    best = @router.best_tour(@bookings, removed.tour.specialist, visits, best?.price) else continue
+  }
+
+  best
+}
+
+// Returns a day at any time of year for each of a removed tour's schools that now has nothing.
+fn Planner.bare_visits(self, removed: Booking) -> List<Visit> {
+  removed.visits
+    .filter(visit => @bookings.days_for(visit.need) == 0)
+    .map(visit => Visit { ..visit, days: 1, window: @year() })
+}
+
+// Returns false, with the swap half made, if it would leave a school with nothing.
+fn Planner.make_swap(edit self, swap: Swap, edit tried: Set<NeedId>) -> Bool {
+  var removed = List<Booking>()
+  for at in reverse swap.replaces { removed.push(@bookings.remove(at)) }
+  @bookings.add(swap.booking)
+  for booked in removed {
+    for visit in @bare_visits(booked) {
+      if not @place(visit) and not @swap_in(visit, edit tried) { return false }
+    }
+  }
+
+  true
+}
+
+// A school that has made way may take another's place in turn. Each is `tried` once, so this ends.
+fn Planner.swap_in(edit self, visit: Visit, edit tried: Set<NeedId>) -> Bool {
+  if not tried.add(visit.need) { return false }
+  for swap in @swaps(visit) {
+    var trial = copy self
+    if not trial.make_swap(swap, edit tried) { continue }
+    @bookings = trial.bookings
+    return true
+  }
+
+  false
+}
+
+// Tours that were squeezed in since `before` get the best dates and flights that are still free.
+fn Planner.settle(edit self, before: Bookings) {
+  for at in reverse 0..@bookings.all.size {
+    if before.all.has(@bookings.all[at]) { continue }
+    booked = @bookings.remove(at)
+    better = @router.best_tour(@bookings, booked.tour.specialist, booked.visits, booked.price)
+    @bookings.add(better else booked)
+  }
+}
+
+fn Planner.without(self, positions: [Int]) -> Planner {
+  var left = copy self
+  for at in reverse positions { _ = left.bookings.remove(at) }
+  left
+}
+
+fn Planner.unserved(self) -> Int { @needs().count(need => @bookings.days_for(need) == 0) }
