@@ -32,6 +32,7 @@ those and history too.
 19. Every day gained is listed in CHANGES.
 20. The recoveries from one canceled flight, taken together, never give a lodging more guests than beds.
 21. Without `--keep`, saving never replaces a file.
+22. No `--effort` leaves more rows of SERVICE BOOKED at 0 days than `--effort 0` does.
 
 ## Other rules that a user would notice
 Input

@@ -195,6 +195,8 @@ recovery is the best one, and that "no way home" is true, are only tested.
 **Proved.**
 - The days booked, with history's, and the days short add up to the days owed. A plan counts as complete
   exactly when every day is booked.
+- No `--effort` leaves more schools with none of a service than `--effort 0` does, counting history and
+  kept tours. That room is made for such a school is only tested.
 - History is exactly the saved tours that have a row before `--from`, and their rows are unchanged. Every
   other saved tour is listed as dropped, or stays with its number, its specialist, and the same flights
   and lodgings on the same dates. Which tours are dropped, which days are lost, and that each lost day
@@ -222,6 +224,8 @@ recovery is the best one, and that "no way home" is true, are only tested.
   fallbacks in it, and so does the tour for a list of visits, with their pull toward the middle. The
   planner keeps the rules, and leaves a school short only if no further tour could give it a day. Each
   recovery does the least harm with the beds that are left, and has the right bed, and "no way home" is true.
+- No school gets nothing for want of tours that the others could do without. Where each tour takes a
+  week and serves one school, as many schools are served as possibly could be, counting history.
 - Where flights and beds are no obstacle, each visit is in its own part of the year, and a visit of one
   day is as near the middle as it can be. A school with a weekly plane gets its days in as few even
   visits as that allows.

@@ -125,6 +125,33 @@ pub fn Plan.is_complete(self) -> Bool {
   true
 }
 
+// Returns how many needs have no day at all.
+pub fn Plan.unserved(self) -> Int {
+  claim result == rows_with_nothing(self)
+
+  var count = 0
+  for row in 0..@board.needs.size {
+    invariant count == range_list(0, row).count(at => has_nothing(self, at))
+
+    need = NeedId.at(@board.needs, row)
+    is_unserved = @days_short(need) == @board.needs[need].days
+    prove is_unserved == has_nothing(self, row)
+    count += Int(is_unserved)
+  }
+
+  count
+}
+
+// Counts the rows of SERVICE BOOKED that are at 0 days.
+pub spec fn rows_with_nothing(plan: Plan) -> Int {
+  range_list(0, plan.board.needs.size).count(row => has_nothing(plan, row))
+}
+
+spec fn has_nothing(plan: Plan, row: Int) -> Bool {
+  not plan.tours.any(tour => tour.days.any(day => day.serves is some(need) and Int(need) == row))
+    and not plan.history.any(past => past.footprint.service.any(day => Int(day.need) == row))
+}
+
 fn is_to_come(tour: Tour, from: Day?) -> Bool { tour.first_day() >= (from else return true) }
 
 // The tour leaves home, skips no day, takes up each morning where it left off, and is back in time.

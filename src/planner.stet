@@ -7,7 +7,7 @@ import ./board { Board, DayCount, Need, NeedId, Price, SpecialistId }
 import ./bookings { Booking, Bookings }
 import ./dates { Day, Span, covers }
 import ./kept { Kept }
-import ./plan { Plan }
+import ./plan { Plan, rows_with_nothing }
 import ./router { Router }
 import ./spacing { spread_around }
 import ./timetable { Timetable }
@@ -29,11 +29,26 @@ pub fn plan_year(
   claim every tour in kept.tours { result.tours.has(tour) }
 
   router = Router(board, timetable, settings.delay_cost, settings.gap)
-  nothing_booked = Bookings(board, timetable.season, settings.from)
+  draft = Planner.drafted(router, timetable.season, settings.from, kept)
+  plan = draft.finished(settings.effort, settings.from, kept)
+  if settings.effort == 0 or plan.unserved() == 0 { return plan }
+
+  // Reworking may have used up room that can't be made again.
+  plain = draft.finished(0, settings.from, kept)
+  if plain.unserved() < plan.unserved() { plain } else { plan }
+}
+
+fn Planner.drafted(router: Router, season: Span, from: Day?, kept: Kept) -> Planner {
+  nothing_booked = Bookings(router.board, season, from)
   var planner = Planner { router, bookings: nothing_booked }
-  for footprint in kept.footprints(board) { planner.bookings.keep(footprint) }
+  for footprint in kept.footprints(router.board) { planner.bookings.keep(footprint) }
   planner.place_all(nothing_booked)
-  planner.improve(settings.effort)
+  planner
+}
+
+fn Planner.finished(self, effort: Size, from: Day?, kept: Kept) -> Plan {
+  var planner = copy self
+  planner.improve(effort)
   planner.make_up()
 
   var added = planner.bookings.all
@@ -41,17 +56,9 @@ pub fn plan_year(
     .sorted_by(tour => (tour.first_day(), tour.specialist))
   for at, edit tour in added { tour.number = kept.highest_number + at + 1 }
   tours = (kept.tours + added).sorted_by(tour => (tour.first_day(), tour.number))
-  Plan(board, tours, settings.gap, settings.from, kept.history) catch breach {
+  Plan(@router.board, tours, @router.gap, from, kept.history) catch breach {
     panic("the planner broke a rule: {breach}")
   }
-}
-
-// Counts the rows of SERVICE BOOKED that are at 0 days.
-spec fn rows_with_nothing(plan: Plan) -> Int {
-  range_list(0, plan.board.needs.size).count(row => {
-    not plan.tours.any(tour => tour.days.any(day => day.serves is some(need) and Int(need) == row))
-      and not plan.history.any(past => past.footprint.service.any(day => Int(day.need) == row))
-  })
 }
 
 pub proof fn effort_never_leaves_more_schools_with_nothing(
@@ -60,8 +67,11 @@ pub proof fn effort_never_leaves_more_schools_with_nothing(
   settings: Settings,
   kept: Kept,
 ) {
-  claim rows_with_nothing(plan_year(board, timetable, settings, kept))
-    <= rows_with_nothing(plan_year(board, timetable, Settings { ..settings, effort: 0 }, kept))
+  claim if plan_year(board, timetable, settings, kept) returns plan {
+    if plan_year(board, timetable, Settings { ..settings, effort: 0 }, kept) returns plain {
+      rows_with_nothing(plan) <= rows_with_nothing(plain)
+    }
+  }
 }
 
 fn Planner.needs(self) -> List<NeedId> {
