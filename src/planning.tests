@@ -399,3 +399,40 @@ test "a school that has had a visit leaves the last tour to one that hasn't" wit
       and printed.contains("Kimmirut   speech    2 of 2")
   })
 }
+
+test "a visit leaves the middle of its part of the year, so that the other fits too"
+    with scenarios {
+  sample = Sample {
+    ..kimmirut,
+    calendars: "*,term,2027-10-04,2027-11-05",
+    specialists: "Leah,speech,YFB,6,4,165",
+    owed: "YLC,speech,10,2",
+  }
+
+  printed = """
+    TOURS
+    Tour  Specialist  Leaves          Returns              Cost  Days of service
+       1  Leah        Sun 2027-10-03  Fri 2027-10-08  $3,090.00  Kimmirut 5
+       2  Leah        Sun 2027-10-31  Fri 2027-11-05  $3,090.00  Kimmirut 5
+
+    SERVICE BOOKED
+    Community  Service      Days  Visits  Visits begin
+    Kimmirut   speech   10 of 10  2 of 2  2027-10-04 2027-11-01
+
+    COSTS
+    Specialist  Tours  Days away      Fares       Beds  Allowance      Total
+    Leah            2         12  $1,200.00  $3,000.00  $1,980.00  $6,180.00
+    All             2         12  $1,200.00  $3,000.00  $1,980.00  $6,180.00
+
+    IF ONE FLIGHT IS CANCELED
+    Tour  Flights  Chance of any  Worst to lose     What it would do
+       1        2            10%  N1 on 2027-10-03  1 day of service lost, $300.00 more
+       2        2            10%  N1 on 2027-10-31  1 day of service lost, $300.00 more
+    Extra costs are before any refund for flights and beds that go unused.
+
+    """
+
+  with_sample(sample, () => {
+    expect run_command("in --summary {each("", "--effort 0")}") == CommandResult { stdout: printed }
+  })
+}
