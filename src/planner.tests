@@ -343,8 +343,9 @@ test "a plan keeps the rules, and is short only where no tour can be added" (see
 
 type Gap = Int where 0 <= it <= 6
 
-// Three schools share two specialists for three weeks, which is seldom enough.
-fn crowded_board(edit rng: Rng) -> Board {
+// Three schools share two specialists for three weeks, which is seldom enough. Each is owed each
+// service by this `chance`.
+fn crowded_board(edit rng: Rng, chance: F64) -> Board {
   var sample = Sample {
     places: "H,Hub\nA,Ayr\nB,Bay\nC,Cove",
     calendars: "*,term,2027-09-06,2027-09-24",
@@ -364,7 +365,7 @@ fn crowded_board(edit rng: Rng) -> Board {
 
     sample.beds.add("{code},Inn,1,50,SEPT\n")
     for service in ["speech", "reading"] {
-      days = rng.below(9)
+      days = if rng.chance(chance) { rng.between(1, 10) } else { 0 }
       sample.owed.add("{code},{service},{days},{min(days, rng.between(1, 3))}\n")
     }
   }
@@ -374,7 +375,7 @@ fn crowded_board(edit rng: Rng) -> Board {
 
 fn some_board(edit rng: Rng) -> Board {
   if rng.chance(0.7) {
-    crowded_board(edit rng)
+    crowded_board(edit rng, if rng.chance(0.5) { 0.9 } else { 0.3 })
   } else {
     worlds.random_board(u32(rng.below(1_000_000)), longest_tour: 6)
   }
@@ -403,6 +404,62 @@ test "no school gets nothing for want of tours that the others could do without"
   for need: NeedId, _ in board.needs {
     if not served.has(need) { check_no_room(Plan(board, tours, gap), need, gap) }
   }
+}
+
+// Expects that on no dates could the tour at `at` give a school one more day, and the rest theirs.
+fn check_no_longer_stay(plan: Plan, at: Int, need: NeedId) {
+  tour = plan.tours[at]
+  others = plan.tours[..at] + plan.tours[at + 1..]
+  specialist = plan.board.specialists[tour.specialist]
+  var needs = tour.days.filter_map(day => day.serves)
+  needs.insert(needs.find(need) else panic("the tour serves it"), need)
+  errand = Errand {
+    specialist,
+    schools: needs.map(each_need => plan.board.needs[each_need].place),
+    others,
+    busy: others.filter(other => other.specialist == tour.specialist).map(other => Span {
+      first: other.first_day() - specialist.rest_days,
+      last: other.last_day() + specialist.rest_days,
+    }),
+    date_prices: needs.map(each_need => {
+      given = others.flat_map(other => other.days).filter(day => day.serves == each_need)
+      clear = List
+        .filled_by(30, day => sept(day))
+        .filter(date => given.all(day => (day.date - date).abs() > plan.gap))
+      Map.of(clear, date => (date, 0))
+    }),
+  }
+
+  expect errand.cheapest(plan.board) is none
+}
+
+// Returns how many plans it tried, each with one tour of a school that's short on other dates.
+fn check_no_move_helps(seed: u32, gap: Gap) -> Int {
+  var rng = random.new(seed), tried = 0
+  board = some_board(edit rng)
+  plan = plan_for(board, 2 * gap, effort: rng.below(3))
+  for at, tour in plan.tours {
+    short = needs_served([tour]).filter(need => plan.days_short(need) > 0)
+    for need in short { check_no_longer_stay(plan, at, need) }
+    for shift in -21..=21 {
+      var tours = copy plan.tours
+      for edit day in tours[at].days { day.date += shift }
+      moved = Plan(board, tours, 2 * gap) catch _ { continue }
+      for need in short { check_no_room(moved, need, 2 * gap) }
+      tried += Int(shift != 0 and short.size > 0)
+    }
+  }
+
+  tried
+}
+
+test "no school is short for want of moving one of its tours" (seed: u32, gap: Gap) {
+  _ = check_no_move_helps(seed, gap)
+}
+
+test "those boards often have such a tour that could move, so the test isn't idle" {
+  expect List.filled_by(100, seed => u32(seed)).count(seed => check_no_move_helps(seed, 5) > 0)
+    >= 20
 }
 
 // Returns the most schools that can each have a week of their own, of those on which they're open.
