@@ -75,6 +75,12 @@ History and kept tours count toward what a school gets, and never move or make w
   visits are cut to a day, or dropped if their schools have another. Days are then made up again, and
   the best of the first four ways that work is kept. On a large board with many schools at 0 days, this
   can take a minute or two.
+- **Days owed come before spacing.** For a school that's short, each of its new tours is tried as early
+  as it can go and as late, with the same specialist, and the same schools and days in the same order.
+  If the school can then have more days, the move is kept, and the tour goes back as near to its best
+  dates as it can.
+- **That's all that's tried.** Only one tour is moved at a time, and another school's tour only makes way
+  for a school with nothing. So "no room was found" doesn't mean that no fuller plan exists.
 
 ## Replanning during the year
 Save the plan at the start of the year:
@@ -225,7 +231,9 @@ recovery is the best one, and that "no way home" is true, are only tested.
   planner keeps the rules, and leaves a school short only if no further tour could give it a day. Each
   recovery does the least harm with the beds that are left, and has the right bed, and "no way home" is true.
 - No school gets nothing for want of tours that the others could do without. Where each tour takes a
-  week and serves one school, as many schools are served as possibly could be, counting history.
+  week and serves one school, as many schools are served as possibly could be, counting history. No
+  school is short where one of its tours could give it another day on other dates, or could be shifted
+  to make room for one more tour.
 - Where flights and beds are no obstacle, each visit is in its own part of the year, and a visit of one
   day is as near the middle as it can be. A school with a weekly plane gets its days in as few even
   visits as that allows.

@@ -267,9 +267,11 @@ fn Planner.make_up(edit self) {
   while is_changed {
     is_changed = false
     @fill(@needs())
-    for need in @needs() {
-      if @bookings.days_for(need) > 0 { continue }
-      @bookings = @with_first_day(need) else continue
+    for need in @needs().sorted_by(need => @part_met(need)) {
+      if @days_missing(need) == 0 { continue }
+      has_some = @bookings.days_for(need) > 0
+      better = if has_some { @with_tour_moved(need) } else { @with_first_day(need) }
+      @bookings = better else continue
       is_changed = true
     }
   }

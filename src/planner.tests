@@ -211,6 +211,18 @@ test "a long trip takes the place of two tours, which are booked again after it"
   expect tours.size == 3 and tours[0] == "Ann 7:3 8* 9 10 11 12 13 14 15:4"
 }
 
+test "a visit moves out of another's way, but no further than it has to" {
+  // The only beds after the 10th are for the 20th, and the first visit would rather be on the 10th.
+  sample = Sample {
+    calendars: "A,term,2027-09-06,2027-09-30",
+    beds: "A,Inn,1,50,2027-09-01,2027-09-09\nA,Inn,1,50,2027-09-19,2027-09-19",
+    specialists: "Ann,speech,H,2,2,10",
+    owed: "A,speech,2,2",
+  }
+
+  expect tours_for(sample, gap: 11) == ["Ann 7:1 8*:2", "Ann 19:1 20*:2"]
+}
+
 // Replans from a day of September around a saved plan's rows, and describes the tours to come.
 fn replanned(sample: Sample, from: Int, rows: Str, gap: DayCount = 0) -> List<Text> {
   board = sample.board()
@@ -254,6 +266,11 @@ test "a tour that stays gives its spare day, and a new tour only what's still ow
   expect replanned(Sample { calendars }, 1, rows) == ["3 Ann 20:1 21* 22*:2"]
   expect replanned(Sample { calendars, owed: "A,speech,3,1" }, 1, rows)
     == ["4 Ann 6:1 7*:2", "3 Ann 20:1 21* 22*:2"]
+}
+
+test "a tour that stays isn't moved, even to make room for its school's other visit" {
+  rows = "3,Ann,@14,flight,H,A,1,5\n3,Ann,@14,night,A,,Inn,5\n3,Ann,@15,service,A,,speech,\n3,Ann,@15,flight,A,H,2,5"
+  expect replanned(Sample { owed: "A,speech,2,2" }, 1, rows, gap: 21) == ["3 Ann 14:1 15*:2"]
 }
 
 test "a last visit is drawn away from history, but comes nearer if it has to" {
@@ -458,7 +475,7 @@ test "no school is short for want of moving one of its tours" (seed: u32, gap: G
 }
 
 test "those boards often have such a tour that could move, so the test isn't idle" {
-  expect List.filled_by(100, seed => u32(seed)).count(seed => check_no_move_helps(seed, 5) > 0)
+  expect List.filled_by(200, seed => u32(seed)).count(seed => check_no_move_helps(seed, 5) > 0)
     >= 20
 }
 

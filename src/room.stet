@@ -116,6 +116,49 @@ fn Planner.swap_in(edit self, visit: Visit, edit tried: Set<NeedId>) -> Bool {
   false
 }
 
+// Returns the bookings with more days for a need, if moving one of its tours makes room for them.
+fn Planner.with_tour_moved(self, need: NeedId) -> Bookings? {
+  var trials = List<Planner>()
+  for at, booked in @bookings.all {
+    position = booked.visits.find_where(visit => visit.need == need) else continue
+    others = @without([at])
+    for moved in others.furthest_moves(booked, position) {
+      var trial = copy others
+      trial.bookings.add(moved)
+      if not trial.add_days(need) { continue }
+      trial.fill([need])
+      trial.settle(@bookings)
+      trials.push(trial)
+    }
+  }
+
+  trials.min_by(trial => trial.badness())?.bookings
+}
+
+// Returns a removed tour as early as it can go, and as late. Rest counts from its flights and the
+// gap from its visit at `position`, so this goes on for as long as that visit can go any further.
+fn Planner.furthest_moves(self, removed: Booking, position: Int) -> List<Booking> {
+  year = @year()
+  visits = removed.visits.map(visit => Visit { ..visit, window: year })
+  anywhere = @router.tightest_tours(@bookings, removed.tour.specialist, visits)
+  var moves = List<Booking>()
+  for is_early in [true, false] {
+    var tours = copy anywhere, further = copy visits
+    while not tours.is_empty() {
+      moved = Booking { ..tours[if is_early { 0 } else { tours.size - 1 }], visits }
+      served = moved.tour.service_dates(visits[position].need) else panic("it makes that visit")
+      moves.push_unique(moved)
+      first = if is_early { year.first } else { served.first + 1 }
+      last = if is_early { served.last - 1 } else { year.last }
+      if first > last { break }
+      further[position].window = Span { first, last }
+      tours = @router.tightest_tours(@bookings, removed.tour.specialist, further)
+    }
+  }
+
+  moves
+}
+
 // Tours that were squeezed in since `before` get the best dates and flights that are still free.
 fn Planner.settle(edit self, before: Bookings) {
   for at in reverse 0..@bookings.all.size {
