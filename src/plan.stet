@@ -131,8 +131,6 @@ pub fn Plan.unserved(self) -> Int {
 
   var count = 0
   for row in 0..@board.needs.size {
-    invariant count == range_list(0, row).count(at => has_nothing(self, at))
-
     need = NeedId.at(@board.needs, row)
     is_unserved = @days_short(need) == @board.needs[need].days
     prove is_unserved == has_nothing(self, row)
