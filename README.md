@@ -20,8 +20,8 @@ The board in example/ has real place names, but its flights, prices and dates ar
 | `--keep FILE` | | Start from a saved plan. This needs `--from`, and may name the same file as `--save`. |
 
 It exits with 0 if every day that's owed is booked, 1 if the plan is short, 2 for a mistake in the
-input or a `--save` that's refused, and 3 if the output or the saved plan couldn't be written. The same files and options always
-give the same plan.
+input or a `--save` that's refused, and 3 if the output or the saved plan couldn't be written. The same
+files and options always give the same plan.
 
 ## The files
 The folder holds these CSV files. Each needs all of its columns, and may have others, such as notes.
@@ -62,7 +62,7 @@ terms add up.
   This weight is never part of a printed cost.
 - Specialists who are booked on the same canceled leg recover in order of tour number, lowest first. Each
   does the least harm with the beds that those before left. Anyone who's booked only on another leg of
-  that plane travels as planned.
+  that plane travels as planned. History has no recoveries, so it only holds the beds that it has booked.
 - The year's plan is a good one, but may not be the cheapest, or the fullest when days are short.
 
 ### When days are short
@@ -188,8 +188,8 @@ report of cancellations, and that in any recovery that passes:
 - Each bed is in that place, is open that night, and doesn't touch a date that's kept free. It isn't
   booked for history or for another specialist's planned tour, or taken by someone with a lower tour
   number who lost the same leg.
-- No lodging that it uses has more guests than beds, counting all the recoveries from that canceled leg,
-  every planned tour and history.
+- On each night that it uses a lodging, that has no more guests than beds, counting all the recoveries
+  from that canceled leg, every planned tour and history's booked beds.
 - A night is stranded only if no such bed is there, and the specialist hasn't flown since.
 - Service is counted only on a date that was booked for it, by someone who spent the night there and
   doesn't fly out before 16:00.
@@ -201,8 +201,8 @@ recovery is the best one, and that "no way home" is true, are only tested.
 **Proved.**
 - The days booked, with history's, and the days short add up to the days owed. A plan counts as complete
   exactly when every day is booked.
-- No `--effort` leaves more schools with none of a service than `--effort 0` does, counting history and
-  kept tours. That room is made for such a school is only tested.
+- No `--effort` leaves more rows of SERVICE BOOKED at 0 days than `--effort 0` does, counting history and
+  kept tours. Making room for a school with nothing is only tested.
 - History is exactly the saved tours that have a row before `--from`, and their rows are unchanged. Every
   other saved tour is listed as dropped, or stays with its number, its specialist, and the same flights
   and lodgings on the same dates. Which tours are dropped, which days are lost, and that each lost day
@@ -229,7 +229,8 @@ recovery is the best one, and that "no way home" is true, are only tested.
 - Against an exhaustive search: each day's route has the lowest price with the weather and its
   fallbacks in it, and so does the tour for a list of visits, with their pull toward the middle. The
   planner keeps the rules, and leaves a school short only if no further tour could give it a day. Each
-  recovery does the least harm with the beds that are left, and has the right bed, and "no way home" is true.
+  recovery does the least harm with the beds that are left, and has the right bed, and "no way home"
+  is true.
 - No school gets nothing for want of tours that the others could do without. Where each tour takes a
   week and serves one school, as many schools are served as possibly could be, counting history. No
   school is short where one of its tours could give it another day on other dates, or could be shifted
@@ -258,5 +259,5 @@ Refusing other mistakes in the files, the options' defaults, making up missed vi
 shortage and the reasons that are given for one are tested by examples. So is finding the best tour or
 recovery where there are flights near midnight, which the exhaustive search has only for a day's
 routes and their delays. Saving is tested with a kill, a power cut and a failing disk at each step,
-and with two runs at once. test/run.sh runs the replanning above, and test/territory.py plans and replans a board the size of
-Nunavut.
+and with two runs at once. test/run.sh runs the replanning above, and test/territory.py plans and
+replans a board the size of Nunavut.
