@@ -62,7 +62,8 @@ terms add up.
   This weight is never part of a printed cost.
 - Specialists who are booked on the same canceled leg recover in order of tour number, lowest first. Each
   does the least harm with the beds that those before left. Anyone who's booked only on another leg of
-  that plane travels as planned. History has no recoveries, so it only holds the beds that it has booked.
+  that plane travels as planned. A tour that's under way at `--from` is history, so it takes no turn, and
+  only holds the beds that it has booked.
 - The year's plan is a good one, but may not be the cheapest, or the fullest when days are short.
 
 ### When days are short
