@@ -504,7 +504,6 @@ test "where a tour takes a week, as many schools get one as possibly could" (see
     owed: "",
   }
 
-  year = "2027-08-01,2028-07-31"
   served_already = rng.below(3)
   for at in 0..served_already + rng.between(2, 5) {
     weeks = rng.sample([0, 1, 2, 3], rng.between(1, 3))
@@ -515,9 +514,9 @@ test "where a tour takes a week, as many schools get one as possibly could" (see
     }
 
     sample.places.add("\nS{at},School {at}")
-    sample.flights.add("Out{at},H,S{at},Sun,09:00,10:00,{100 * rng.below(9)},{year},\n")
-    sample.flights.add("Back{at},S{at},H,Fri,17:00,18:00,100,{year},\n")
-    sample.beds.add("S{at},Inn,1,50,{year}\n")
+    sample.flights.add("Out{at},H,S{at},Sun,09:00,10:00,{100 * rng.below(9)},YEAR,\n")
+    sample.flights.add("Back{at},S{at},H,Fri,17:00,18:00,100,YEAR,\n")
+    sample.beds.add("S{at},Inn,1,50,YEAR\n")
     sample.owed.add("S{at},speech,{rng.between(3, 15)},{rng.between(1, 3)}\n")
     if at < served_already {
       history.add("1,Ann,@01,service,S{at},,speech,\n")
@@ -544,11 +543,10 @@ fn roomy_board(edit rng: Rng, days: Int, visit_count: Int) -> Board {
     calendars.add("\nA,{kind},{date_text(first)},{date_text(first + rng.below(14))}")
   }
 
-  year = "2027-08-01,2028-07-31"
   Sample {
     calendars,
-    flights: "1,H,A,daily,10:00,11:00,100,{year},\n2,A,H,daily,17:00,18:00,100,{year},",
-    beds: "A,Inn,1,50,{year}",
+    flights: "1,H,A,daily,10:00,11:00,100,YEAR,\n2,A,H,daily,17:00,18:00,100,YEAR,",
+    beds: "A,Inn,1,50,YEAR",
     owed: "A,speech,{days},{visit_count}",
   }.board()
 }
@@ -611,20 +609,19 @@ fn off_middle(part: [Day], day: Day) -> Int { (2 * day - part[0] - part[part.siz
 // A plane calls at Ayr every Monday morning, so a stay of one week gives it four days. The other
 // schools have flights every day, and are each owed nine days in three visits.
 fn weekly_board(days: Int, visit_count: Int, other_schools: Int, longest_tour: Int = 12) -> Board {
-  year = "2027-08-01,2028-07-31"
   var sample = Sample {
     calendars: "*,term,2027-08-23,2027-12-17\n*,term,2028-01-03,2028-06-02",
-    flights: "1,H,A,Mon,10:00,11:00,100,{year},\n1,A,H,Mon,11:30,12:30,100,{year},",
-    beds: "A,Inn,1,50,{year}",
+    flights: "1,H,A,Mon,10:00,11:00,100,YEAR,\n1,A,H,Mon,11:30,12:30,100,YEAR,",
+    beds: "A,Inn,1,50,YEAR",
     specialists: "Ann,speech,H,{longest_tour},3,100",
     owed: "A,speech,{days},{visit_count}",
   }
 
   for at in 0..other_schools {
     sample.places.add("\nS{at},School {at}")
-    sample.flights.add("\nOut{at},H,S{at},daily,10:00,11:00,100,{year},")
-    sample.flights.add("\nBack{at},S{at},H,daily,17:00,18:00,100,{year},")
-    sample.beds.add("\nS{at},Inn,1,50,{year}")
+    sample.flights.add("\nOut{at},H,S{at},daily,10:00,11:00,100,YEAR,")
+    sample.flights.add("\nBack{at},S{at},H,daily,17:00,18:00,100,YEAR,")
+    sample.beds.add("\nS{at},Inn,1,50,YEAR")
     sample.owed.add("\nS{at},speech,9,3")
   }
 

@@ -1,9 +1,7 @@
 // The owner's own cases of planning a year, run through the real main.
 import server/scenarios { CommandResult, run_command, write_file }
 import ./main { with_sample }
-import ./samples { Sample, plan_file }
-
-const year = "2027-08-01,2028-07-31"
+import ./samples { Sample, kimmirut, plan_file }
 
 // Leah and Marc both change planes in Pangnirtung on their way home.
 const one_bed = Sample {
@@ -14,13 +12,13 @@ const one_bed = Sample {
     """,
   calendars: "*,term,2027-10-05,2027-10-05",
   flights: """
-    N1,YFB,YVM,daily,09:00,10:30,600,{year},
-    N2,YVM,YXP,daily,16:30,17:10,300,{year},
-    N3,YXP,YFB,daily,18:00,19:00,400,{year},
+    N1,YFB,YVM,daily,09:00,10:30,600,YEAR,
+    N2,YVM,YXP,daily,16:30,17:10,300,YEAR,
+    N3,YXP,YFB,daily,18:00,19:00,400,YEAR,
     """,
   beds: """
-    YVM,Hotel,2,300,{year}
-    YXP,Lodge,1,300,{year}
+    YVM,Hotel,2,300,YEAR
+    YXP,Lodge,1,300,YEAR
     """,
   specialists: """
     Leah,speech,YFB,10,4,165
@@ -203,31 +201,14 @@ test "the lower tour number gets the cheaper bed, even if it left later" with sc
 
     """
 
-  with_sample(Sample { ..one_bed, beds: "{one_bed.beds}\nYXP,Inn,1,450,{year}" }, () => {
+  with_sample(Sample { ..one_bed, beds: "{one_bed.beds}\nYXP,Inn,1,450,YEAR" }, () => {
     write_file("plan.csv", plan_file(rows))
     expect run_command("in --keep plan.csv --from 2027-10-01") == CommandResult { stdout: printed }
   })
 }
 
-const kimmirut = Sample {
-  places: """
-    YFB,Iqaluit
-    YLC,Kimmirut
-    """,
-  calendars: """
-    *,term,2027-10-04,2027-10-08
-    YLC,term,2027-10-07,2027-10-08
-    """,
-  flights: """
-    N1,YFB,YLC,daily,09:00,10:00,300,{year},
-    N2,YLC,YFB,daily,17:00,18:00,300,{year},
-    """,
-  beds: "YLC,Hotel,1,300,{year}",
-  specialists: "Leah,speech,YFB,10,4,165",
-  owed: "YLC,speech,2,1",
-}
-
 test "a school that opens later than the rest isn't booked before it opens" with scenarios {
+  sample = Sample { ..kimmirut, calendars: "{kimmirut.calendars}\nYLC,term,2027-10-07,2027-10-08" }
   printed = """
     TOURS
     Tour  Specialist  Leaves          Returns              Cost  Days of service
@@ -249,7 +230,7 @@ test "a school that opens later than the rest isn't booked before it opens" with
 
     """
 
-  with_sample(kimmirut, () => {
+  with_sample(sample, () => {
     expect run_command("in --summary") == CommandResult { stdout: printed }
   })
 }
@@ -270,14 +251,14 @@ test "a school's own term leaves it the other terms and all the closures, and ch
       Kimmirut,closed,2028-03-08,2028-03-08
       """,
     flights: """
-      N1,YFB,YLC,daily,09:00,10:00,300,{year},
-      N2,YLC,YFB,daily,17:00,18:00,300,{year},
-      N3,YFB,YTE,daily,09:00,10:00,400,{year},
-      N4,YTE,YFB,daily,17:00,18:00,400,{year},
+      N1,YFB,YLC,daily,09:00,10:00,300,YEAR,
+      N2,YLC,YFB,daily,17:00,18:00,300,YEAR,
+      N3,YFB,YTE,daily,09:00,10:00,400,YEAR,
+      N4,YTE,YFB,daily,17:00,18:00,400,YEAR,
       """,
     beds: """
-      YLC,Hotel,1,300,{year}
-      YTE,Inn,1,250,{year}
+      YLC,Hotel,1,300,YEAR
+      YTE,Inn,1,250,YEAR
       """,
     specialists: """
       Leah,speech,YFB,10,4,165
@@ -340,14 +321,14 @@ const two_tours = Sample {
     YLC,closed,2028-03-08,2028-03-10
     """,
   flights: """
-    N1,YFB,YLC,Sun,09:00,10:00,300,{year},
-    N2,YLC,YFB,Fri,17:00,18:00,300,{year},
-    N3,YFB,YTE,Sun,09:00,10:00,300,{year},
-    N4,YTE,YFB,Fri,17:00,18:00,300,{year},
+    N1,YFB,YLC,Sun,09:00,10:00,300,YEAR,
+    N2,YLC,YFB,Fri,17:00,18:00,300,YEAR,
+    N3,YFB,YTE,Sun,09:00,10:00,300,YEAR,
+    N4,YTE,YFB,Fri,17:00,18:00,300,YEAR,
     """,
   beds: """
-    YLC,Hotel,1,300,{year}
-    YTE,Inn,1,300,{year}
+    YLC,Hotel,1,300,YEAR
+    YTE,Inn,1,300,YEAR
     """,
   specialists: "Leah,speech,YFB,10,4,165",
   owed: """

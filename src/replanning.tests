@@ -1,26 +1,21 @@
 // The owner's own cases of replanning, run through the real main.
 import server/scenarios { CommandResult, read_file, run_command, write_file }
 import ./main { with_sample }
-import ./samples { Sample, plan_file }
+import ./samples { Sample, kimmirut, plan_file }
 
-const year = "2027-08-01,2028-07-31"
-
-const kimmirut = Sample {
-  places: """
-    YFB,Iqaluit
-    YLC,Kimmirut
-    """,
+// Kimmirut is owed two visits, and its school is open on three Tuesdays, four weeks apart.
+const three_tuesdays = Sample {
+  ..kimmirut,
   calendars: """
     *,term,2027-09-07,2027-09-07
     *,term,2027-10-05,2027-10-05
     *,term,2027-11-02,2027-11-02
     """,
   flights: """
-    N1,YFB,YLC,daily,09:00,09:45,310,{year},
-    N2,YLC,YFB,daily,17:00,17:45,310,{year},
+    N1,YFB,YLC,daily,09:00,09:45,310,YEAR,
+    N2,YLC,YFB,daily,17:00,17:45,310,YEAR,
     """,
-  beds: "YLC,Hotel,1,295,{year}",
-  specialists: "Leah,speech,YFB,10,4,165",
+  beds: "YLC,Hotel,1,295,YEAR",
   owed: "YLC,speech,2,2",
 }
 
@@ -89,7 +84,7 @@ test "a plan that's saved and kept doesn't change" with scenarios {
 
     """
 
-  with_sample(kimmirut, () => {
+  with_sample(three_tuesdays, () => {
     expect run_command("in --from 2027-10-04 --save plan.csv --summary")
       == CommandResult { stdout: first }
     saved = read_file("plan.csv")
@@ -101,7 +96,7 @@ test "a plan that's saved and kept doesn't change" with scenarios {
 
 test "history is taken as it's written, and a new tour makes up its lost day" with scenarios {
   sample = Sample {
-    ..kimmirut,
+    ..three_tuesdays,
     calendars: """
       *,term,2027-10-05,2027-10-06
       *,term,2027-10-19,2027-10-19
@@ -157,7 +152,7 @@ test "history is taken as it's written, and a new tour makes up its lost day" wi
 test "a tour that touches a new keep-free date is dropped, and the next stays at today's prices"
     with scenarios {
   sample = Sample {
-    ..kimmirut,
+    ..three_tuesdays,
     calendars: """
       *,term,2027-10-05,2027-10-05
       *,term,2027-10-26,2027-10-26
@@ -165,9 +160,9 @@ test "a tour that touches a new keep-free date is dropped, and the next stays at
       YLC,keep-free,2027-10-05,2027-10-05
       """,
     flights: """
-      N1,YFB,YLC,daily,09:00,09:45,330,{year},
-      N2,YLC,YFB,daily,17:00,17:45,330,{year},
-      N3,YFB,YLC,daily,08:00,08:45,200,{year},
+      N1,YFB,YLC,daily,09:00,09:45,330,YEAR,
+      N2,YLC,YFB,daily,17:00,17:45,330,YEAR,
+      N3,YFB,YLC,daily,08:00,08:45,200,YEAR,
       """,
   }
 
@@ -220,7 +215,7 @@ test "a tour that touches a new keep-free date is dropped, and the next stays at
 
 test "a tour loses a day on which the school is now closed" with scenarios {
   sample = Sample {
-    ..kimmirut,
+    ..three_tuesdays,
     calendars: """
       *,term,2027-10-05,2027-10-06
       YLC,closed,2027-10-06,2027-10-06
@@ -274,11 +269,11 @@ test "a tour loses a day on which the school is now closed" with scenarios {
 
 test "a tour that's under way keeps its bed, unless its flight home is gone" with scenarios {
   sample = Sample {
-    ..kimmirut,
+    ..three_tuesdays,
     calendars: "*,term,2027-10-05,2027-10-05",
     beds: """
-      YLC,Hotel,1,295,{year}
-      YLC,Lodge,1,400,{year}
+      YLC,Hotel,1,295,YEAR
+      YLC,Lodge,1,400,YEAR
       """,
     specialists: """
       Leah,speech,YFB,10,4,165
@@ -359,7 +354,7 @@ test "a tour that's under way keeps its bed, unless its flight home is gone" wit
 
 test "history with no service isn't a visit, but its rest counts" with scenarios {
   sample = Sample {
-    ..kimmirut,
+    ..three_tuesdays,
     calendars: """
       *,term,2027-10-05,2027-10-05
       *,term,2027-10-13,2027-10-14
@@ -415,11 +410,11 @@ test "history with no service isn't a visit, but its rest counts" with scenarios
 
 // The plane only comes on Mondays and leaves on Fridays, so a short visit has days to spare.
 const weekly = Sample {
-  ..kimmirut,
+  ..three_tuesdays,
   calendars: "*,term,2027-10-04,2027-10-08",
   flights: """
-    N1,YFB,YLC,Mon,09:00,09:45,310,{year},
-    N2,YLC,YFB,Fri,10:10,10:55,310,{year},
+    N1,YFB,YLC,Mon,09:00,09:45,310,YEAR,
+    N2,YLC,YFB,Fri,10:10,10:55,310,YEAR,
     """,
   owed: "YLC,speech,2,1",
 }
@@ -637,15 +632,15 @@ test "a tour loses one day and gains another, and a new tour makes up the rest" 
 
 test "a stopover becomes a visit" with scenarios {
   sample = Sample {
-    ..kimmirut,
-    places: "{kimmirut.places}\nYTE,Kinngait",
+    ..three_tuesdays,
+    places: "{three_tuesdays.places}\nYTE,Kinngait",
     calendars: "*,term,2027-11-08,2027-11-12",
     flights: """
-      N1,YFB,YLC,Mon,09:00,09:45,310,{year},
-      N3,YLC,YTE,Wed,10:00,11:00,310,{year},
-      N2,YTE,YFB,Fri,16:00,17:00,310,{year},
+      N1,YFB,YLC,Mon,09:00,09:45,310,YEAR,
+      N3,YLC,YTE,Wed,10:00,11:00,310,YEAR,
+      N2,YTE,YFB,Fri,16:00,17:00,310,YEAR,
       """,
-    beds: "{kimmirut.beds}\nYTE,Hotel,1,295,{year}",
+    beds: "{three_tuesdays.beds}\nYTE,Hotel,1,295,YEAR",
     owed: "YLC,speech,1,1\nYTE,speech,2,1",
   }
 
@@ -696,20 +691,8 @@ test "a stopover becomes a visit" with scenarios {
 
 test "forgetting --keep doesn't wipe out the year's history" with scenarios {
   sample = Sample {
-    places: """
-      YFB,Iqaluit
-      YLC,Kimmirut
-      """,
-    calendars: """
-      *,term,2027-10-05,2027-10-05
-      *,term,2028-03-07,2028-03-07
-      """,
-    flights: """
-      N1,YFB,YLC,daily,09:00,10:00,300,{year},
-      N2,YLC,YFB,daily,17:00,18:00,300,{year},
-      """,
-    beds: "YLC,Hotel,1,300,{year}",
-    specialists: "Leah,speech,YFB,10,4,165",
+    ..kimmirut,
+    calendars: "*,term,2027-10-05,2027-10-05\n*,term,2028-03-07,2028-03-07",
     owed: "YLC,speech,2,2",
   }
 

@@ -7,9 +7,9 @@ import ./saved
 import ./timetable { Timetable }
 import ./tours { Tour, TourDay }
 
-// Rows may say SEPT for the whole of September 2027, in place of a first and a last date. By
-// default, Ann can leave the hub any morning and come back any evening, and school runs for the
-// four weeks from Monday the 6th.
+// In place of a first and a last date, rows may say SEPT for the whole of September 2027, or YEAR
+// for August 2027 to July 2028. By default, Ann can leave the hub any morning and come back any
+// evening, and school runs for the four weeks from Monday the 6th.
 pub data Sample {
   places: Text = "H,Hub\nA,Ayr\nB,Bay",
   calendars: Text = "*,term,2027-09-06,2027-10-01",
@@ -20,8 +20,19 @@ pub data Sample {
   weather: Text = "",
 }
 
+// Leah can fly to Kimmirut any morning and come back any evening. Its school is open for a week.
+pub const kimmirut = Sample {
+  places: "YFB,Iqaluit\nYLC,Kimmirut",
+  calendars: "*,term,2027-10-04,2027-10-08",
+  flights: "N1,YFB,YLC,daily,09:00,10:00,300,YEAR,\nN2,YLC,YFB,daily,17:00,18:00,300,YEAR,",
+  beds: "YLC,Hotel,1,300,YEAR",
+  specialists: "Leah,speech,YFB,10,4,165",
+  owed: "YLC,speech,2,1",
+}
+
 fn file(header: Str, rows: Str) -> Text {
-  "{header}\n{rows.replace("SEPT", "2027-09-01,2027-09-30")}\n"
+  dated = rows.replace("SEPT", "2027-09-01,2027-09-30").replace("YEAR", "2027-08-01,2028-07-31")
+  "{header}\n{dated}\n"
 }
 
 pub fn Sample.files(self) -> Files {
