@@ -5,28 +5,11 @@ import server/scenarios {
   write_file,
 }
 import ./audit
+import ./commands { refusal, with_sample }
 import ./offices
 import ./recovery_audit
 import ./samples { Sample }
 import ./summary_audit
-
-// Runs a scene with the sample's files in the folder "in".
-pub fn with_sample(sample: Sample, scene: fn()) {
-  files = sample.files()
-  var disk: List<(Str, [u8])> = [
-    ("in/places.csv", files.places),
-    ("in/calendars.csv", files.calendars),
-    ("in/flights.csv", files.flights),
-    ("in/beds.csv", files.beds),
-    ("in/specialists.csv", files.specialists),
-    ("in/owed.csv", files.owed),
-  ]
-  if not sample.weather.is_empty() and files.weather is some(text) {
-    disk.push(("in/weather.csv", text))
-  }
-
-  scenarios.run(main, autostart: false, files: disk, scene)
-}
 
 const summary = """
   TOURS
@@ -349,10 +332,6 @@ test "a school that's short only because of --gap is told of it" with scenarios 
       "\nAyr is short 1 day of speech: no room was found around the flights, the beds, the calendar, the other tours and the --gap between visits.\n"
     )
   })
-}
-
-fn refusal(message: Str) -> CommandResult {
-  CommandResult { exit_code: 2, stderr: "circuits: {message}\n" }
 }
 
 test "refuses bad input with 2, and prints no plan" with scenarios {

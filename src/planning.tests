@@ -1,6 +1,6 @@
 // The owner's own cases of planning a year, run through the real main.
 import server/scenarios { CommandResult, run_command, write_file }
-import ./main { with_sample }
+import ./commands { with_sample }
 import ./samples { Sample, kimmirut, plan_file }
 
 // Leah and Marc both change planes in Pangnirtung on their way home.

@@ -4,7 +4,7 @@ import random { Rng }
 import server/scenarios { CommandResult, read_file, run_command, write_file }
 import ./audit { money }
 import ./ledgers { Line, first_date, last_date, lines_of, read_lines, tours_in, what_stays }
-import ./main { with_sample }
+import ./commands { with_sample }
 import ./offices { Entry, Office, Period, date_of, day_of, places }
 import ./recovery_audit { check_recoveries }
 import ./summary_audit { section, table_rows }

@@ -1,6 +1,6 @@
 // The owner's own cases of replanning, run through the real main.
 import server/scenarios { CommandResult, read_file, run_command, write_file }
-import ./main { with_sample }
+import ./commands { with_sample }
 import ./samples { Sample, kimmirut, plan_file }
 
 // Kimmirut is owed two visits, and its school is open on three Tuesdays, four weeks apart.

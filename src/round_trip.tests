@@ -3,7 +3,7 @@ import random
 import server/scenarios { read_file, run_command }
 import ./audit
 import ./ledgers { Line, first_date, lines_of, read_lines, tours_in, what_stays }
-import ./main { with_sample }
+import ./commands { with_sample }
 import ./offices { Debt, date_of, day_of }
 import ./summary_audit { section }
 
