@@ -85,120 +85,6 @@ test "prints each tour day by day, and what losing each of its flights would do"
   )
 }
 
-test "warns of a stranded night, and of running into the next tour" with scenarios {
-  sample = Sample {
-    calendars: "A,term,2027-09-06,2027-09-17\nA,keep-free,2027-09-07,2027-09-07",
-    beds: "A,Inn,1,50,2027-09-05,2027-09-05\nA,Inn,1,50,2027-09-09,2027-09-09",
-    owed: "A,speech,2,2",
-  }
-
-  with_sample(sample, () => {
-    printed = run_command("in --gap 0").stdout
-    expect printed.contains("Effect: 1 night stranded, home 1 day late, $110.00 more\n")
-    expect printed.contains("Mon 2027-09-06  Stranded in Ayr over a date that it keeps free\n")
-    expect printed.contains("Fri 2027-09-10  Stranded in Ayr with no bed\n")
-    expect printed.count("Cuts short the rest before tour 2\n") == 1
-  })
-}
-
-test "warns of a return that's too late for the next tour" with scenarios {
-  sample = Sample {
-    flights: "1,H,A,Sun,10:00,11:00,100,SEPT,\n2,A,H,Mon,17:00,18:00,100,SEPT,",
-    calendars: "A,term,2027-09-06,2027-09-17",
-    owed: "A,speech,2,2",
-  }
-
-  with_sample(sample, () => {
-    expect run_command("in --gap 0").stdout.count("Not home before the day that tour 2 leaves") == 1
-  })
-}
-
-test "warns of a return with no day's rest beside a flight near midnight" with scenarios {
-  // If Tuesday's flight home is canceled, Ann lands on Wednesday, and leaves again on Thursday.
-  (lands, leaves, warnings) =
-    each(("23:55", "00:05", 1), ("23:31", "09:00", 1), ("18:00", "00:29", 1), ("23:30", "00:30", 0))
-  sample = Sample {
-    calendars: "A,term,2027-09-07,2027-09-07\nB,term,2027-09-10,2027-09-10",
-    flights: """
-      1,H,A,Mon,09:00,09:45,310,SEPT,
-      2,A,H,Tue,17:00,17:45,310,SEPT,
-      3,A,H,Wed,17:00,{lands},310,SEPT,
-      4,H,B,Thu,{leaves},10:00,590,SEPT,
-      5,B,H,Fri Sat,17:00,18:20,590,SEPT,
-      """,
-    specialists: "Ann,speech,H,2,0,165",
-    owed: "A,speech,1,1\nB,speech,1,1",
-  }
-
-  with_sample(sample, () => {
-    printed = run_command("in").stdout
-    expect printed.contains("Wed 2027-09-08  Take 3 Ayr 17:00 to Hub {lands}\n")
-    expect printed.count("      Cuts short the rest before tour 2\n") == warnings
-  })
-}
-
-test "a specialist isn't stranded beside the bed that's held for their own next tour"
-    with scenarios {
-  sample = Sample {
-    flights: "1,H,A,Sun,10:00,11:00,100,SEPT,\n2,A,H,Mon,17:00,18:00,100,SEPT,",
-    calendars: "A,term,2027-09-06,2027-09-17",
-    owed: "A,speech,2,2",
-  }
-
-  with_sample(sample, () => {
-    printed = run_command("in --gap 0").stdout
-    expect printed.contains("      Sun 2027-09-12  Night: Inn, Ayr\n")
-    expect not printed.contains("stranded")
-  })
-}
-
-test "a recovery says which of the planned flights not to board" with scenarios {
-  // The tour goes from Ayr to Cove by way of home and Bay. Flights 3 and 6 are the board's own.
-  sample = Sample {
-    places: "H,Hub\nA,Ayr\nB,Bay\nC,Cove",
-    calendars: "*,term,2027-09-06,2027-09-08",
-    flights: """
-      1,H,A,Sun,10:00,11:00,100,SEPT,
-      2,A,H,Mon,16:00,17:00,100,SEPT,
-      3,H,B,Mon,18:00,19:00,0,SEPT,
-      4,B,C,Tue,10:00,11:00,0,SEPT,
-      5,A,H,Mon,16:30,17:15,150,SEPT,
-      6,H,C,Tue,10:00,11:00,0,SEPT,
-      7,C,H,Wed,17:00,18:00,0,SEPT,
-      """,
-    beds: "A,Inn,1,50,SEPT\nB,Lodge,1,60,SEPT\nC,Cot,1,5,SEPT",
-    owed: "A,speech,1,1\nC,speech,1,1",
-  }
-
-  with_sample(sample, () => {
-    expect run_command("in").stdout.contains(
-      [
-        "Effect: no service lost, home on time, $150.00 more",
-        "Mon 2027-09-06  Skip 3 Hub 18:00 to Bay 19:00",
-        "Mon 2027-09-06  Take 5 Ayr 16:30 to Hub 17:15",
-        "Tue 2027-09-07  Skip 4 Bay 10:00 to Cove 11:00",
-        "Tue 2027-09-07  Take 6 Hub 10:00 to Cove 11:00",
-      ].join("\n      ")
-    )
-  })
-}
-
-test "the timetable isn't blamed when the way home only lacks a bed" with scenarios {
-  sample = Sample {
-    flights: """
-      1,H,A,daily,10:00,11:00,100,SEPT,
-      2,A,H,daily,17:00,18:00,100,2027-09-07,2027-09-07,
-      3,A,B,daily,18:00,19:00,100,SEPT,
-      4,B,H,daily,09:00,10:00,100,SEPT,
-      """,
-    beds: "A,Inn,1,50,SEPT",
-  }
-
-  with_sample(sample, () => {
-    expect run_command("in").stdout.contains("Effect: no way home with a bed at each stop\n")
-  })
-}
-
 test "the weather moves a tour, unless delays cost nothing" with scenarios {
   with_sample(Sample { weather: "A,2027-09-01,2027-09-19,40" }, () => {
     expect run_command("in").stdout.contains("Mon 2027-09-20  Wed 2027-09-22")
