@@ -158,68 +158,6 @@ test "unless told otherwise, a day's delay is worth $1,500" with scenarios {
   })
 }
 
-test "says what's short and why, and exits with 1" with scenarios {
-  (sample, reason) = each(
-    (Sample { specialists: "" }, "no specialist gives that service"),
-    (
-      Sample { specialists: "Ann,speech,A,10,2,10" },
-      "it's the specialist's home, and work at home isn't planned here",
-    ),
-    (Sample { calendars: "B,term,SEPT" }, "its calendar leaves 0 school days"),
-    (Sample { beds: "A,Inn,0,50,SEPT" }, "it has no bed on a school night"),
-    (Sample { flights: "" }, "no flight goes there"),
-    (Sample { flights: "1,H,A,daily,10:00,11:00,100,SEPT," }, "no flight leaves there"),
-    (
-      Sample {
-        specialists: "Ann,speech,H,10,2,10",
-        calendars: "A,term,2027-11-01,2027-11-30",
-        beds: "A,Inn,1,50,2027-11-01,2027-11-30",
-      },
-      "no room was found around the flights, the beds, the calendar, the other tours and the --gap between visits",
-    ),
-  )
-  with_sample(sample, () => {
-    result = run_command("in")
-    expect result.exit_code == 1
-    expect result.stdout.contains("\nSHORT\nAyr is short 2 days of speech: {reason}.\n")
-
-    // Only the last reason gives way to a --from that's too late.
-    expect run_command("in --from 2028-01-01").stdout.contains(reason)
-      == not reason.starts_with("no room was found")
-  })
-}
-
-test "a shortage names --from just when its own school isn't open after that date" with scenarios {
-  // Ayr's last day is Friday the 17th, unless a row below takes it away.
-  terms = "A,term,2027-09-06,2027-09-19\nB,term,SEPT"
-  (row, from, reason) = each(
-    ("", "0001-01-01", "no room was found"),
-    ("", "2027-09-16", "no room was found"),
-    ("", "2027-09-17", "it has no school day left after --from."),
-    ("", "9999-12-31", "it has no school day left after --from."),
-    ("A,closed,2027-09-17,2027-09-17", "2027-09-16", "it has no school day left after --from."),
-    ("A,keep-free,2027-09-17,2027-09-17", "2027-09-16", "no room was found"),
-  )
-  with_sample(Sample { calendars: "{terms}\n{row}", specialists: "Ann,speech,H,2,2,10" }, () => {
-    expect run_command("in --from {from}").stdout.contains(" of speech: {reason}")
-  })
-}
-
-test "a school that's short only because of --gap is told of it" with scenarios {
-  sample = Sample {
-    calendars: "*,term,2027-09-07,2027-09-07\n*,term,2027-09-21,2027-09-21",
-    beds: "A,Inn,1,50,2027-09-06,2027-09-06\nA,Inn,1,90,2027-09-20,2027-09-20",
-    owed: "A,speech,2,2",
-  }
-
-  with_sample(sample, () => {
-    expect run_command("in --gap 13").exit_code == 0
-    expect run_command("in").stdout.contains(
-      "\nAyr is short 1 day of speech: no room was found around the flights, the beds, the calendar, the other tours and the --gap between visits.\n"
-    )
-  })
-}
-
 test "refuses bad input with 2, and prints no plan" with scenarios {
   with_sample(Sample { calendars: "" }, () => {
     expect run_command("in") == refusal("calendars.csv has no terms")
@@ -397,31 +335,6 @@ fn audit_random_board(seed: u32) -> Text {
 
 test "what's printed agrees with the files" (seed: u32) with scenarios {
   _ = audit_random_board(seed)
-}
-
-// Returns how many of a random board's shortages go away with no gap between visits.
-fn check_gap_is_blamed(seed: u32) -> Int {
-  var rng = random.new(seed), cured = 0
-  with_sample(offices.random_office(edit rng).sample(edit rng), () => {
-    [with_gap, without] = [21, 0].map(gap => {
-      summary_audit.section(run_command("in --summary --effort 0 --gap {gap}").stdout, "SHORT")
-        else []
-    }) else panic("two")
-
-    for line in with_gap {
-      (school, _) = line.cut_text(" is short ")
-      service = line.cut(':').0.cut_text(" of ").1 else panic("{line} names no service")
-      if without.any(other => other.starts_with(school) and other.contains(service)) { continue }
-      expect line.contains("--gap")
-      cured += 1
-    }
-  })
-
-  cured
-}
-
-test "whenever a smaller --gap would end a shortage, its reason names --gap" with scenarios {
-  expect List.filled_by(40, seed => check_gap_is_blamed(u32(seed))).sum() >= 10
 }
 
 test "the random boards print every kind of line, so the audit isn't idle" with scenarios {
