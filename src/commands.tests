@@ -25,3 +25,25 @@ pub fn with_sample(sample: Sample, scene: fn()) {
 pub fn refusal(message: Str) -> CommandResult {
   CommandResult { exit_code: 2, stderr: "circuits: {message}\n" }
 }
+
+// What --summary prints for `Sample {}`.
+pub const usual_summary = """
+  TOURS
+  Tour  Specialist  Leaves          Returns            Cost  Days of service
+     1  Ann         Sun 2027-09-05  Tue 2027-09-07  $330.00  Ayr 2
+
+  SERVICE BOOKED
+  Community  Service    Days  Visits  Visits begin
+  Ayr        speech   2 of 2  1 of 1  2027-09-06
+
+  COSTS
+  Specialist  Tours  Days away    Fares     Beds  Allowance    Total
+  Ann             1          3  $200.00  $100.00     $30.00  $330.00
+  All             1          3  $200.00  $100.00     $30.00  $330.00
+
+  IF ONE FLIGHT IS CANCELED
+  Tour  Flights  Chance of any  Worst to lose    What it would do
+     1        2            10%  1 on 2027-09-05  1 day of service lost, $100.00 more
+  Extra costs are before any refund for flights and beds that go unused.
+
+  """
