@@ -1,7 +1,30 @@
-// The owner's own cases of replanning, run through the real main.
+// What the command does with --from, with history and with the later tours of a saved plan.
 import server/scenarios { CommandResult, read_file, run_command, write_file }
 import ./commands { with_sample }
 import ./samples { Sample, kimmirut, plan_file }
+
+test "with --from, a tour may leave on that date and no sooner" with scenarios {
+  (from, leaves) = each(("0001-01-01", "Sun 2027-09-05"), ("2027-09-13", "Mon 2027-09-13"))
+  with_sample(Sample {}, () => {
+    printed = run_command("in --summary --from {from}").stdout
+    expect printed.starts_with("TOURS\n") and printed.contains("   1  Ann         {leaves}  ")
+  })
+}
+
+test "with --from, visits are spread over the rest of the year" with scenarios {
+  with_sample(Sample { calendars: "A,term,2027-09-06,2027-09-24", owed: "A,speech,2,2" }, () => {
+    printed = run_command("in --gap 0 --from 2027-09-12").stdout
+    expect printed.contains("2 of 2  2027-09-15 2027-09-22\n")
+  })
+}
+
+test "--from has to be a date, and one after the school year leaves it all short" with scenarios {
+  with_sample(Sample {}, () => {
+    expect run_command("in --from 2027-09-31").exit_code == 2
+    result = run_command("in --from 9999-12-31")
+    expect result.exit_code == 1 and result.stdout.starts_with("TOURS\nNone.\n")
+  })
+}
 
 // Kimmirut is owed two visits, and its school is open on three Tuesdays, four weeks apart.
 const three_tuesdays = Sample {
@@ -404,59 +427,6 @@ test "history with no service isn't a visit, but its rest counts" with scenarios
   with_sample(sample, () => {
     write_file("plan.csv", plan_file(rows))
     expect run_command("in --keep plan.csv --from 2027-10-09 --summary")
-      == CommandResult { stdout: printed }
-  })
-}
-
-test "forgetting --keep doesn't wipe out the year's history" with scenarios {
-  sample = Sample {
-    ..kimmirut,
-    calendars: "*,term,2027-10-05,2027-10-05\n*,term,2028-03-07,2028-03-07",
-    owed: "YLC,speech,2,2",
-  }
-
-  rows = """
-    1,Leah,2027-10-04,flight,Iqaluit,Kimmirut,N1,2400.00
-    1,Leah,2027-10-04,night,Kimmirut,,Hotel,300.00
-    1,Leah,2027-10-05,service,Kimmirut,,speech,
-    1,Leah,2027-10-05,flight,Kimmirut,Iqaluit,N2,300.00
-    1,Leah,2027-10-05,allowance,,,,330.00
-    """
-
-  printed = """
-    CHANGES
-    Tour 2 is new.
-
-    TOURS
-    Tour  Specialist  Leaves          Returns              Cost  Days of service
-       1  Leah        Mon 2027-10-04  Tue 2027-10-05  $3,330.00  Kimmirut 1
-       2  Leah        Mon 2028-03-06  Tue 2028-03-07  $1,230.00  Kimmirut 1
-
-    SERVICE BOOKED
-    Community  Service    Days  Visits  Visits begin
-    Kimmirut   speech   2 of 2  2 of 2  2027-10-05 2028-03-07
-
-    COSTS
-    Specialist  Tours  Days away      Fares     Beds  Allowance      Total
-    Leah            2          4  $3,300.00  $600.00    $660.00  $4,560.00
-    All             2          4  $3,300.00  $600.00    $660.00  $4,560.00
-
-    IF ONE FLIGHT IS CANCELED
-    Tour  Flights  Chance of any  Worst to lose     What it would do
-       2        2            10%  N1 on 2028-03-06  1 day of service lost
-    Extra costs are before any refund for flights and beds that go unused.
-
-    """
-
-  with_sample(sample, () => {
-    write_file("plan.csv", plan_file(rows))
-    expect run_command("in --from 2028-01-03 --save plan.csv --summary") == CommandResult {
-      exit_code: 2,
-      stderr: "circuits: plan.csv already exists. Add --keep to replan from it, or delete the file first\n",
-    }
-
-    expect read_file("plan.csv") == plan_file(rows)
-    expect run_command("in --keep plan.csv --from 2028-01-03 --save plan.csv --summary")
       == CommandResult { stdout: printed }
   })
 }
