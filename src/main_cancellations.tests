@@ -1,7 +1,7 @@
 // What the command says that one canceled flight would do.
 import server/scenarios { CommandResult, run_command, write_file }
 import ./commands { with_sample }
-import ./samples { Sample, plan_file }
+import ./samples { Sample, kimmirut, plan_file }
 
 test "warns of a stranded night, and of running into the next tour" with scenarios {
   sample = Sample {
@@ -318,5 +318,131 @@ test "the lower tour number gets the cheaper bed, even if it left later" with sc
   with_sample(Sample { ..one_bed, beds: "{one_bed.beds}\nYXP,Inn,1,450,YEAR" }, () => {
     write_file("plan.csv", plan_file(rows))
     expect run_command("in --keep plan.csv --from 2027-10-01") == CommandResult { stdout: printed }
+  })
+}
+
+test "a tour that's under way is history, and takes no turn at the beds" with scenarios {
+  rows = """
+    1,Leah,2027-10-03,flight,Iqaluit,Qikiqtarjuaq,N1,600.00
+    1,Leah,2027-10-03,night,Qikiqtarjuaq,,Hotel,300.00
+    1,Leah,2027-10-04,night,Qikiqtarjuaq,,Hotel,300.00
+    1,Leah,2027-10-05,service,Qikiqtarjuaq,,speech,
+    1,Leah,2027-10-05,flight,Qikiqtarjuaq,Pangnirtung,N2,300.00
+    1,Leah,2027-10-05,flight,Pangnirtung,Iqaluit,N3,400.00
+    1,Leah,2027-10-05,allowance,,,,495.00
+    """
+
+  printed = """
+    CHANGES
+    Tour 2 is new.
+
+    TOURS
+    Tour  Specialist  Leaves          Returns              Cost  Days of service
+       1  Leah        Sun 2027-10-03  Tue 2027-10-05  $2,395.00  Qikiqtarjuaq 1
+       2  Marc        Mon 2027-10-04  Tue 2027-10-05  $1,930.00  Qikiqtarjuaq 1
+
+    SERVICE BOOKED
+    Community     Service    Days  Visits  Visits begin
+    Qikiqtarjuaq  speech   1 of 1  1 of 1  2027-10-05
+    Qikiqtarjuaq  reading  1 of 1  1 of 1  2027-10-05
+
+    COSTS
+    Specialist  Tours  Days away      Fares     Beds  Allowance      Total
+    Leah            1          3  $1,300.00  $600.00    $495.00  $2,395.00
+    Marc            1          2  $1,300.00  $300.00    $330.00  $1,930.00
+    All             2          5  $2,600.00  $900.00    $825.00  $4,325.00
+
+    IF ONE FLIGHT IS CANCELED
+    Tour  Flights  Chance of any  Worst to lose     What it would do
+       2        3            14%  N1 on 2027-10-04  1 day of service lost
+    Extra costs are before any refund for flights and beds that go unused.
+
+    TOUR 2: Marc, reading, 2 days
+    Mon 2027-10-04  N1 Iqaluit 09:00 to Qikiqtarjuaq 10:30      Night: Hotel, Qikiqtarjuaq
+    Tue 2027-10-05  Service in Qikiqtarjuaq
+                    N2 Qikiqtarjuaq 16:30 to Pangnirtung 17:10
+                    N3 Pangnirtung 18:00 to Iqaluit 19:00       Home
+    Cost: $1,930.00 (fares $1,300.00, beds $300.00, allowance $330.00)
+    If a flight is canceled:
+      Mon 2027-10-04  N1 Iqaluit 09:00 to Qikiqtarjuaq 10:30 (5% chance)
+          Effect: 1 day of service lost
+          Tue 2027-10-05  Miss service in Qikiqtarjuaq
+          Tue 2027-10-05  Skip N2 Qikiqtarjuaq 16:30 to Pangnirtung 17:10
+          Tue 2027-10-05  Skip N3 Pangnirtung 18:00 to Iqaluit 19:00
+          The rest of the tour is off
+      Tue 2027-10-05  N2 Qikiqtarjuaq 16:30 to Pangnirtung 17:10 (5% chance)
+          Effect: home 1 day late, $1,165.00 more
+          Tue 2027-10-05  Skip N3 Pangnirtung 18:00 to Iqaluit 19:00
+          Tue 2027-10-05  Night: Hotel, Qikiqtarjuaq
+          Wed 2027-10-06  Take N2 Qikiqtarjuaq 16:30 to Pangnirtung 17:10
+          Wed 2027-10-06  Take N3 Pangnirtung 18:00 to Iqaluit 19:00
+      Tue 2027-10-05  N3 Pangnirtung 18:00 to Iqaluit 19:00 (5% chance)
+          Effect: home 1 day late, $865.00 more
+          Tue 2027-10-05  Night: Lodge, Pangnirtung
+          Wed 2027-10-06  Take N3 Pangnirtung 18:00 to Iqaluit 19:00
+
+    """
+
+  with_sample(one_bed, () => {
+    write_file("plan.csv", plan_file(rows))
+    expect run_command("in --keep plan.csv --from 2027-10-04") == CommandResult { stdout: printed }
+  })
+}
+
+test "a date that's kept free strands the nights on both sides of it" with scenarios {
+  sample = Sample {
+    ..kimmirut,
+    calendars: """
+      *,term,2027-10-05,2027-10-05
+      YLC,keep-free,2027-10-06,2027-10-06
+      """,
+    flights: """
+      N1,YFB,YLC,daily,09:00,10:00,300,YEAR,
+      N2,YLC,YFB,Tue Fri,17:00,18:00,300,YEAR,
+      """,
+    owed: "YLC,speech,1,1",
+  }
+
+  printed = """
+    TOURS
+    Tour  Specialist  Leaves          Returns              Cost  Days of service
+       1  Leah        Mon 2027-10-04  Tue 2027-10-05  $1,230.00  Kimmirut 1
+
+    SERVICE BOOKED
+    Community  Service    Days  Visits  Visits begin
+    Kimmirut   speech   1 of 1  1 of 1  2027-10-05
+
+    COSTS
+    Specialist  Tours  Days away    Fares     Beds  Allowance      Total
+    Leah            1          2  $600.00  $300.00    $330.00  $1,230.00
+    All             1          2  $600.00  $300.00    $330.00  $1,230.00
+
+    IF ONE FLIGHT IS CANCELED
+    Tour  Flights  Chance of any  Worst to lose     What it would do
+       1        2            10%  N2 on 2027-10-05  2 nights stranded, home 3 days late, $1,095.00 more
+    Extra costs are before any refund for flights and beds that go unused.
+
+    TOUR 1: Leah, speech, 2 days
+    Mon 2027-10-04  N1 Iqaluit 09:00 to Kimmirut 10:00  Night: Hotel, Kimmirut
+    Tue 2027-10-05  Service in Kimmirut
+                    N2 Kimmirut 17:00 to Iqaluit 18:00  Home
+    Cost: $1,230.00 (fares $600.00, beds $300.00, allowance $330.00)
+    If a flight is canceled:
+      Mon 2027-10-04  N1 Iqaluit 09:00 to Kimmirut 10:00 (5% chance)
+          Effect: 1 day of service lost
+          Tue 2027-10-05  Miss service in Kimmirut
+          Tue 2027-10-05  Skip N2 Kimmirut 17:00 to Iqaluit 18:00
+          The rest of the tour is off
+      Tue 2027-10-05  N2 Kimmirut 17:00 to Iqaluit 18:00 (5% chance)
+          Effect: 2 nights stranded, home 3 days late, $1,095.00 more
+          Tue 2027-10-05  Stranded in Kimmirut over a date that it keeps free
+          Wed 2027-10-06  Stranded in Kimmirut over a date that it keeps free
+          Thu 2027-10-07  Night: Hotel, Kimmirut
+          Fri 2027-10-08  Take N2 Kimmirut 17:00 to Iqaluit 18:00
+
+    """
+
+  with_sample(sample, () => {
+    expect run_command("in") == CommandResult { stdout: printed }
   })
 }

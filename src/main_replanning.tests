@@ -430,3 +430,138 @@ test "history with no service isn't a visit, but its rest counts" with scenarios
       == CommandResult { stdout: printed }
   })
 }
+
+test "later tours are dropped for want of rest after history, or of --gap" with scenarios {
+  sample = Sample {
+    ..kimmirut,
+    calendars: """
+      *,term,2027-10-05,2027-10-05
+      *,term,2027-10-07,2027-10-07
+      *,term,2027-10-19,2027-10-19
+      *,term,2027-11-02,2027-11-02
+      """,
+    owed: "YLC,speech,2,2",
+  }
+
+  rows = """
+    1,Leah,2027-10-04,flight,Iqaluit,Kimmirut,N1,300.00
+    1,Leah,2027-10-04,night,Kimmirut,,Hotel,300.00
+    1,Leah,2027-10-05,service,Kimmirut,,speech,
+    1,Leah,2027-10-05,flight,Kimmirut,Iqaluit,N2,300.00
+    1,Leah,2027-10-05,allowance,,,,330.00
+    2,Leah,2027-10-06,flight,Iqaluit,Kimmirut,N1,300.00
+    2,Leah,2027-10-06,night,Kimmirut,,Hotel,300.00
+    2,Leah,2027-10-07,service,Kimmirut,,speech,
+    2,Leah,2027-10-07,flight,Kimmirut,Iqaluit,N2,300.00
+    2,Leah,2027-10-07,allowance,,,,330.00
+    3,Leah,2027-10-18,flight,Iqaluit,Kimmirut,N1,300.00
+    3,Leah,2027-10-18,night,Kimmirut,,Hotel,300.00
+    3,Leah,2027-10-19,service,Kimmirut,,speech,
+    3,Leah,2027-10-19,flight,Kimmirut,Iqaluit,N2,300.00
+    3,Leah,2027-10-19,allowance,,,,330.00
+    """
+
+  printed = """
+    CHANGES
+    Tour 2 is dropped: Leah isn't home and rested from tour 1 by 2027-10-06.
+    Tour 3 is dropped: its visit to Kimmirut from 2027-10-19 is within --gap of tour 1's.
+    Tour 4 is new.
+
+    TOURS
+    Tour  Specialist  Leaves          Returns              Cost  Days of service
+       1  Leah        Mon 2027-10-04  Tue 2027-10-05  $1,230.00  Kimmirut 1
+       4  Leah        Mon 2027-11-01  Tue 2027-11-02  $1,230.00  Kimmirut 1
+
+    SERVICE BOOKED
+    Community  Service    Days  Visits  Visits begin
+    Kimmirut   speech   2 of 2  2 of 2  2027-10-05 2027-11-02
+
+    COSTS
+    Specialist  Tours  Days away      Fares     Beds  Allowance      Total
+    Leah            2          4  $1,200.00  $600.00    $660.00  $2,460.00
+    All             2          4  $1,200.00  $600.00    $660.00  $2,460.00
+
+    IF ONE FLIGHT IS CANCELED
+    Tour  Flights  Chance of any  Worst to lose     What it would do
+       4        2            10%  N1 on 2027-11-01  1 day of service lost
+    Extra costs are before any refund for flights and beds that go unused.
+
+    """
+
+  with_sample(sample, () => {
+    write_file("plan.csv", plan_file(rows))
+    expect run_command("in --keep plan.csv --from 2027-10-06 --summary")
+      == CommandResult { stdout: printed }
+  })
+}
+
+test "history that lands after 23:30 takes a day's rest, though none is due" with scenarios {
+  sample = Sample {
+    ..kimmirut,
+    places: """
+      YFB,Iqaluit
+      YLC,Kimmirut
+      YTE,Kinngait
+      """,
+    calendars: """
+      YLC,term,2027-10-05,2027-10-05
+      YTE,term,2027-10-07,2027-10-08
+      """,
+    flights: """
+      N1,YFB,YLC,daily,09:00,10:00,300,YEAR,
+      N2,YLC,YFB,daily,22:45,23:45,300,YEAR,
+      N3,YFB,YTE,daily,09:00,10:00,400,YEAR,
+      N4,YTE,YFB,daily,17:00,18:00,400,YEAR,
+      """,
+    beds: """
+      YLC,Hotel,1,300,YEAR
+      YTE,Inn,1,150,2027-08-01,2027-10-06
+      YTE,Inn,1,250,2027-10-07,2028-07-31
+      """,
+    specialists: "Leah,speech,YFB,10,0,165",
+    owed: """
+      YLC,speech,1,1
+      YTE,speech,1,1
+      """,
+  }
+
+  rows = """
+    1,Leah,2027-10-04,flight,Iqaluit,Kimmirut,N1,300.00
+    1,Leah,2027-10-04,night,Kimmirut,,Hotel,300.00
+    1,Leah,2027-10-05,service,Kimmirut,,speech,
+    1,Leah,2027-10-05,flight,Kimmirut,Iqaluit,N2,300.00
+    1,Leah,2027-10-05,allowance,,,,330.00
+    """
+
+  printed = """
+    CHANGES
+    Tour 2 is new.
+
+    TOURS
+    Tour  Specialist  Leaves          Returns              Cost  Days of service
+       1  Leah        Mon 2027-10-04  Tue 2027-10-05  $1,230.00  Kimmirut 1
+       2  Leah        Thu 2027-10-07  Fri 2027-10-08  $1,380.00  Kinngait 1
+
+    SERVICE BOOKED
+    Community  Service    Days  Visits  Visits begin
+    Kimmirut   speech   1 of 1  1 of 1  2027-10-05
+    Kinngait   speech   1 of 1  1 of 1  2027-10-08
+
+    COSTS
+    Specialist  Tours  Days away      Fares     Beds  Allowance      Total
+    Leah            2          4  $1,400.00  $550.00    $660.00  $2,610.00
+    All             2          4  $1,400.00  $550.00    $660.00  $2,610.00
+
+    IF ONE FLIGHT IS CANCELED
+    Tour  Flights  Chance of any  Worst to lose     What it would do
+       2        2            10%  N3 on 2027-10-07  1 day of service lost
+    Extra costs are before any refund for flights and beds that go unused.
+
+    """
+
+  with_sample(sample, () => {
+    write_file("plan.csv", plan_file(rows))
+    expect run_command("in --keep plan.csv --from 2027-10-06 --summary")
+      == CommandResult { stdout: printed }
+  })
+}

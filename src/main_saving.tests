@@ -39,9 +39,6 @@ test "a plan that can't be saved isn't printed, and exits with 3" with scenarios
       exit_code: 3,
       stderr: "circuits: the plan couldn't be saved: out/plan.csv: no such file or folder\n",
     }
-
-    result = run_command("in --save in")
-    expect result.exit_code == 3 and result.stdout == "" and not result.stderr.contains("delete")
   })
 }
 
@@ -147,5 +144,14 @@ test "with --keep, a plan is saved over the old one, and history costs what was 
     expect run_command("in --keep plan.csv --from 2028-01-03 --save plan.csv --summary")
       == CommandResult { stdout: printed }
     expect read_file("plan.csv") is some(saved) and saved.starts_with("{plan_file(rows)}2,Leah,")
+  })
+}
+
+test "a folder can't be saved to, and isn't refused as a file that exists" with scenarios {
+  sample = Sample { ..kimmirut, calendars: "*,term,2027-10-05,2027-10-05", owed: "YLC,speech,1,1" }
+  with_sample(sample, () => {
+    result = run_command("in --summary --save in")
+    expect result.exit_code == 3 and result.stdout == ""
+    expect result.stderr.contains("couldn't be saved") and not result.stderr.contains("delete")
   })
 }

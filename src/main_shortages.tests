@@ -203,3 +203,58 @@ test "a visit leaves the middle of its part of the year, so that the other fits 
     expect run_command("in --summary {each("", "--effort 0")}") == CommandResult { stdout: printed }
   })
 }
+
+test "a school with nothing joins the only tour, whose other visit is cut short" with scenarios {
+  sample = Sample {
+    ..kimmirut,
+    places: """
+      YFB,Iqaluit
+      YLC,Kimmirut
+      YTE,Kinngait
+      """,
+    flights: """
+      N1,YFB,YLC,daily,09:00,10:00,300,YEAR,
+      N2,YLC,YFB,daily,17:00,18:00,300,YEAR,
+      N3,YLC,YTE,Wed,16:00,16:45,200,YEAR,
+      N4,YTE,YFB,daily,17:00,18:00,400,YEAR,
+      """,
+    beds: """
+      YLC,Hotel,1,300,YEAR
+      YTE,Inn,1,250,YEAR
+      """,
+    specialists: "Leah,speech,YFB,6,4,165",
+    owed: """
+      YLC,speech,5,1
+      YTE,speech,2,1
+      """,
+  }
+
+  printed = """
+    TOURS
+    Tour  Specialist  Leaves          Returns              Cost  Days of service
+       1  Leah        Sun 2027-10-03  Fri 2027-10-08  $3,290.00  Kimmirut 3, Kinngait 2
+
+    SERVICE BOOKED
+    Community  Service    Days  Visits  Visits begin
+    Kimmirut   speech   3 of 5  1 of 1  2027-10-04
+    Kinngait   speech   2 of 2  1 of 1  2027-10-07
+
+    SHORT
+    Kimmirut is short 2 days of speech: no room was found around the flights, the beds, the calendar, the other tours and the --gap between visits.
+
+    COSTS
+    Specialist  Tours  Days away    Fares       Beds  Allowance      Total
+    Leah            1          6  $900.00  $1,400.00    $990.00  $3,290.00
+    All             1          6  $900.00  $1,400.00    $990.00  $3,290.00
+
+    IF ONE FLIGHT IS CANCELED
+    Tour  Flights  Chance of any  Worst to lose     What it would do
+       1        3            14%  N3 on 2027-10-06  2 days of service lost, $300.00 more
+    Extra costs are before any refund for flights and beds that go unused.
+
+    """
+
+  with_sample(sample, () => {
+    expect run_command("in --summary") == CommandResult { exit_code: 1, stdout: printed }
+  })
+}

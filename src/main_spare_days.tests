@@ -282,3 +282,143 @@ test "a stopover becomes a visit" with scenarios {
       == CommandResult { stdout: printed }
   })
 }
+
+test "a spare day within --gap of history stays spare, and the next one is gained" with scenarios {
+  sample = Sample {
+    ..kimmirut,
+    calendars: """
+      *,term,2027-10-04,2027-10-08
+      *,term,2027-10-25,2027-10-29
+      """,
+    flights: """
+      N1,YFB,YLC,Mon,09:00,10:00,300,YEAR,
+      N2,YLC,YFB,Fri,10:30,11:30,300,YEAR,
+      """,
+    owed: "YLC,speech,4,2",
+  }
+
+  rows = """
+    1,Leah,2027-10-04,flight,Iqaluit,Kimmirut,N1,300.00
+    1,Leah,2027-10-04,night,Kimmirut,,Hotel,300.00
+    1,Leah,2027-10-05,service,Kimmirut,,speech,
+    1,Leah,2027-10-05,night,Kimmirut,,Hotel,300.00
+    1,Leah,2027-10-06,night,Kimmirut,,Hotel,300.00
+    1,Leah,2027-10-07,night,Kimmirut,,Hotel,300.00
+    1,Leah,2027-10-08,flight,Kimmirut,Iqaluit,N2,300.00
+    1,Leah,2027-10-08,allowance,,,,825.00
+    2,Leah,2027-10-25,flight,Iqaluit,Kimmirut,N1,300.00
+    2,Leah,2027-10-25,night,Kimmirut,,Hotel,300.00
+    2,Leah,2027-10-26,night,Kimmirut,,Hotel,300.00
+    2,Leah,2027-10-27,night,Kimmirut,,Hotel,300.00
+    2,Leah,2027-10-28,service,Kimmirut,,speech,
+    2,Leah,2027-10-28,night,Kimmirut,,Hotel,300.00
+    2,Leah,2027-10-29,flight,Kimmirut,Iqaluit,N2,300.00
+    2,Leah,2027-10-29,allowance,,,,825.00
+    """
+
+  printed = """
+    CHANGES
+    Tour 2 gains a day: speech in Kimmirut on 2027-10-27.
+
+    TOURS
+    Tour  Specialist  Leaves          Returns              Cost  Days of service
+       1  Leah        Mon 2027-10-04  Fri 2027-10-08  $2,625.00  Kimmirut 1
+       2  Leah        Mon 2027-10-25  Fri 2027-10-29  $2,625.00  Kimmirut 2
+
+    SERVICE BOOKED
+    Community  Service    Days  Visits  Visits begin
+    Kimmirut   speech   3 of 4  2 of 2  2027-10-05 2027-10-27
+
+    SHORT
+    Kimmirut is short 1 day of speech: no room was found around the flights, the beds, the calendar, the other tours and the --gap between visits.
+
+    COSTS
+    Specialist  Tours  Days away      Fares       Beds  Allowance      Total
+    Leah            2         10  $1,200.00  $2,400.00  $1,650.00  $5,250.00
+    All             2         10  $1,200.00  $2,400.00  $1,650.00  $5,250.00
+
+    IF ONE FLIGHT IS CANCELED
+    Tour  Flights  Chance of any  Worst to lose     What it would do
+       2        2            10%  N1 on 2027-10-25  2 days of service lost
+    Extra costs are before any refund for flights and beds that go unused.
+
+    """
+
+  with_sample(sample, () => {
+    write_file("plan.csv", plan_file(rows))
+    expect run_command("in --keep plan.csv --from 2027-10-18 --summary")
+      == CommandResult { exit_code: 1, stdout: printed }
+  })
+}
+
+test "a second stay at a school gains nothing, though the stopover before it does" with scenarios {
+  sample = Sample {
+    ..kimmirut,
+    places: """
+      YFB,Iqaluit
+      YLC,Kimmirut
+      YTE,Kinngait
+      """,
+    calendars: "*,term,2027-10-05,2027-10-07",
+    flights: """
+      N1,YFB,YLC,daily,09:00,10:00,300,YEAR,
+      N2,YLC,YFB,daily,17:00,18:00,300,YEAR,
+      N3,YLC,YTE,daily,16:00,16:45,200,YEAR,
+      N4,YTE,YLC,daily,17:15,18:00,200,YEAR,
+      """,
+    beds: """
+      YLC,Hotel,1,300,YEAR
+      YTE,Inn,1,250,YEAR
+      """,
+    owed: """
+      YLC,speech,2,1
+      YTE,speech,1,1
+      """,
+  }
+
+  rows = """
+    1,Leah,2027-10-04,flight,Iqaluit,Kimmirut,N1,300.00
+    1,Leah,2027-10-04,night,Kimmirut,,Hotel,300.00
+    1,Leah,2027-10-05,service,Kimmirut,,speech,
+    1,Leah,2027-10-05,flight,Kimmirut,Kinngait,N3,200.00
+    1,Leah,2027-10-05,night,Kinngait,,Inn,250.00
+    1,Leah,2027-10-06,flight,Kinngait,Kimmirut,N4,200.00
+    1,Leah,2027-10-06,night,Kimmirut,,Hotel,300.00
+    1,Leah,2027-10-07,flight,Kimmirut,Iqaluit,N2,300.00
+    1,Leah,2027-10-07,allowance,,,,660.00
+    """
+
+  printed = """
+    CHANGES
+    Tour 1 gains a day: speech in Kinngait on 2027-10-06.
+
+    TOURS
+    Tour  Specialist  Leaves          Returns              Cost  Days of service
+       1  Leah        Mon 2027-10-04  Thu 2027-10-07  $2,510.00  Kimmirut 1, Kinngait 1
+
+    SERVICE BOOKED
+    Community  Service    Days  Visits  Visits begin
+    Kimmirut   speech   1 of 2  1 of 1  2027-10-05
+    Kinngait   speech   1 of 1  1 of 1  2027-10-06
+
+    SHORT
+    Kimmirut is short 1 day of speech: no room was found around the flights, the beds, the calendar, the other tours and the --gap between visits.
+
+    COSTS
+    Specialist  Tours  Days away      Fares     Beds  Allowance      Total
+    Leah            1          4  $1,000.00  $850.00    $660.00  $2,510.00
+    All             1          4  $1,000.00  $850.00    $660.00  $2,510.00
+
+    IF ONE FLIGHT IS CANCELED
+    Tour  Flights  Chance of any  Worst to lose     What it would do
+       1        4            19%  N1 on 2027-10-04  1 day of service lost, $300.00 more
+    Extra costs are before any refund for flights and beds that go unused.
+
+    """
+
+  with_sample(sample, () => {
+    write_file("plan.csv", plan_file(rows))
+    expect run_command("in --keep plan.csv --from 2027-10-01 --summary")
+      == CommandResult { exit_code: 1, stdout: printed }
+  })
+}
