@@ -3,6 +3,7 @@ import random
 import server/scenarios { run_command }
 import ./audit
 import ./commands { with_sample }
+import ./ledgers { lines_of }
 import ./offices
 import ./recovery_audit
 import ./summary_audit
@@ -19,7 +20,9 @@ fn audit_random_board(seed: u32) -> Text {
     printed = result.stdout
     expect result.stderr == ""
     trips = audit.read_trips(office, printed, gap)
-    summary_audit.check_summary(office, trips, printed, result.exit_code)
+    expect every at, trip in trips { trip.number == at + 1 }
+    lines = trips.flat_map(trip => lines_of(trip))
+    summary_audit.check_summary(office, lines, printed, result.exit_code)
     recovery_audit.check_recoveries(office, trips, printed)
   })
 

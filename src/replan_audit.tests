@@ -1,13 +1,13 @@
 // Changes a random board and its saved plan as a year might, replans, and holds all that's printed
 // and saved against the model.
 import random { Rng }
-import server/scenarios { CommandResult, read_file, run_command, write_file }
-import ./audit { money }
-import ./ledgers { Line, first_date, last_date, lines_of, read_lines, tours_in, what_stays }
+import server/scenarios { read_file, run_command, write_file }
+import ./audit
+import ./ledgers { Line, first_date, lines_of, read_lines, tours_in, what_stays }
 import ./commands { with_sample }
-import ./offices { Entry, Office, Period, date_of, day_of, places }
+import ./offices { Entry, Office, Period, date_of, places }
 import ./recovery_audit { check_recoveries }
-import ./summary_audit { section, table_rows }
+import ./summary_audit { check_summary, section }
 
 // Each change is aimed at a line of the plan, so that it usually matters.
 fn change_files(edit office: Office, edit rng: Rng, line: Line) {
@@ -109,7 +109,7 @@ fn audit_replanning(seed: u32) -> Text {
     expect result.stderr == ""
     check_changes(office, lines, after, printed, from, gap)
     check_itineraries(office, after, printed, from, gap)
-    check_tables(office, after, result)
+    check_summary(office, after, result.stdout, result.exit_code)
   })
 
   printed
@@ -178,58 +178,6 @@ fn check_itineraries(office: Office, after: [Line], printed: Str, from: Int, gap
   })
 
   check_recoveries(office, trips, printed, held)
-}
-
-fn check_tables(office: Office, after: [Line], result: CommandResult) {
-  tours = tours_in(after)
-  expect table_rows(result.stdout, "TOURS") == tours.map(tour => tour_row(tour))
-
-  var is_short = false
-  for at, row in table_rows(result.stdout, "SERVICE BOOKED") {
-    debt = office.debts[at]
-    given = after.filter(
-      line => (line.kind, line.place, line.name) == ("service", debt.place, debt.service)
-    )
-    starts = tours_in(given).map(visit => date_of(first_date(visit)))
-    expect row[2..4] == ["{given.size} of {debt.days}", "{starts.size} of {debt.visits}"]
-    expect (row.get(4) else "") == starts.join(" ")
-    is_short = is_short or given.size < debt.days
-  }
-
-  expect result.exit_code == Int(is_short)
-  each_person = office.people.map(
-    person => cost_row(person.name, after.filter(line => line.who == person.name))
-  )
-  expect table_rows(result.stdout, "COSTS") == each_person + [cost_row("All", after)]
-}
-
-fn tour_row(tour: [Line]) -> List<Text> {
-  schools = tour
-    .filter(line => line.kind == "service")
-    .group_by(line => (line.place, line.name))
-    .map((_, days) => "{days[0].place} {days.size}")
-  [
-    "{tour[0].tour}",
-    tour[0].who,
-    day_of(first_date(tour)),
-    day_of(last_date(tour)),
-    money(tour.sum(line => line.cents)),
-    if schools.is_empty() { "none" } else { schools.join(", ") },
-  ]
-}
-
-fn cost_row(label: Str, lines: [Line]) -> List<Text> {
-  tours = tours_in(lines)
-  var row: List<Text> = [
-    label,
-    "{tours.size}",
-    "{tours.sum(tour => last_date(tour) - first_date(tour) + 1)}",
-  ]
-  for kind in ["flight", "night", "allowance"] {
-    row.push(money(lines.sum(line => if line.kind == kind { line.cents } else { 0 })))
-  }
-
-  row + [money(lines.sum(line => line.cents))]
 }
 
 test "a replanning keeps what the model keeps, and what's printed agrees with what's saved" (

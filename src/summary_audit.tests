@@ -1,5 +1,6 @@
-// Works the summary's tables out again from the printed itineraries and the files' prices.
-import ./audit { Trip, cells, money }
+// Works the summary's tables out again from the lines of a plan, as it's printed or as it's saved.
+import ./audit { cells, money }
+import ./ledgers { Line, first_date, last_date, tours_in }
 import ./offices { Debt, Office, date_of, day_of }
 
 // Returns the lines below a title, or none if there's no such section.
@@ -9,7 +10,7 @@ pub fn section(printed: Str, title: Str) -> List<Text>? {
 }
 
 // Returns a table's cells, without its heading.
-pub fn table_rows(printed: Str, title: Str) -> List<List<Text>> {
+fn table_rows(printed: Str, title: Str) -> List<List<Text>> {
   lines = section(printed, title) else panic("there's no {title}")
   lines[1..].map(line => cells(line))
 }
@@ -18,21 +19,19 @@ pub fn counted(number: Int, noun: Str) -> Text {
   "{number} {noun}{if number == 1 { "" } else { "s" }}"
 }
 
-pub fn check_summary(office: Office, trips: [Trip], printed: Str, exit_code: Int) {
-  expect every at, trip in trips { trip.number == at + 1 }
-  expect table_rows(printed, "TOURS")
-    == List.filled_by(trips.size, at => tour_row(at + 1, trips[at]))
-  expect table_rows(printed, "SERVICE BOOKED") == office.debts.map(debt => service_row(trips, debt))
+pub fn check_summary(office: Office, lines: [Line], printed: Str, exit_code: Int) {
+  expect table_rows(printed, "TOURS") == tours_in(lines).map(tour => tour_row(tour))
+  expect table_rows(printed, "SERVICE BOOKED") == office.debts.map(debt => service_row(lines, debt))
 
   each_person = office.people.map(person => {
-    cost_row(person.name, trips.filter(trip => trip.person == person))
+    cost_row(person.name, lines.filter(line => line.who == person.name))
   })
 
-  expect table_rows(printed, "COSTS") == each_person + [cost_row("All", trips)]
+  expect table_rows(printed, "COSTS") == each_person + [cost_row("All", lines)]
 
-  // Every day that's owed is either in an itinerary or listed as short.
+  // Every day that's owed is either in a tour or listed as short.
   short = office.debts.filter_map(debt => {
-    missing = debt.days - days_given(trips, debt)
+    missing = debt.days - days_given(lines, debt).size
     expect missing >= 0
     if missing == 0 {
       none
@@ -45,46 +44,48 @@ pub fn check_summary(office: Office, trips: [Trip], printed: Str, exit_code: Int
   expect exit_code == if short.is_empty() { 0 } else { 1 }
 }
 
-fn days_given(trips: [Trip], debt: Debt) -> Int {
-  trips.sum(trip => trip.service_dates(debt.place, debt.service).size)
+fn days_given(lines: [Line], debt: Debt) -> List<Line> {
+  lines.filter(line => (line.kind, line.place, line.name) == ("service", debt.place, debt.service))
 }
 
-fn tour_row(number: Int, trip: Trip) -> List<Text> {
-  var schools = Map<Text, Int>()
-  for day in trip.days {
-    if day.serves { schools.increment(day.from) }
-  }
-
-  [
-    "{number}",
-    trip.person.name,
-    day_of(trip.first_date()),
-    day_of(trip.last_date()),
-    money(trip.total_cents()),
-    schools.map((school, days) => "{school} {days}").join(", "),
-  ]
-}
-
-fn service_row(trips: [Trip], debt: Debt) -> List<Text> {
-  starts = trips.filter_map(trip => trip.service_dates(debt.place, debt.service).min()).sorted()
+fn service_row(lines: [Line], debt: Debt) -> List<Text> {
+  given = days_given(lines, debt)
+  starts = tours_in(given).map(visit => date_of(first_date(visit)))
   var row: List<Text> = [
     debt.place,
     debt.service,
-    "{days_given(trips, debt)} of {debt.days}",
+    "{given.size} of {debt.days}",
     "{starts.size} of {debt.visits}",
   ]
-  if not starts.is_empty() { row.push(starts.map(day => date_of(day)).join(" ")) }
+  if not starts.is_empty() { row.push(starts.join(" ")) }
   row
 }
 
-fn cost_row(label: Str, trips: [Trip]) -> List<Text> {
+fn tour_row(tour: [Line]) -> List<Text> {
+  schools = tour
+    .filter(line => line.kind == "service")
+    .group_by(line => (line.place, line.name))
+    .map((_, days) => "{days[0].place} {days.size}")
   [
-    label,
-    "{trips.size}",
-    "{trips.sum(trip => trip.days.size)}",
-    money(trips.sum(trip => trip.cents().0)),
-    money(trips.sum(trip => trip.cents().1)),
-    money(trips.sum(trip => trip.cents().2)),
-    money(trips.sum(trip => trip.total_cents())),
+    "{tour[0].tour}",
+    tour[0].who,
+    day_of(first_date(tour)),
+    day_of(last_date(tour)),
+    money(tour.sum(line => line.cents)),
+    if schools.is_empty() { "none" } else { schools.join(", ") },
   ]
+}
+
+fn cost_row(label: Str, lines: [Line]) -> List<Text> {
+  tours = tours_in(lines)
+  var row: List<Text> = [
+    label,
+    "{tours.size}",
+    "{tours.sum(tour => last_date(tour) - first_date(tour) + 1)}",
+  ]
+  for kind in ["flight", "night", "allowance"] {
+    row.push(money(lines.sum(line => if line.kind == kind { line.cents } else { 0 })))
+  }
+
+  row + [money(lines.sum(line => line.cents))]
 }
