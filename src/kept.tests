@@ -1,5 +1,4 @@
-import ./samples { Sample, outline, plan_file, sept }
-import ./saved { read_tours }
+import ./samples { Sample, outline, saved_tours, sept }
 
 const roomy = Sample {
   beds: "A,Inn,2,50,SEPT\nB,Lodge,1,60,SEPT",
@@ -21,7 +20,7 @@ fn rows(who: Str, first: Int, last: Int) -> Text {
 // Describes the later tours that stay, and then the changes.
 fn fates(text: Str, sample: Sample = roomy, from: Int = 1, gap: DayCount = 0) -> List<Text> {
   board = sample.board()
-  kept = keep(board, "plan.csv", read_tours(board, "plan.csv", plan_file(text)), sept(from), gap)
+  kept = keep(board, "plan.csv", saved_tours(board, text), sept(from), gap)
   kept.tours.map(tour => "{tour.number} stays: {outline(board, tour.days)}")
     + kept.changes.map(change => {
       match change.fate {

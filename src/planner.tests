@@ -1,9 +1,9 @@
 import ./board { Money }
 import ./tours { Tour }
-import ./saved { SavedTour, read_tours }
+import ./saved { SavedTour }
 import ./worlds { Errand }
 import ./dates { Day, date_text }
-import ./samples { Sample, outline, plan_file, sept, timetable_of }
+import ./samples { Sample, outline, saved_tours, sept, timetable_of }
 
 const delay_dollars = 1000
 
@@ -223,13 +223,16 @@ test "a visit moves out of another's way, but no further than it has to" {
   expect tours_for(sample, gap: 11) == ["Ann 7:1 8*:2", "Ann 19:1 20*:2"]
 }
 
+// Keeps what it can of the `saved` tours, and plans the rest of the year around them.
+fn replan(board: Board, saved: [SavedTour], from: Day, gap: DayCount, effort: Size) -> Plan {
+  stays = kept.keep(board, "plan.csv", saved, from, gap)
+  plan_year(board, timetable_of(board), Settings { gap, delay_cost: 0, effort, from }, stays)
+}
+
 // Replans from a day of September around a saved plan's rows, and describes the tours to come.
 fn replanned(sample: Sample, from: Int, rows: Str, gap: DayCount = 0) -> List<Text> {
   board = sample.board()
-  saved = read_tours(board, "plan.csv", plan_file(rows))
-  stays = kept.keep(board, "plan.csv", saved, sept(from), gap)
-  settings = Settings { gap, delay_cost: 0, effort: each(0, 3), from: sept(from) }
-  plan_year(board, timetable_of(board), settings, stays).tours.map(tour => {
+  replan(board, saved_tours(board, rows), sept(from), gap, effort: each(0, 3)).tours.map(tour => {
     "{tour.number} {board.specialists[tour.specialist].name} {outline(board, tour.days)}"
   })
 }
@@ -526,10 +529,7 @@ test "where a tour takes a week, as many schools get one as possibly could" (see
   }
 
   board = sample.board()
-  stays =
-    kept.keep(board, "plan.csv", read_tours(board, "plan.csv", plan_file(history)), sept(2), gap: 0)
-  settings = Settings { gap: 0, delay_cost: 0, effort: rng.below(4), from: sept(2) }
-  plan = plan_year(board, timetable_of(board), settings, stays)
+  plan = replan(board, saved_tours(board, history), sept(2), gap: 0, effort: rng.below(4))
   expect needs_served(plan.tours).count(need => Int(need) >= served_already)
     == most_served(open_weeks, [])
 }
@@ -551,6 +551,16 @@ fn roomy_board(edit rng: Rng, days: Int, visit_count: Int) -> Board {
   }.board()
 }
 
+// Divides Ayr's open dates into `count` equal parts.
+fn parts_of_the_year(board: Board, count: Int) -> List<List<Day>> {
+  ayr = board.needs[0].place
+  open = List.filled_by(330, at => sept(at)).filter(day => {
+    worlds.is_school_day(board, ayr, day) and not worlds.is_kept_free(board, ayr, day)
+  })
+
+  List.filled_by(count, at => copy open[open.size * at / count..open.size * (at + 1) / count])
+}
+
 test "where there's room, each visit is in its own part of the year, and a single day is in the middle" (
   seed: u32,
 ) {
@@ -558,15 +568,12 @@ test "where there's room, each visit is in its own part of the year, and a singl
   count = 2 + rng.below(4)
   days = count + each(0, 1) * (1 + rng.below(2 * count))
   board = roomy_board(edit rng, days, count)
+  parts = parts_of_the_year(board, count)
   ayr = board.needs[0].place
-  open = List.filled_by(330, at => sept(at)).filter(day => {
-    worlds.is_school_day(board, ayr, day) and not worlds.is_kept_free(board, ayr, day)
-  })
-
   tours = plan_for(board, gap: 0, effort: rng.below(3)).tours
   expect tours.size == count
   for at, tour in tours {
-    part = open[open.size * at / count..open.size * (at + 1) / count]
+    part = parts[at]
     served = tour.days.filter(day => day.serves is not none).map(day => day.date)
     expect served.all(day => part.has(day))
     expect days / count <= served.size <= days.ceil_div(count)
@@ -583,25 +590,18 @@ test "where there's room, a visit that's deleted from a plan is made again in it
   var rng = random.new(seed)
   count = 2 + rng.below(4)
   board = roomy_board(edit rng, count * (1 + rng.below(3)), count)
-  ayr = board.needs[0].place
-  open = List.filled_by(330, at => sept(at)).filter(day => {
-    worlds.is_school_day(board, ayr, day) and not worlds.is_kept_free(board, ayr, day)
-  })
+  parts = parts_of_the_year(board, count)
 
   // The tours before `first` are history. That one is deleted, and so are some of those after it.
   tours = plan_for(board, gap: 0, effort: 0).tours
   first = rng.below(count)
   from = if first == 0 { sept(1) } else { tours[first - 1].last_day() }
   left = tours[..first] + tours[first + 1..].filter(_ => rng.chance(0.5))
-  stays = kept.keep(board, "plan.csv", left.map(tour => SavedTour.of(board, tour)), from, gap: 0)
-  settings = Settings { gap: 0, delay_cost: 0, effort: rng.below(3), from }
-  plan = plan_year(board, timetable_of(board), settings, stays)
+  saved = left.map(tour => SavedTour.of(board, tour))
+  plan = replan(board, saved, from, gap: 0, effort: rng.below(3))
 
   expect plan.is_complete() and plan.footprints().size == count
-  for at, tour in plan.footprints() {
-    part = open[open.size * at / count..open.size * (at + 1) / count]
-    expect tour.service.all(day => part.has(day.date))
-  }
+  for at, tour in plan.footprints() { expect tour.service.all(day => parts[at].has(day.date)) }
 }
 
 fn off_middle(part: [Day], day: Day) -> Int { (2 * day - part[0] - part[part.size - 1]).abs() }

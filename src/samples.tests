@@ -3,7 +3,7 @@ import ./board { Board, FlightId, LodgingId, NeedId, PlaceId, SpecialistId }
 import ./dates { Day }
 import ./history { PastTour }
 import ./input { Files }
-import ./saved
+import ./saved { SavedTour }
 import ./timetable { Timetable }
 import ./tours { Tour, TourDay }
 
@@ -97,8 +97,11 @@ pub fn plan_file(rows: Str) -> Text {
   file("tour,specialist,date,kind,place,to,name,cost", rows.replace("@", "2027-09-"))
 }
 
+pub fn saved_tours(board: Board, rows: Str) -> List<SavedTour> {
+  saved.read_tours(board, "plan.csv", plan_file(rows))
+}
+
 // Returns those of a saved plan's tours that left before a day of September.
 pub fn history_before(board: Board, day: Int, rows: Str) -> List<PastTour> {
-  tours = saved.read_tours(board, "plan.csv", plan_file(rows))
-  history.history_of(board, "plan.csv", tours, sept(day))
+  history.history_of(board, "plan.csv", saved_tours(board, rows), sept(day))
 }
