@@ -38,8 +38,9 @@ pub fn Bookings.remove(edit self, at: Int) -> Booking {
   booking
 }
 
-// Lets `consider` see the bookings as they'd be without one of them, and then puts it back.
-pub fn Bookings.without(edit self, at: Int, consider: fn(Bookings, Booking)) {
+// Lets `consider` see the bookings as they'd be without one of them, and then puts it back. This
+// is for the planner's inner loops, where a copy of every night's beds would be too slow.
+pub fn Bookings.consider_without(edit self, at: Int, consider: fn(Bookings, Booking)) {
   booking = @remove(at)
   consider(self, booking)
   @beds.hold(booking.tour.days)

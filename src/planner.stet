@@ -42,14 +42,14 @@ fn Planner.drafted(router: Router, season: Span, from: Day?, kept: Kept) -> Plan
   nothing_booked = Bookings(router.board, season, from)
   var planner = Planner { router, bookings: nothing_booked }
   for footprint in kept.footprints(router.board) { planner.bookings.keep(footprint) }
-  planner.place_all(nothing_booked)
+  planner.place_all(planner.visits_to_place(nothing_booked))
   planner
 }
 
 fn Planner.finished(self, effort: Size, from: Day?, kept: Kept) -> Plan {
   var planner = copy self
   planner.improve(effort)
-  planner.make_up()
+  planner.book_missing_days()
 
   var added = planner.bookings.all
     .map(booking => booking.tour)
@@ -108,15 +108,14 @@ fn Planner.part_met(self, need: NeedId) -> Int {
   1_000_000 * @bookings.days_for(need) / @router.board.needs[need].days
 }
 
-// The school that has had the least goes next, so that none gets all its visits while another that
-// could be reached gets none.
-fn Planner.place_all(edit self, nothing_booked: Bookings) {
-  var waiting = List<Visit>()
+// Divides what each school is still owed into visits, and gives each its part of the year.
+fn Planner.visits_to_place(self, nothing_booked: Bookings) -> List<Visit> {
+  var visits = List<Visit>()
   for need: NeedId, _ in @router.board.needs {
     owed = @still_owed(need) else continue
     count = @visit_count(need, owed, nothing_booked)
     staying = @bookings.kept_visits(need)
-    waiting.append(
+    visits.append(
       if staying.is_empty() {
         spread(need, owed.days, count, @dates_left(need))
       } else {
@@ -132,6 +131,13 @@ fn Planner.place_all(edit self, nothing_booked: Bookings) {
     )
   }
 
+  visits
+}
+
+// The school that has had the least goes next, so that none gets all its visits while another that
+// could be reached gets none.
+fn Planner.place_all(edit self, visits: [Visit]) {
+  var waiting = copy visits
   while waiting.find_min_by(visit => (@part_met(visit.need), visit.window.last)) is some(next) {
     visit = waiting.remove(next)
     if not @place(visit) { @unplaced.push(visit) }
@@ -140,6 +146,9 @@ fn Planner.place_all(edit self, nothing_booked: Bookings) {
 
 // Returns the number of visits that a school is owed, or more if those would be too long for a
 // tour. It goes by the middle one of their parts of the year, since any one of them may be unusual.
+//
+// The stays are tried with `nothing_booked`, so that only the board's own limits count. Otherwise a
+// tour from a saved plan that's in the way of one stay could shorten all of the school's visits.
 fn Planner.visit_count(self, need: NeedId, owed: Need, nothing_booked: Bookings) -> Int {
   stays = spread(need, owed.days, owed.visits, @dates_left(need))
     .filter_map(visit => @longest_stay(nothing_booked, Visit {
@@ -181,7 +190,7 @@ fn Planner.place(edit self, visit: Visit) -> Bool {
   for at in 0..@bookings.all.size {
     if not specialists.has(@bookings.all[at].tour.specialist) { continue }
     if @bookings.all[at].visits.any(other => other.need == visit.need) { continue }
-    @bookings.without(at, (others, booked) => {
+    @bookings.consider_without(at, (others, booked) => {
       for position in 0..=booked.visits.size {
         var visits = copy booked.visits
         visits.insert(position, visit)
@@ -250,7 +259,7 @@ fn Planner.rework(edit self, edit rng: Rng) {
 
 // Missing days come before any price. They're squared, so that a shortage is better shared among
 // the schools than laid on one. A school with no whole visit may yet get a shorter one, so it's
-// left to `make_up` to see that each gets something.
+// left to `make_room` to see that each gets something.
 fn Planner.badness(self) -> (Int, Int) {
   var shortage = 0
   for id: NeedId, need in @router.board.needs {
@@ -260,26 +269,19 @@ fn Planner.badness(self) -> (Int, Int) {
   (shortage, @bookings.all.sum(booking => booking.price))
 }
 
-// Books what's still owed, and makes room where it has to. Each change either leaves fewer schools
-// with nothing, or gives more days and takes none, so this ends.
-fn Planner.make_up(edit self) {
-  var is_changed = true
-  while is_changed {
-    is_changed = false
-    @fill(@needs())
-    for need in @needs().sorted_by(need => @part_met(need)) {
-      if @days_missing(need) == 0 { continue }
-      has_some = @bookings.days_for(need) > 0
-      better = if has_some { @with_tour_moved(need) } else { @with_first_day(need) }
-      @bookings = better else continue
-      is_changed = true
-    }
+// Books what's still owed: first in the room that's free, and then in room that's made. Each change
+// either leaves fewer schools with nothing, or gives more days and takes none, so this ends.
+fn Planner.book_missing_days(edit self) {
+  loop {
+    @fill_free_room(@needs())
+    if not @make_room() { return }
   }
 }
 
-// Books days that are still owed wherever they fit, even outside their part of the year. A change
-// can make room for a school that had none, so this goes on until none of them can have any more.
-fn Planner.fill(edit self, needs: [NeedId]) {
+// Adds days wherever they fit, even outside their part of the year, and takes none from any school.
+// A tour that's changed for one school may leave room for another that had none, so this goes on
+// until none of them can have any more.
+fn Planner.fill_free_room(edit self, needs: [NeedId]) {
   var is_changed = true
   while is_changed {
     is_changed = false
@@ -331,7 +333,7 @@ fn Planner.lengthen_visit(edit self, need: NeedId) -> Bool {
       .sorted_by(at => @bookings.all[at].tour.days_for(need)) {
     position = @bookings.all[at].visits.find_where(visit => visit.need == need) else continue
     var longer: Booking? = none
-    @bookings.without(at, (others, booked) => {
+    @bookings.consider_without(at, (others, booked) => {
       var visits = copy booked.visits
       visits[position] = Visit { ..visits[position], days: visits[position].days + 1, window: year }
       longer = router.best_tour(others, booked.tour.specialist, visits)

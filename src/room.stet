@@ -8,6 +8,21 @@ const most_rebooked = 6
 // A tour to book, and the positions of those that have to make way for it, in order.
 type Swap { booking: Booking, replaces: List<Int> }
 
+// Tries once to make room for each school that's short, beginning with the one that has the least.
+// Returns whether any of them got more days.
+fn Planner.make_room(edit self) -> Bool {
+  var is_changed = false
+  for need in @needs().sorted_by(need => @part_met(need)) {
+    if @days_missing(need) == 0 { continue }
+    has_some = @bookings.days_for(need) > 0
+    better = if has_some { @with_tour_moved(need) } else { @with_first_day(need) }
+    @bookings = better else continue
+    is_changed = true
+  }
+
+  is_changed
+}
+
 // Returns the bookings with some days for a need that has none. Others may lose days for it, but
 // never all that they have.
 fn Planner.with_first_day(self, need: NeedId) -> Bookings? {
@@ -15,7 +30,7 @@ fn Planner.with_first_day(self, need: NeedId) -> Bookings? {
   for swap in @swaps(Visit { need, days: 1, window: @year(), aim: none }) {
     var trial = copy self
     if not trial.make_swap(swap, edit tried) { continue }
-    trial.fill(
+    trial.fill_free_room(
       @needs().filter(other => trial.bookings.days_for(other) != @bookings.days_for(other))
     )
     trial.settle(@bookings)
@@ -33,7 +48,7 @@ fn Planner.with_first_day(self, need: NeedId) -> Bookings? {
 fn Planner.swaps(self, visit: Visit) -> List<Swap> {
   specialists = @specialists_for(visit.need)
   positions = List.filled_by(@bookings.all.size, at => at)
-  only_kept = @without(positions).bookings
+  only_kept = @copy_without(positions).bookings
   possible = specialists.flat_map(id => @router.tightest_tours(only_kept, id, [visit]))
   if possible.is_empty() { return [] }
 
@@ -43,13 +58,13 @@ fn Planner.swaps(self, visit: Visit) -> List<Swap> {
   }
 
   groups.sort_by(group => {
-    left = @without(group)
+    left = @copy_without(group)
     (left.unserved(), left.badness())
   })
 
   var swaps = List<Swap>()
   for replaces in groups {
-    left = @without(replaces)
+    left = @copy_without(replaces)
     if replaces is [at] and specialists.has(@bookings.all[at].tour.specialist) {
       if left.cut_down(@bookings.all[at], visit) is some(booking) {
         swaps.push(Swap { booking, replaces })
@@ -121,12 +136,12 @@ fn Planner.with_tour_moved(self, need: NeedId) -> Bookings? {
   var trials = List<Planner>()
   for at, booked in @bookings.all {
     position = booked.visits.find_where(visit => visit.need == need) else continue
-    others = @without([at])
+    others = @copy_without([at])
     for moved in others.furthest_moves(booked, position) {
       var trial = copy others
       trial.bookings.add(moved)
       if not trial.add_days(need) { continue }
-      trial.fill([need])
+      trial.fill_free_room([need])
       trial.settle(@bookings)
       trials.push(trial)
     }
@@ -169,7 +184,8 @@ fn Planner.settle(edit self, before: Bookings) {
   }
 }
 
-fn Planner.without(self, positions: [Int]) -> Planner {
+// The `positions` have to be in order.
+fn Planner.copy_without(self, positions: [Int]) -> Planner {
   var left = copy self
   for at in reverse positions { _ = left.bookings.remove(at) }
   left
