@@ -191,13 +191,11 @@ fn Planner.place(edit self, visit: Visit) -> Bool {
     if not specialists.has(@bookings.all[at].tour.specialist) { continue }
     if @bookings.all[at].visits.any(other => other.need == visit.need) { continue }
     @bookings.consider_without(at, (others, booked) => {
-      for position in 0..=booked.visits.size {
-        var visits = copy booked.visits
-        visits.insert(position, visit)
-        ceiling = best.map(offer => booked.price + offer.extra)
-        booking = router.best_tour(others, booked.tour.specialist, visits, ceiling) else continue
-        best = Offer { extra: booking.price - booked.price, booking, replaces: at }
-      }
+      ceiling = best.map(offer => booked.price + offer.extra)
+      joined =
+        router.best_tour_adding(others, booked.tour.specialist, booked.visits, visit, ceiling)
+      booking = joined else return
+      best = Offer { extra: booking.price - booked.price, booking, replaces: at }
     })
   }
 

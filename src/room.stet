@@ -47,6 +47,27 @@ fn Planner.with_first_day(self, need: NeedId) -> Bookings? {
 // Returns the ways to book a visit in place of other tours, beginning with the least missed.
 fn Planner.swaps(self, visit: Visit) -> List<Swap> {
   specialists = @specialists_for(visit.need)
+  var swaps = List<Swap>()
+  for replaces in @groups_in_the_way(visit, specialists).sorted_by(group => @loss_without(group)) {
+    left = @copy_without(replaces)
+    if replaces is [at]
+        and specialists.has(@bookings.all[at].tour.specialist)
+        and left.cut_down(@bookings.all[at], visit) is some(booking) {
+      swaps.push(Swap { booking, replaces })
+    }
+
+    if left.unserved() - @unserved() > most_rebooked { continue }
+    for booking in left.tours_of_its_own(visit, specialists) {
+      swaps.push(Swap { booking, replaces })
+    }
+  }
+
+  swaps
+}
+
+// Returns the positions of the tours that might make way for a visit: each one alone, and each
+// group that's in the way of a tour for it. There are none if it wouldn't fit with them all gone.
+fn Planner.groups_in_the_way(self, visit: Visit, specialists: [SpecialistId]) -> List<List<Int>> {
   positions = List.filled_by(@bookings.all.size, at => at)
   only_kept = @copy_without(positions).bookings
   possible = specialists.flat_map(id => @router.tightest_tours(only_kept, id, [visit]))
@@ -57,44 +78,28 @@ fn Planner.swaps(self, visit: Visit) -> List<Swap> {
     groups.push_unique(@bookings.in_the_way(@router.board, booking.tour))
   }
 
-  groups.sort_by(group => {
-    left = @copy_without(group)
-    (left.unserved(), left.badness())
-  })
+  groups
+}
 
-  var swaps = List<Swap>()
-  for replaces in groups {
-    left = @copy_without(replaces)
-    if replaces is [at] and specialists.has(@bookings.all[at].tour.specialist) {
-      if left.cut_down(@bookings.all[at], visit) is some(booking) {
-        swaps.push(Swap { booking, replaces })
-      }
-    }
-
-    // A tour at either end of the room that's been made leaves the most for the others.
-    if left.unserved() - @unserved() > most_rebooked { continue }
-    for specialist in specialists {
-      tours = @router.tightest_tours(left.bookings, specialist, [visit])
-      for at, booking in tours {
-        if at == 0 or at == tours.size - 1 { swaps.push(Swap { booking, replaces }) }
-      }
-    }
-  }
-
-  swaps
+// Ranks a group of tours by how much they'd be missed. Schools that would have nothing count first.
+fn Planner.loss_without(self, group: [Int]) -> (Int, (Int, Int)) {
+  left = @copy_without(group)
+  (left.unserved(), left.badness())
 }
 
 // Returns the cheapest tour that makes `visit` as well as the bare visits of one that was removed.
 fn Planner.cut_down(self, removed: Booking, visit: Visit) -> Booking? {
-  bare = @bare_visits(removed)
-  var best: Booking? = none
-  for position in 0..=bare.size {
-    var visits = copy bare
-    visits.insert(position, visit)
-    best = @router.best_tour(@bookings, removed.tour.specialist, visits, best?.price) else continue
-  }
+  @router.best_tour_adding(@bookings, removed.tour.specialist, @bare_visits(removed), visit)
+}
 
-  best
+// Returns each specialist's first and last tour for just this visit. A tour at either end of the
+// room that's been made leaves the most for the others.
+fn Planner.tours_of_its_own(self, visit: Visit, specialists: [SpecialistId]) -> List<Booking> {
+  specialists.flat_map(specialist => {
+    var tours = @router.tightest_tours(@bookings, specialist, [visit])
+    if tours.size > 2 { tours.remove_range(1, tours.size - 1) }
+    tours
+  })
 }
 
 // Returns a day at any time of year for each of a removed tour's schools that now has nothing.

@@ -81,6 +81,26 @@ pub fn Router.best_tour(
   found.pop()
 }
 
+// Returns the best tour that makes `added` at any point among `visits`, which stay in their order.
+// Of two that have the same price, it's the one that makes it sooner in that order.
+pub fn Router.best_tour_adding(
+  self,
+  bookings: Bookings,
+  specialist: SpecialistId,
+  visits: [Visit],
+  added: Visit,
+  ceiling: Int? = none,
+) -> Booking? {
+  var best: Booking? = none
+  for position in 0..=visits.size {
+    var all = copy visits
+    all.insert(position, added)
+    best = @best_tour(bookings, specialist, all, best?.price else ceiling) else continue
+  }
+
+  best
+}
+
 // Returns the cheapest tour for each run of dates that has room for one, and wouldn't if it began
 // later or ended sooner. They're in order of date, so the first is home soonest and the last leaves
 // latest.
