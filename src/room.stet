@@ -8,6 +8,10 @@ const most_rebooked = 6
 // A tour to book, and the positions of those that have to make way for it, in order.
 type Swap { booking: Booking, replaces: List<Int> }
 
+// A school that has made way may take another's place in turn, which makes a chain of swaps. Each
+// need is `tried` only once, so that every chain ends.
+type Chains { tried: Set<NeedId>, are_allowed: Bool = true }
+
 // Tries once to make room for each school that's short, beginning with the one that has the least.
 // Returns whether any of them got more days.
 fn Planner.make_room(edit self) -> Bool {
@@ -26,10 +30,10 @@ fn Planner.make_room(edit self) -> Bool {
 // Returns the bookings with some days for a need that has none. Others may lose days for it, but
 // never all that they have.
 fn Planner.with_first_day(self, need: NeedId) -> Bookings? {
-  var trials = List<Planner>(), tried = Set.of([need])
+  var trials = List<Planner>(), chains = Chains { tried: Set.of([need]) }
   for swap in @swaps(Visit { need, days: 1, window: @year(), aim: none }) {
     var trial = copy self
-    if not trial.make_swap(swap, edit tried) { continue }
+    if not trial.make_swap(swap, edit chains) { continue }
     trial.fill_free_room(
       @needs().filter(other => trial.bookings.days_for(other) != @bookings.days_for(other))
     )
@@ -38,7 +42,7 @@ fn Planner.with_first_day(self, need: NeedId) -> Bookings? {
     if trials.size == swaps_to_compare { break }
 
     // Now that there's a way, no other is worth a chain of swaps.
-    tried.extend(@needs())
+    chains.are_allowed = false
   }
 
   trials.min_by(trial => (trial.unserved(), trial.badness()))?.bookings
@@ -110,25 +114,25 @@ fn Planner.bare_visits(self, removed: Booking) -> List<Visit> {
 }
 
 // Returns false, with the swap half made, if it would leave a school with nothing.
-fn Planner.make_swap(edit self, swap: Swap, edit tried: Set<NeedId>) -> Bool {
+fn Planner.make_swap(edit self, swap: Swap, edit chains: Chains) -> Bool {
   var removed = List<Booking>()
   for at in reverse swap.replaces { removed.push(@bookings.remove(at)) }
   @bookings.add(swap.booking)
   for booked in removed {
     for visit in @bare_visits(booked) {
-      if not @place(visit) and not @swap_in(visit, edit tried) { return false }
+      if not @place(visit) and not @swap_in(visit, edit chains) { return false }
     }
   }
 
   true
 }
 
-// A school that has made way may take another's place in turn. Each is `tried` once, so this ends.
-fn Planner.swap_in(edit self, visit: Visit, edit tried: Set<NeedId>) -> Bool {
-  if not tried.add(visit.need) { return false }
+// Books a visit of a school that has made way, by the next swap in a chain.
+fn Planner.swap_in(edit self, visit: Visit, edit chains: Chains) -> Bool {
+  if not chains.are_allowed or not chains.tried.add(visit.need) { return false }
   for swap in @swaps(visit) {
     var trial = copy self
-    if not trial.make_swap(swap, edit tried) { continue }
+    if not trial.make_swap(swap, edit chains) { continue }
     @bookings = trial.bookings
     return true
   }
