@@ -1,12 +1,13 @@
 // Decides what stays of a saved plan: all of its history, and each later tour that still works.
 // Those tours then make up what days they can.
-import ./board { Board, DayCount, NeedId, after_school }
+import ./board { Board, DayCount, NeedId }
 import ./dates { Day, date_text }
 import ./footprints { Footprint, ServiceDay }
 import ./history { PastTour, history_of, is_history }
 import ./listings { need_for, obstacle_to }
 import ./retrace { Objection, retrace, travels_as_saved }
 import ./saved { Entry, SavedTour, place_name }
+import ./service_rules { day_fault, visit_fault }
 import ./sheets { Mistake }
 import ./spare_days { travels_alike, work_spare_days }
 import ./tours { Tour }
@@ -194,46 +195,30 @@ fn need_served(board: Board, tour: Tour, entry: Entry, earlier: [Footprint]) -> 
     }
   }
 
-  day = tour.days.first_where(
-    day => day.date == entry.date and day.date > tour.first_day() and day.from == entry.place
-  )
-    else fail Objection {
-      reason: "{person.name} doesn't sleep in {school} the night before {date}",
-    }
-
-  if day.flights.first() is some(id) and board.flights[id].departs < after_school {
-    fail Objection {
-      reason: "{board.flights[id].number} leaves {school} before school is over on {date}",
-    }
+  fault = day_fault(board, tour, ServiceDay { date: entry.date, need }, earlier) else return need
+  fail Objection {
+    reason: match fault {
+      :did_not_sleep_there => "{person.name} doesn't sleep in {school} the night before {date}"
+      :flies_too_soon(id) =>
+        "{board.flights[id].number} leaves {school} before school is over on {date}"
+      :given_already => "{school} has {entry.name} already on {date}"
+      :not_owed => "{school} is owed no more {entry.name} on {date}"
+    },
   }
-
-  served = ServiceDay { date: entry.date, need }
-  if day.serves is not none or earlier.any(other => other.service.has(served)) {
-    fail Objection { reason: "{school} has {entry.name} already on {date}" }
-  }
-
-  if tour.days_for(need) + earlier.sum(other => other.days_for(need)) >= board.needs[need].days {
-    fail Objection { reason: "{school} is owed no more {entry.name} on {date}" }
-  }
-
-  need
 }
 
-// Each visit is one stay, and has the whole gap between it and the school's others.
+// Fails with the reason for the earliest visit that breaks a rule.
 fn check_visits(board: Board, tour: Tour, earlier: [Footprint], gap: DayCount) fails Objection {
-  for at, day in tour.days {
+  for day in tour.days {
     need = day.serves else continue
+    fault = visit_fault(tour, need, earlier, gap) else continue
     school = board.places[day.from].name
-    date = date_text(day.date)
-    if tour.days[at..].find_where(next => not next.flights.is_empty()) is some(stay)
-        and tour.days[at + stay + 1..].first_where(next => next.serves == need) is some(again) {
-      fail Objection { reason: "it leaves {school} and comes back for {date_text(again.date)}" }
-    }
-
-    if earlier.first_where(other => not other.leaves_gap(tour, need, gap)) is some(other) {
-      fail Objection {
-        reason: "its visit to {school} from {date} is within --gap of tour {other.number}'s",
-      }
+    fail Objection {
+      reason: match fault {
+        :comes_back(again) => "it leaves {school} and comes back for {date_text(again)}"
+        :within_gap(other) =>
+          "its visit to {school} from {date_text(day.date)} is within --gap of tour {other}'s"
+      },
     }
   }
 }

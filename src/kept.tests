@@ -137,3 +137,19 @@ test "a dropped tour's days can be made up by a tour that left before it" {
   expect fates(waits + rows("2,Ann", 17, 18), sample)
     == ["1 stays: 6:1 7* 8*:2", "2 dropped: Ayr has no school on 2027-09-18", "1 gains: 2027-09-08"]
 }
+
+test "a day that breaks two rules is lost for the first" {
+  early = Sample { ..roomy, flights: roomy.flights.replace("17:00", "15:59"), owed: "A,speech,1,1" }
+  expect fates(rows("1,Ann", 6, 8) + "1,Ann,@07,service,A,,Speech,", early) == [
+    "1 stays: 6:1 7* 8:2",
+    "1 loses: Ayr has Speech already on 2027-09-07",
+    "1 loses: 2 leaves Ayr before school is over on 2027-09-08",
+  ]
+}
+
+test "a visit that's broken and within the gap is dropped for being broken" {
+  sample = Sample { ..roomy, flights: "{roomy.flights}\n3,H,A,daily,19:00,20:00,100,SEPT," }
+  broken = "{rows("1,Ann", 13, 16)}1,Ann,@14,flight,A,H,2,5\n1,Ann,@14,flight,H,A,3,5"
+  expect fates(rows("2,Bo", 6, 7) + broken, sample, from: 7, gap: 21)
+    == ["1 dropped: it leaves Ayr and comes back for 2027-09-15"]
+}

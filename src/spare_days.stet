@@ -1,14 +1,16 @@
 // Makes up lost days of service on the school days that kept tours would spend waiting for a plane.
-import ./board { Board, DayCount, NeedId, after_school }
+import ./board { Board, DayCount, NeedId }
 import ./footprints { Footprint, ServiceDay }
+import ./service_rules { day_fault, visit_fault }
 import ./tours { Tour, TourDay, allowance_cents, bed_cents, fare_cents }
 
 pub data Gain { tour: Int, service: ServiceDay }
 
+// A day with no service, which begins at a school that's open and has a need for the specialist.
 // `tour_at` is a position among the tours, and `day_at` is one among that tour's days.
-type SpareDay { tour_at: Size, day_at: Size, need: NeedId }
+type IdleDay { tour_at: Size, day_at: Size, need: NeedId }
 
-// Turns each spare day into a day of service, if it's still owed and keeps the rules for visits.
+// Turns each spare day into a day of service, if that keeps the rules in service_rules.stet.
 // Returns those days in order of date.
 pub fn work_spare_days(
   board: Board,
@@ -23,17 +25,19 @@ pub fn work_spare_days(
   }
 
   var gains = List<Gain>()
-  var booked = tours.map(tour => Footprint.of(board, tour))
-  booked.extend(history)
-  for spare in spare_days(board, tours) {
-    var tour = copy tours[spare.tour_at]
-    tour.days[spare.day_at].serves = spare.need
-    if not visit_fits(board, tour, spare.need, booked, gap) { continue }
+  var fixed = tours.map(tour => Footprint.of(board, tour))
+  fixed.extend(history)
+  for idle in idle_school_days(board, tours) {
+    service = ServiceDay { date: tours[idle.tour_at].days[idle.day_at].date, need: idle.need }
+    if day_fault(board, tours[idle.tour_at], service, fixed) is not none { continue }
 
-    service = ServiceDay { date: tour.days[spare.day_at].date, need: spare.need }
+    var tour = copy tours[idle.tour_at]
+    tour.days[idle.day_at].serves = idle.need
+    if visit_fault(tour, idle.need, fixed, gap) is not none { continue }
+
     gains.push(Gain { tour: tour.number, service })
-    booked[spare.tour_at] = Footprint.of(board, tour)
-    tours[spare.tour_at] = tour
+    fixed[idle.tour_at] = Footprint.of(board, tour)
+    tours[idle.tour_at] = tour
   }
 
   gains
@@ -64,41 +68,21 @@ pub proof fn a_gained_day_costs_nothing(board: Board, before: Tour, after: Tour)
 }
 
 // The earliest comes first, and then the one in the tour with the lowest number.
-fn spare_days(board: Board, tours: [Tour]) -> List<SpareDay> {
-  var found = List<SpareDay>()
+fn idle_school_days(board: Board, tours: [Tour]) -> List<IdleDay> {
+  var found = List<IdleDay>()
   for tour_at, tour in tours {
-    // The night before a tour's first day is spent at home, where no work is planned.
-    for day_at in 1..tour.days.size {
-      need = need_at_hand(board, tour, day_at) else continue
-      found.push(SpareDay { tour_at, day_at, need })
+    for day_at, day in tour.days {
+      if day.serves is not none or not board.places[day.from].welcomes_service(day.date) {
+        continue
+      }
+
+      need = board.need_at(day.from, board.specialists[tour.specialist].service) else continue
+      found.push(IdleDay { tour_at, day_at, need })
     }
   }
 
-  found.sorted_by(spare => {
-    tour = tours[spare.tour_at]
-    (tour.days[spare.day_at].date, tour.number)
+  found.sorted_by(idle => {
+    tour = tours[idle.tour_at]
+    (tour.days[idle.day_at].date, tour.number)
   })
-}
-
-// Returns the need that a day could meet where the specialist wakes, if the day is spare.
-fn need_at_hand(board: Board, tour: Tour, day_at: Int) -> NeedId? {
-  day = tour.days[day_at]
-  if day.serves is not none or not board.places[day.from].welcomes_service(day.date) { return none }
-  if day.flights.first() is some(id) and board.flights[id].departs < after_school { return none }
-  board.need_at(day.from, board.specialists[tour.specialist].service)
-}
-
-// Returns whether a tour's days for a need are all owed, make one stay, and have the whole gap on
-// both sides. `booked` has every tour, including this one as it was.
-fn visit_fits(board: Board, tour: Tour, need: NeedId, booked: [Footprint], gap: DayCount) -> Bool {
-  given_by_others =
-    booked.sum(other => if other.number == tour.number { 0 } else { other.days_for(need) })
-  tour.days_for(need) + given_by_others <= board.needs[need].days
-    and is_one_stay(tour, need)
-    and booked.all(other => other.number == tour.number or other.leaves_gap(tour, need, gap))
-}
-
-fn is_one_stay(tour: Tour, need: NeedId) -> Bool {
-  visit = tour.service_dates(need) else return true
-  tour.days.all(day => day.flights.is_empty() or not visit.first <= day.date < visit.last)
 }
