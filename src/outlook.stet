@@ -4,7 +4,7 @@ import ./board { Board, FlightId, LodgingId, connection_minutes }
 import ./dates { Day, Minute }
 import ./history { past_guests }
 import ./plan { Plan, can_be_flown, connects_overnight, day_counts, guests, sleeps_in }
-import ./recovery_promises { has_room, head_count, is_sent_to }
+import ./recovery_promises { has_room, head_count, is_sent_to, sent_earlier }
 import ./tours { Tour, TourDay }
 
 // The fields are compared in order, so each one matters more than all those after it.
@@ -25,6 +25,11 @@ pub data Recovery { harm: Harm = Harm {}, days: List<TourDay> = [] }
 // book, which `lacks_beds` tells apart.
 pub data Setback { date: Day, flight: FlightId, recovery: Recovery?, lacks_beds: Bool = false }
 
+// One specialist's turn at the beds after a leg is canceled. Those who were booked on that leg
+// recover in order of tour number, and each has only the beds that those before left. `trip` is the
+// position of this one's tour in the plan, and `setbacks` are those of all the tours.
+pub data Turn { plan: read Plan, setbacks: [List<Setback>], trip: Int, canceled: read Setback }
+
 // A plan, and for each of its tours, a setback for each of that tour's flights.
 pub type Outlook { pub readonly plan: Plan, pub readonly setbacks: List<List<Setback>> }
   claim @setbacks.size == @plan.tours.size
@@ -32,12 +37,13 @@ pub type Outlook { pub readonly plan: Plan, pub readonly setbacks: List<List<Set
   claim every at, of_tour in @setbacks {
     every setback in of_tour {
       if setback.recovery is some(recovery) {
+        turn = Turn { plan: @plan, setbacks: @setbacks, trip: at, canceled: setback }
         leads_home(@plan.board, @plan.tours[at], setback, recovery.days)
           and flights_run(@plan.board, recovery.days)
           and can_be_caught(@plan.board, setback.flight, recovery.days[0].flights)
           and nights_connect(@plan.board, setback.flight, recovery.days)
-          and has_beds(@plan, @setbacks, at, setback, recovery.days)
-          and beds_suffice(@plan, @setbacks, setback, recovery.days)
+          and has_beds(turn, recovery.days)
+          and beds_suffice(turn, recovery.days)
           and keeps_to_booked_service(@plan.board, @plan.tours[at], recovery.days)
           and harm_adds_up(@plan.board, @plan.tours[at], recovery)
       }
@@ -61,7 +67,9 @@ pub fn Outlook.new(take plan: Plan, take setbacks: List<List<Setback>>) -> Outlo
   for at, of_tour in setbacks {
     if not lists_each_flight(plan.tours[at], of_tour) { fail Flaw.flights_not_listed }
     for setback in of_tour {
-      if setback.recovery is some(recovery) { check(plan, setbacks, at, setback, recovery) }
+      if setback.recovery is some(recovery) {
+        check(Turn { plan, setbacks, trip: at, canceled: setback }, recovery)
+      }
     }
   }
 
@@ -75,18 +83,17 @@ fn lists_each_flight(tour: Tour, setbacks: [Setback]) -> Bool {
     }))
 }
 
-// Judges a recovery of the tour at position `at` in the plan.
-fn check(plan: Plan, setbacks: [List<Setback>], at: Int, setback: Setback, recovery: Recovery)
-    fails Flaw {
-  board = plan.board
-  tour = plan.tours[at]
+fn check(turn: Turn, recovery: Recovery) fails Flaw {
+  board = turn.plan.board
+  tour = turn.plan.tours[turn.trip]
+  setback = turn.canceled
   days = recovery.days
   if not leads_home(board, tour, setback, days) { fail Flaw.not_a_way_home }
   if not flights_run(board, days) { fail Flaw.flight_does_not_run }
   if not can_be_caught(board, setback.flight, days[0].flights) { fail Flaw.flight_cannot_be_caught }
   if not nights_connect(board, setback.flight, days) { fail Flaw.flight_cannot_be_caught }
-  if not has_beds(plan, setbacks, at, setback, days) { fail Flaw.no_bed }
-  if not beds_suffice(plan, setbacks, setback, days) { fail Flaw.too_many_guests }
+  if not has_beds(turn, days) { fail Flaw.no_bed }
+  if not beds_suffice(turn, days) { fail Flaw.too_many_guests }
   if not keeps_to_booked_service(board, tour, days) { fail Flaw.service_does_not_count }
   if not harm_adds_up(board, tour, recovery) { fail Flaw.harm_misstated }
 }
@@ -123,20 +130,11 @@ fn nights_connect(board: Board, canceled: FlightId, days: [TourDay]) -> Bool {
 
 // A night away can only go without a bed if there's none to be had, and the specialist hasn't flown
 // since the cancellation.
-fn has_beds(
-  plan: Plan,
-  setbacks: [List<Setback>],
-  at: Int,
-  canceled: Setback,
-  days: [TourDay],
-) -> Bool {
-  home = plan.board.specialists[plan.tours[at].specialist].home
+fn has_beds(turn: Turn, days: [TourDay]) -> Bool {
+  home = turn.plan.board.specialists[turn.plan.tours[turn.trip].specialist].home
   days.all(day => {
-    if day.bed is some(bed) {
-      return day.to != home and can_book(plan, setbacks, at, canceled, day, bed)
-    }
-
-    day.to == home or (has_not_flown(days, day.date) and is_full(plan, setbacks, at, canceled, day))
+    if day.bed is some(bed) { return day.to != home and can_book(turn, day, bed) }
+    day.to == home or (has_not_flown(days, day.date) and is_full(turn, day))
   })
 }
 
@@ -144,21 +142,13 @@ fn has_not_flown(days: [TourDay], night: Day) -> Bool {
   days.all(day => day.date > night or day.flights.is_empty())
 }
 
-fn is_full(
-  plan: Plan,
-  setbacks: [List<Setback>],
-  at: Int,
-  canceled: Setback,
-  day: TourDay,
-) -> Bool {
+fn is_full(turn: Turn, day: TourDay) -> Bool {
   claim if result {
-    every bed: LodgingId {
-      not has_room(plan, setbacks, at, canceled, bed, day.to, day.date)
-    }
+    every bed: LodgingId { not has_room(turn, bed, day.to, day.date) }
   }
 
-  for bed: LodgingId, _ in plan.board.lodgings {
-    if can_book(plan, setbacks, at, canceled, day, bed) { return false }
+  for bed: LodgingId, _ in turn.plan.board.lodgings {
+    if can_book(turn, day, bed) { return false }
   }
 
   true
@@ -166,29 +156,29 @@ fn is_full(
 
 // History and other specialists keep their beds, and so do those who lost the same leg and had an
 // earlier turn. One that's held for this specialist's next tour is theirs.
-fn can_book(
-  plan: Plan,
-  setbacks: [List<Setback>],
-  at: Int,
-  canceled: Setback,
-  day: TourDay,
-  bed: LodgingId,
-) -> Bool {
-  claim result == has_room(plan, setbacks, at, canceled, bed, day.to, day.date)
+fn can_book(turn: Turn, day: TourDay, bed: LodgingId) -> Bool {
+  claim result == has_room(turn, bed, day.to, day.date)
 
+  plan = turn.plan
   lodging = plan.board.lodgings[bed]
   if lodging.place != day.to or not lodging.nights.has(day.date) { return false }
-  own = plan.tours[at]
+  own = plan.tours[turn.trip]
   others = plan.tours.filter(tour => tour.specialist != own.specialist)
-  newcomers = List.filled_by(plan.tours.size, trip => trip).count(trip => {
-    (plan.tours[trip].number, trip) < (own.number, at)
-      and recovers_in(setbacks[trip], canceled, bed, day.date)
-      and not plan.has_bed_for(plan.tours[trip].specialist, bed, day.date)
-  })
-
+  held = guests(others, bed, day.date) + past_guests(plan.history, bed, day.date)
   plan.board.places[day.to].welcomes_guests(day.date)
-    and guests(others, bed, day.date) + past_guests(plan.history, bed, day.date) + newcomers
-      < lodging.beds
+    and held + newcomers(turn, bed, day.date) < lodging.beds
+}
+
+// Counts those who had an earlier turn, and took a bed there that wasn't theirs already.
+fn newcomers(turn: Turn, bed: LodgingId, night: Day) -> Int {
+  claim result == sent_earlier(turn, bed, night)
+
+  plan = turn.plan
+  List.filled_by(plan.tours.size, trip => trip).count(trip => {
+    (plan.tours[trip].number, trip) < (plan.tours[turn.trip].number, turn.trip)
+      and recovers_in(turn.setbacks[trip], turn.canceled, bed, night)
+      and not plan.has_bed_for(plan.tours[trip].specialist, bed, night)
+  })
 }
 
 // Returns whether a tour's recovery from the same canceled leg has that bed.
@@ -204,27 +194,22 @@ fn recovers_in(of_tour: [Setback], canceled: Setback, bed: LodgingId, night: Day
 }
 
 // Whatever their turns, there's room for all who are booked or sent to each of these beds.
-fn beds_suffice(plan: Plan, setbacks: [List<Setback>], canceled: Setback, days: [TourDay]) -> Bool {
+fn beds_suffice(turn: Turn, days: [TourDay]) -> Bool {
   days.all(day => {
     bed = day.bed else return true
-    sleepers(plan, setbacks, canceled, bed, day.date) <= plan.board.lodgings[bed].beds
+    sleepers(turn, bed, day.date) <= turn.plan.board.lodgings[bed].beds
   })
 }
 
-fn sleepers(
-  plan: Plan,
-  setbacks: [List<Setback>],
-  canceled: Setback,
-  bed: LodgingId,
-  night: Day,
-) -> Int {
-  claim result == head_count(plan, setbacks, canceled, bed, night)
+fn sleepers(turn: Turn, bed: LodgingId, night: Day) -> Int {
+  claim result == head_count(turn, bed, night)
 
+  plan = turn.plan
   specialists = List.filled_by(plan.board.specialists.size, who => who).count(who => {
     List.filled_by(plan.tours.size, trip => trip).any(trip => {
       Int(plan.tours[trip].specialist) == who
         and (sleeps_in(plan.tours[trip].days, bed, night)
-          or recovers_in(setbacks[trip], canceled, bed, night))
+          or recovers_in(turn.setbacks[trip], turn.canceled, bed, night))
     })
   })
 

@@ -2,8 +2,8 @@
 // promises.stet, these claims are stated from the board's own data, and not by the checks' helpers.
 import ./board { Board, FlightId, LodgingId, NeedId, PlaceId }
 import ./dates { Day }
-import ./outlook { Outlook, Recovery, Setback }
-import ./plan { Plan, can_be_flown }
+import ./outlook { Outlook, Recovery, Setback, Turn }
+import ./plan { can_be_flown }
 import ./promises { day_of_week, is_listed, no_date_is_skipped }
 import ./tours { Tour, TourDay }
 
@@ -14,6 +14,15 @@ spec fn is_reported(case: Case) -> Bool {
   0 <= case.trip < case.outlook.setbacks.size
     and case.outlook.setbacks[case.trip].has(case.setback)
     and case.setback.recovery == case.recovery
+}
+
+spec fn turn_of(case: Case) -> Turn {
+  Turn {
+    plan: case.outlook.plan,
+    setbacks: case.outlook.setbacks,
+    trip: case.trip,
+    canceled: case.setback,
+  }
 }
 
 pub proof fn no_flight_is_overlooked(outlook: Outlook, trip: Int, day: TourDay, flight: FlightId) {
@@ -104,45 +113,41 @@ pub proof fn nobody_is_sent_to_the_canceled_plane_or_one_that_has_left(case: Cas
 // another specialist holds, and the community keeps neither of the night's dates free. A specialist
 // also holds the beds of their recovery from the same canceled leg, if their tour's number is
 // lower.
-pub spec fn has_room(
-  plan: Plan,
-  setbacks: [List<Setback>],
-  trip: Int,
-  canceled: Setback,
-  id: LodgingId,
-  place: PlaceId,
-  night: Day,
-) -> Bool {
+pub spec fn has_room(turn: Turn, id: LodgingId, place: PlaceId, night: Day) -> Bool {
+  Turn { plan, trip, .. } = turn
   if not 0 <= trip < plan.tours.size { return false }
   lodging = plan.board.lodgings.get(Int(id)) else return false
   community = plan.board.places.get(Int(place)) else return false
   others = plan.tours.filter(tour => tour.specialist != plan.tours[trip].specialist)
-  newcomers = range_list(0, plan.tours.size).count(at => {
-    plan.tours.get(at) is some(earlier)
-      and (earlier.number, at) < (plan.tours[trip].number, trip)
-      and is_sent_to(setbacks.get(at) else [], canceled, id, night)
-      and not plan.tours.any(
-        tour => tour.specialist == earlier.specialist and sleeps_in(tour.days, id, night)
-      )
-  })
-
   lodging.place == place
     and lodging.nights.first <= night <= lodging.nights.last
     and others.count(tour => tour.days.any(day => day.date == night and day.bed == id))
         + plan.history.sum(
           past => past.footprint.nights.count(held => held.date == night and held.bed == id)
         )
-        + newcomers
+        + sent_earlier(turn, id, night)
       < lodging.beds
     and not is_listed(community.kept_free, night)
     and not is_listed(community.kept_free, night + 1)
 }
 
+// Counts the specialists with a lower tour number whose recovery adds them to a lodging that night.
+pub spec fn sent_earlier(turn: Turn, id: LodgingId, night: Day) -> Int {
+  Turn { plan, setbacks, trip, canceled } = turn
+  own = plan.tours.get(trip) else return 0
+  range_list(0, plan.tours.size).count(at => {
+    plan.tours.get(at) is some(earlier)
+      and (earlier.number, at) < (own.number, trip)
+      and is_sent_to(setbacks.get(at) else [], canceled, id, night)
+      and not plan.tours.any(
+        tour => tour.specialist == earlier.specialist and sleeps_in(tour.days, id, night)
+      )
+  })
+}
+
 pub proof fn nobody_is_sent_to_a_bed_that_is_not_there(case: Case, day: TourDay, bed: LodgingId) {
   require is_reported(case), case.recovery.days.has(day), day.bed == bed
-  claim has_room(
-    case.outlook.plan, case.outlook.setbacks, case.trip, case.setback, bed, day.to, day.date,
-  )
+  claim has_room(turn_of(case), bed, day.to, day.date)
 }
 
 spec fn sleeps_in(days: [TourDay], id: LodgingId, night: Day) -> Bool {
@@ -160,13 +165,8 @@ pub spec fn is_sent_to(setbacks: [Setback], canceled: Setback, id: LodgingId, ni
 }
 
 // Counts everyone who'd come for a bed if a leg is canceled, by their tour or by their recovery.
-pub spec fn head_count(
-  plan: Plan,
-  setbacks: [List<Setback>],
-  canceled: Setback,
-  id: LodgingId,
-  night: Day,
-) -> Int {
+pub spec fn head_count(turn: Turn, id: LodgingId, night: Day) -> Int {
+  Turn { plan, setbacks, canceled, .. } = turn
   range_list(0, plan.board.specialists.size).count(who => {
     range_list(0, plan.tours.size).any(trip => {
       plan.tours.get(trip) is some(tour)
@@ -186,8 +186,7 @@ pub proof fn one_canceled_flight_never_overfills_a_lodging(
   bed: LodgingId,
 ) {
   require is_reported(case), case.recovery.days.has(day), day.bed == bed
-  claim head_count(case.outlook.plan, case.outlook.setbacks, case.setback, bed, day.date)
-    <= case.outlook.plan.board.lodgings[bed].beds
+  claim head_count(turn_of(case), bed, day.date) <= case.outlook.plan.board.lodgings[bed].beds
 }
 
 spec fn is_stranded(case: Case, day: TourDay) -> Bool {
@@ -202,11 +201,7 @@ pub proof fn nobody_flies_into_a_night_with_no_bed(case: Case, day: TourDay, ear
 
 pub proof fn nobody_is_stranded_beside_a_free_bed(case: Case, day: TourDay, bed: LodgingId) {
   require is_reported(case), case.recovery.days.has(day)
-  claim if is_stranded(case, day) {
-    not has_room(
-      case.outlook.plan, case.outlook.setbacks, case.trip, case.setback, bed, day.to, day.date,
-    )
-  }
+  claim if is_stranded(case, day) { not has_room(turn_of(case), bed, day.to, day.date) }
 }
 
 pub proof fn no_school_is_counted_on_a_day_that_it_was_not_given(
