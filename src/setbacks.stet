@@ -6,7 +6,7 @@
 // missed is lost.
 import ./beds { Beds }
 import ./board { Board, FlightId, LodgingId, PlaceId, after_late_landing, after_school, is_late }
-import ./dates { Day }
+import ./dates { Day, Minute }
 import ./outlook { Harm, Outlook, Recovery, Setback }
 import ./plan { Plan }
 import ./timetable { Timetable }
@@ -29,7 +29,7 @@ pub fn outlook_for(plan: Plan, timetable: Timetable) -> Outlook {
         taken = nights_taken(plan, setbacks, day.date, flight)
         beds.hold(taken)
         of_tour.push(
-          Replanner { board: plan.board, timetable, beds, tour }.setback(day.date, flight)
+          RecoverySearch { board: plan.board, timetable, beds, tour }.setback(day.date, flight)
         )
         beds.release(taken)
       }
@@ -61,7 +61,8 @@ fn nights_taken(
   nights
 }
 
-type Replanner {
+// Finds the least harmful way through the rest of one tour, with the `beds` that are free for it.
+type RecoverySearch {
   board: read Board,
   timetable: read Timetable,
   beds: read Beds,
@@ -69,10 +70,10 @@ type Replanner {
   needs_beds: Bool = true,
 }
 
-fn Replanner.setback(self, date: Day, flight: FlightId) -> Setback {
+fn RecoverySearch.setback(self, date: Day, flight: FlightId) -> Setback {
   recovery = @recover(date, flight)
-  lacks_beds =
-    recovery is none and Replanner { ..self, needs_beds: false }.recover(date, flight) is not none
+  lacks_beds = recovery is none
+    and RecoverySearch { ..self, needs_beds: false }.recover(date, flight) is not none
   Setback { date, flight, recovery, lacks_beds }
 }
 
@@ -83,7 +84,7 @@ type Position { place: PlaceId, is_stuck: Bool, landed_late: Bool }
 // The least harmful way to be in each position after some date.
 type Ways = Map<Position, Recovery>
 
-fn Replanner.recover(self, date: Day, canceled: FlightId) -> Recovery? {
+fn RecoverySearch.recover(self, date: Day, canceled: FlightId) -> Recovery? {
   flight = @board.flights[canceled]
 
   // Being turned back at the gate late at night is like landing then.
@@ -119,61 +120,53 @@ fn is_better(harm: Harm, than: read Recovery?) -> Bool {
   if than is some(other) { harm < other.harm } else { true }
 }
 
-fn Replanner.home(self) -> PlaceId { @board.specialists[@tour.specialist].home }
+fn RecoverySearch.home(self) -> PlaceId { @board.specialists[@tour.specialist].home }
 
 // What's in the plan is paid for already, which also keeps a recovery close to the plan.
-fn Replanner.new_fare(self, date: Day, flight: FlightId) -> Int {
+fn RecoverySearch.new_fare(self, date: Day, flight: FlightId) -> Int {
   if @tour.has_flight(date, flight) { return 0 }
   @board.flights[flight].fare.units
 }
 
-fn Replanner.after_day(self, date: Day, ways: Ways) -> Ways {
+fn RecoverySearch.after_day(self, date: Day, ways: Ways) -> Ways {
   var next = Ways()
   due = @tour.day_on(date)?.serves
   for position, way in ways {
     from = position.place
     serves = if due is some(need) and @board.needs[need].place == from { due } else { none }
-    @extend(edit next, position, way, TourDay { date, from, serves, to: from })
+    stay = TourDay { date, from, serves, to: from }
+    @extend(edit next, position, way, stay)
     earliest = if position.landed_late { after_late_landing } else { 0 }
-    for route in @timetable.routes(
-      @board,
-      date,
-      from,
-      first => first.departs >= earliest,
-      id => @new_fare(date, id),
-    ) {
-      @extend(edit next, position, way, TourDay {
-        date,
-        from,
-        flights: route.flights,
-        to: route.to,
-      })
-    }
-
-    if serves is none { continue }
-    evening = @timetable.routes(
-      @board,
-      date,
-      from,
-      first => first.departs >= after_school,
-      id => @new_fare(date, id),
-    )
-    for route in evening {
-      @extend(edit next, position, way, TourDay {
-        date,
-        from,
-        serves,
-        flights: route.flights,
-        to: route.to,
-      })
-    }
+    @extend_by_air(edit next, position, way, TourDay { ..stay, serves: none }, earliest)
+    if serves is not none { @extend_by_air(edit next, position, way, stay, after_school) }
   }
 
   next
 }
 
+// Tries ending `day` with each route that leaves no sooner than `earliest`.
+fn RecoverySearch.extend_by_air(
+  self,
+  edit ways: Ways,
+  position: Position,
+  way: Recovery,
+  day: TourDay,
+  earliest: Minute,
+) {
+  routes = @timetable.routes(
+    @board,
+    day.date,
+    day.from,
+    first => first.departs >= earliest,
+    id => @new_fare(day.date, id),
+  )
+  for route in routes {
+    @extend(edit ways, position, way, TourDay { ..day, flights: route.flights, to: route.to })
+  }
+}
+
 // Adds a day to `way`, finds its bed, and keeps the result if it's the best way to end up there.
-fn Replanner.extend(self, edit ways: Ways, position: Position, way: Recovery, day: TourDay) {
+fn RecoverySearch.extend(self, edit ways: Ways, position: Position, way: Recovery, day: TourDay) {
   planned: read TourDay? = @tour.day_on(day.date)
   landed_late = match day.landing(@board) {
     some(minute) => is_late(minute)
