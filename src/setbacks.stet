@@ -16,45 +16,53 @@ import ./tours { Tour, TourDay }
 pub fn outlook_for(plan: Plan, timetable: Timetable) -> Outlook {
   claim result.plan == plan
 
-  var beds = Beds(plan.board, timetable.season)
-  for past in plan.history { beds.set_aside(past.footprint) }
-  var setbacks = List.filled(plan.tours.size, List<Setback>())
+  var turns = Turns(plan, timetable)
   for at in List.filled_by(plan.tours.size, at => at).sorted_by(at => plan.tours[at].number) {
-    tour = plan.tours[at]
-    others = plan.tours.filter(other => other.specialist != tour.specialist)
-    for other in others { beds.hold(other.days) }
-    var of_tour = List<Setback>()
-    for day in tour.days {
-      for flight in day.flights {
-        taken = nights_taken(plan, setbacks, day.date, flight)
-        beds.hold(taken)
-        of_tour.push(
-          RecoverySearch { board: plan.board, timetable, beds, tour }.setback(day.date, flight)
-        )
-        beds.release(taken)
-      }
-    }
-
-    setbacks[at] = of_tour
-    for other in others { beds.release(other.days) }
+    turns.recover_tour(at)
   }
 
-  Outlook(plan, setbacks) catch flaw { panic("a recovery broke a rule: {flaw}") }
+  Outlook(plan, take turns.setbacks) catch flaw { panic("a recovery broke a rule: {flaw}") }
+}
+
+// The turns at the beds that have been taken so far. A tour has no `setbacks` until it has had its
+// turn. From one tour to the next, `beds` holds only history's.
+type Turns { plan: read Plan, timetable: read Timetable, beds: Beds, setbacks: List<List<Setback>> }
+
+fn Turns.new(plan: Plan, timetable: Timetable) -> Turns {
+  var beds = Beds(plan.board, timetable.season)
+  for past in plan.history { beds.set_aside(past.footprint) }
+  Turns { plan, timetable, beds, setbacks: List.filled(plan.tours.size, List<Setback>()) }
+}
+
+// Finds the setbacks of the tour at `at`, while the other specialists hold their planned beds.
+fn Turns.recover_tour(edit self, at: Int) {
+  plan = @plan
+  tour = plan.tours[at]
+  others = plan.tours.filter(other => other.specialist != tour.specialist)
+  for other in others { @beds.hold(other.days) }
+  @setbacks[at] =
+    tour.days.flat_map(day => day.flights.map(flight => @recover_leg(tour, day.date, flight)))
+  for other in others { @beds.release(other.days) }
+}
+
+// Finds one setback, while those who had an earlier turn hold the beds that they took.
+fn Turns.recover_leg(edit self, tour: Tour, date: Day, flight: FlightId) -> Setback {
+  taken = @nights_taken(date, flight)
+  @beds.hold(taken)
+  search = RecoverySearch { board: @plan.board, timetable: @timetable, beds: @beds, tour }
+  setback = search.setback(date, flight)
+  @beds.release(taken)
+  setback
 }
 
 // Returns the nights that the recoveries so far from a canceled leg add to those that are booked.
-fn nights_taken(
-  plan: Plan,
-  setbacks: [List<Setback>],
-  date: Day,
-  flight: FlightId,
-) -> List<TourDay> {
+fn Turns.nights_taken(self, date: Day, flight: FlightId) -> List<TourDay> {
   var nights = List<TourDay>()
-  for at, of_tour in setbacks {
+  for at, of_tour in @setbacks {
     earlier = of_tour.first_where(setback => setback.date == date and setback.flight == flight)
     for day in earlier?.recovery?.days else [] {
       bed = day.bed else continue
-      if not plan.has_bed_for(plan.tours[at].specialist, bed, day.date) { nights.push(day) }
+      if not @plan.has_bed_for(@plan.tours[at].specialist, bed, day.date) { nights.push(day) }
     }
   }
 
