@@ -75,8 +75,8 @@ pub fn connects_overnight(minute: Int?, legs: [Leg]) -> Bool {
 }
 
 pub fn is_listed(office: Office, kind: Kind, place: Str, date: Int) -> Bool {
-  office.entries.any(entry => {
-    entry.kind == kind and (entry.place else place) == place and entry.period.has(date)
+  office.calendar.any(row => {
+    row.kind == kind and (row.place else place) == place and row.period.has(date)
   })
 }
 
@@ -88,7 +88,7 @@ pub fn is_open(office: Office, place: Str, date: Int) -> Bool {
 
 // A term for every place doesn't apply to one that has a term of its own on any of its dates.
 fn is_in_term(office: Office, place: Str, date: Int) -> Bool {
-  terms = office.entries.filter(entry => entry.kind == :term)
+  terms = office.calendar.filter(row => row.kind == :term)
   own = terms.filter(term => term.place is some(name) and name == place)
   own.any(term => term.period.has(date)) or terms.any(common => {
     common.place is none

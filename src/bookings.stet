@@ -13,18 +13,18 @@ pub data Booking { visits: List<Visit>, tour: Tour, price: Int }
 
 pub type Bookings {
   pub readonly beds: Beds,
-  pub readonly all: List<Booking> = [],
-  pub readonly kept: List<Footprint> = [],  // These stay as they are, and aren't in `all`.
-  pub readonly from: Day,                   // No tour can be booked that leaves before this.
+  pub readonly all: List<Booking> = [],      // The new tours.
+  pub readonly fixed: List<Footprint> = [],  // History and the kept tours, which never move.
+  pub readonly from: Day,                    // No tour can be booked that leaves before this.
 }
 
 pub fn Bookings.new(board: Board, season: Span, from: Day? = none) -> Bookings {
   Bookings { beds: Beds(board, season), from: from else season.first }
 }
 
-pub fn Bookings.keep(edit self, take footprint: Footprint) {
+pub fn Bookings.add_fixed(edit self, take footprint: Footprint) {
   @beds.set_aside(footprint)
-  @kept.push(footprint)
+  @fixed.push(footprint)
 }
 
 pub fn Bookings.add(edit self, take booking: Booking) {
@@ -68,7 +68,7 @@ pub fn Bookings.tour_dates(self, specialist: SpecialistId) -> List<Span> {
     none
   })
 
-  for tour in @kept {
+  for tour in @fixed {
     if tour.specialist == specialist { dates.push(tour.dates) }
   }
 
@@ -88,7 +88,7 @@ pub fn Bookings.busy_dates(self, board: Board, specialist: SpecialistId) -> List
     with_rest(tour.dates(), rest, leaves_early, lands_late)
   })
 
-  for tour in @kept {
+  for tour in @fixed {
     if tour.specialist != specialist { continue }
     busy.push(with_rest(tour.dates, rest, tour.leaves_early, tour.lands_late))
   }
@@ -103,29 +103,28 @@ fn with_rest(dates: Span, rest: Int, leaves_early: Bool, lands_late: Bool) -> Sp
   }
 }
 
-// Returns the dates of each visit that's booked or kept for a need, and the `gap` days on either
-// side of it.
+// Returns the dates of each visit for a need, new or fixed, with `gap` days on either side.
 pub fn Bookings.visited_dates(self, need: NeedId, gap: Int) -> List<Span> {
   booked = @all.filter_map(booking => {
     if not booking.visits.any(visit => visit.need == need) { return none }
     booking.tour.service_dates(need)
   })
 
-  (booked + @kept_visits(need)).map(served => Span {
+  (booked + @fixed_visits(need)).map(served => Span {
     first: served.first - gap,
     last: served.last + gap,
   })
 }
 
-pub fn Bookings.kept_visits(self, need: NeedId) -> List<Span> {
-  @kept.filter_map(tour => tour.service_dates(need))
+pub fn Bookings.fixed_visits(self, need: NeedId) -> List<Span> {
+  @fixed.filter_map(tour => tour.service_dates(need))
 }
 
-pub fn Bookings.kept_days(self, need: NeedId) -> Int { @kept.sum(tour => tour.days_for(need)) }
+pub fn Bookings.fixed_days(self, need: NeedId) -> Int { @fixed.sum(tour => tour.days_for(need)) }
 
 pub fn Bookings.days_for(self, need: NeedId) -> Int {
   @all.sum(booking => booking.visits.sum(visit => if visit.need == need { visit.days } else { 0 }))
-    + @kept_days(need)
+    + @fixed_days(need)
 }
 
 pub fn Bookings.days_away(self, specialist: SpecialistId) -> Int {

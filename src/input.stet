@@ -19,7 +19,7 @@ pub data Files {
 // A westbound flight can land before it left, by the local clocks. Nunavut's are two hours apart.
 const widest_zone_gap_minutes = 120
 
-type Entry = term | closed | keep_free
+type CalendarKind = term | closed | keep_free
 
 pub fn read_board(files: Files) -> Board fails Mistake {
   // The plan's checks go by rows, so a second row would count a school's day or a bed twice.
@@ -127,8 +127,9 @@ fn read_places(edit board: Board, text: Str) {
 fn read_calendars(edit board: Board, text: Str) {
   var own_terms = SideTable<PlaceId, List<Span>>.filled(board.places, [])
   for row in sheets.rows("calendars.csv", text, ["place", "kind", "first", "last"]) {
-    kind = Entry.from_name(row.cell("kind").lower_ascii().replace("-", "_").replace(" ", "_"))
-      else fail row.expected("kind", "term, closed or keep-free")
+    kind = CalendarKind.from_name(
+      row.cell("kind").lower_ascii().replace("-", "_").replace(" ", "_")
+    ) else fail row.expected("kind", "term, closed or keep-free")
     span = row.span()
     for id in places_in(board, row) {
       edit place = board.places[id]

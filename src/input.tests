@@ -145,7 +145,7 @@ test "each school is open on just the dates that the calendar gives it, in any o
   var rng = random.new(seed), office = Office {}
   for _ in 0..rng.between(1, 8) {
     first = sept(rng.between(1, 20))
-    office.entries.push(offices.Entry {
+    office.calendar.push(offices.CalendarRow {
       place: if rng.chance(0.5) { none } else { offices.places[rng.below(2)] },
       kind: if rng.chance(0.7) { :term } else if rng.chance(0.5) { :closed } else { :keep_free },
       period: Period { first, last: first + rng.below(8) },

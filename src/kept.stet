@@ -1,5 +1,8 @@
 // Decides what stays of a saved plan: all of its history, and each later tour that still works.
 // Those tours then make up what days they can.
+//
+// A "kept" tour is always one of those later tours. History and the kept tours together are
+// "fixed", since new tours have to fit around both.
 import ./board { Board, DayCount, NeedId }
 import ./dates { Day, date_text }
 import ./footprints { Footprint, ServiceDay }
@@ -15,6 +18,7 @@ import ./tours { Tour }
 pub type Fate = dropped(reason: Text) | loses_a_day(reason: Text) | gains_a_day(ServiceDay)
 pub data Change { tour: Int, fate: Fate }
 
+// What --keep takes from a saved plan: the kept `tours`, and beside them the `history`.
 pub data Kept {
   history: List<PastTour> = [],
   tours: List<Tour> = [],
@@ -22,7 +26,7 @@ pub data Kept {
   highest_number: Int = 0,  // This counts the tours that were dropped.
 }
 
-pub fn Kept.footprints(self, board: Board) -> List<Footprint> {
+pub fn Kept.fixed(self, board: Board) -> List<Footprint> {
   @history.map(past => past.footprint) + @tours.map(tour => Footprint.of(board, tour))
 }
 
@@ -49,7 +53,7 @@ pub fn keep(board: Board, file: Str, saved: [SavedTour], from: Day, gap: DayCoun
     highest_number: saved.map(tour => tour.number).max() else 0,
   }
 
-  var earlier = kept.footprints(board)
+  var earlier = kept.fixed(board)
   in_turn = saved
     .filter(tour => not is_history(tour, from))
     .sorted_by(tour => (leaving_date(tour), tour.number))

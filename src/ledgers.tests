@@ -1,5 +1,6 @@
 // A saved plan as its owner knows it, and a slow, plain model of what stays of it. The model is
-// written from the ticket, and calls none of the program's rules.
+// written from README.md's "Replanning during the year" and NOTES.md, and calls none of the
+// program's rules.
 import csv
 import time { Date }
 import ./audit { Trip, connects, is_open, runs, touches_free_date }
@@ -203,17 +204,17 @@ pub fn what_stays(office: Office, tour: [Line], others: [Line], gap: Int) -> Lis
   in_order(service + travel + [allowance])
 }
 
-// Returns the days of service that the later tours in `kept` gain, in order of date. The morning
+// Returns the days of service that the later tours in `fixed` gain, in order of date. The morning
 // after each night is tried, and is worked if its tour would stay whole with that line added.
-pub fn what_is_gained(office: Office, kept: [Line], from: Int, gap: Int) -> List<Line> {
+pub fn what_is_gained(office: Office, fixed: [Line], from: Int, gap: Int) -> List<Line> {
   var gained = List<Line>()
-  later = tours_in(kept).filter(tour => first_date(tour) >= from).join([])
+  later = tours_in(fixed).filter(tour => first_date(tour) >= from).join([])
   for night in later
       .filter(line => line.kind == "night")
       .sorted_by(line => (line.date, line.tour)) {
     name = person_of(office, night).service
     work = Line { ..night, date: night.date + 1, kind: "service", name, cents: 0 }
-    lines = [copy kept, gained, [work]].join([])
+    lines = [copy fixed, gained, [work]].join([])
     tour = in_order(lines.filter(line => line.tour == work.tour))
     if what_stays(office, tour, lines.filter(line => line.tour != work.tour), gap) == tour {
       gained.push(work)

@@ -11,7 +11,7 @@ pub data Period { first: Int, last: Int }
 pub type Kind = term | closed | keep_free
 
 // A place of none is every place.
-pub data Entry { place: Text?, kind: Kind, period: Period }
+pub data CalendarRow { place: Text?, kind: Kind, period: Period }
 pub data Spell { place: Text?, period: Period, percent: Int }
 
 pub data Leg {
@@ -31,7 +31,7 @@ pub data Person { name: Text, service: Text, home: Text, longest: Int, rest: Int
 pub data Debt { place: Text, service: Text, days: Int, visits: Int }
 
 pub data Office {
-  entries: List<Entry> = [],
+  calendar: List<CalendarRow> = [],
   spells: List<Spell> = [],
   legs: List<Leg> = [],
   inns: List<Inn> = [],
@@ -49,8 +49,13 @@ pub fn random_office(edit rng: Rng) -> Office {
   start = (Date.of(2027, 11, 20) else panic("it's a date")).day_number() + rng.below(110)
   term = Period { first: start, last: start + 30 + rng.below(10) }
   season = Period { first: start - 5, last: term.last + rng.below(12) }
-  var office = Office { entries: [Entry { place: none, kind: :term, period: term }] }
-  office.entries.push(Entry { place: none, kind: :closed, period: part_of(edit rng, term, 2) })
+  var office = Office { calendar: [CalendarRow { place: none, kind: :term, period: term }] }
+  office.calendar.push(CalendarRow {
+    place: none,
+    kind: :closed,
+    period: part_of(edit rng, term, 2),
+  })
+
   office.spells.push(Spell {
     place: none,
     period: part_of(edit rng, term, 20),
@@ -58,8 +63,13 @@ pub fn random_office(edit rng: Rng) -> Office {
   })
 
   for place in places {
-    office.entries.push(Entry { place, kind: :closed, period: part_of(edit rng, term, 4) })
-    office.entries.push(Entry { place, kind: :keep_free, period: part_of(edit rng, term, 4) })
+    office.calendar.push(CalendarRow { place, kind: :closed, period: part_of(edit rng, term, 4) })
+    office.calendar.push(CalendarRow {
+      place,
+      kind: :keep_free,
+      period: part_of(edit rng, term, 4),
+    })
+
     office.spells.push(Spell { place, period: part_of(edit rng, term, 20), percent: rng.below(60) })
     if rng.chance(0.9) { office.add_inns(edit rng, place, season) }
     for service in ["speech", "early reading"] {
@@ -72,7 +82,7 @@ pub fn random_office(edit rng: Rng) -> Office {
 
   if rng.chance(0.3) {
     place = places[rng.below(places.size)]
-    office.entries.push(Entry { place, kind: :term, period: part_of(edit rng, term, 30) })
+    office.calendar.push(CalendarRow { place, kind: :term, period: part_of(edit rng, term, 30) })
   }
 
   for number in 0..4 + rng.below(4) { office.add_plane(edit rng, "N{number}", season) }
@@ -154,9 +164,9 @@ fn Office.add_plane(edit self, edit rng: Rng, number: Str, season: Period) {
 pub fn Office.sample(self, edit rng: Rng) -> Sample {
   Sample {
     places: places.map(place => "{code_of(place)},{place}").join("\n"),
-    calendars: @entries
-      .map(entry => {
-        "{place_cell(edit rng, entry.place)},{entry.kind.name.replace("_", "-")},{entry.period.cells()}"
+    calendars: @calendar
+      .map(row => {
+        "{place_cell(edit rng, row.place)},{row.kind.name.replace("_", "-")},{row.period.cells()}"
       })
       .join("\n"),
     flights: @legs.map(leg => leg.row(edit rng)).join("\n"),

@@ -17,7 +17,7 @@ pub data Settings { gap: DayCount, delay_cost: Price, effort: Size, from: Day? =
 
 type Planner { router: read Router, bookings: Bookings, unplaced: List<Visit> = [] }
 
-// Plans new tours for all that's owed and that `kept` doesn't give.
+// Plans new tours for all that's owed and that neither history nor the kept tours give.
 pub fn plan_year(
   board: Board,
   timetable: Timetable,
@@ -41,7 +41,7 @@ pub fn plan_year(
 fn Planner.drafted(router: Router, season: Span, from: Day?, kept: Kept) -> Planner {
   nothing_booked = Bookings(router.board, season, from)
   var planner = Planner { router, bookings: nothing_booked }
-  for footprint in kept.footprints(router.board) { planner.bookings.keep(footprint) }
+  for footprint in kept.fixed(router.board) { planner.bookings.add_fixed(footprint) }
   planner.place_all(planner.visits_to_place(nothing_booked))
   planner
 }
@@ -82,12 +82,12 @@ fn Planner.year(self) -> Span {
   @router.board.school_year() else panic("a timetable needs a term")
 }
 
-// Returns what new tours have to give a school, or none if the kept ones give it all.
+// Returns what new tours have to give a school, or none if the fixed ones give it all.
 fn Planner.still_owed(self, need: NeedId) -> Need? {
   owed = @router.board.needs[need]
-  days = owed.days - @bookings.kept_days(need)
+  days = owed.days - @bookings.fixed_days(need)
   if days == 0 { return none }
-  Need { ..owed, days, visits: (owed.visits - @bookings.kept_visits(need).size).clamp(1, days) }
+  Need { ..owed, days, visits: (owed.visits - @bookings.fixed_visits(need).size).clamp(1, days) }
 }
 
 // Returns the dates on which a new tour could serve a need. None serves on the day that it leaves.
@@ -114,9 +114,9 @@ fn Planner.visits_to_place(self, nothing_booked: Bookings) -> List<Visit> {
   for need: NeedId, _ in @router.board.needs {
     owed = @still_owed(need) else continue
     count = @visit_count(need, owed, nothing_booked)
-    staying = @bookings.kept_visits(need)
+    fixed = @bookings.fixed_visits(need)
     visits.append(
-      if staying.is_empty() {
+      if fixed.is_empty() {
         spread(need, owed.days, count, @dates_left(need))
       } else {
         spread_around(
@@ -125,7 +125,7 @@ fn Planner.visits_to_place(self, nothing_booked: Bookings) -> List<Visit> {
           count,
           @router.service_dates[need],
           @free_stretches(need),
-          staying,
+          fixed,
         )
       }
     )
@@ -148,7 +148,7 @@ fn Planner.place_all(edit self, visits: [Visit]) {
 // tour. It goes by the middle one of their parts of the year, since any one of them may be unusual.
 //
 // The stays are tried with `nothing_booked`, so that only the board's own limits count. Otherwise a
-// tour from a saved plan that's in the way of one stay could shorten all of the school's visits.
+// fixed tour that's in the way of one stay could shorten all of the school's visits.
 fn Planner.visit_count(self, need: NeedId, owed: Need, nothing_booked: Bookings) -> Int {
   stays = spread(need, owed.days, owed.visits, @dates_left(need))
     .filter_map(visit => @longest_stay(nothing_booked, Visit {

@@ -5,7 +5,7 @@ import server/scenarios { read_file, run_command, write_file }
 import ./audit
 import ./ledgers { Line, first_date, lines_of, read_lines, tours_in, what_stays }
 import ./commands { with_sample }
-import ./offices { Entry, Office, Period, date_of, places }
+import ./offices { CalendarRow, Office, Period, date_of, places }
 import ./recovery_audit { check_recoveries }
 import ./summary_audit { check_summary, section }
 
@@ -14,8 +14,8 @@ fn change_files(edit office: Office, edit rng: Rng, line: Line) {
   period = Period { first: line.date, last: line.date }
   edit person = office.people[rng.below(office.people.size)]
   match rng.below(12) {
-    0 => office.entries.push(Entry { place: any_place(edit rng), kind: :keep_free, period })
-    1 | 2 => office.entries.push(Entry { place: none, kind: :closed, period })
+    0 => office.calendar.push(CalendarRow { place: any_place(edit rng), kind: :keep_free, period })
+    1 | 2 => office.calendar.push(CalendarRow { place: none, kind: :closed, period })
     3 => office.legs[rng.below(office.legs.size)].except.push(period)
     4 => for edit inn in office.inns {
       if inn.place == line.place { inn.beds = rng.below(2) }
@@ -93,7 +93,7 @@ fn audit_replanning(seed: u32) -> Text {
   keys = Map.of(lines, line => ((line.tour, line.date, line.kind), rng.below(1000)))
   lines.sort_by(line => keys[(line.tour, line.date, line.kind)])
   if rng.chance(0.2) { gap = rng.below(20) }
-  from = office.entries[0].period.first - 8 + rng.below(40)
+  from = office.calendar[0].period.first - 8 + rng.below(40)
   options = "--gap {gap} --effort {rng.below(2)} --from {date_of(from)}"
   with_sample(office.sample(edit rng), () => {
     write_file("plan.csv", ledgers.write_lines(lines))
@@ -116,7 +116,7 @@ fn audit_replanning(seed: u32) -> Text {
 }
 
 fn check_changes(office: Office, before: [Line], after: [Line], printed: Str, from: Int, gap: Int) {
-  var kept = List<Line>(), changes = List<(Int, Text)>()
+  var fixed = List<Line>(), changes = List<(Int, Text)>()
   in_turn = tours_in(before).sorted_by(tour => {
     leaves = tour.first_where(line => line.kind == "flight")?.date else 0
     (first_date(tour) >= from, leaves, tour[0].tour)
@@ -125,18 +125,18 @@ fn check_changes(office: Office, before: [Line], after: [Line], printed: Str, fr
   for tour in in_turn {
     number = tour[0].tour
     if first_date(tour) < from {
-      kept.extend(tour)
-    } else if what_stays(office, tour, kept, gap) is some(left) {
+      fixed.extend(tour)
+    } else if what_stays(office, tour, fixed, gap) is some(left) {
       lost = tour.count(line => line.kind == "service") - left.count(line => line.kind == "service")
       changes.grow_by(lost, (number, "loses a day"))
-      kept.extend(left)
+      fixed.extend(left)
     } else {
       changes.push((number, "is dropped"))
     }
   }
 
-  gained = ledgers.what_is_gained(office, kept, from, gap)
-  kept.extend(gained)
+  gained = ledgers.what_is_gained(office, fixed, from, gap)
+  fixed.extend(gained)
   for line in gained {
     changes.push((line.tour, "gains a day: {line.name} in {line.place} on {date_of(line.date)}."))
   }
@@ -153,7 +153,7 @@ fn check_changes(office: Office, before: [Line], after: [Line], printed: Str, fr
     expect what_stays(office, tour, after.filter(line => line.tour != tour[0].tour), gap) == tour
   }
 
-  expect after == tours_in(kept + added.join([])).join([])
+  expect after == tours_in(fixed + added.join([])).join([])
   said = section(printed, "CHANGES") else panic("there's no CHANGES")
   listed = changes.sorted_by(change => change.0).map(((number, what)) => "Tour {number} {what}")
   expect said.map(line => without_reason(line))

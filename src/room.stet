@@ -73,8 +73,8 @@ fn Planner.swaps(self, visit: Visit) -> List<Swap> {
 // group that's in the way of a tour for it. There are none if it wouldn't fit with them all gone.
 fn Planner.groups_in_the_way(self, visit: Visit, specialists: [SpecialistId]) -> List<List<Int>> {
   positions = List.filled_by(@bookings.all.size, at => at)
-  only_kept = @copy_without(positions).bookings
-  possible = specialists.flat_map(id => @router.tightest_tours(only_kept, id, [visit]))
+  only_fixed = @copy_without(positions).bookings
+  possible = specialists.flat_map(id => @router.tightest_tours(only_fixed, id, [visit]))
   if possible.is_empty() { return [] }
 
   var groups = positions.map(at => List.filled(1, at))

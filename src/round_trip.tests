@@ -25,7 +25,7 @@ fn check_round_trip(seed: u32) -> Bool {
     })
   }
 
-  from = office.entries[0].period.first - 10 + rng.below(60)
+  from = office.calendar[0].period.first - 10 + rng.below(60)
   with_sample(office.sample(edit rng), () => {
     first = run_command("in {options}")
     saved = read_file("plan.csv") else panic("it's saved")

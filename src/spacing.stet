@@ -1,12 +1,13 @@
-// Spreads a school's new visits through the rest of its year, away from the visits that stay.
+// Spreads a school's new visits through the rest of its year, away from the fixed ones, which are
+// those of history and of kept tours.
 //
 // In a year that's planned whole, each visit is in the middle of an equal part. So this leaves half
-// a part on each side of a visit that stays, and makes the parts as wide as they can be.
+// a part on each side of a fixed visit, and makes the parts as wide as they can be.
 import ./board { NeedId }
 import ./dates { Day, Span }
 import ./visits { Visit, spread }
 
-// An open date, and how many others there are between it and the nearest visit that stays.
+// An open date, and how many others there are between it and the nearest fixed visit.
 type Opening { date: Day, clearance: Int }
 
 // `year` is all of a school's open dates, and `stretches` are the unbroken runs of those on which a
@@ -17,14 +18,14 @@ pub fn spread_around(
   visit_count: Int,
   year: [Day],
   stretches: [List<Day>],
-  staying: [Span],
+  fixed: [Span],
 ) -> List<Visit> {
-  require 1 <= visit_count <= days, staying.size > 0
+  require 1 <= visit_count <= days, fixed.size > 0
 
   count = min(visit_count, stretches.sum(dates => dates.size))
   openings = stretches.map(dates => dates.map(date => Opening {
     date,
-    clearance: clearance(year, date, staying),
+    clearance: clearance(year, date, fixed),
   }))
 
   var width = year.size
@@ -38,7 +39,7 @@ pub fn spread_around(
     if parts == 0 { continue }
     share = days * (visits.size + parts) / count - days * visits.size / count
     for position, visit in spread(need, share, parts, clear[at]) {
-      // A visit may come nearer to one that stays, but that costs more than anywhere in its part.
+      // A visit may come nearer to a fixed one, but that costs more than anywhere in its part.
       window = Span {
         first: if position == 0 { stretches[at][0] } else { visit.window.first },
         last: if position == parts - 1 {
@@ -55,11 +56,11 @@ pub fn spread_around(
   visits
 }
 
-fn clearance(year: [Day], date: Day, staying: [Span]) -> Int {
-  staying
+fn clearance(year: [Day], date: Day, fixed: [Span]) -> Int {
+  fixed
       .map(visit => year.count(open => visit.last < open < date or date < open < visit.first))
       .min()
-    else panic("some visit stays")
+    else panic("some visit is fixed")
 }
 
 fn clear_dates(run: [Opening], width: Int) -> List<Day> {
