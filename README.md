@@ -1,29 +1,86 @@
 # Northern school circuits
 
-A command that plans a year of traveling specialists' tours of fly-in schools. It takes flight
-timetables, guest beds, school calendars and the days that each school is owed. It prints
-itineraries, costs, and what one canceled flight would do to each tour.
+No roads link the schools that a Nunavut board's speech and reading specialists serve. This command plans
+their year of travel. You give it the flight timetables, the guest beds, the school calendars and the days
+of service that each school is owed. It strings the visits into tours, each of which starts and ends at a
+specialist's home. It then prints the itineraries, the costs, and what one canceled flight would do to
+each tour. When things change during the year, it can plan the rest around the tours that still work.
 
-    stet build                    # writes the program to tmp/main
-    tmp/main example              # the whole plan
-    tmp/main example --summary    # only the tables at its top
+## Planning a year
+Run these two commands in this folder. The first builds the program as tmp/main, and the second plans
+the board in example/, which has real place names but made-up flights, prices and dates.
 
-The board in example/ has real place names, but its flights, prices and dates are made up.
+    stet build
+    tmp/main example
 
+The report is long, and begins with four tables. Here, `...` stands for lines that are left out.
+
+    TOURS
+    Tour  Specialist  Leaves          Returns              Cost  Days of service
+       1  Leah        Sun 2027-09-05  Wed 2027-09-15  $7,560.00  Clyde River 3, Pond Inlet 3
+    ...
+       4  Marc        Mon 2027-09-20  Fri 2027-09-24  $2,625.00  Kimmirut 2
+    ...
+    SERVICE BOOKED
+    Community     Service      Days  Visits  Visits begin
+    Kimmirut      speech     4 of 4  2 of 2  2027-11-02 2028-03-07
+    Kimmirut      reading    6 of 6  3 of 3  2027-09-21 2028-01-05 2028-04-11
+    ...
+    COSTS
+    Specialist  Tours  Days away       Fares        Beds   Allowance        Total
+    ...
+    All            36        272  $69,780.00  $66,620.00  $44,880.00  $181,280.00
+
+    IF ONE FLIGHT IS CANCELED
+    Tour  Flights  Chance of any  Worst to lose       What it would do
+    ...
+       4        2            10%  N101 on 2027-09-20  2 days of service lost
+    ...
+
+On tour 4, Marc gives Kimmirut two days of reading. That's the first of three visits, which give the school
+all six of the days that it's owed. If any days couldn't be booked, a section headed SHORT would list them
+and say why. There's a 10% chance that at least one of Marc's two flights is canceled, and the worse one to
+lose is the flight out.
+
+After the tables, each tour is set out day by day. Below that is its *recovery* from each flight that could
+be canceled, which is what the specialist should then do instead.
+
+    TOUR 4: Marc, reading, 5 days
+    Mon 2027-09-20  N101 Iqaluit 09:00 to Kimmirut 09:45  Night: Co-op hotel, Kimmirut
+    Tue 2027-09-21  Service in Kimmirut                   Night: Co-op hotel, Kimmirut
+    Wed 2027-09-22  Service in Kimmirut                   Night: Co-op hotel, Kimmirut
+    Thu 2027-09-23  Wait in Kimmirut                      Night: Co-op hotel, Kimmirut
+    Fri 2027-09-24  N101 Kimmirut 10:10 to Iqaluit 10:55  Home
+    Cost: $2,625.00 (fares $620.00, beds $1,180.00, allowance $825.00)
+    If a flight is canceled:
+      Mon 2027-09-20  N101 Iqaluit 09:00 to Kimmirut 09:45 (5% chance)
+          Effect: 2 days of service lost
+    ...
+          The rest of the tour is off
+      Fri 2027-09-24  N101 Kimmirut 10:10 to Iqaluit 10:55 (5% chance)
+          Effect: home 3 days late, $1,690.00 more
+          Fri 2027-09-24  Night: Co-op hotel, Kimmirut
+    ...
+          Mon 2027-09-27  Take N101 Kimmirut 10:10 to Iqaluit 10:55
+
+To plan your own year, copy example/, put your figures in its files, and give the program that folder.
+
+### Options
 | Option | Default | Meaning |
 |-|-|-|
-| `--gap DAYS` | 21 | The fewest days between two visits to a school for the same service. |
-| `--delay-cost DOLLARS` | 1500 | What it's worth to save a day's delay. Raise it for safer connections, or set it to 0 to ignore the weather. |
-| `--effort N` | 5 | How long to look for a better plan. The example takes 2 seconds, and 24 schools with 288 visits take about 40. With 0, they take a tenth of that or less. |
+| `--summary` | | Print the tables, and leave out each tour's details. |
+| `--gap DAYS` | 21 | Leave at least this many days between two visits to a school for the same service. |
+| `--delay-cost DOLLARS` | 1500 | This is what it's worth to save a day's delay. Raise it for safer connections, or set it to 0 to ignore the weather. |
+| `--effort N` | 5 | This sets how long to look for a better plan. The example takes 2 seconds, and 24 schools with 288 visits take about 40. With 0, they take a tenth of that or less. |
 | `--save FILE` | | Also write the plan to FILE as CSV, whole or not at all. Without `--keep`, a FILE that exists already is refused, and left as it was. |
 | `--from DATE` | | No new tour leaves before DATE. |
 | `--keep FILE` | | Start from a saved plan. This needs `--from`, and may name the same file as `--save`. |
 
-It exits with 0 if every day that's owed is booked, 1 if the plan is short, 2 for a mistake in the
+The program exits with 0 if every day that's owed is booked, 1 if the plan is short, 2 for a mistake in the
 input or a `--save` that's refused, and 3 if the output or the saved plan couldn't be written. The same
 files and options always give the same plan.
 
-## The files
+### The files
 The folder holds these CSV files. Each needs all of its columns, and may have others, such as notes.
 No heading or cell may hold a line break, even in a column that isn't used, since a note of two lines
 can't be told from a row that's lost between two stray quotation marks.
@@ -51,7 +108,9 @@ terms add up.
 - A day counts as service if the school is open, and the specialist slept there the night before and
   doesn't fly out before 16:00. Changing planes takes 30 minutes.
 - Nobody works, wakes or goes to bed in a community on a date that it keeps free.
-- A school whose visits would be too long for a tour gets more, shorter ones.
+- A specialist has their rest days at home between two tours. They have at least one if the first tour
+  lands after 23:30, or the second leaves before 00:30.
+- A visit is one unbroken stay. A school whose visits would be too long for a tour gets more, shorter ones.
 - Each visit gets an equal part of the school's open days, and is drawn toward the middle of it. Days
   that don't fit there are made up in other, longer or extra visits, or else listed as short.
 - Routes are compared by their cost plus, for each flight, the chance that it's canceled times its
@@ -60,15 +119,20 @@ terms add up.
   is canceled than if it flies, from 0 to 14, whatever the beds and calendars. So a flight with a later
   one behind it can beat a cheaper one, and a tour may keep a day in hand before a weekly connection.
   This weight is never part of a printed cost.
-- Specialists who are booked on the same canceled leg recover in order of tour number, lowest first. Each
-  does the least harm with the beds that those before left. Anyone who's booked only on another leg of
-  that plane travels as planned. A tour that's under way at `--from` is history, so it takes no turn, and
-  only holds the beds that it has booked.
 - The year's plan is a good one, but may not be the cheapest, or the fullest when days are short.
+
+### When a flight is canceled
+The specialist learns of it at the gate, and can take another plane from 30 minutes later. The canceled
+plane's other legs that day are no use to them. A night with no bed to be had is reported as *stranded*.
+
+Other specialists keep their planned beds. Those who are booked on the same canceled leg take turns, lowest
+tour number first, and each does the least harm with the beds that those before left. Anyone who's booked
+only on another leg of that plane travels as planned. A tour that's under way at `--from` is history, so it
+takes no turn, and only holds the beds that it has booked.
 
 ### When days are short
 Giving each school some of each service that it's owed comes before more days for any, and before cost.
-History and kept tours count toward what a school gets, and never move or make way.
+In a replanning, history and kept tours count toward what a school gets, and never move or make way.
 
 - **A school with nothing** is tried in place of each new tour, and of each set of them that's in the
   way of a one-day visit. Schools that this would leave with nothing get a day wherever it fits, and may
@@ -84,12 +148,15 @@ History and kept tours count toward what a school gets, and never move or make w
   for a school with nothing. So "no room was found" doesn't mean that no fuller plan exists.
 
 ## Replanning during the year
+A replanning starts from a saved plan and a date. The tours that left before that date are *history*, and
+the later ones are *kept* if they still work. New tours make up the rest.
+
 Save the plan at the start of the year:
 
     cp -R example board
     tmp/main board --save plan.csv
 
-Each day has its service, flights and night, in that order, and a tour ends with its allowance:
+In plan.csv, each day has its service, flights and night, in that order, and a tour ends with its allowance:
 
     tour,specialist,date,kind,place,to,name,cost
     ...
@@ -128,11 +195,21 @@ Marc makes up Kimmirut's day on April 13, which he'd have spent there waiting fo
 nothing. Tours 37 and 38 replace the two that were dropped, and 39 makes up Kinngait's day. The other 32
 are as they were. To see the changes before you take them, leave out `--save`.
 
+### Two things to watch for
+- **A saved plan doesn't remember `--gap`.** Give the same `--gap` every time. If you plan with `--gap 7` and
+  replan without it, the default of 21 applies, and later tours whose visits are too close are dropped.
+- **A `--from` that's too early turns history back into later tours.** The file doesn't record which tours
+  have been made, so only `--from` tells the program. With last year's number in the date, say, tours that
+  are over get today's prices in place of what was paid, or are dropped if they no longer fit the files.
+  CHANGES doesn't mention a new price, and `--save` writes over the old one. So check the date, and keep a
+  copy of the plan.
+
+### What stays and what changes
 - **The file** is read like the others. You can delete or add rows, or delete a tour to have it planned
   afresh. Rows may be in any order, except a day's flights. An unknown place, specialist or kind is
   refused, and so is a tour with two specialists, so leave anyone who has made a tour in
   specialists.csv. Columns that you add aren't saved again.
-- **History** is each tour whose earliest row is before DATE. It's taken as written, costs included,
+- **History** is each tour whose earliest row is before DATE, the date in `--from`. It's taken as written, costs included,
   even where it breaks a rule. It counts in the tables and is saved again, but has no itinerary or
   cancellations. Other tours leave it its beds, and rest days and `--gap` count from it.
 - **History is refused** if it gives a school's service twice on a date, or for more days than are
@@ -153,112 +230,71 @@ are as they were. To see the changes before you take them, leave out `--save`.
   file's highest. If a school that's short isn't open after DATE, and nothing plainer is in the way,
   the reason is that "it has no school day left after --from".
 
-## What's proved and what's tested
-The proofs are about the plan itself. Reading the files, printing and saving are only tested, apart from
-the last two items under **Proved**. So is working out history's dates, beds and days of service from its
-rows. Below, "tour" means a new or a kept tour. History may break these rules, so they cover it only
-where they say so.
+## What's proved and what's only tested
+The proofs are about the plan that the program works out. They say that it keeps the rules, and not that
+it's the best plan, or that the files were read and the report printed correctly. Below, a "tour" is a new
+or a kept one. History may break the rules, so it's covered only where it's named.
 
-**Checked on every run.** The searches for tours and recoveries aren't proved. Nothing is printed
-until their answers have passed the checks in src/plan.stet and src/outlook.stet, and an answer that
-failed would stop the program with a panic. It's proved, in src/plan.stet and src/promises.stet, that in
-any plan that passes:
-- Every tour starts and ends at home, skips no date and is within its specialist's longest tour.
-  Nobody is on two tours at once, or has fewer than their rest days between two. There's at least one
-  rest day if the first lands after 23:30, or the second leaves before 00:30.
-- No tour has a day before `--from`. Each leaves its specialist their rest days after history. Its
-  visits are at least `--gap` days from any day on which history gave that school the same service.
-- Every flight runs on its date, leaves from where the specialist is, and can be caught, even just
-  after midnight.
-- Every night away has a bed in that place, in a lodging that has no more guests than beds that night,
-  counting history's.
-- Service is counted only on a weekday in term when the school isn't closed, from a specialist who
-  gives that service, slept there the night before and doesn't fly out before 16:00.
-- No two tours count the same school day for a service, and none counts a day that history did.
-- No school is booked for more days than it's owed, counting history's and those that were gained.
-- Two tours that give a school the same service have at least `--gap` days between the end of one
-  visit and the start of the other. A tour that leaves a school doesn't come back to give it that
-  service again.
-- Nobody works, wakes or goes to bed in a community on a date that it keeps free, apart from starting
-  and ending a tour at home.
+### Proved of checks that are made on every run
+The searches for tours and recoveries only propose answers. Nothing is printed or saved until those pass the
+checks in src/plan.stet and src/outlook.stet, and an answer that failed would stop the program. It's proved,
+there and in src/promises.stet and src/recovery_promises.stet, that whatever passes keeps these rules.
+- Every tour starts and ends at home, skips no date, has no day before `--from`, and is within its
+  specialist's longest. Specialists have their rest between tours, and after history.
+- Every flight of a tour or a recovery runs on its date, leaves from where the specialist is, and can be
+  caught, even just after midnight.
+- Every night away on a tour has a bed in that place. No tour or recovery overfills a lodging, counting
+  history, the planned tours and all the recoveries from the same canceled leg.
+- A tour's service counts only on a school day, from a specialist who gives that service, slept there and
+  doesn't fly out before 16:00. No day is counted twice, and no school gets more days than it's owed.
+- A visit is one stay, at least `--gap` days from the school's other visits for that service and from
+  history's days of it.
+- No tour works, wakes or goes to bed in a community on a date that it keeps free, apart from starting and
+  ending at home. No recovery books a bed for a night that touches such a date.
+- No flight of a tour is left out of the cancellations. A recovery runs unbroken from the gate to home. That
+  day, it doesn't use the canceled plane, and its first flight leaves at least 30 minutes after that was due to.
+- A recovery's beds are there, open, and not held by history, another specialist's tour or an earlier turn.
+  A night is stranded only if there's no such bed, and the specialist hasn't flown since the cancellation.
+- A recovery gives service only on dates that were booked for it, after a night there and with no flight
+  before 16:00. Its nights stranded, days lost and days late are what its days add up to.
 
-It's proved, in src/recovery_promises.stet, that every flight of every tour has an entry in the
-report of cancellations, and that in any recovery that passes:
-- The days run unbroken from the canceled flight's airport to home, on flights that run and connect.
-  That day, none is on the canceled plane, and the first leaves at least 30 minutes after it was due to.
-- Each bed is in that place, is open that night, and doesn't touch a date that's kept free. It isn't
-  booked for history or for another specialist's planned tour, or taken by someone with a lower tour
-  number who lost the same leg.
-- On each night that it uses a lodging, that has no more guests than beds, counting all the recoveries
-  from that canceled leg, every planned tour and history's booked beds.
-- A night is stranded only if no such bed is there, and the specialist hasn't flown since.
-- Service is counted only on a date that was booked for it, by someone who spent the night there and
-  doesn't fly out before 16:00.
-- The nights stranded, the days of service lost and the days late are what its days add up to.
-
-A recovery's extra cost is checked against its days, but nothing is proved of that check. That a
-recovery is the best one, and that "no way home" is true, are only tested.
-
-**Proved.**
+### Proved of the code itself
 - The days booked, with history's, and the days short add up to the days owed. A plan counts as complete
   exactly when every day is booked.
-- No `--effort` leaves more rows of SERVICE BOOKED at 0 days than `--effort 0` does, counting history and
-  kept tours. Making room for a school with nothing is only tested.
-- History is exactly the saved tours that have a row before `--from`, and their rows are unchanged. Every
-  other saved tour is listed as dropped, or stays with its number, its specialist, and the same flights
-  and lodgings on the same dates. Which tours are dropped, which days are lost, and that each lost day
-  is listed are only tested.
-- Gaining a day changes none of a tour's dates, flights, nights or costs. If a kept tour gives service
-  on a date when the saved one didn't, that day is listed as gained. That the right days are gained, and
-  that every day listed really was gained, are only tested.
-- A tour's fares, beds and allowance are the board's prices for its flights, nights and days, and its
-  total is their sum. History's are the sums of its rows. In the table of costs, each specialist's row
-  covers just their own tours and history, and each column adds up to the row for all.
-- Before anything is booked, the days that a school is owed are shared evenly among its visits, with
-  none lost, as long as it has an open day. Its open days are shared evenly too, so that each visit has
-  its own part of the year, and a date nearer the middle of that part never counts as worse. "Evenly"
-  means to within a day. The visits that end up booked can be uneven, or outside their parts, when days
-  are made up or gained. Finding the open days, booking the visits, and spacing new visits around kept
-  ones and history are only tested.
-- A board that has been read never has a school's service twice, a lodging's night twice, or a leg of
-  a flight twice on one date, so no such flight can be booked. That such files are refused, and that no
-  row is lost in reading, are only tested.
-- Without `--keep`, the program only writes by a call that won't replace a file. The refusal's message
-  and exit code are only tested.
+- No `--effort` leaves more rows of SERVICE BOOKED at 0 days than `--effort 0` does.
+- A tour's costs are the board's prices for its flights, nights and days, and history's are the sums of its
+  rows. Each specialist's row of COSTS covers just their own tours and history, and each column adds up.
+- History is exactly the saved tours that have a row before `--from`, with their rows unchanged. Every other
+  saved tour is listed as dropped, or stays with the same number, specialist, flights and lodgings.
+- Gaining a day changes none of a tour's dates, flights, nights or costs. If a kept tour gives service on a
+  date when the saved one didn't, that day is listed as gained.
+- For a school with no history or kept visit, the step that divides its days and open dates among its visits
+  shares both evenly, to within a day, and loses none if there's an open date. A date nearer the middle of a
+  visit's part of the year never counts as worse. The booked visits can be uneven, or outside their parts.
+- A board that has been read never has a school's service twice, a lodging's night twice, or a leg of a
+  flight twice on one date.
+- Without `--keep`, the program only writes by a call that won't replace a file.
 
-**Only tested,** on small random boards:
-- Against an exhaustive search: each day's route has the lowest price with the weather and its
-  fallbacks in it, and so does the tour for a list of visits, with their pull toward the middle. The
-  planner keeps the rules, and leaves a school short only if no further tour could give it a day. Each
-  recovery does the least harm with the beds that are left, and has the right bed, and "no way home"
-  is true.
-- No school gets nothing for want of tours that the others could do without. Where each tour takes a
-  week and serves one school, as many schools are served as possibly could be, counting history. No
-  school is short where one of its tours could give it another day on other dates, or could be shifted
-  to make room for one more tour.
-- Where flights and beds are no obstacle, each visit is in its own part of the year, and a visit of one
-  day is as near the middle as it can be. A school with a weekly plane gets its days in as few even
-  visits as that allows.
-- From the files to the printed text, with none of the program's own rules: the itineraries keep the
-  rules above, the tables and the exit code agree with them and with the files' prices, each
-  recovery can be followed as it's printed and has the effect that it states, it warns of each later
-  tour whose rest it cuts short, and "no way home" gives the true reason. A shortage that goes away
-  with no `--gap` names that option.
-- Saving a plan and keeping it changes no tour, whatever the date, and adds none if it was complete.
-- After random changes to the files and edits to the saved plan, against a plain model: history is
-  refused at the right line or saved again as it was, the right later tours are dropped or lose days,
-  the right spare days are gained and listed in order, kept and new tours keep the rules, and the report
-  agrees with the saved file.
-- Where flights and beds are no obstacle, a visit that's deleted from a plan is made again in its own
-  part of the year.
+### Only tested
+Everything else is only tested, including all of these jobs.
 
-On random files, every row is read or the file is refused, whatever quotes its notes hold, and a
-timetable is refused exactly when it has a flight twice, with the right line and date. Each school is
-open on just the dates that its own terms, those for `*` and its closures give it.
+| Job | How it's tested |
+|-|-|
+| Reading the files and options, finding each school's open dates, and refusing mistakes | The tests use examples, and random notes, timetables and calendars. |
+| Finding the best route, tour and recovery, and saying "no way home" only when it's true | They're compared with an exhaustive search on small random boards. Near midnight, only routes are, and tours and recoveries have examples. |
+| Spacing visits through the year, sharing out a shortage, making room, and giving the reason for a shortage | Examples and small random boards check that visits fall in their parts of the year, and that a short school couldn't get a day from one more tour, or by moving one of its own. |
+| Printing the report, the exit code, and a recovery's extra cost and warnings | An audit follows the printed text of random plans against their files, with none of the program's rules. The extra cost is also checked on every run, but nothing is proved of that check. |
+| Working out history's dates, beds and service from its rows, refusing history, and choosing and listing which tours are dropped and which days are lost or gained | A plain model replans after random changes to the files and the saved plan. Other tests save random plans and keep them, and expect no tour to change. |
+| Saving a plan whole or not at all, and the refusal to replace a file | Saving is tried with a kill, a power cut and a failing disk at each step, and with two runs at once. |
 
-Refusing other mistakes in the files, the options' defaults, making up missed visits, sharing out a
-shortage and the reasons that are given for one are tested by examples. So is finding the best tour or
-recovery where there are flights near midnight, which the exhaustive search has only for a day's
-routes and their delays. Saving is tested with a kill, a power cut and a failing disk at each step,
-and with two runs at once. test/run.sh runs the replanning above, and test/territory.py plans and
-replans a board the size of Nunavut.
+## Changing the program
+`stet prove --thorough` proves the claims, and `stet test --thorough --scripts` runs the tests. NOTES.md lists
+the rules that must always hold, and the smaller ones that this page leaves out.
+
+| Files | What they hold |
+|-|-|
+| src/NAME.tests, beside src/NAME.stet | These test one module. |
+| src/main_*.tests | These run the whole command on examples, with a file for each subject. |
+| src/plan_audit.tests, replan_audit.tests and round_trip.tests | These run the whole command on random boards. |
+| src/samples.tests, commands.tests and the other .tests files | These have the shared boards, helpers and slow models. |
+| test/run.sh and test/territory.py | These run the built program on this page's examples, and on a board the size of Nunavut. |

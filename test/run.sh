@@ -26,6 +26,10 @@ mv out first
 expect_exit 0 "$PROGRAM" "$example"
 diff first out
 
+# Each line of the report that README.md shows is in it.
+sed -n '/^The report is long/,/^### Options/s/^    //p' "$example/../README.md" | grep -vxF ... > shown
+if grep -vxFf first shown; then exit 1; fi
+
 expect_exit 2 "$PROGRAM" missing
 expect_text err 'no such file or folder'
 
